@@ -1,0 +1,37 @@
+# Notes
+
+## Open questions
+- **May a box be sealed before its sealing day?** We say no. Whoever needs the last thing can change their own date, or the thing can move to another box. On the sealing day itself it may be sealed, and the page first says what's needed until that day.
+- **What happens to people's dates when moving day changes?** Shifting them would let the organizer change other people's dates, so they stay. Each person is asked to shift or keep their own, and a box says whose dates haven't been checked.
+- **What happens to the dates of someone who leaves, or is removed?** They stay, and still count, for the same reason. The organizer can move their things to another box, but nobody can remove them.
+- **What about a child who has no email address?** An account needs one, so an adult lists the child's things under their own dates.
+
+## Rules that always hold
+Whoever starts a move is its *organizer*. The *household* is the organizer and the people whom they've let in.
+
+1. A box's sealing day is the latest day that anyone needs anything in it.
+2. A box's opening day is the earliest day that anyone wants something in it back.
+3. Nobody can set, change or remove another person's dates. They go only with the whole move, which its organizer can delete once nobody else is in it.
+4. Nothing is added to a sealed box, or taken out of one.
+5. Nothing is sealed away before the last day that someone needs it.
+6. Only the organizer, or whoever sealed a box, can reopen it.
+7. Only the organizer sets moving day, and adds, renames or removes boxes.
+8. Nobody joins a household unless they've asked to and its organizer has let them in. Only they or the organizer can take them out.
+9. Only the household sees or changes its boxes, things and dates. Someone who has its invitation link sees just the move's name and the organizer's.
+10. Every thing is in one of its own household's boxes, and has at least one person's dates.
+11. Following a suggestion never makes another box wait longer to be sealed.
+
+## Other rules
+- A person is in one move at a time, and can ask to join one at a time.
+- The organizer can hand the job to someone else in the household, and has to before leaving.
+- Anyone in the household can add a thing, put their own dates on any thing, seal a box that's ready, and mark a sealed box unpacked from moving day on.
+- A thing can be renamed or moved by the organizer, or by anyone who has dates on it. It can be removed only by someone whose dates are the only ones on it.
+- Moving day can't be set to a day that has passed. "Today" is the day in the move's time zone, which is that of the device that started it.
+- When dates are saved, the last day needed is on or before moving day, and may have passed. The first day wanted is on or after moving day.
+- In a sealed box, the day that you want something back can still change, but the last day that you need it can't go past the day that the box was sealed.
+- An empty box has no sealing or opening day, and can't be sealed. Only an empty box can be removed, and its number isn't used again.
+- The things that hold a box open are those needed on its sealing day, while that's still to come. If several tie, they're all named.
+- A box is *held up* if everything else in it is done with sooner. The days that could be gained are counted from today at the earliest.
+- A suggested box is open, and stays open at least as long as the thing is needed. Boxes that needn't be opened any sooner come first, then those with the fewest things that are done with before it. Empty boxes come last.
+- After moving day changes, "Shift" moves a person's dates by as many days as it moved, except the last day needed in a sealed box, which never gets later. "Keep" changes only the dates that are now on the wrong side of moving day, to moving day.
+- A move has up to 300 boxes and 3,000 things.
