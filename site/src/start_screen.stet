@@ -1,0 +1,18 @@
+// What someone sees until they're part of a move.
+import locale
+import ../../src/moves
+import ./layout { Field }
+
+pub view StartScreen() {
+  <title>"Start a move"</title>
+  <h1>"Let's get you packing"</h1>
+  <div class="columns">
+    <form class="card" on.submit={await Server.moves.start(locale.zone_name() else "UTC", form)}>
+      <h2>"Are you organizing the move?"</h2>
+      <p class="muted">"You set the date and list the boxes. Then everyone adds their things."</p>
+      <Field label="Name of the move" name="name" placeholder="To Alder Street" required/>
+      <Field label="Moving day" name="moving_day" type="date" required/>
+      <button class="primary">"Start the plan"</button>
+    </form>
+  </div>
+}

@@ -1,0 +1,15 @@
+.welcome {
+  display: grid;
+  grid-template-columns: repeat(auto-fit, minmax(min(20rem, 100%), 1fr));
+  gap: 2rem 4rem;
+  align-content: center;
+  align-items: center;
+  max-width: 60rem;
+  min-height: 100dvh;
+  margin-inline: auto;
+  padding: 1.5rem;
+}
+
+h1 { font-size: clamp(2rem, 5vw, 3rem) }
+p { color: var(--muted-foreground); font-size: 1.125rem }
+.drawing { flex: none; width: var(--drawing-width, min(14rem, 40vw)); height: auto }

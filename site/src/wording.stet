@@ -1,0 +1,23 @@
+// How the page writes days.
+import locale
+import time { Date }
+import ../../share/days { days_between }
+
+// As in "Sat, Mar 20". Any other year than this one is spelled out, so that a slip in it shows.
+pub fn day_text(day: Date, today: Date) -> Text {
+  date = locale.date(day, if day.year == today.year { :month_and_day } else { :medium })
+  "{locale.date(day, :short_weekday)}, {date}"
+}
+
+pub fn count_days(count: Int) -> Text { count.with_noun("day", "days") }
+
+// As in "in 19 days". People who are packing count days, so this never rounds to weeks.
+pub fn how_soon(day: Date, today: Date) -> Text {
+  match days_between(today, day) {
+    0 => "today"
+    1 => "tomorrow"
+    -1 => "yesterday"
+    count if count > 0 => "in {count_days(count)}"
+    count => "{count_days(-count)} ago"
+  }
+}

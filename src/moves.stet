@@ -1,0 +1,34 @@
+// Starting a move.
+import calls
+import tzdata
+import server/backend { Tx, User }
+import server/private_rows { Private }
+import ../share/plan { MoveDetails }
+import ./state { Move, State }
+
+// Whoever starts a move is its organizer. `device_zone` is a name such as "Europe/Berlin".
+export mutation start(
+  user: User,
+  edit db: State,
+  edit tx: Tx,
+  device_zone: Text,
+  details: MoveDetails,
+) {
+  if db.memberships.has(user.id) { fail calls.invalid("You're already part of a move.") }
+
+  // Nobody could do anything about a zone that we don't know, so it isn't refused.
+  time_zone = if tzdata.load(device_zone) is none { "UTC" } else { device_zone }
+  MoveDetails { name, moving_day } = details
+  move = Move { name, moving_day, time_zone, organizer_id: user.id }
+  check_not_past(move, tx.now)
+
+  id = tx.new_id()
+  db.moves.insert(id, Private(id, move))
+  db.memberships.insert(user.id, id)
+}
+
+fn check_not_past(move: Move, now: Moment) {
+  if move.moving_day < move.today(now) {
+    fail calls.invalid("That day has already passed.", field: "moving_day")
+  }
+}

@@ -1,0 +1,19 @@
+// The one query that a household's screens are drawn from.
+import server/backend { Now, User }
+import ../share/plan { MoveDetails, Person, Plan }
+import ./access
+import ./state { State }
+
+export query current(user: User, db: State, now: Now) -> Plan {
+  viewer = access.viewer_for(db, user)
+  Plan {
+    move_id: viewer.move_id(),
+    move: MoveDetails { name: viewer.move.name, moving_day: viewer.move.moving_day },
+    today: viewer.move.today(now),
+    me: person(db, viewer.id),
+    organizer: person(db, viewer.move.organizer_id),
+    is_organizer: viewer.is_organizer(),
+  }
+}
+
+fn person(db: State, id: Str) -> Person { Person { id, name: db.name_of(id) } }

@@ -1,0 +1,41 @@
+// The rules of NOTES.md that are about saved data. They run after every change, whichever mutation
+// made it, and nothing is saved if one is broken. Each `proved require` also has `stet prove` show
+// that no mutation breaks that rule.
+part of state
+
+pub State is saved_state.Stored {
+  keeps_members = true
+  keeps_jobs = true
+
+  fn rules(before: State, after: State, edit tx: saved_state.Tx) {
+    // A new table won't compile until it's listed here.
+    State { names, moves: _, memberships: _ } = after
+    user_id = copy tx.user_id
+
+    own_name = names.all_changes(before.names, (id, _, _) => id == user_id)
+    tx.guard_rule("nobody sets someone else's name", own_name)
+
+    kept_move = tx.keeps_rule(
+      "only its organizer changes a move",
+      organizer_changes_move(before, after, user_id),
+    )
+    proved require kept_move
+  }
+}
+
+// The rules judge every household's rows. They may open them all, since they show nobody anything.
+fn opened<T>(row: Private<T>) -> read T {
+  from row
+
+  row.read(private_rows.read_as(row.owner)) else panic("a row's owner can read it")
+}
+
+fn State.is_organizer(self, user_id: Str, move_id: Str) -> Bool {
+  @moves.get(move_id) is some(move) and opened(move).organizer_id == user_id
+}
+
+fn organizer_changes_move(before: State, after: State, user_id: Str) -> Bool {
+  after.moves.all_changes(before.moves, (id, was, _) => {
+    if was is none { after.is_organizer(user_id, id) } else { before.is_organizer(user_id, id) }
+  })
+}
