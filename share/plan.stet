@@ -16,4 +16,5 @@ pub data Plan {
   me: Person,
   organizer: Person,
   is_organizer: Bool,
+  people: List<Person>,
 }

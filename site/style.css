@@ -11,7 +11,8 @@
 h1, h2, h3, p, li { overflow-wrap: anywhere }
 .account-link { color: inherit; text-decoration: none }
 .short-form { max-width: 28rem }
-.dead-end { padding: 4rem 1rem; text-align: center }
+.centered { align-items: center; justify-items: center; padding: 3rem 1rem; text-align: center }
+.grow { flex: 1 1 12rem; min-width: 0 }
 
 .sign-in { width: 100%; max-width: 24rem; margin-inline: auto }
 .signed-out { visibility: hidden }

@@ -2,8 +2,9 @@
 // test the user themselves.
 import calls
 import server/backend { User }
-import server/private_rows { Reader }
-import ./state { Move, State }
+import server/private_rows { Private, Reader }
+import ./household { Invitation, Standing }
+import ./state { Move, Request, State }
 
 // A member of a household. Only this module can make one, or use its reader, so an export can't
 // skip the check or look into another household.
@@ -34,3 +35,58 @@ pub fn organizer_for(db: State, user: User, deed: Str) -> Viewer {
 
 pub fn Viewer.move_id(self) -> Str { @reader.owner }
 pub fn Viewer.is_organizer(self) -> Bool { @move.organizer_id == @id }
+
+// Wraps a row as one of the viewer's household's, ready to be saved.
+pub fn Viewer.own<T>(self, take row: T) -> Private<T> { Private(@reader.owner, row) }
+
+// ## People
+
+// This is all that someone outside a household may see of it, and they need its id.
+pub fn invitation(db: State, move_id: Str) -> Invitation {
+  stored = db.moves.get(move_id)
+    else fail calls.not_found("That invitation doesn't work. Ask for the link again.")
+  move = stored.read(private_rows.read_as(move_id)) else panic("a move owns its own row")
+  Invitation { move_name: move.name, organizer_name: db.name_of(move.organizer_id) }
+}
+
+pub fn standing(db: State, user: User, move_id: Str) -> Standing {
+  match db.memberships.get(user.id) {
+    some(own_move) => if own_move == move_id { :member } else { :in_another_move }
+    none => if db.requests.get(user.id)?.owner == move_id { :waiting } else { :stranger }
+  }
+}
+
+pub fn check_has_no_move(db: State, user: User) {
+  if db.memberships.has(user.id) { fail calls.invalid("You're already part of a move.") }
+}
+
+// The requests to join, by user id. Only the organizer sees them.
+pub fn Viewer.requests(self, db: State) -> Map<Text, Request> {
+  if not @is_organizer() { return Map() }
+  @open_all(db.requests.all_with_key(it => it.move, @move_id()).to_map())
+}
+
+pub fn Viewer.member_ids(self, db: State) -> List<Text> {
+  db.memberships.all_with_key(it => it.move, @move_id()).keys()
+}
+
+pub fn Viewer.check_is_asking(self, db: State, person_id: Str) {
+  if db.requests.get(person_id)?.owner != @move_id() {
+    fail calls.not_found("That person is no longer asking to join.")
+  }
+}
+
+pub fn Viewer.check_is_member(self, db: State, person_id: Str) {
+  if db.memberships.get(person_id) != @move_id() {
+    fail calls.not_found("That person is no longer in your household.")
+  }
+}
+
+fn Viewer.open_all<T: Copy + Owned>(self, rows: Map<Text, Private<T>>) -> Map<Text, T> {
+  var opened = Map<Text, T>()
+  for id, stored in rows {
+    if stored.read(@reader) is some(row) { opened[id] = row }
+  }
+
+  opened
+}

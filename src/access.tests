@@ -3,7 +3,8 @@ import server/scenarios { anonymous }
 import server/two_worlds
 import ../share/plan { MoveDetails }
 import ./account { joined }
-import ./family { march, organizer }
+import ./family { asking_to_join, housemate, march, organizer, plan_of }
+import ./household
 import ./main { play }
 import ./moves
 
@@ -14,6 +15,8 @@ test "each route keeps households apart" with scenarios {
   access_test.run(play, set_up_household, [
     :shared("/_calls/account/join"),
     :shared("/_calls/reset/*"),
+    // An invitation works for whoever has its link.
+    :shared("/_calls/household/invitation /_calls/household/ask_to_join"),
   ])
 }
 
@@ -38,9 +41,31 @@ test "an outsider can't tell when a household is moving" with scenarios {
   })
 }
 
+// What a member may use is listed after `except`, so that a route that's added later is refused
+// too.
+const only_for_organizers = """
+  /_calls/moves/* /_calls/household/* except /_calls/household/has_move /_calls/household/awaited
+  /_calls/household/invitation /_calls/household/newcomers /_calls/household/stop_asking
+  /_calls/household/leave /_calls/household/ask_to_join /_calls/moves/start
+  """
+
 // This is called for each of two households, on one server.
 fn set_up_household(name: Str) -> Customer {
   (adult, signed_out) = (organizer(name), joined("old-{name}"))
   expect signed_out.post("/_calls/sign_out", "").status() == 204
-  Customer { people: [adult], refused: [(signed_out, "/_calls/account/my_name")] }
+  (child, lodger) = (housemate(adult, "child-{name}"), housemate(adult, "lodger-{name}"))
+  guest = housemate(adult, "guest-{name}")
+  guest.send(Server.household.leave())
+  new_session = guest.post_call(Server.account.change_password("a-password", "another-password"))
+  newcomer = asking_to_join(adult, "new-{name}")
+  removal = adult.new_call(Server.household.remove(plan_of(lodger).me.id))
+  Customer {
+    people: [adult, copy child, copy newcomer, guest.with_login(new_session)],
+    refused: [
+      (signed_out, "/_calls/account/my_name"),
+      (child, only_for_organizers),
+      (newcomer, "/_calls/overview/*"),
+    ],
+    leavers: [(lodger, removal)],
+  }
 }

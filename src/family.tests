@@ -3,6 +3,7 @@ import time { Date }
 import server/scenarios { TestClient }
 import ../share/plan { MoveDetails, Plan }
 import ./account { joined }
+import ./household
 import ./moves
 import ./overview
 
@@ -17,3 +18,17 @@ pub fn organizer(name: Str) -> TestClient {
 }
 
 pub fn plan_of(client: TestClient) -> Plan { client.send(Server.overview.current()) }
+
+// Has someone ask to join the organizer's move, and lets them in.
+pub fn housemate(host: TestClient, name: Str) -> TestClient {
+  client = asking_to_join(host, name)
+  newcomer = host.send(Server.household.newcomers()).first_where(it => it.name == name) else never
+  host.send(Server.household.let_in(newcomer.id))
+  client
+}
+
+pub fn asking_to_join(host: TestClient, name: Str) -> TestClient {
+  client = joined(name)
+  client.send(Server.household.ask_to_join(plan_of(host).move_id))
+  client
+}

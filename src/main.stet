@@ -16,9 +16,13 @@ import ./access
 import ./routes
 import ./state { database }
 
-// A household's rows can be opened only for one of its members, or by the rules, which show nobody
-// anything. This doesn't cover a copy of what was read.
-claim never uses private_rows.read_as except [access.viewer_for, state.State.rules]
+// A household's rows can be opened only for one of its members, for the two names on an invitation,
+// or by the rules, which show nobody anything. This doesn't cover a copy of what was read.
+claim never uses private_rows.read_as except [
+  access.viewer_for,
+  access.invitation,
+  state.State.rules,
+]
 
 fn main() {
   system.private_file_modes()  // so that this machine's other users can't read what it saves

@@ -4,6 +4,7 @@ import tzdata
 import server/backend { Tx, User }
 import server/private_rows { Private }
 import ../share/plan { MoveDetails }
+import ./access
 import ./state { Move, State }
 
 // Whoever starts a move is its organizer. `device_zone` is a name such as "Europe/Berlin".
@@ -14,7 +15,7 @@ export mutation start(
   device_zone: Text,
   details: MoveDetails,
 ) {
-  if db.memberships.has(user.id) { fail calls.invalid("You're already part of a move.") }
+  access.check_has_no_move(db, user)
 
   // Nobody could do anything about a zone that we don't know, so it isn't refused.
   time_zone = if tzdata.load(device_zone) is none { "UTC" } else { device_zone }
@@ -25,6 +26,7 @@ export mutation start(
   id = tx.new_id()
   db.moves.insert(id, Private(id, move))
   db.memberships.insert(user.id, id)
+  db.requests.remove(user.id)
 }
 
 fn check_not_past(move: Move, now: Moment) {

@@ -13,6 +13,7 @@ export query current(user: User, db: State, now: Now) -> Plan {
     me: person(db, viewer.id),
     organizer: person(db, viewer.move.organizer_id),
     is_organizer: viewer.is_organizer(),
+    people: viewer.member_ids(db).map(id => person(db, id)).sorted_by(it => it.name),
   }
 }
 

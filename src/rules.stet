@@ -9,7 +9,7 @@ pub State is saved_state.Stored {
 
   fn rules(before: State, after: State, edit tx: saved_state.Tx) {
     // A new table won't compile until it's listed here.
-    State { names, moves: _, memberships: _ } = after
+    State { names, moves: _, memberships: _, requests: _ } = after
     user_id = copy tx.user_id
 
     own_name = names.all_changes(before.names, (id, _, _) => id == user_id)
@@ -20,6 +20,18 @@ pub State is saved_state.Stored {
       organizer_changes_move(before, after, user_id),
     )
     proved require kept_move
+
+    kept_requests = tx.keeps_rule(
+      "nobody asks to join in someone else's name",
+      people_ask_for_themselves(before, after, user_id),
+    )
+    proved require kept_requests
+
+    kept_household = tx.keeps_rule(
+      "the organizer lets in those who ask, and only they or the organizer can end that",
+      organizer_lets_people_in(before, after, user_id),
+    )
+    proved require kept_household
   }
 }
 
@@ -37,5 +49,25 @@ fn State.is_organizer(self, user_id: Str, move_id: Str) -> Bool {
 fn organizer_changes_move(before: State, after: State, user_id: Str) -> Bool {
   after.moves.all_changes(before.moves, (id, was, _) => {
     if was is none { after.is_organizer(user_id, id) } else { before.is_organizer(user_id, id) }
+  })
+}
+
+fn people_ask_for_themselves(before: State, after: State, user_id: Str) -> Bool {
+  after.requests.all_changes(before.requests, (person_id, was, now) => {
+    is_answered =
+      now is none and was is some(request) and before.is_organizer(user_id, request.owner)
+    person_id == user_id or is_answered
+  })
+}
+
+fn organizer_lets_people_in(before: State, after: State, user_id: Str) -> Bool {
+  after.memberships.all_changes(before.memberships, (person_id, was, now) => {
+    if was is some(left) {
+      return now is none and (person_id == user_id or before.is_organizer(user_id, left))
+    }
+
+    joined = now else return true
+    is_willing = person_id == user_id or before.requests.get(person_id)?.owner == joined
+    is_willing and after.is_organizer(user_id, joined)
   })
 }

@@ -19,6 +19,15 @@ pub fn Move.today(self, now: Moment) -> Date {
   tzdata.load(@time_zone)?.to_local(now).date else time.date(now)
 }
 
+// Someone's request to be let in. The address tells the organizer who it really is.
+pub data Request { email: Text }
+
+pub data RequestIndexes { move: store.Index<Text> }
+
+pub RequestIndexes is store.Indexes<Text, Private<Request>> {
+  fn add_keys(edit self, _user_id: Text, request: Private<Request>) { @move.add(request.owner) }
+}
+
 pub data MembershipIndexes { move: store.Index<Text> }
 
 pub MembershipIndexes is store.Indexes<Text, Text> {
@@ -32,6 +41,9 @@ pub type State {
 
   // The id of each person's move, by user id.
   pub memberships: store.Table<Text, Text, store.InMemory, MembershipIndexes> = store.Table(),
+
+  // By user id.
+  pub requests: store.Table<Text, Private<Request>, store.InMemory, RequestIndexes> = store.Table(),
 }
 
 pub State is store.Tables

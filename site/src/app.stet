@@ -2,6 +2,8 @@
 import calls { CallError }
 import site
 import ./account_screen
+import ./household_screen
+import ./invitation_screen
 import ./layout { Layout }
 import ./plan_screen
 import ./reset_screens
@@ -19,7 +21,7 @@ view ErrorPage(error: CallError) at else in Layout {
   } else if error.code == "no_move" {
     <StartScreen/>
   } else {
-    <div class="stack dead-end">
+    <div class="stack centered">
       <h1>{error.message}</h1>
       <a href="/">"Go to the plan"</a>
     </div>

@@ -5,6 +5,7 @@ import router
 import widgets/dialog
 import widgets/toasts
 import ../../src/account
+import ../../src/household
 import ./sign_in { SignInAgain }
 
 // Goes around every screen.
@@ -29,6 +30,7 @@ pub view Porch(children: view()) in Layout { <main class="flow narrow">children(
 // Goes around the screens that need an account.
 pub view Shell(children: view()) in Layout {
   live name = await Server.account.my_name()
+  live has_move = await Server.household.has_move()
 
   // Shows what the rest of the household does meanwhile.
   task live { await Server.follow_changes() }
@@ -36,9 +38,7 @@ pub view Shell(children: view()) in Layout {
   <div class="shell">
     <header>
       <a class="brand" href="/"><Icon name={icons.package_open}/>"Last Box to Close"</a>
-      <nav>
-        <NavLink href="/" section=""><Icon name={icons.truck}/>"Plan"</NavLink>
-      </nav>
+      if @has_move { <Navigation/> }
       <a class="row account-link" href="/account" aria-label="Your account">
         <Avatar name={@name}/>
         <span class="wide-only">{@name}</span>
@@ -46,6 +46,13 @@ pub view Shell(children: view()) in Layout {
     </header>
     <main class="flow">children()</main>
   </div>
+}
+
+view Navigation() {
+  <nav>
+    <NavLink href="/" section=""><Icon name={icons.truck}/>"Plan"</NavLink>
+    <NavLink href="/household" section="household"><Icon name={icons.users}/>"Household"</NavLink>
+  </nav>
 }
 
 view NavLink(section: Str, children: view(), ...a) {

@@ -1,9 +1,13 @@
 // What someone sees until they're part of a move.
 import locale
+import ../../src/household
 import ../../src/moves
+import ./invitation_screen { Waiting }
 import ./layout { Field }
 
 pub view StartScreen() {
+  live awaited = Server.household.awaited()
+
   <title>"Start a move"</title>
   <h1>"Let's get you packing"</h1>
   <div class="columns">
@@ -14,5 +18,15 @@ pub view StartScreen() {
       <Field label="Moving day" name="moving_day" type="date" required/>
       <button class="primary">"Start the plan"</button>
     </form>
+    <div class="card stack">
+      <h2>"Is someone else?"</h2>
+      if @awaited is some(some(invitation)) {
+        <Waiting invitation={invitation}/>
+      } else {
+        <p class="muted">
+          "Ask them for the invitation link on their Household page, and open it."
+        </p>
+      }
+    </div>
   </div>
 }

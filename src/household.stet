@@ -1,0 +1,78 @@
+// Who is in a move. Its id is also its invitation: whoever has that can ask to be let in.
+import calls
+import server/backend { Tx, User }
+import server/private_rows { Private }
+import ./access
+import ./state { Move, Request, State }
+
+pub data Invitation { move_name: Text, organizer_name: Text }
+
+// Where a person stands with one move.
+pub type Standing = stranger | waiting | member | in_another_move
+
+pub data Newcomer { key id: Text, name: Text, email: Text }
+
+export query has_move(user: User, db: State) -> Bool { db.memberships.has(user.id) }
+
+export query invitation(user: User, db: State, move_id: Text) -> (Invitation, Standing) {
+  (access.invitation(db, move_id), access.standing(db, user, move_id))
+}
+
+// The move that the user is waiting to be let into.
+export query awaited(user: User, db: State) -> Invitation? {
+  access.invitation(db, (try db.requests.get(user.id)).owner)
+}
+
+export query newcomers(user: User, db: State) -> List<Newcomer> {
+  access.viewer_for(db, user)
+    .requests(db)
+    .map((id, request) => { Newcomer { id, name: db.name_of(id), email: request.email } })
+}
+
+// This replaces any request that the user has made to another move.
+export mutation ask_to_join(user: User, edit db: State, edit tx: Tx, move_id: Text) {
+  _ = access.invitation(db, move_id)
+  access.check_has_no_move(db, user)
+  email = tx.members.get(user.id)?.name else panic("a user has an account")
+  db.requests.put(user.id, Private(move_id, Request { email }))
+}
+
+export mutation stop_asking(user: User, edit db: State) { db.requests.remove(user.id) }
+
+export mutation let_in(user: User, edit db: State, person_id: Text) {
+  viewer = access.organizer_for(db, user, "let people in")
+  viewer.check_is_asking(db, person_id)
+  db.requests.remove(person_id)
+  db.memberships.insert(person_id, viewer.move_id())
+}
+
+export mutation turn_away(user: User, edit db: State, person_id: Text) {
+  access.organizer_for(db, user, "turn people away").check_is_asking(db, person_id)
+  db.requests.remove(person_id)
+}
+
+export mutation hand_over(user: User, edit db: State, person_id: Text) {
+  viewer = access.organizer_for(db, user, "choose a new organizer")
+  viewer.check_is_member(db, person_id)
+  db.moves.put(viewer.move_id(), viewer.own(Move { ..viewer.move, organizer_id: person_id }))
+}
+
+export mutation remove(user: User, edit db: State, edit tx: Tx, person_id: Text) {
+  viewer = access.organizer_for(db, user, "remove people")
+  viewer.check_is_member(db, person_id)
+  end_membership(edit db, edit tx, viewer.move, person_id)
+}
+
+export mutation leave(user: User, edit db: State, edit tx: Tx) {
+  viewer = access.viewer_for(db, user)
+  end_membership(edit db, edit tx, viewer.move, viewer.id)
+}
+
+fn end_membership(edit db: State, edit tx: Tx, move: Move, person_id: Str) {
+  if person_id == move.organizer_id {
+    fail calls.invalid("Make someone else the organizer before you leave.")
+  }
+
+  db.memberships.remove(person_id)
+  tx.withhold_stored_responses(person_id)
+}
