@@ -5,9 +5,16 @@ import time { Date }
 pub type Title = Text
   where not it.is_blank() and it.char_count() <= 60, "Enter a name of up to 60 characters."
 
+pub type Room = Text where it.char_count() <= 40, "Keep the room to 40 characters."
+
 pub data MoveDetails { name: Title, moving_day: Date }
 
+// `room` is where the box goes in the new home, and may be blank.
+pub data BoxDetails { name: Title, room: Room }
+
 pub data Person { key id: Text, name: Text }
+
+pub data Box { key id: Text, number: Int, details: BoxDetails }
 
 pub data Plan {
   move_id: Text,
@@ -17,4 +24,5 @@ pub data Plan {
   organizer: Person,
   is_organizer: Bool,
   people: List<Person>,
+  boxes: List<Box>,  // in order of number
 }

@@ -5,6 +5,10 @@
 
 :root {
   --radius: 10px;
+  --cardboard: light-dark(#ecd3ab, #4a3823);
+  --cardboard-edge: light-dark(#c9a068, #7a5c36);
+  --tape: light-dark(#b07d3ecc, #a67c45cc);
+  --marker: light-dark(#40290f, #f5e6cd);
   --font-heading: "Iowan Old Style", Charter, "Bitstream Charter", Georgia, serif;
 }
 
@@ -21,3 +25,8 @@ h1, h2, h3, p, li { overflow-wrap: anywhere }
 .sign-in-again > .row { order: -1 }
 .sign-in-again::backdrop { background: var(--background) }
 fieldset[name=code] { display: contents }
+
+/* Fields side by side, with their button. It stays level with them when one shows a message. */
+.field-row { display: flex; flex-flow: row wrap; align-items: start; gap: 0.75rem }
+.field-row > div { flex: 1 1 9rem }
+.field-row > button { margin-top: 1.7rem }

@@ -4,7 +4,7 @@ import calls
 import server/backend { User }
 import server/private_rows { Private, Reader }
 import ./household { Invitation, Standing }
-import ./state { Move, Request, State }
+import ./state { Box, Move, Request, State }
 
 // A member of a household. Only this module can make one, or use its reader, so an export can't
 // skip the check or look into another household.
@@ -38,6 +38,15 @@ pub fn Viewer.is_organizer(self) -> Bool { @move.organizer_id == @id }
 
 // Wraps a row as one of the viewer's household's, ready to be saved.
 pub fn Viewer.own<T>(self, take row: T) -> Private<T> { Private(@reader.owner, row) }
+
+fn Viewer.open_all<T: Copy + Owned>(self, rows: Map<Text, Private<T>>) -> Map<Text, T> {
+  var opened = Map<Text, T>()
+  for id, stored in rows {
+    if stored.read(@reader) is some(row) { opened[id] = row }
+  }
+
+  opened
+}
 
 // ## People
 
@@ -82,11 +91,16 @@ pub fn Viewer.check_is_member(self, db: State, person_id: Str) {
   }
 }
 
-fn Viewer.open_all<T: Copy + Owned>(self, rows: Map<Text, Private<T>>) -> Map<Text, T> {
-  var opened = Map<Text, T>()
-  for id, stored in rows {
-    if stored.read(@reader) is some(row) { opened[id] = row }
-  }
+// ## Boxes
 
-  opened
+pub fn Viewer.boxes(self, db: State) -> Map<Text, Box> {
+  @open_all(db.boxes.all_with_key(it => it.move, @move_id()).to_map())
+}
+
+pub fn Viewer.box_count(self, db: State) -> Int { db.boxes.count_by(it => it.move, @move_id()) }
+
+// Another household's box gets the same answer as one that doesn't exist.
+pub fn Viewer.box(self, db: State, id: Str) -> Box {
+  if db.boxes.get(id) is some(stored) and stored.read(@reader) is some(box) { return box }
+  fail calls.not_found("That box has been removed.")
 }

@@ -3,7 +3,7 @@ import server/scenarios { anonymous }
 import server/two_worlds
 import ../share/plan { MoveDetails }
 import ./account { joined }
-import ./family { asking_to_join, housemate, march, organizer, plan_of }
+import ./family { add_box, asking_to_join, housemate, march, organizer, plan_of }
 import ./household
 import ./main { play }
 import ./moves
@@ -44,6 +44,7 @@ test "an outsider can't tell when a household is moving" with scenarios {
 // What a member may use is listed after `except`, so that a route that's added later is refused
 // too.
 const only_for_organizers = """
+  /_calls/boxes/*
   /_calls/moves/* /_calls/household/* except /_calls/household/has_move /_calls/household/awaited
   /_calls/household/invitation /_calls/household/newcomers /_calls/household/stop_asking
   /_calls/household/leave /_calls/household/ask_to_join /_calls/moves/start
@@ -58,6 +59,7 @@ fn set_up_household(name: Str) -> Customer {
   guest.send(Server.household.leave())
   new_session = guest.post_call(Server.account.change_password("a-password", "another-password"))
   newcomer = asking_to_join(adult, "new-{name}")
+  _ = add_box(adult, "Empty box of {name}")
   removal = adult.new_call(Server.household.remove(plan_of(lodger).me.id))
   Customer {
     people: [adult, copy child, copy newcomer, guest.with_login(new_session)],

@@ -1,8 +1,9 @@
 // What the scenes share. Each begins on Monday, March 1, 2027.
 import time { Date }
 import server/scenarios { TestClient }
-import ../share/plan { MoveDetails, Plan }
+import ../share/plan { Box, BoxDetails, MoveDetails, Plan }
 import ./account { joined }
+import ./boxes
 import ./household
 import ./moves
 import ./overview
@@ -31,4 +32,13 @@ pub fn asking_to_join(host: TestClient, name: Str) -> TestClient {
   client = joined(name)
   client.send(Server.household.ask_to_join(plan_of(host).move_id))
   client
+}
+
+pub fn box_numbered(client: TestClient, number: Int) -> Box {
+  plan_of(client).boxes.first_where(box => box.number == number) else panic("there's no such box")
+}
+
+// Returns the new box's id.
+pub fn add_box(host: TestClient, name: Str, room: Str = "") -> Text {
+  box_numbered(host, host.send(Server.boxes.add(BoxDetails { name, room }))).id
 }

@@ -1,6 +1,6 @@
 // The one query that a household's screens are drawn from.
 import server/backend { Now, User }
-import ../share/plan { MoveDetails, Person, Plan }
+import ../share/plan { Box, BoxDetails, MoveDetails, Person, Plan }
 import ./access
 import ./state { State }
 
@@ -14,7 +14,12 @@ export query current(user: User, db: State, now: Now) -> Plan {
     organizer: person(db, viewer.move.organizer_id),
     is_organizer: viewer.is_organizer(),
     people: viewer.member_ids(db).map(id => person(db, id)).sorted_by(it => it.name),
+    boxes: viewer.boxes(db).map((id, saved) => shown_box(id, saved)).sorted_by(box => box.number),
   }
 }
 
 fn person(db: State, id: Str) -> Person { Person { id, name: db.name_of(id) } }
+
+fn shown_box(id: Str, saved: state.Box) -> Box {
+  Box { id, number: saved.number, details: BoxDetails { name: saved.name, room: saved.room } }
+}

@@ -3,6 +3,7 @@ import server/backend
 import server/http
 import ./account
 import ./account_mail
+import ./boxes
 import ./household
 import ./moves
 import ./overview
@@ -19,6 +20,7 @@ pub fn config() -> http.Config {
 // A file's add_routes serves its queries and mutations.
 pub fn add(edit router: backend.Router) {
   account.add_routes(edit router)
+  boxes.add_routes(edit router)
   household.add_routes(edit router)
   moves.add_routes(edit router)
   overview.add_routes(edit router)

@@ -9,7 +9,7 @@ pub State is saved_state.Stored {
 
   fn rules(before: State, after: State, edit tx: saved_state.Tx) {
     // A new table won't compile until it's listed here.
-    State { names, moves: _, memberships: _, requests: _ } = after
+    State { names, moves: _, boxes: _, memberships: _, requests: _ } = after
     user_id = copy tx.user_id
 
     own_name = names.all_changes(before.names, (id, _, _) => id == user_id)
@@ -32,6 +32,12 @@ pub State is saved_state.Stored {
       organizer_lets_people_in(before, after, user_id),
     )
     proved require kept_household
+
+    kept_boxes = tx.keeps_rule(
+      "only the organizer adds, renames or removes a box",
+      organizer_lists_boxes(before, after, user_id),
+    )
+    proved require kept_boxes
   }
 }
 
@@ -70,4 +76,17 @@ fn organizer_lets_people_in(before: State, after: State, user_id: Str) -> Bool {
     is_willing = person_id == user_id or before.requests.get(person_id)?.owner == joined
     is_willing and after.is_organizer(user_id, joined)
   })
+}
+
+fn organizer_lists_boxes(before: State, after: State, user_id: Str) -> Bool {
+  after.boxes.all_changes(before.boxes, (_, was, now) => match (was, now) {
+    (some(old_box), some(new_box)) => has_same_label(opened(old_box), opened(new_box))
+      or before.is_organizer(user_id, old_box.owner)
+    (some(box), none) | (none, some(box)) => before.is_organizer(user_id, box.owner)
+    (none, none) => true
+  })
+}
+
+fn has_same_label(a: Box, b: Box) -> Bool {
+  a.number == b.number and a.name == b.name and a.room == b.room
 }

@@ -7,16 +7,30 @@ import server/members
 import server/private_rows { Private }
 import server/saved_state
 import server/store
-import ../share/plan { Title }
+import ../share/plan { Room, Title }
 
 pub type UserName = Text
   where not it.is_blank() and it.char_count() <= 40, "Enter a name of up to 40 characters."
 
-pub data Move { name: Title, moving_day: Date, time_zone: Text, organizer_id: Text }
+pub data Move {
+  name: Title,
+  moving_day: Date,
+  time_zone: Text,
+  organizer_id: Text,
+  last_box_number: Int = 0,  // A number may be written on a real box, so none is used twice.
+}
 
 pub fn Move.today(self, now: Moment) -> Date {
   // The zone was known when it was saved, but a later copy of the database might drop it.
   tzdata.load(@time_zone)?.to_local(now).date else time.date(now)
+}
+
+pub data Box { number: Int, name: Title, room: Room }
+
+pub data BoxIndexes { move: store.Index<Text> }
+
+pub BoxIndexes is store.Indexes<Text, Private<Box>> {
+  fn add_keys(edit self, _id: Text, box: Private<Box>) { @move.add(box.owner) }
 }
 
 // Someone's request to be let in. The address tells the organizer who it really is.
@@ -38,6 +52,7 @@ pub MembershipIndexes is store.Indexes<Text, Text> {
 pub type State {
   pub names: store.Table<Text, UserName> = store.Table(),  // by user id
   pub moves: store.Table<Text, Private<Move>> = store.Table(),
+  pub boxes: store.Table<Text, Private<Box>, store.InMemory, BoxIndexes> = store.Table(),
 
   // The id of each person's move, by user id.
   pub memberships: store.Table<Text, Text, store.InMemory, MembershipIndexes> = store.Table(),

@@ -2,19 +2,28 @@
 // one were weakened.
 import ./family { march }
 
-// Ann organizes the move "ours", which Bo and Cy are in. Mal organizes "theirs".
+// Ann organizes the move "ours", which Bo and Cy are in and Di has asked to join. Mal organizes
+// "theirs".
 fn sample_state() -> State {
   var db = State {}
   put_move(edit db, "ours", "ann")
   put_move(edit db, "theirs", "mal")
   for id in ["ann", "bo", "cy"] { db.memberships.put(id, "ours") }
   db.memberships.put("mal", "theirs")
+  db.requests.put("di", Private("ours", Request { email: "di@example.com" }))
+  put_box(edit db, "open", books)
   db
 }
 
 fn put_move(edit db: State, id: Str, organizer_id: Str, day: Int = 20) {
   move = Move { name: "A move", moving_day: march(day), time_zone: "UTC", organizer_id }
   db.moves.put(id, Private(id, move))
+}
+
+const books = Box { number: 1, name: "Books", room: "" }
+
+fn put_box(edit db: State, id: Str, box: Box, move_id: Str = "ours") {
+  db.boxes.put(id, Private(move_id, box))
 }
 
 // Returns the name of the first rule that `user_id` would break by making this edit on March 10.
@@ -38,4 +47,32 @@ test "only its organizer changes a move" {
   expect broken_by("bo", db => put_move(edit db, "ours", "bo")) == rule
   expect broken_by("bo", db => db.moves.remove("ours")) == rule
   expect broken_by("di", db => put_move(edit db, "new", "bo")) == rule
+}
+
+test "nobody asks to join in someone else's name" {
+  rule = "nobody asks to join in someone else's name"
+  request = Private("ours", Request { email: "ed@example.com" })
+  expect broken_by("ed", db => db.requests.put("ed", request)) is none
+  expect broken_by("ann", db => db.requests.put("ed", request)) == rule
+  expect broken_by(each("di", "ann"), db => db.requests.remove("di")) is none
+  expect broken_by(each("bo", "mal"), db => db.requests.remove("di")) == rule
+}
+
+test "the organizer lets in those who ask, and only they or the organizer can end that" {
+  rule = "the organizer lets in those who ask, and only they or the organizer can end that"
+  expect broken_by("ann", db => db.memberships.put("di", "ours")) is none
+  expect broken_by(each("di", "bo", "mal"), db => db.memberships.put("di", "ours")) == rule
+  expect broken_by("mal", db => db.memberships.put(each("di", "bo", "ed"), "theirs")) == rule
+  expect broken_by(each("ann", "bo"), db => db.memberships.remove("bo")) is none
+  expect broken_by(each("cy", "mal"), db => db.memberships.remove("bo")) == rule
+}
+
+test "only the organizer adds, renames or removes a box" {
+  rule = "only the organizer adds, renames or removes a box"
+  changed =
+    each(Box { ..books, name: "Toys" }, Box { ..books, room: "Den" }, Box { ..books, number: 9 })
+  id = each("open", "new")
+  expect broken_by("ann", db => put_box(edit db, id, changed)) is none
+  expect broken_by("bo", db => put_box(edit db, id, changed)) == rule
+  expect broken_by("bo", db => db.boxes.remove("open")) == rule
 }

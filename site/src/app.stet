@@ -2,6 +2,8 @@
 import calls { CallError }
 import site
 import ./account_screen
+import ./box_screen
+import ./boxes_screen
 import ./household_screen
 import ./invitation_screen
 import ./layout { Layout }

@@ -51,6 +51,7 @@ pub view Shell(children: view()) in Layout {
 view Navigation() {
   <nav>
     <NavLink href="/" section=""><Icon name={icons.truck}/>"Plan"</NavLink>
+    <NavLink href="/boxes" section="boxes"><Icon name={icons.boxes}/>"Boxes"</NavLink>
     <NavLink href="/household" section="household"><Icon name={icons.users}/>"Household"</NavLink>
   </nav>
 }

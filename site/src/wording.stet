@@ -1,7 +1,8 @@
-// How the page writes days.
+// How the page writes days and boxes.
 import locale
 import time { Date }
 import ../../share/days { days_between }
+import ../../share/plan { Box }
 
 // As in "Sat, Mar 20". Any other year than this one is spelled out, so that a slip in it shows.
 pub fn day_text(day: Date, today: Date) -> Text {
@@ -21,3 +22,6 @@ pub fn how_soon(day: Date, today: Date) -> Text {
     count => "{count_days(-count)} ago"
   }
 }
+
+// As in "Box 3 · Pots and pans".
+pub fn box_title(box: Box) -> Text { "Box {box.number} · {box.details.name}" }

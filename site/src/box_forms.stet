@@ -1,0 +1,54 @@
+// The organizer's forms, which add a box and rename one.
+import editing { Draft }
+import widgets/dialog
+import widgets/toasts
+import ../../share/plan { Box }
+import ../../src/boxes
+import ./layout { Field }
+
+// The form stays ready for the next box, since people list many in a row.
+pub view NewBoxForm() {
+  <form
+    class="field-row"
+    on.submit={
+      number = await Server.boxes.add(form)
+      toasts.show("Added. Write a big {number} on it.")
+      form.reset()
+      Window.focus("box-name")
+    }
+  >
+    <Field
+      label="New box"
+      id="box-name"
+      name="name"
+      placeholder="Pots and pans"
+      required
+      autocomplete="off"
+    />
+    <Field label="Room it goes to" name="room" placeholder="Kitchen"/>
+    <button class="primary">"Add box"</button>
+  </form>
+}
+
+pub view RenameBoxDialog(box: Box, on.close) {
+  var draft = Draft.of(box.details)
+
+  <dialog.Dialog aria-label="Rename the box" on.close={on.close()}>
+    <form
+      edits={edit @draft}
+      key={box.id}
+      on.submit={
+        await Server.boxes.rename(box.id, form)
+        on.close()
+      }
+    >
+      <h2>"Box {box.number}"</h2>
+      <Field label="Name" value={edit @draft.name} required/>
+      <Field label="Room it goes to" value={edit @draft.room}/>
+      <footer>
+        <button type="button" on.click={on.close()}>"Cancel"</button>
+        <button class="primary">"Save"</button>
+      </footer>
+    </form>
+  </dialog.Dialog>
+}

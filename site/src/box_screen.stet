@@ -1,0 +1,55 @@
+// One box, and what's in it. Its address has the number that's written on the real box.
+import icons { Icon }
+import router
+import widgets/dialog
+import widgets/menus
+import ../../share/plan { Box, Plan }
+import ../../src/boxes
+import ../../src/overview
+import ./box_forms { RenameBoxDialog }
+import ./layout { Shell }
+import ./wording { box_title }
+
+view BoxScreen(number: Int) at "/boxes/{number}" in Shell {
+  live plan = await Server.overview.current()
+
+  if @plan.boxes.first_where(it => it.number == number) is some(box) {
+    <title>{box_title(box)}</title>
+    <BoxHeader box={box} plan={@plan}/>
+  } else {
+    <div class="stack centered">
+      <h1>"There's no box {number} in this move."</h1>
+      <a href="/boxes">"See all the boxes"</a>
+    </div>
+  }
+}
+
+view BoxHeader(box: Box, plan: Plan) {
+  <header>
+    <hgroup>
+      <h1>{box_title(box)}</h1>
+      if not box.details.room.is_blank() { <p>"Goes to: {box.details.room}"</p> }
+    </hgroup>
+    if plan.is_organizer { <BoxMenu box={box}/> }
+  </header>
+}
+
+view BoxMenu(box: Box) {
+  var is_renaming = false
+
+  fn remove() {
+    if await dialog.confirm("Remove box {box.number}?", accept: "Remove", is_destructive: true) {
+      await Server.boxes.remove(box.id)
+      router.replace("/boxes")
+    }
+  }
+
+  <menus.Menu class="icon" aria-label="More for this box">
+    view label() { <Icon name={icons.ellipsis}/> }
+    <menus.MenuItem on.click={@is_renaming = true}>"Rename box"</menus.MenuItem>
+    <menus.MenuItem on.click={await remove()}>"Remove box"</menus.MenuItem>
+  </menus.Menu>
+  if @is_renaming {
+    <RenameBoxDialog box={box} on.close={@is_renaming = false}/>
+  }
+}

@@ -1,0 +1,37 @@
+// All the boxes, each drawn as cardboard with a label on it.
+import ../../share/plan { Box }
+import ../../src/overview
+import ./box_forms { NewBoxForm }
+import ./layout { Shell }
+
+view BoxesScreen() at "/boxes" in Shell {
+  live plan = await Server.overview.current()
+
+  <title>"Boxes"</title>
+  <header><h1>"Boxes"</h1></header>
+  if @plan.is_organizer { <NewBoxForm/> }
+  if @plan.boxes.is_empty() {
+    <p class="empty">
+      if @plan.is_organizer {
+        "List your first box, and everyone can start adding things to it."
+      } else {
+        "{@plan.organizer.name} hasn't listed any boxes yet."
+      }
+    </p>
+  }
+  <ul class="cartons">
+    for box in @plan.boxes { <li><Carton box={box}/></li> }
+  </ul>
+}
+
+view Carton(box: Box) {
+  <a class="carton" href="/boxes/{box.number}">
+    <div class="side">
+      <span class="numeral">"{box.number}"</span>
+      <span class="room">{box.details.room}</span>
+    </div>
+    <div class="sticker">
+      <h2>{box.details.name}</h2>
+    </div>
+  </a>
+}
