@@ -14,7 +14,24 @@ pub data BoxDetails { name: Title, room: Room }
 
 pub data Person { key id: Text, name: Text }
 
-pub data Box { key id: Text, number: Int, details: BoxDetails }
+pub data Dates { last_needed: Date, first_wanted: Date }
+
+// These suit a toothbrush. They're where someone's dates for a thing start, since they're safe.
+pub fn Dates.without_a_break(moving_day: Date) -> Dates {
+  Dates { last_needed: moving_day, first_wanted: moving_day }
+}
+
+// One person's dates for one thing.
+pub data Need { person: Person, dates: Dates }
+
+pub data Thing { key id: Text, name: Title, needs: List<Need>, may_change: Bool, may_remove: Bool }
+  where needs.size > 0
+
+pub fn Thing.dates_of(self, person: Person) -> Dates? {
+  @needs.first_where(need => need.person.id == person.id)?.dates
+}
+
+pub data Box { key id: Text, number: Int, details: BoxDetails, things: List<Thing> }
 
 pub data Plan {
   move_id: Text,

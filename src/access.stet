@@ -4,7 +4,7 @@ import calls
 import server/backend { User }
 import server/private_rows { Private, Reader }
 import ./household { Invitation, Standing }
-import ./state { Box, Move, Request, State }
+import ./state { Box, Move, Request, State, Thing }
 
 // A member of a household. Only this module can make one, or use its reader, so an export can't
 // skip the check or look into another household.
@@ -103,4 +103,44 @@ pub fn Viewer.box_count(self, db: State) -> Int { db.boxes.count_by(it => it.mov
 pub fn Viewer.box(self, db: State, id: Str) -> Box {
   if db.boxes.get(id) is some(stored) and stored.read(@reader) is some(box) { return box }
   fail calls.not_found("That box has been removed.")
+}
+
+// ## Things
+
+pub fn Viewer.things_in(self, db: State, box_id: Str) -> Map<Text, Thing> {
+  @open_all(db.things.all_with_key(it => it.box, box_id).to_map())
+}
+
+pub fn Viewer.thing_count(self, db: State) -> Int { db.things.count_by(it => it.move, @move_id()) }
+
+// Anyone in the household may read a thing, and put their own dates on it.
+pub fn Viewer.thing(self, db: State, id: Str) -> Thing {
+  if db.things.get(id) is some(stored) and stored.read(@reader) is some(thing) { return thing }
+  fail calls.not_found("That thing has been removed.")
+}
+
+// This is about renaming it and moving it.
+pub fn Viewer.may_change(self, thing: Thing) -> Bool { @is_organizer() or thing.needs.has(@id) }
+
+// Removing a thing removes its dates, so even the organizer can't remove someone else's.
+pub fn Viewer.may_remove(self, thing: Thing) -> Bool {
+  thing.needs.all((person_id, _) => person_id == @id)
+}
+
+pub fn Viewer.thing_to_change(self, db: State, id: Str) -> Thing {
+  thing = @thing(db, id)
+  if not @may_change(thing) {
+    fail calls.forbidden("Only the organizer, or someone who needs it, can rename or move that.")
+  }
+
+  thing
+}
+
+pub fn Viewer.thing_to_remove(self, db: State, id: Str) -> Thing {
+  thing = @thing(db, id)
+  if not @may_remove(thing) {
+    fail calls.forbidden("Someone else has dates on that, so you can't remove it.")
+  }
+
+  thing
 }

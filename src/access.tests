@@ -3,7 +3,10 @@ import server/scenarios { anonymous }
 import server/two_worlds
 import ../share/plan { MoveDetails }
 import ./account { joined }
-import ./family { add_box, asking_to_join, housemate, march, organizer, plan_of }
+import ./family {
+  add_box, add_thing, adding, asking_to_join, dates, set_dates, housemate, march, organizer,
+  plan_of,
+}
 import ./household
 import ./main { play }
 import ./moves
@@ -41,6 +44,19 @@ test "an outsider can't tell when a household is moving" with scenarios {
   })
 }
 
+test "someone who is waiting to be let in can't tell what's in the boxes" with scenarios {
+  set_time_limit(5m)
+  two_worlds.run(play, worlds => {
+    ann = organizer("Ann")
+    (box_id, newcomer) = (add_box(ann, "Valuables"), asking_to_join(ann, "Mal"))
+    _ = worlds.secretly(
+      owner: ann,
+      outsiders: [newcomer, anonymous()],
+      () => ann.post_call(adding(box_id, "Pearls", dates(5, 25))),
+    )
+  })
+}
+
 // What a member may use is listed after `except`, so that a route that's added later is refused
 // too.
 const only_for_organizers = """
@@ -60,6 +76,10 @@ fn set_up_household(name: Str) -> Customer {
   new_session = guest.post_call(Server.account.change_password("a-password", "another-password"))
   newcomer = asking_to_join(adult, "new-{name}")
   _ = add_box(adult, "Empty box of {name}")
+  box_id = add_box(adult, "Box of {name}")
+  _ = add_thing(adult, box_id, "Lamp of {name}", dates(1, 22))
+  _ = add_thing(lodger, box_id, "Kettle of {name}", dates(1, 21))
+  set_dates(adult, "Kettle of {name}", dates(1, 20))
   removal = adult.new_call(Server.household.remove(plan_of(lodger).me.id))
   Customer {
     people: [adult, copy child, copy newcomer, guest.with_login(new_session)],

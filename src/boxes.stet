@@ -35,6 +35,10 @@ export mutation rename(
 
 export mutation remove(user: User, edit db: State, id: Text) {
   viewer = access.organizer_for(db, user, "remove boxes")
-  _ = viewer.box(db, id)
+  box = viewer.box(db, id)
+  if db.things.count_by(it => it.box, id) > 0 {
+    fail calls.invalid("Box {box.number} has things in it. Move them to another box first.")
+  }
+
   db.boxes.remove(id)
 }

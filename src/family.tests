@@ -1,12 +1,15 @@
 // What the scenes share. Each begins on Monday, March 1, 2027.
+import calls { Edit, ExportCall, Seen }
 import time { Date }
 import server/scenarios { TestClient }
-import ../share/plan { Box, BoxDetails, MoveDetails, Plan }
+import ../share/plan { Box, BoxDetails, Dates, MoveDetails, Plan, Thing }
 import ./account { joined }
 import ./boxes
 import ./household
 import ./moves
+import ./needs
 import ./overview
+import ./things { NewThing }
 
 pub fn march(day: Int) -> Date { Date.of(2027, 3, day) else panic("March has no such day") }
 
@@ -41,4 +44,37 @@ pub fn box_numbered(client: TestClient, number: Int) -> Box {
 // Returns the new box's id.
 pub fn add_box(host: TestClient, name: Str, room: Str = "") -> Text {
   box_numbered(host, host.send(Server.boxes.add(BoxDetails { name, room }))).id
+}
+
+// Both are days of March.
+pub fn dates(last_needed: Int, first_wanted: Int) -> Dates {
+  Dates { last_needed: march(last_needed), first_wanted: march(first_wanted) }
+}
+
+pub fn thing_named(client: TestClient, name: Str) -> Thing {
+  everything = plan_of(client).boxes.flat_map(box => box.things)
+  everything.first_where(thing => thing.name == name) else panic("there's no such thing")
+}
+
+pub fn adding(box_id: Str, name: Str, wanted: Dates) -> ExportCall<()> {
+  Server.things.add(box_id, Seen.of(march(20)), NewThing { name, dates: wanted })
+}
+
+// Returns the new thing's id.
+pub fn add_thing(client: TestClient, box_id: Str, name: Str, wanted: Dates) -> Text {
+  client.send(adding(box_id, name, wanted))
+  thing_named(client, name).id
+}
+
+// Saves someone's dates as a page that's up to date would.
+pub fn set_dates(client: TestClient, name: Str, wanted: Dates) {
+  (shown, thing) = (plan_of(client), thing_named(client, name))
+  moving_day = shown.move.moving_day
+  saved = thing.dates_of(shown.me) else Dates.without_a_break(moving_day)
+  _ = client.send(Server.needs.set(thing.id, Seen.of(moving_day), Edit.of(saved, wanted)))
+}
+
+// Everyone's dates for a thing, in the order of their names.
+pub fn dates_on(client: TestClient, name: Str) -> List<Dates> {
+  thing_named(client, name).needs.map(need => need.dates)
 }

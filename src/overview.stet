@@ -1,11 +1,12 @@
 // The one query that a household's screens are drawn from.
 import server/backend { Now, User }
-import ../share/plan { Box, BoxDetails, MoveDetails, Person, Plan }
-import ./access
+import ../share/plan { Box, BoxDetails, MoveDetails, Need, Person, Plan, Thing }
+import ./access { Viewer }
 import ./state { State }
 
 export query current(user: User, db: State, now: Now) -> Plan {
   viewer = access.viewer_for(db, user)
+  boxes = viewer.boxes(db).map((id, saved) => shown_box(db, viewer, id, saved))
   Plan {
     move_id: viewer.move_id(),
     move: MoveDetails { name: viewer.move.name, moving_day: viewer.move.moving_day },
@@ -14,12 +15,32 @@ export query current(user: User, db: State, now: Now) -> Plan {
     organizer: person(db, viewer.move.organizer_id),
     is_organizer: viewer.is_organizer(),
     people: viewer.member_ids(db).map(id => person(db, id)).sorted_by(it => it.name),
-    boxes: viewer.boxes(db).map((id, saved) => shown_box(id, saved)).sorted_by(box => box.number),
+    boxes: boxes.sorted_by(box => box.number),
   }
 }
 
 fn person(db: State, id: Str) -> Person { Person { id, name: db.name_of(id) } }
 
-fn shown_box(id: Str, saved: state.Box) -> Box {
-  Box { id, number: saved.number, details: BoxDetails { name: saved.name, room: saved.room } }
+fn shown_box(db: State, viewer: Viewer, id: Str, saved: state.Box) -> Box {
+  Box {
+    id,
+    number: saved.number,
+    details: BoxDetails { name: saved.name, room: saved.room },
+    things: viewer.things_in(db, id).map((key, thing) => shown_thing(db, viewer, key, thing)),
+  }
+}
+
+fn shown_thing(db: State, viewer: Viewer, id: Str, saved: state.Thing) -> Thing {
+  needs = saved.needs.map((person_id, need) => Need {
+    person: person(db, person_id),
+    dates: need.dates(),
+  })
+
+  Thing {
+    id,
+    name: saved.name,
+    needs: needs.sorted_by(need => need.person.name),
+    may_change: viewer.may_change(saved),
+    may_remove: viewer.may_remove(saved),
+  }
 }

@@ -6,9 +6,11 @@ import ./account_mail
 import ./boxes
 import ./household
 import ./moves
+import ./needs
 import ./overview
 import ./reset
 import ./state { database }
+import ./things
 
 // To keep one user from filling the server, add `calls_per_tenant` (`stet doc OVERLOAD`).
 pub fn config() -> http.Config {
@@ -23,8 +25,10 @@ pub fn add(edit router: backend.Router) {
   boxes.add_routes(edit router)
   household.add_routes(edit router)
   moves.add_routes(edit router)
+  needs.add_routes(edit router)
   overview.add_routes(edit router)
   reset.add_routes(edit router)
+  things.add_routes(edit router)
   backend.add_sign_out(edit router, database)
   router.background(() => account_mail.send_codes(database))
   router.background(() => account_mail.send_links(database))

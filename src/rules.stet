@@ -9,7 +9,7 @@ pub State is saved_state.Stored {
 
   fn rules(before: State, after: State, edit tx: saved_state.Tx) {
     // A new table won't compile until it's listed here.
-    State { names, moves: _, boxes: _, memberships: _, requests: _ } = after
+    State { names, moves: _, boxes: _, things: _, memberships: _, requests: _ } = after
     user_id = copy tx.user_id
 
     own_name = names.all_changes(before.names, (id, _, _) => id == user_id)
@@ -38,6 +38,31 @@ pub State is saved_state.Stored {
       organizer_lists_boxes(before, after, user_id),
     )
     proved require kept_boxes
+
+    kept_outsiders = tx.keeps_rule(
+      "only its household changes a box or a thing",
+      after.boxes.all_changes(
+        before.boxes,
+        (_, was, now) => before.stays_at_home(user_id, was, now),
+      )
+        and after.things.all_changes(
+          before.things,
+          (_, was, now) => before.stays_at_home(user_id, was, now),
+        ),
+    )
+    proved require kept_outsiders
+
+    kept_dates = tx.keeps_rule(
+      "nobody changes another person's dates",
+      others_dates_stay(before, after, user_id),
+    )
+    proved require kept_dates
+
+    kept_places = tx.keeps_rule(
+      "every thing is in one of its household's boxes",
+      things_have_boxes(before, after),
+    )
+    proved require kept_places
   }
 }
 
@@ -89,4 +114,40 @@ fn organizer_lists_boxes(before: State, after: State, user_id: Str) -> Bool {
 
 fn has_same_label(a: Box, b: Box) -> Bool {
   a.number == b.number and a.name == b.name and a.room == b.room
+}
+
+// Returns whether a row is the user's household's, both before and after it's changed.
+fn State.stays_at_home<T>(self, user_id: Str, was: Private<T>?, now: Private<T>?) -> Bool {
+  home = @memberships.get(user_id) else return false
+  (was is none or was?.owner == home) and (now is none or now?.owner == home)
+}
+
+fn others_dates_stay(before: State, after: State, user_id: Str) -> Bool {
+  after.things.all_changes(before.things, (_, was, now) => {
+    // The first half rules out a change or a removal, and the second an addition.
+    others_dates_are_in(was, now, user_id) and others_dates_are_in(now, was, user_id)
+  })
+}
+
+// Returns whether all the dates on `source`, apart from the user's, are on `target` too.
+fn others_dates_are_in(source: Private<Thing>?, target: Private<Thing>?, user_id: Str) -> Bool {
+  thing = source else return true
+  opened(thing).needs.all((person_id, need) => {
+    person_id == user_id or (target is some(other) and opened(other).needs.get(person_id) == need)
+  })
+}
+
+fn things_have_boxes(before: State, after: State) -> Bool {
+  State { boxes, things, .. } = after
+  is_in_a_box = things.all_new_values(
+    before.things,
+    thing => (thing.owner, opened(thing).box_id),
+    ((move_id, box_id)) => boxes.get(box_id)?.owner == move_id,
+  )
+
+  only_empty_boxes_go = boxes.all_changes(before.boxes, (id, _, now) => {
+    now is not none or things.count_by(it => it.box, id) == 0
+  })
+
+  is_in_a_box and only_empty_boxes_go
 }

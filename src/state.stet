@@ -7,7 +7,7 @@ import server/members
 import server/private_rows { Private }
 import server/saved_state
 import server/store
-import ../share/plan { Room, Title }
+import ../share/plan { Dates, Room, Title }
 
 pub type UserName = Text
   where not it.is_blank() and it.char_count() <= 40, "Enter a name of up to 40 characters."
@@ -33,6 +33,26 @@ pub BoxIndexes is store.Indexes<Text, Private<Box>> {
   fn add_keys(edit self, _id: Text, box: Private<Box>) { @move.add(box.owner) }
 }
 
+// One person's dates for one thing, and the moving day that they chose them for.
+pub data Need { last_needed: Date, first_wanted: Date, moving_day: Date }
+  where last_needed <= moving_day and moving_day <= first_wanted
+
+pub fn Need.dates(self) -> Dates {
+  Dates { last_needed: @last_needed, first_wanted: @first_wanted }
+}
+
+// Its needs are by user id.
+pub data Thing { name: Title, box_id: Text, needs: Map<Text, Need> } where needs.size > 0
+
+pub data ThingIndexes { move: store.Index<Text>, box: store.Index<Text> }
+
+pub ThingIndexes is store.Indexes<Text, Private<Thing>> {
+  fn add_keys(edit self, _id: Text, thing: Private<Thing>) {
+    @move.add(thing.owner)
+    @box.add(thing.read_for_index(@box).box_id)
+  }
+}
+
 // Someone's request to be let in. The address tells the organizer who it really is.
 pub data Request { email: Text }
 
@@ -53,6 +73,7 @@ pub type State {
   pub names: store.Table<Text, UserName> = store.Table(),  // by user id
   pub moves: store.Table<Text, Private<Move>> = store.Table(),
   pub boxes: store.Table<Text, Private<Box>, store.InMemory, BoxIndexes> = store.Table(),
+  pub things: store.Table<Text, Private<Thing>, store.InMemory, ThingIndexes> = store.Table(),
 
   // The id of each person's move, by user id.
   pub memberships: store.Table<Text, Text, store.InMemory, MembershipIndexes> = store.Table(),

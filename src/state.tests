@@ -12,6 +12,8 @@ fn sample_state() -> State {
   db.memberships.put("mal", "theirs")
   db.requests.put("di", Private("ours", Request { email: "di@example.com" }))
   put_box(edit db, "open", books)
+  put_box(edit db, "empty", books)
+  put_thing(edit db, "kettle", "open", [("bo", 10), ("cy", 11)])
   db
 }
 
@@ -24,6 +26,18 @@ const books = Box { number: 1, name: "Books", room: "" }
 
 fn put_box(edit db: State, id: Str, box: Box, move_id: Str = "ours") {
   db.boxes.put(id, Private(move_id, box))
+}
+
+// Each need is a person, and the last day of March that they need it.
+fn put_thing(edit db: State, id: Str, box_id: Str, last_days: [(Str, Int)], move_id: Str = "ours") {
+  needs = Map.of(last_days, ((person_id, day)) => {
+    (
+      Text(person_id),
+      Need { last_needed: march(day), first_wanted: march(21), moving_day: march(20) },
+    )
+  })
+
+  db.things.put(id, Private(move_id, Thing { name: "A thing", box_id, needs }))
 }
 
 // Returns the name of the first rule that `user_id` would break by making this edit on March 10.
@@ -74,5 +88,37 @@ test "only the organizer adds, renames or removes a box" {
   id = each("open", "new")
   expect broken_by("ann", db => put_box(edit db, id, changed)) is none
   expect broken_by("bo", db => put_box(edit db, id, changed)) == rule
-  expect broken_by("bo", db => db.boxes.remove("open")) == rule
+  expect broken_by("bo", db => db.boxes.remove("empty")) == rule
+}
+
+test "only its household changes a box or a thing" {
+  rule = "only its household changes a box or a thing"
+  outsider = each("di", "mal", "")
+  expect broken_by("bo", db => put_thing(edit db, "new", "open", [("bo", 5)])) is none
+  expect broken_by(outsider, db => put_thing(edit db, "new", "open", [(outsider, 5)])) == rule
+  expect broken_by(each("ann", "mal"), db => put_box(edit db, "empty", books, move_id: "theirs"))
+    == rule
+}
+
+test "nobody changes another person's dates" {
+  rule = "nobody changes another person's dates"
+  expect broken_by("bo", db => put_thing(edit db, "kettle", "open", [("bo", 3), ("cy", 11)]))
+    is none
+  expect broken_by("bo", db => put_thing(edit db, "kettle", "open", [("cy", 11)])) is none
+
+  other = each("ann", "cy")
+  expect broken_by(other, db => put_thing(edit db, "kettle", "open", [("bo", 3), ("cy", 11)]))
+    == rule
+  expect broken_by(other, db => put_thing(edit db, "kettle", "open", [("cy", 11)])) == rule
+  expect broken_by(other, db => put_thing(edit db, "new", "open", [("bo", 3)])) == rule
+  expect broken_by(other, db => db.things.remove("kettle")) == rule
+}
+
+test "every thing is in one of its household's boxes" {
+  rule = "every thing is in one of its household's boxes"
+  expect broken_by("ann", db => db.boxes.remove("empty")) is none
+  expect broken_by("ann", db => db.boxes.remove("open")) == rule
+  expect broken_by("bo", db => put_thing(edit db, "new", "missing", [("bo", 3)])) == rule
+  expect broken_by("mal", db => put_thing(edit db, "new", "open", [("mal", 3)], move_id: "theirs"))
+    == rule
 }

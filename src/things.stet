@@ -1,0 +1,53 @@
+// The things in the boxes. needs.stet has each person's dates for them.
+import calls { Edit, Seen }
+import time { Date }
+import server/backend { Tx, User }
+import ../share/plan { Dates, Title }
+import ./access
+import ./needs
+import ./state { Need, State, Thing }
+
+const max_things = 3_000
+
+pub data NewThing { name: Title, dates: Dates }
+
+export mutation add(
+  user: User,
+  edit db: State,
+  edit tx: Tx,
+  box_id: Text,
+  moving_day: Seen<Date>,
+  new_thing: NewThing,
+) {
+  viewer = access.viewer_for(db, user)
+  _ = viewer.box(db, box_id)
+  if viewer.thing_count(db) >= max_things {
+    fail calls.invalid("A move can have up to {max_things.with_commas()} things.")
+  }
+
+  var first_needs = Map<Text, Need>()
+  first_needs[viewer.id] = needs.checked(viewer.move, moving_day, new_thing.dates)
+  thing = Thing { name: new_thing.name, box_id, needs: first_needs }
+  db.things.insert(tx.new_id(), viewer.own(thing))
+}
+
+export mutation rename(user: User, edit db: State, id: Text, change: Edit<Title>) -> Title {
+  viewer = access.viewer_for(db, user)
+  thing = viewer.thing_to_change(db, id)
+  name = change.over(thing.name)
+  db.things.put(id, viewer.own(Thing { ..thing, name }))
+  name
+}
+
+export mutation move(user: User, edit db: State, id: Text, box_id: Text) {
+  viewer = access.viewer_for(db, user)
+  thing = viewer.thing_to_change(db, id)
+  _ = viewer.box(db, box_id)
+  db.things.put(id, viewer.own(Thing { ..thing, box_id }))
+}
+
+export mutation remove(user: User, edit db: State, id: Text) {
+  viewer = access.viewer_for(db, user)
+  _ = viewer.thing_to_remove(db, id)
+  db.things.remove(id)
+}
