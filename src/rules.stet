@@ -123,18 +123,18 @@ fn State.stays_at_home<T>(self, user_id: Str, was: Private<T>?, now: Private<T>?
 }
 
 fn others_dates_stay(before: State, after: State, user_id: Str) -> Bool {
-  after.things.all_changes(before.things, (_, was, now) => {
-    // The first half rules out a change or a removal, and the second an addition.
-    others_dates_are_in(was, now, user_id) and others_dates_are_in(now, was, user_id)
+  after.things.all_changes(before.things, (_, was, now) => match (was, now) {
+    (some(old_thing), some(new_thing)) =>
+      differ_only_for(user_id, opened(old_thing).needs, opened(new_thing).needs)
+    (some(thing), none) | (none, some(thing)) =>
+      opened(thing).needs.all((person_id, _) => person_id == user_id)
+    (none, none) => true
   })
 }
 
-// Returns whether all the dates on `source`, apart from the user's, are on `target` too.
-fn others_dates_are_in(source: Private<Thing>?, target: Private<Thing>?, user_id: Str) -> Bool {
-  thing = source else return true
-  opened(thing).needs.all((person_id, need) => {
-    person_id == user_id or (target is some(other) and opened(other).needs.get(person_id) == need)
-  })
+fn differ_only_for(user_id: Str, a: Map<Text, Need>, b: Map<Text, Need>) -> Bool {
+  a.all((person_id, need) => person_id == user_id or b.get(person_id) == need)
+    and b.all((person_id, _) => person_id == user_id or a.has(person_id))
 }
 
 fn things_have_boxes(before: State, after: State) -> Bool {
