@@ -1,5 +1,61 @@
-// Sums on days.
+// The days on which a box is sealed and opened. The server and the page both work them out here.
 import time { Date }
+import ./plan { Thing }
 
 // This is negative if `to` is the earlier day.
 pub fn days_between(from: Date, to: Date) -> Int { Int(to.day_number()) - from.day_number() }
+
+// The latest day that anyone needs the thing.
+pub fn last_needed(thing: Thing) -> Date {
+  claim every need in thing.needs { need.dates.last_needed <= result }
+  claim any need in thing.needs { need.dates.last_needed == result }
+
+  thing.needs.map(need => need.dates.last_needed).max() else panic("every thing has dates")
+}
+
+// The earliest day that anyone wants it back.
+pub fn first_wanted(thing: Thing) -> Date {
+  claim every need in thing.needs { result <= need.dates.first_wanted }
+  claim any need in thing.needs { need.dates.first_wanted == result }
+
+  thing.needs.map(need => need.dates.first_wanted).min() else panic("every thing has dates")
+}
+
+// The sealing day of a box that holds these things.
+pub fn sealing_day(things: [Thing]) -> Date? {
+  claim (result is none) == things.is_empty()
+
+  // Nobody needs anything after it, and it's no later than it has to be.
+  claim if result is some(day) {
+    every thing in things {
+      every need in thing.needs { need.dates.last_needed <= day }
+    }
+  }
+
+  claim if result is some(day) {
+    any thing in things {
+      any need in thing.needs { need.dates.last_needed == day }
+    }
+  }
+
+  things.map(last_needed).max()
+}
+
+pub fn opening_day(things: [Thing]) -> Date? {
+  claim (result is none) == things.is_empty()
+
+  // Nobody wants anything before it, and it's no earlier than it has to be.
+  claim if result is some(day) {
+    every thing in things {
+      every need in thing.needs { day <= need.dates.first_wanted }
+    }
+  }
+
+  claim if result is some(day) {
+    any thing in things {
+      any need in thing.needs { need.dates.first_wanted == day }
+    }
+  }
+
+  things.map(first_wanted).min()
+}

@@ -1,0 +1,18 @@
+// Short ways for the tests to write things and boxes.
+import time { Date }
+import ./plan { Box, BoxDetails, Dates, Need, Person, Thing }
+
+// Counts from the start of March 2027, so 0 is February 28, and 32 is April 1.
+pub fn day(number: Int) -> Date { Date.of(2027, 3, 1)?.plus_days(number - 1) else never }
+
+// Each need is one person's last day needed and first day wanted.
+pub fn thing(name: Str, needs: [(Int, Int)]) -> Thing {
+  Thing { id: name, name, needs: needs.map(need), may_change: true, may_remove: false }
+}
+
+fn need(days: (Int, Int)) -> Need {
+  Need {
+    person: Person { id: "someone", name: "Someone" },
+    dates: Dates { last_needed: day(days.0), first_wanted: day(days.1) },
+  }
+}
