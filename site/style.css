@@ -30,3 +30,13 @@ fieldset[name=code] { display: contents }
 .field-row { display: flex; flex-flow: row wrap; align-items: start; gap: 0.75rem }
 .field-row > div { flex: 1 1 9rem }
 .field-row > button { margin-top: 1.7rem }
+
+.label-days { display: grid; grid-template-columns: 1fr 1fr; gap: 0.5rem; margin: 0 }
+.label-days > div { display: block }
+.label-days dt { color: var(--muted-foreground); font-size: 0.75rem }
+.label-days dd { margin: 0; font-weight: 600 }
+
+/* A main column, and beside it a narrow one if there's a second child and room for it. */
+.with-aside { display: flex; flex-wrap: wrap; align-items: start; gap: 2rem 2.5rem }
+.with-aside > * { flex: 1 1 22rem; min-width: 0 }
+.with-aside > :first-child { flex: 99 1 28rem }

@@ -18,7 +18,7 @@ test "the organizer lists, renames and removes boxes, and no number is used twic
     tab.type("Name", "Pots")
     tab.type("Room it goes to", "Kitchen")
     tab.click("Save")
-    expect tab.texts(css("hgroup > *")) == ["Box 2 · Pots", "Goes to: Kitchen"]
+    expect tab.texts(css("header hgroup > *")) == ["Box 2 · Pots", "Goes to: Kitchen"]
 
     for button in ["More for this box", "Remove box", "Remove"] { tab.click(button) }
     tab.type("New box", "Toys")

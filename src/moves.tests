@@ -17,7 +17,7 @@ test "someone starts a move, but not on a day that has passed" with test_tabs {
 
     tab.type("Moving day", "2027-03-20")
     tab.click("Start the plan")
-    expect tab.texts(css("hgroup > *"))
+    expect tab.texts(css("header hgroup > *"))
       == ["To Alder Street", "Moving day is Sat, Mar 20, in 19 days"]
   })
 }

@@ -3,11 +3,15 @@ import icons { Icon }
 import router
 import widgets/dialog
 import widgets/menus
+import ../../share/days { last_needed }
 import ../../share/plan { Box, Plan }
 import ../../src/boxes
 import ../../src/overview
+import ./box_days { BoxDays }
 import ./box_forms { RenameBoxDialog }
 import ./layout { Shell }
+import ./thing_forms { NewThingForm }
+import ./thing_row { ThingRow }
 import ./wording { box_title }
 
 view BoxScreen(number: Int) at "/boxes/{number}" in Shell {
@@ -16,6 +20,11 @@ view BoxScreen(number: Int) at "/boxes/{number}" in Shell {
   if @plan.boxes.first_where(it => it.number == number) is some(box) {
     <title>{box_title(box)}</title>
     <BoxHeader box={box} plan={@plan}/>
+    <BoxDays class="stats" box={box} today={@plan.today} says_how_soon/>
+    <div class="with-aside">
+      <Contents box={box} plan={@plan}/>
+      <NewThingForm box={box} plan={@plan}/>
+    </div>
   } else {
     <div class="stack centered">
       <h1>"There's no box {number} in this move."</h1>
@@ -32,6 +41,22 @@ view BoxHeader(box: Box, plan: Plan) {
     </hgroup>
     if plan.is_organizer { <BoxMenu box={box}/> }
   </header>
+}
+
+// The things that are needed longest come first, since they decide the sealing day.
+view Contents(box: Box, plan: Plan) {
+  <div class="stack">
+    <h2>"What's in it"</h2>
+    if box.things.is_empty() {
+      <p class="empty">"Nothing yet. The box gets its days once there's something in it."</p>
+    } else {
+      <ul class="list">
+        for thing in box.things.sorted_by(it => -last_needed(it).day_number()) {
+          <ThingRow thing={thing} plan={plan}/>
+        }
+      </ul>
+    }
+  </div>
 }
 
 view BoxMenu(box: Box) {

@@ -1,6 +1,7 @@
 // All the boxes, each drawn as cardboard with a label on it.
-import ../../share/plan { Box }
+import ../../share/plan { Box, Plan }
 import ../../src/overview
+import ./box_days { BoxDays }
 import ./box_forms { NewBoxForm }
 import ./layout { Shell }
 
@@ -20,11 +21,11 @@ view BoxesScreen() at "/boxes" in Shell {
     </p>
   }
   <ul class="cartons">
-    for box in @plan.boxes { <li><Carton box={box}/></li> }
+    for box in @plan.boxes { <li><Carton box={box} plan={@plan}/></li> }
   </ul>
 }
 
-view Carton(box: Box) {
+view Carton(box: Box, plan: Plan) {
   <a class="carton" href="/boxes/{box.number}">
     <div class="side">
       <span class="numeral">"{box.number}"</span>
@@ -32,6 +33,7 @@ view Carton(box: Box) {
     </div>
     <div class="sticker">
       <h2>{box.details.name}</h2>
+      <BoxDays class="label-days" box={box} today={plan.today}/>
     </div>
   </a>
 }

@@ -1,0 +1,2 @@
+.date-field, .quick-picks { gap: 0.375rem }
+.quick-picks > button { flex: 1 1 auto }

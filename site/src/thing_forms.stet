@@ -1,0 +1,96 @@
+// The forms that add a thing, date it and rename it.
+import calls
+import editing { Draft }
+import widgets/dialog
+import ../../share/plan { Box, Dates, Plan, Thing }
+import ../../src/needs
+import ../../src/things { NewThing }
+import ./date_fields { DateFields }
+import ./layout { Field }
+import ./wording { day_text }
+
+pub view NewThingForm(box: Box, plan: Plan) {
+  // Things that go in together tend to have the same dates, so the form keeps the last ones.
+  var last_dates: Dates? = none
+  var draft = Draft<NewThing>.blank().preset((edit new) => {
+    if @last_dates is some(dates) { new.dates.set(dates) }
+  })
+
+  live moving_day = calls.deciding_on(plan.move.moving_day)
+
+  <form
+    class="card"
+    edits={edit @draft}
+    key={box.id}
+    on.submit={
+      dates = @draft.dates.value()
+      await Server.things.add(box.id, @moving_day.seen, form)
+      @last_dates = dates
+      form.reset()
+      Window.focus("thing-name")
+    }
+  >
+    <hgroup>
+      <h2>"Add a thing"</h2>
+      <p>"Moving day is {day_text(plan.move.moving_day, plan.today)}."</p>
+    </hgroup>
+    <Field
+      label="What is it?"
+      id="thing-name"
+      value={edit @draft.name}
+      required
+      autocomplete="off"
+    />
+    <DateFields dates={edit @draft.dates} plan={plan}/>
+    <button class="primary">"Add to box {box.number}"</button>
+  </form>
+}
+
+pub view MyDatesDialog(thing: Thing, plan: Plan, on.close) {
+  var draft = Draft.of(thing.dates_of(plan.me) else Dates.without_a_break(plan.move.moving_day))
+  live moving_day = calls.deciding_on(plan.move.moving_day)
+
+  <dialog.Dialog aria-label="My dates" on.close={on.close()}>
+    <form
+      edits={edit @draft}
+      key={thing.id}
+      on.submit={
+        await Server.needs.set(thing.id, @moving_day.seen, form)
+        on.close()
+      }
+    >
+      <hgroup>
+        <h2>{thing.name}</h2>
+        <p>
+          "Moving day is {day_text(plan.move.moving_day, plan.today)}. Only you can change these dates."
+        </p>
+      </hgroup>
+      <DateFields dates={edit @draft} plan={plan}/>
+      <footer>
+        <button type="button" on.click={on.close()}>"Cancel"</button>
+        <button class="primary">"Save"</button>
+      </footer>
+    </form>
+  </dialog.Dialog>
+}
+
+pub view RenameThingDialog(thing: Thing, on.close) {
+  var draft = Draft.of(thing.name)
+
+  <dialog.Dialog aria-label="Rename the thing" on.close={on.close()}>
+    <form
+      edits={edit @draft}
+      key={thing.id}
+      on.submit={
+        await Server.things.rename(thing.id, form)
+        on.close()
+      }
+    >
+      <Field label="Name" value={edit @draft} required/>
+      <footer>
+        <button type="button" on.click={on.close()}>"Cancel"</button>
+        <button class="primary">"Save"</button>
+      </footer>
+    </form>
+  </dialog.Dialog>
+}

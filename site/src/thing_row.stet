@@ -1,0 +1,68 @@
+// One thing in a box, with everyone's dates for it and what this person can do to it.
+import avatar { Avatar }
+import icons { Icon }
+import widgets/dialog
+import widgets/menus
+import ../../share/plan { Box, Need, Plan, Thing }
+import ../../src/needs
+import ../../src/things
+import ./thing_forms { MyDatesDialog, RenameThingDialog }
+import ./wording { day_text }
+
+type Editor = dates | name
+
+pub view ThingRow(thing: Thing, plan: Plan) {
+  var editor: Editor? = none
+
+  label = if thing.dates_of(plan.me) is none { "I need it too" } else { "My dates" }
+
+  <li class="thing" tabindex="-1">
+    <div class="row heading">
+      <h3>{thing.name}</h3>
+      <div class="row end buttons">
+        <button class="small" aria-label="{label}: {thing.name}" on.click={@editor = :dates}>
+          {label}
+        </button>
+        if thing.may_change {
+          <ThingMenu thing={thing} plan={plan} on.open={@editor = value}/>
+        }
+      </div>
+    </div>
+    for need in thing.needs key need.person.id { <NeedLine need={need} plan={plan}/> }
+    match @editor {
+      some(:dates) => <MyDatesDialog thing={thing} plan={plan} on.close={@editor = none}/>
+      some(:name) => <RenameThingDialog thing={thing} on.close={@editor = none}/>
+      none => {}
+    }
+  </li>
+}
+
+view NeedLine(need: Need, plan: Plan) {
+  <p class="need">
+    <Avatar name={need.person.name} class="face"/>
+    <span class="who">{need.person.name}</span>
+    <span class="when">"until " <b>{day_text(need.dates.last_needed, plan.today)}</b></span>
+    <span class="when">"back on " <b>{day_text(need.dates.first_wanted, plan.today)}</b></span>
+  </p>
+}
+
+view ThingMenu(thing: Thing, plan: Plan, on.open: Editor) {
+  fn remove() {
+    if await dialog.confirm("Remove {thing.name}?", accept: "Remove", is_destructive: true) {
+      await Server.things.remove(thing.id)
+    }
+  }
+
+  <menus.Menu class="ghost icon small" aria-label="More for {thing.name}">
+    view label() { <Icon name={icons.ellipsis}/> }
+    <menus.MenuItem on.click={on.open(:name)}>"Rename"</menus.MenuItem>
+    if thing.needs.size > 1 and thing.dates_of(plan.me) is not none {
+      <menus.MenuItem on.click={await Server.needs.clear(thing.id)}>
+        "Take my dates off"
+      </menus.MenuItem>
+    }
+    if thing.may_remove {
+      <menus.MenuItem on.click={await remove()}>"Remove from the plan"</menus.MenuItem>
+    }
+  </menus.Menu>
+}
