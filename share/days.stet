@@ -1,6 +1,6 @@
 // The days on which a box is sealed and opened. The server and the page both work them out here.
 import time { Date }
-import ./plan { Thing }
+import ./plan { Box, Plan, Thing }
 
 // This is negative if `to` is the earlier day.
 pub fn days_between(from: Date, to: Date) -> Int { Int(to.day_number()) - from.day_number() }
@@ -58,4 +58,20 @@ pub fn opening_day(things: [Thing]) -> Date? {
   }
 
   things.map(first_wanted).min()
+}
+
+pub type Stage = empty | in_use | ready_to_seal | sealed | ready_to_open | unpacked
+
+pub fn stage(box: Box, plan: Plan) -> Stage {
+  if box.seal is some(seal) {
+    if seal.is_unpacked { return :unpacked }
+
+    // If the move has been put off, an opening day can come before it.
+    has_moved = plan.move.moving_day <= plan.today
+    is_wanted = opening_day(box.things) is some(day) and day <= plan.today
+    return if has_moved and is_wanted { :ready_to_open } else { :sealed }
+  }
+
+  day = sealing_day(box.things) else return :empty
+  if day <= plan.today { :ready_to_seal } else { :in_use }
 }

@@ -31,7 +31,9 @@ pub fn Thing.dates_of(self, person: Person) -> Dates? {
   @needs.first_where(need => need.person.id == person.id)?.dates
 }
 
-pub data Box { key id: Text, number: Int, details: BoxDetails, things: List<Thing> }
+pub data Seal { sealer: Person, day: Date, is_unpacked: Bool, may_reopen: Bool }
+
+pub data Box { key id: Text, number: Int, details: BoxDetails, things: List<Thing>, seal: Seal? }
 
 pub data Plan {
   move_id: Text,

@@ -4,7 +4,7 @@ import calls
 import server/backend { User }
 import server/private_rows { Private, Reader }
 import ./household { Invitation, Standing }
-import ./state { Box, Move, Request, State, Thing }
+import ./state { Box, Move, Request, Seal, State, Thing }
 
 // A member of a household. Only this module can make one, or use its reader, so an export can't
 // skip the check or look into another household.
@@ -103,6 +103,17 @@ pub fn Viewer.box_count(self, db: State) -> Int { db.boxes.count_by(it => it.mov
 pub fn Viewer.box(self, db: State, id: Str) -> Box {
   if db.boxes.get(id) is some(stored) and stored.read(@reader) is some(box) { return box }
   fail calls.not_found("That box has been removed.")
+}
+
+pub fn Viewer.may_reopen(self, seal: Seal) -> Bool { @is_organizer() or seal.sealer_id == @id }
+
+pub fn Viewer.box_to_reopen(self, db: State, id: Str) -> Box {
+  box = @box(db, id)
+  if box.seal is some(seal) and not @may_reopen(seal) {
+    fail calls.forbidden("Only the organizer, or whoever sealed a box, can reopen it.")
+  }
+
+  box
 }
 
 // ## Things

@@ -4,8 +4,8 @@ import server/two_worlds
 import ../share/plan { MoveDetails }
 import ./account { joined }
 import ./family {
-  add_box, add_thing, adding, asking_to_join, dates, set_dates, housemate, march, organizer,
-  plan_of,
+  add_box, add_thing, adding, asking_to_join, dates, seal_box, set_dates, housemate, march,
+  organizer, plan_of,
 }
 import ./household
 import ./main { play }
@@ -80,6 +80,8 @@ fn set_up_household(name: Str) -> Customer {
   _ = add_thing(adult, box_id, "Lamp of {name}", dates(1, 22))
   _ = add_thing(lodger, box_id, "Kettle of {name}", dates(1, 21))
   set_dates(adult, "Kettle of {name}", dates(1, 20))
+  _ = add_thing(adult, add_box(adult, "Sealed box of {name}"), "Atlas of {name}", dates(1, 22))
+  seal_box(adult, 3)
   removal = adult.new_call(Server.household.remove(plan_of(lodger).me.id))
   Customer {
     people: [adult, copy child, copy newcomer, guest.with_login(new_session)],

@@ -9,6 +9,7 @@ import ./household
 import ./moves
 import ./needs
 import ./overview
+import ./sealing
 import ./things { NewThing }
 
 pub fn march(day: Int) -> Date { Date.of(2027, 3, day) else panic("March has no such day") }
@@ -78,3 +79,11 @@ pub fn set_dates(client: TestClient, name: Str, wanted: Dates) {
 pub fn dates_on(client: TestClient, name: Str) -> List<Dates> {
   thing_named(client, name).needs.map(need => need.dates)
 }
+
+// The call that Seal would make on this person's page as it is now.
+pub fn seal_call(client: TestClient, number: Int) -> ExportCall<()> {
+  box = box_numbered(client, number)
+  Server.sealing.seal(box.id, Seen.of(box.things.map(thing => thing.id)))
+}
+
+pub fn seal_box(client: TestClient, number: Int) { client.send(seal_call(client, number)) }

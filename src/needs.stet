@@ -35,6 +35,11 @@ export mutation set(
   var thing = viewer.thing(db, thing_id)
   saved = thing.needs.get(viewer.id)?.dates() else Dates.without_a_break(moving_day.value)
   dates = change.over(saved)
+  box = viewer.box(db, thing.box_id)
+  if box.seal is some(seal) and dates.last_needed > seal.day {
+    fail calls.invalid("Box {box.number} was sealed before that day. Have it reopened first.")
+  }
+
   thing.needs[viewer.id] = checked(viewer.move, moving_day, dates)
   db.things.put(thing_id, viewer.own(thing))
   dates

@@ -1,6 +1,6 @@
 // The one query that a household's screens are drawn from.
 import server/backend { Now, User }
-import ../share/plan { Box, BoxDetails, MoveDetails, Need, Person, Plan, Thing }
+import ../share/plan { Box, BoxDetails, MoveDetails, Need, Person, Plan, Seal, Thing }
 import ./access { Viewer }
 import ./state { State }
 
@@ -27,6 +27,12 @@ fn shown_box(db: State, viewer: Viewer, id: Str, saved: state.Box) -> Box {
     number: saved.number,
     details: BoxDetails { name: saved.name, room: saved.room },
     things: viewer.things_in(db, id).map((key, thing) => shown_thing(db, viewer, key, thing)),
+    seal: saved.seal.map(seal => Seal {
+      sealer: person(db, seal.sealer_id),
+      day: seal.day,
+      is_unpacked: seal.is_unpacked,
+      may_reopen: viewer.may_reopen(seal),
+    }),
   }
 }
 

@@ -9,6 +9,7 @@ import ./moves
 import ./needs
 import ./overview
 import ./reset
+import ./sealing
 import ./state { database }
 import ./things
 
@@ -28,6 +29,7 @@ pub fn add(edit router: backend.Router) {
   needs.add_routes(edit router)
   overview.add_routes(edit router)
   reset.add_routes(edit router)
+  sealing.add_routes(edit router)
   things.add_routes(edit router)
   backend.add_sign_out(edit router, database)
   router.background(() => account_mail.send_codes(database))

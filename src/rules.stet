@@ -63,6 +63,24 @@ pub State is saved_state.Stored {
       things_have_boxes(before, after),
     )
     proved require kept_places
+
+    kept_shut = tx.keeps_rule(
+      "nothing goes into or out of a sealed box",
+      sealed_boxes_stay_shut(before, after),
+    )
+    proved require kept_shut
+
+    kept_needs = tx.keeps_rule(
+      "nothing is sealed away while someone needs it",
+      seals_wait_for_needs(before, after, tx.now) and needs_end_by_seals(before, after, user_id),
+    )
+    proved require kept_needs
+
+    kept_seals = tx.keeps_rule(
+      "only the organizer or its sealer reopens a box",
+      seals_are_respected(before, after, user_id),
+    )
+    proved require kept_seals
   }
 }
 
@@ -150,4 +168,58 @@ fn things_have_boxes(before: State, after: State) -> Bool {
   })
 
   is_in_a_box and only_empty_boxes_go
+}
+
+// ## Seals
+
+fn seal_on(box: Private<Box>?) -> Seal? { opened(try box).seal }
+
+fn State.seal_of(self, box_id: Str) -> Seal? { seal_on(@boxes.get(box_id)) }
+
+fn State.is_sealed_in(self, thing: Private<Thing>?) -> Bool {
+  thing is some(row) and @seal_of(opened(row).box_id) is not none
+}
+
+fn sealed_boxes_stay_shut(before: State, after: State) -> Bool {
+  after.things.all_changes(before.things, (_, was, now) => {
+    stays_put = was is some(a) and now is some(b) and opened(a).box_id == opened(b).box_id
+    stays_put or not (before.is_sealed_in(was) or before.is_sealed_in(now))
+  })
+}
+
+// A new seal has today's date, and nobody needs anything in the box after that.
+fn seals_wait_for_needs(before: State, after: State, time_now: Moment) -> Bool {
+  after.boxes.all_changes(before.boxes, (id, was, now) => {
+    box = now else return true
+    seal = opened(box).seal else return true
+    if seal_on(was)?.day == seal.day { return true }
+
+    move = after.moves.get(box.owner) else return false
+    contents = after.things.all_with_key(it => it.box, id).to_map()
+    seal.day == opened(move).today(time_now)
+      and contents.all(
+        (_, thing) => opened(thing).needs.all((_, need) => need.last_needed <= seal.day)
+      )
+  })
+}
+
+// This looks only at the user's own dates, since another rule keeps them from changing the rest.
+fn needs_end_by_seals(before: State, after: State, user_id: Str) -> Bool {
+  after.things.all_changes(before.things, (_, was, now) => {
+    thing = now else return true
+    seal = after.seal_of(opened(thing).box_id) else return true
+    need = opened(thing).needs.get(user_id) else return true
+    is_unchanged = was is some(old_thing) and opened(old_thing).needs.get(user_id) == need
+    is_unchanged or need.last_needed <= seal.day
+  })
+}
+
+fn seals_are_respected(before: State, after: State, user_id: Str) -> Bool {
+  after.boxes.all_changes(before.boxes, (_, was, now) => match (seal_on(was), seal_on(now)) {
+    (none, none) => true
+    (none, some(seal)) => seal.sealer_id == user_id
+    (some(old_seal), some(seal)) => old_seal.sealer_id == seal.sealer_id
+    (some(seal), none) =>
+      seal.sealer_id == user_id or (was is some(box) and before.is_organizer(user_id, box.owner))
+  })
 }

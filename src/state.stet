@@ -25,7 +25,9 @@ pub fn Move.today(self, now: Moment) -> Date {
   tzdata.load(@time_zone)?.to_local(now).date else time.date(now)
 }
 
-pub data Box { number: Int, name: Title, room: Room }
+pub data Seal { sealer_id: Text, day: Date, is_unpacked: Bool = false }
+
+pub data Box { number: Int, name: Title, room: Room, seal: Seal? = none }
 
 pub data BoxIndexes { move: store.Index<Text> }
 

@@ -14,6 +14,8 @@ fn sample_state() -> State {
   put_box(edit db, "open", books)
   put_box(edit db, "empty", books)
   put_thing(edit db, "kettle", "open", [("bo", 10), ("cy", 11)])
+  put_box(edit db, "shut", sealed("bo", 8))
+  put_thing(edit db, "atlas", "shut", [("bo", 7)])
   db
 }
 
@@ -23,6 +25,10 @@ fn put_move(edit db: State, id: Str, organizer_id: Str, day: Int = 20) {
 }
 
 const books = Box { number: 1, name: "Books", room: "" }
+
+fn sealed(sealer_id: Str, day: Int) -> Box {
+  Box { ..books, seal: Seal { sealer_id, day: march(day) } }
+}
 
 fn put_box(edit db: State, id: Str, box: Box, move_id: Str = "ours") {
   db.boxes.put(id, Private(move_id, box))
@@ -40,10 +46,11 @@ fn put_thing(edit db: State, id: Str, box_id: Str, last_days: [(Str, Int)], move
   db.things.put(id, Private(move_id, Thing { name: "A thing", box_id, needs }))
 }
 
-// Returns the name of the first rule that `user_id` would break by making this edit on March 10.
-fn broken_by(user_id: Str, make_edit: fn(edit State)) -> Text? {
+// Returns the name of the first rule that `user_id` would break by making this edit on a day of
+// March.
+fn broken_by(user_id: Str, day: Int = 10, make_edit: fn(edit State)) -> Text? {
   before = sample_state()
-  var after = copy before, tx = saved_state.fake_tx(user_id, march(10).start_of_day())
+  var after = copy before, tx = saved_state.fake_tx(user_id, march(day).start_of_day())
   make_edit(edit after)
   saved_state.run_rules(before, after, edit tx)
   tx.broken_rule.map(rule => "{rule.text()}")
@@ -121,4 +128,29 @@ test "every thing is in one of its household's boxes" {
   expect broken_by("bo", db => put_thing(edit db, "new", "missing", [("bo", 3)])) == rule
   expect broken_by("mal", db => put_thing(edit db, "new", "open", [("mal", 3)], move_id: "theirs"))
     == rule
+}
+
+test "nothing goes into or out of a sealed box" {
+  rule = "nothing goes into or out of a sealed box"
+  expect broken_by("bo", db => put_thing(edit db, "new", "shut", [("bo", 3)])) == rule
+  expect broken_by("ann", db => put_thing(edit db, "kettle", "shut", [("bo", 10), ("cy", 11)]))
+    == rule
+  expect broken_by("bo", db => put_thing(edit db, "atlas", "open", [("bo", 7)])) == rule
+  expect broken_by("bo", db => db.things.remove("atlas")) == rule
+}
+
+test "nothing is sealed away while someone needs it" {
+  rule = "nothing is sealed away while someone needs it"
+  expect broken_by("bo", day: 11, db => put_box(edit db, "open", sealed("bo", 11))) is none
+  expect broken_by("bo", db => put_thing(edit db, "atlas", "shut", [("bo", 8)])) is none
+  expect broken_by("bo", db => put_box(edit db, "open", sealed("bo", each(10, 11)))) == rule
+  expect broken_by("bo", db => put_thing(edit db, "atlas", "shut", [("bo", 9)])) == rule
+  expect broken_by("cy", db => put_thing(edit db, "atlas", "shut", [("bo", 7), ("cy", 9)])) == rule
+}
+
+test "only the organizer or its sealer reopens a box" {
+  rule = "only the organizer or its sealer reopens a box"
+  expect broken_by(each("ann", "bo"), db => put_box(edit db, "shut", books)) is none
+  expect broken_by("cy", db => put_box(edit db, "shut", each(books, sealed("cy", 8)))) == rule
+  expect broken_by("cy", day: 11, db => put_box(edit db, "open", sealed("bo", 11))) == rule
 }

@@ -5,6 +5,7 @@ import server/backend { Tx, User }
 import ../share/plan { Dates, Title }
 import ./access
 import ./needs
+import ./sealing
 import ./state { Need, State, Thing }
 
 const max_things = 3_000
@@ -20,7 +21,7 @@ export mutation add(
   new_thing: NewThing,
 ) {
   viewer = access.viewer_for(db, user)
-  _ = viewer.box(db, box_id)
+  sealing.check_is_open(db, viewer, box_id)
   if viewer.thing_count(db) >= max_things {
     fail calls.invalid("A move can have up to {max_things.with_commas()} things.")
   }
@@ -42,12 +43,14 @@ export mutation rename(user: User, edit db: State, id: Text, change: Edit<Title>
 export mutation move(user: User, edit db: State, id: Text, box_id: Text) {
   viewer = access.viewer_for(db, user)
   thing = viewer.thing_to_change(db, id)
-  _ = viewer.box(db, box_id)
+  sealing.check_is_open(db, viewer, thing.box_id)
+  sealing.check_is_open(db, viewer, box_id)
   db.things.put(id, viewer.own(Thing { ..thing, box_id }))
 }
 
 export mutation remove(user: User, edit db: State, id: Text) {
   viewer = access.viewer_for(db, user)
-  _ = viewer.thing_to_remove(db, id)
+  thing = viewer.thing_to_remove(db, id)
+  sealing.check_is_open(db, viewer, thing.box_id)
   db.things.remove(id)
 }

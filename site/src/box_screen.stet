@@ -3,13 +3,15 @@ import icons { Icon }
 import router
 import widgets/dialog
 import widgets/menus
-import ../../share/days { last_needed }
+import ../../share/days { last_needed, stage }
 import ../../share/plan { Box, Plan }
 import ../../src/boxes
 import ../../src/overview
 import ./box_days { BoxDays }
 import ./box_forms { RenameBoxDialog }
 import ./layout { Shell }
+import ./seal_controls { SealButton, SealedCard }
+import ./stages { StageBadge }
 import ./thing_forms { NewThingForm }
 import ./thing_row { ThingRow }
 import ./wording { box_title }
@@ -23,7 +25,11 @@ view BoxScreen(number: Int) at "/boxes/{number}" in Shell {
     <BoxDays class="stats" box={box} today={@plan.today} says_how_soon/>
     <div class="with-aside">
       <Contents box={box} plan={@plan}/>
-      <NewThingForm box={box} plan={@plan}/>
+      if box.seal is some(seal) {
+        <SealedCard box={box} seal={seal} plan={@plan}/>
+      } else {
+        <NewThingForm box={box} plan={@plan}/>
+      }
     </div>
   } else {
     <div class="stack centered">
@@ -39,7 +45,13 @@ view BoxHeader(box: Box, plan: Plan) {
       <h1>{box_title(box)}</h1>
       if not box.details.room.is_blank() { <p>"Goes to: {box.details.room}"</p> }
     </hgroup>
-    if plan.is_organizer { <BoxMenu box={box}/> }
+    <div class="row">
+      <StageBadge stage={stage(box, plan)}/>
+      if stage(box, plan) is :ready_to_seal {
+        <SealButton box={box} today={plan.today} class="primary"/>
+      }
+      if plan.is_organizer { <BoxMenu box={box}/> }
+    </div>
   </header>
 }
 
@@ -52,7 +64,7 @@ view Contents(box: Box, plan: Plan) {
     } else {
       <ul class="list">
         for thing in box.things.sorted_by(it => -last_needed(it).day_number()) {
-          <ThingRow thing={thing} plan={plan}/>
+          <ThingRow thing={thing} box={box} plan={plan}/>
         }
       </ul>
     }

@@ -24,6 +24,26 @@
 
 .carton:hover { translate: 0 -2px }
 
+/* An open box has its flaps up, and a sealed one has tape over its lid. */
+.carton:not(.taped, .flattened)::before {
+  content: "";
+  position: absolute;
+  inset: -1.05rem -0.6rem 100%;
+  background: var(--cardboard-edge);
+  clip-path: polygon(0 0, 44% 0, 50% 100%, 56% 0, 100% 0, calc(100% - 0.55rem) 100%, 0.55rem 100%);
+}
+
+.taped::before {
+  content: "";
+  position: absolute;
+  inset: -1px calc(50% - 1.25rem) auto;
+  height: 2.5rem;
+  background: var(--tape);
+  clip-path: polygon(0 0, 100% 0, 100% 100%, 83% 90%, 67% 100%, 50% 90%, 33% 100%, 17% 90%, 0 100%);
+}
+
+.flattened { border-style: dashed; background: var(--muted) }
+
 .side { display: flex; align-items: center; justify-content: space-between; gap: 1rem }
 .numeral { font: 700 2rem / 1 var(--font-heading) }
 
@@ -37,8 +57,8 @@
 }
 
 .sticker {
-  display: grid;
-  align-content: start;
+  display: flex;
+  flex-direction: column;
   gap: 0.5rem;
   padding: 0.75rem;
   border-radius: 4px;
@@ -47,3 +67,4 @@
 }
 
 .sticker h2 { font-size: 1.125rem }
+.summary { margin-top: auto }

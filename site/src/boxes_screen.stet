@@ -1,9 +1,11 @@
 // All the boxes, each drawn as cardboard with a label on it.
+import ../../share/days { stage }
 import ../../share/plan { Box, Plan }
 import ../../src/overview
 import ./box_days { BoxDays }
 import ./box_forms { NewBoxForm }
 import ./layout { Shell }
+import ./stages { StageBadge }
 
 view BoxesScreen() at "/boxes" in Shell {
   live plan = await Server.overview.current()
@@ -26,7 +28,12 @@ view BoxesScreen() at "/boxes" in Shell {
 }
 
 view Carton(box: Box, plan: Plan) {
-  <a class="carton" href="/boxes/{box.number}">
+  <a
+    class="carton"
+    class.taped={box.seal?.is_unpacked == false}
+    class.flattened={box.seal?.is_unpacked == true}
+    href="/boxes/{box.number}"
+  >
     <div class="side">
       <span class="numeral">"{box.number}"</span>
       <span class="room">{box.details.room}</span>
@@ -34,6 +41,10 @@ view Carton(box: Box, plan: Plan) {
     <div class="sticker">
       <h2>{box.details.name}</h2>
       <BoxDays class="label-days" box={box} today={plan.today}/>
+      <p class="row summary">
+        <StageBadge stage={stage(box, plan)}/>
+        <small class="end muted">{box.things.size.with_noun("thing", "things")}</small>
+      </p>
     </div>
   </a>
 }

@@ -11,7 +11,7 @@ import ./wording { day_text }
 
 type Editor = dates | name
 
-pub view ThingRow(thing: Thing, plan: Plan) {
+pub view ThingRow(thing: Thing, box: Box, plan: Plan) {
   var editor: Editor? = none
 
   label = if thing.dates_of(plan.me) is none { "I need it too" } else { "My dates" }
@@ -24,7 +24,7 @@ pub view ThingRow(thing: Thing, plan: Plan) {
           {label}
         </button>
         if thing.may_change {
-          <ThingMenu thing={thing} plan={plan} on.open={@editor = value}/>
+          <ThingMenu thing={thing} box={box} plan={plan} on.open={@editor = value}/>
         }
       </div>
     </div>
@@ -46,7 +46,7 @@ view NeedLine(need: Need, plan: Plan) {
   </p>
 }
 
-view ThingMenu(thing: Thing, plan: Plan, on.open: Editor) {
+view ThingMenu(thing: Thing, box: Box, plan: Plan, on.open: Editor) {
   fn remove() {
     if await dialog.confirm("Remove {thing.name}?", accept: "Remove", is_destructive: true) {
       await Server.things.remove(thing.id)
@@ -61,7 +61,7 @@ view ThingMenu(thing: Thing, plan: Plan, on.open: Editor) {
         "Take my dates off"
       </menus.MenuItem>
     }
-    if thing.may_remove {
+    if thing.may_remove and box.seal is none {
       <menus.MenuItem on.click={await remove()}>"Remove from the plan"</menus.MenuItem>
     }
   </menus.Menu>

@@ -1,8 +1,8 @@
-// How the page writes days and boxes.
+// How the page writes days, boxes and things.
 import locale
 import time { Date }
 import ../../share/days { days_between }
-import ../../share/plan { Box }
+import ../../share/plan { Box, Thing }
 
 // As in "Sat, Mar 20". Any other year than this one is spelled out, so that a slip in it shows.
 pub fn day_text(day: Date, today: Date) -> Text {
@@ -25,3 +25,10 @@ pub fn how_soon(day: Date, today: Date) -> Text {
 
 // As in "Box 3 · Pots and pans".
 pub fn box_title(box: Box) -> Text { "Box {box.number} · {box.details.name}" }
+
+// As in "Kettle, Mugs, and 3 more".
+pub fn thing_names(things: [Thing]) -> Text {
+  names: List<Text> = things.map(thing => Text(thing.name))
+  if names.size <= 3 { return locale.list(names) }
+  locale.list([names[0], names[1], "{names.size - 2} more"])
+}

@@ -1,0 +1,71 @@
+// Sealing a box, reopening it and unpacking it.
+import calls
+import icons { Icon }
+import time { Date }
+import widgets/dialog
+import ../../share/days { last_needed }
+import ../../share/plan { Box, Plan, Seal }
+import ../../src/sealing
+import ./wording { day_text, thing_names }
+
+pub view SealButton(box: Box, today: Date, ...button) {
+  live contents = calls.deciding_on(box.things.map(thing => thing.id))
+
+  fn seal() {
+    var detail = "Check that everything on its list is inside. Nothing can be added after this."
+    in_use = box.things.filter(thing => last_needed(thing) == today)
+    if not in_use.is_empty() {
+      detail += " Today is the last day for {thing_names(in_use)}."
+    }
+
+    if await dialog.confirm("Seal box {box.number}?", detail: detail, accept: "Tape it up") {
+      await Server.sealing.seal(box.id, @contents.seen)
+    }
+  }
+
+  <button on.click={await seal()} ...>
+    <Icon name={icons.package_check}/>"Seal box {box.number}"
+  </button>
+}
+
+pub view UnpackButton(box: Box, ...button) {
+  <button
+    aria-label="Mark box {box.number} unpacked"
+    on.click={await Server.sealing.set_unpacked(box.id, true)}
+    ...
+  >
+    <Icon name={icons.package_open}/>
+    "Mark unpacked"
+  </button>
+}
+
+// This takes the place of the form that adds things.
+pub view SealedCard(box: Box, seal: Seal, plan: Plan) {
+  fn reopen() {
+    if await dialog.confirm("Reopen box {box.number}?", accept: "Cut the tape") {
+      await Server.sealing.reopen(box.id)
+    }
+  }
+
+  <div class="card stack">
+    <h2>
+      if seal.is_unpacked { "All unpacked" } else { "Taped shut" }
+    </h2>
+    <p>"{seal.sealer.name} sealed it on {day_text(seal.day, plan.today)}."</p>
+    if seal.is_unpacked {
+      <button on.click={await Server.sealing.set_unpacked(box.id, false)}>
+        "It's still packed"
+      </button>
+    } else {
+      <p class="muted">"Nothing can go in or come out."</p>
+      if plan.move.moving_day <= plan.today { <UnpackButton box={box} class="primary"/> }
+      if seal.may_reopen {
+        <button on.click={await reopen()}><Icon name={icons.scissors}/>"Reopen to repack"</button>
+      } else {
+        <p class="muted">
+          "If you need something from it, ask {plan.organizer.name} to reopen it."
+        </p>
+      }
+    }
+  </div>
+}

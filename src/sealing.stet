@@ -1,0 +1,64 @@
+// A box goes from open to sealed to unpacked, and each step can be taken back.
+import calls { Seen }
+import server/backend { Tx, User }
+import ./access { Viewer }
+import ./state { Box, Seal, State }
+
+// Whoever tapes a box up is saying that everything on its list is inside. So `thing_ids` is the
+// list that they saw.
+export mutation seal(
+  user: User,
+  edit db: State,
+  edit tx: Tx,
+  id: Text,
+  thing_ids: Seen<List<Text>>,
+) {
+  viewer = access.viewer_for(db, user)
+  box = viewer.box(db, id)
+  if box.seal is some(earlier) {
+    fail calls.invalid("{db.name_of(earlier.sealer_id)} has already sealed box {box.number}.")
+  }
+
+  things = viewer.things_in(db, id)
+  thing_ids.check_unchanged(
+    things.keys(),
+    message: "The box's list has just changed. Check it again.",
+  )
+  if things.size == 0 { fail calls.invalid("Box {box.number} is empty.") }
+
+  today = viewer.move.today(tx.now)
+  for _, thing in things {
+    for person_id, need in thing.needs {
+      if need.last_needed > today {
+        fail calls.invalid("Not yet! {db.name_of(person_id)} still needs “{thing.name}”.")
+      }
+    }
+  }
+
+  db.boxes.put(id, viewer.own(Box { ..box, seal: Seal { sealer_id: viewer.id, day: today } }))
+}
+
+export mutation reopen(user: User, edit db: State, id: Text) {
+  viewer = access.viewer_for(db, user)
+  box = viewer.box_to_reopen(db, id)
+  db.boxes.put(id, viewer.own(Box { ..box, seal: none }))
+}
+
+export mutation set_unpacked(user: User, edit db: State, edit tx: Tx, id: Text, is_unpacked: Bool) {
+  viewer = access.viewer_for(db, user)
+  box = viewer.box(db, id)
+  sealed = box.seal else fail calls.invalid("Box {box.number} isn't sealed.")
+  if is_unpacked and viewer.move.today(tx.now) < viewer.move.moving_day {
+    fail calls.invalid("Unpacking starts on moving day.")
+  }
+
+  db.boxes.put(id, viewer.own(Box { ..box, seal: Seal { ..sealed, is_unpacked } }))
+}
+
+// Call this before a thing goes into a box or comes out of it.
+pub fn check_is_open(db: State, viewer: Viewer, box_id: Str) {
+  box = viewer.box(db, box_id)
+  if box.seal is not none {
+    fail calls.invalid("Box {box.number} has been sealed, so nothing can go in or come out.")
+  }
+}
