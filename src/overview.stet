@@ -21,7 +21,7 @@ export query current(user: User, db: State, now: Now) -> Plan {
 
 fn person(db: State, id: Str) -> Person { Person { id, name: db.name_of(id) } }
 
-fn shown_box(db: State, viewer: Viewer, id: Str, saved: state.Box) -> Box {
+pub fn shown_box(db: State, viewer: Viewer, id: Str, saved: state.Box) -> Box {
   Box {
     id,
     number: saved.number,
@@ -36,7 +36,7 @@ fn shown_box(db: State, viewer: Viewer, id: Str, saved: state.Box) -> Box {
   }
 }
 
-fn shown_thing(db: State, viewer: Viewer, id: Str, saved: state.Thing) -> Thing {
+pub fn shown_thing(db: State, viewer: Viewer, id: Str, saved: state.Thing) -> Thing {
   needs = saved.needs.map((person_id, need) => Need {
     person: person(db, person_id),
     dates: need.dates(),

@@ -3,8 +3,10 @@ import calls { Edit, Seen }
 import time { Date }
 import server/backend { Tx, User }
 import ../share/plan { Dates, Title }
+import ../share/suggestions { takes_without_delay }
 import ./access
 import ./needs
+import ./overview
 import ./sealing
 import ./state { Need, State, Thing }
 
@@ -40,11 +42,19 @@ export mutation rename(user: User, edit db: State, id: Text, change: Edit<Title>
   name
 }
 
-export mutation move(user: User, edit db: State, id: Text, box_id: Text) {
+// `may_delay` says that the person was told that the other box would be sealed later. A suggestion
+// promises that it won't, and that may have stopped being true since it was drawn.
+export mutation move(user: User, edit db: State, id: Text, box_id: Text, may_delay: Bool = false) {
   viewer = access.viewer_for(db, user)
   thing = viewer.thing_to_change(db, id)
   sealing.check_is_open(db, viewer, thing.box_id)
   sealing.check_is_open(db, viewer, box_id)
+  target = overview.shown_box(db, viewer, box_id, viewer.box(db, box_id))
+  if not may_delay
+      and not takes_without_delay(target, overview.shown_thing(db, viewer, id, thing)) {
+    fail calls.invalid("The plan has just changed, and that would now hold up box {target.number}.")
+  }
+
   db.things.put(id, viewer.own(Thing { ..thing, box_id }))
 }
 

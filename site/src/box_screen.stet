@@ -4,11 +4,13 @@ import router
 import widgets/dialog
 import widgets/menus
 import ../../share/days { last_needed, stage }
+import ../../share/holdups { holdup }
 import ../../share/plan { Box, Plan }
 import ../../src/boxes
 import ../../src/overview
 import ./box_days { BoxDays }
 import ./box_forms { RenameBoxDialog }
+import ./holdup_card { HoldupCard }
 import ./layout { Shell }
 import ./seal_controls { SealButton, SealedCard }
 import ./stages { StageBadge }
@@ -57,14 +59,22 @@ view BoxHeader(box: Box, plan: Plan) {
 
 // The things that are needed longest come first, since they decide the sealing day.
 view Contents(box: Box, plan: Plan) {
+  live held = holdup(box, plan.today)
+
   <div class="stack">
+    if @held is some(held) { <HoldupCard box={box} holdup={held} plan={plan}/> }
     <h2>"What's in it"</h2>
     if box.things.is_empty() {
       <p class="empty">"Nothing yet. The box gets its days once there's something in it."</p>
     } else {
       <ul class="list">
         for thing in box.things.sorted_by(it => -last_needed(it).day_number()) {
-          <ThingRow thing={thing} box={box} plan={plan}/>
+          <ThingRow
+            thing={thing}
+            is_holding={@held?.until == last_needed(thing)}
+            box={box}
+            plan={plan}
+          />
         }
       </ul>
     }

@@ -68,3 +68,4 @@
 
 .sticker h2 { font-size: 1.125rem }
 .summary { margin-top: auto }
+.held { color: var(--primary-text); font-size: 0.875rem }

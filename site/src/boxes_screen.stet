@@ -1,11 +1,13 @@
 // All the boxes, each drawn as cardboard with a label on it.
 import ../../share/days { stage }
+import ../../share/holdups { holdup }
 import ../../share/plan { Box, Plan }
 import ../../src/overview
 import ./box_days { BoxDays }
 import ./box_forms { NewBoxForm }
 import ./layout { Shell }
 import ./stages { StageBadge }
+import ./wording { thing_names }
 
 view BoxesScreen() at "/boxes" in Shell {
   live plan = await Server.overview.current()
@@ -41,6 +43,9 @@ view Carton(box: Box, plan: Plan) {
     <div class="sticker">
       <h2>{box.details.name}</h2>
       <BoxDays class="label-days" box={box} today={plan.today}/>
+      if holdup(box, plan.today) is some(held) and held.days_to_gain() > 0 {
+        <p class="held">"Held open by " <b>{thing_names(held.things)}</b></p>
+      }
       <p class="row summary">
         <StageBadge stage={stage(box, plan)}/>
         <small class="end muted">{box.things.size.with_noun("thing", "things")}</small>

@@ -1,13 +1,15 @@
 // The forms that add a thing, date it and rename it.
 import calls
 import editing { Draft }
+import time { Date }
 import widgets/dialog
+import ../../share/days { days_between, sealing_day }
 import ../../share/plan { Box, Dates, Plan, Thing }
 import ../../src/needs
 import ../../src/things { NewThing }
 import ./date_fields { DateFields }
 import ./layout { Field }
-import ./wording { day_text }
+import ./wording { count_days, day_text }
 
 pub view NewThingForm(box: Box, plan: Plan) {
   // Things that go in together tend to have the same dates, so the form keeps the last ones.
@@ -42,8 +44,21 @@ pub view NewThingForm(box: Box, plan: Plan) {
       autocomplete="off"
     />
     <DateFields dates={edit @draft.dates} plan={plan}/>
+    if @draft.dates.last_needed.value() is some(day) {
+      <DelayWarning box={box} until={day} today={plan.today}/>
+    }
     <button class="primary">"Add to box {box.number}"</button>
   </form>
+}
+
+view DelayWarning(box: Box, until: Date, today: Date) {
+  delay = days_between(max(sealing_day(box.things) else until, today), until)
+
+  if delay > 0 {
+    <p class="alert warning" role="status">
+      "That keeps this box open {count_days(delay)} longer."
+    </p>
+  }
 }
 
 pub view MyDatesDialog(thing: Thing, plan: Plan, on.close) {

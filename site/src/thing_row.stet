@@ -6,12 +6,13 @@ import widgets/menus
 import ../../share/plan { Box, Need, Plan, Thing }
 import ../../src/needs
 import ../../src/things
+import ./moving { MoveDialog }
 import ./thing_forms { MyDatesDialog, RenameThingDialog }
 import ./wording { day_text }
 
-type Editor = dates | name
+type Editor = dates | name | place
 
-pub view ThingRow(thing: Thing, box: Box, plan: Plan) {
+pub view ThingRow(thing: Thing, is_holding: Bool, box: Box, plan: Plan) {
   var editor: Editor? = none
 
   label = if thing.dates_of(plan.me) is none { "I need it too" } else { "My dates" }
@@ -19,6 +20,7 @@ pub view ThingRow(thing: Thing, box: Box, plan: Plan) {
   <li class="thing" tabindex="-1">
     <div class="row heading">
       <h3>{thing.name}</h3>
+      if is_holding { <span class="badge primary">"Holding it open"</span> }
       <div class="row end buttons">
         <button class="small" aria-label="{label}: {thing.name}" on.click={@editor = :dates}>
           {label}
@@ -32,6 +34,7 @@ pub view ThingRow(thing: Thing, box: Box, plan: Plan) {
     match @editor {
       some(:dates) => <MyDatesDialog thing={thing} plan={plan} on.close={@editor = none}/>
       some(:name) => <RenameThingDialog thing={thing} on.close={@editor = none}/>
+      some(:place) => <MoveDialog thing={thing} box={box} plan={plan} on.close={@editor = none}/>
       none => {}
     }
   </li>
@@ -55,6 +58,9 @@ view ThingMenu(thing: Thing, box: Box, plan: Plan, on.open: Editor) {
 
   <menus.Menu class="ghost icon small" aria-label="More for {thing.name}">
     view label() { <Icon name={icons.ellipsis}/> }
+    if box.seal is none {
+      <menus.MenuItem on.click={on.open(:place)}>"Move to another box"</menus.MenuItem>
+    }
     <menus.MenuItem on.click={on.open(:name)}>"Rename"</menus.MenuItem>
     if thing.needs.size > 1 and thing.dates_of(plan.me) is not none {
       <menus.MenuItem on.click={await Server.needs.clear(thing.id)}>

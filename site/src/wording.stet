@@ -1,8 +1,8 @@
 // How the page writes days, boxes and things.
 import locale
 import time { Date }
-import ../../share/days { days_between }
-import ../../share/plan { Box, Thing }
+import ../../share/days { days_between, last_needed }
+import ../../share/plan { Box, Plan, Thing }
 
 // As in "Sat, Mar 20". Any other year than this one is spelled out, so that a slip in it shows.
 pub fn day_text(day: Date, today: Date) -> Text {
@@ -31,4 +31,12 @@ pub fn thing_names(things: [Thing]) -> Text {
   names: List<Text> = things.map(thing => Text(thing.name))
   if names.size <= 3 { return locale.list(names) }
   locale.list([names[0], names[1], "{names.size - 2} more"])
+}
+
+// As in "Bo needs it until Fri, Mar 19". It names only those who need it that long.
+pub fn who_needs(thing: Thing, plan: Plan) -> Text {
+  until = last_needed(thing)
+  names = thing.needs.filter(need => need.dates.last_needed == until).map(need => need.person.name)
+  verb = if names.size == 1 { "needs" } else { "need" }
+  "{locale.list(names)} {verb} it until {day_text(until, plan.today)}"
 }

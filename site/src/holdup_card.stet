@@ -1,0 +1,69 @@
+// Points out what's keeping a box open, and offers a later box for it.
+import icons { Icon }
+import ../../share/holdups { Holdup }
+import ../../share/plan { Box, Plan, Thing }
+import ../../share/suggestions { destinations }
+import ./moving { effect_text, move_thing }
+import ./wording { box_title, count_days, day_text, who_needs }
+
+// More than this can tie, and each of those can still be moved from its own row.
+const max_shown = 3
+
+// This draws nothing unless the box could be sealed sooner.
+pub view HoldupCard(box: Box, holdup: Holdup, plan: Plan) {
+  sooner = holdup.day_without else return
+  when = if sooner == plan.today { "today" } else { "on {day_text(sooner, plan.today)}" }
+  culprits = if holdup.things.size == 1 { "one thing" } else { "{holdup.things.size} things" }
+
+  <article class="holdup">
+    <div class="row heading">
+      <h3>
+        <a href="/boxes/{box.number}">{box_title(box)}</a>
+        " could be sealed {when}, but for {culprits}"
+      </h3>
+      <span class="badge primary gain">"{count_days(holdup.days_to_gain())} sooner"</span>
+    </div>
+    for thing in holdup.things[..min(max_shown, holdup.things.size)] {
+      <Advice thing={thing} box={box} plan={plan}/>
+    }
+    if holdup.things.size > max_shown {
+      <small class="muted">"…and {holdup.things.size - max_shown} more"</small>
+    }
+  </article>
+}
+
+view Advice(thing: Thing, box: Box, plan: Plan) {
+  live best = destinations(thing, box, plan.boxes).first_where(place => place.is_suggested)
+
+  <div class="advice">
+    <p><b>{thing.name}</b><small>{who_needs(thing, plan)}</small></p>
+    if @best is some(place) {
+      <Icon name={icons.arrow_right} class="wide-only muted"/>
+      <p>
+        <b>"Box {place.number} · {place.name}"</b><small>{effect_text(place, plan.today)}</small>
+      </p>
+      if thing.may_change {
+        <button
+          class="deed"
+          aria-label="Move {thing.name} to box {place.number}"
+          on.click={await move_thing(thing, box.id, place)}
+        >
+          "Move it"
+        </button>
+      } else {
+        <small class="deed">"Ask {plan.organizer.name} to move it"</small>
+      }
+    } else {
+      <p>
+        <small>
+          "No later box suits it. "
+          if plan.is_organizer {
+            <a href="/boxes">"Add one for last-minute things."</a>
+          } else {
+            "{plan.organizer.name} can add one."
+          }
+        </small>
+      </p>
+    }
+  </div>
+}

@@ -1,0 +1,67 @@
+// Moving a thing to another box.
+import time { Date }
+import widgets/dialog
+import widgets/toasts
+import ../../share/plan { Box, Plan, Thing }
+import ../../share/suggestions { Destination, destinations }
+import ../../src/things
+import ./wording { count_days, day_text }
+
+pub fn move_thing(thing: Thing, source_id: Str, place: Destination) {
+  // The screen is drawn again during the call, so these are read before it.
+  (id, news, way_back) =
+    (copy thing.id, "{thing.name} moved to box {place.number}", Text(source_id))
+  await Server.things.move(id, place.box_id, may_delay: place.days_sealed_later > 0)
+  offer_undo(news, id, way_back)
+}
+
+action offer_undo(news: Text, thing_id: Text, box_id: Text) {
+  restart if running
+
+  if await toasts.show_with_button(news, "Undo") {
+    await Server.things.move(thing_id, box_id, may_delay: true)
+  }
+}
+
+// Says what the move would do to that box.
+pub fn effect_text(place: Destination, today: Date) -> Text {
+  open_until = place.open_until else return "It's still empty."
+  sealing = if place.days_sealed_later == 0 {
+    "It's open until {day_text(open_until, today)} anyway."
+  } else {
+    "It would be sealed {count_days(place.days_sealed_later)} later."
+  }
+
+  if place.days_opened_sooner == 0 { return sealing }
+  "{sealing} You'd open it {count_days(place.days_opened_sooner)} sooner."
+}
+
+pub view MoveDialog(thing: Thing, box: Box, plan: Plan, on.close) {
+  live places = destinations(thing, box, plan.boxes)
+
+  <dialog.Dialog aria-label="Move to another box" on.close={on.close()}>
+    <div class="stack">
+      <h2>"Move {thing.name}"</h2>
+      if @places.is_empty() { <p class="empty">"No other box is open."</p> }
+      <ul class="list">
+        for place in @places {
+          <li>
+            <div>
+              "Box {place.number} · {place.name}"
+              <small>{effect_text(place, plan.today)}</small>
+            </div>
+            if place.is_suggested { <span class="badge success">"Suggested"</span> }
+            <button
+              class="small"
+              aria-label="Choose box {place.number}"
+              on.click={await move_thing(thing, box.id, place)}
+            >
+              "Choose"
+            </button>
+          </li>
+        }
+      </ul>
+      <button on.click={on.close()}>"Cancel"</button>
+    </div>
+  </dialog.Dialog>
+}

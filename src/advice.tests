@@ -1,0 +1,97 @@
+// What the page says is holding a box open, and what happens when people act on that.
+import tasks
+import test_tabs { css }
+import server/scenarios { TestClient, becomes_true, wait }
+import ./family { add_box, add_thing, box_numbered, dates, housemate, organizer, set_dates }
+import ./main { play }
+import ./things
+
+with scenarios
+
+// Returns Ann and Bo. His need for the kettle holds up box 1, and box 2 is open for longer still.
+fn with_kettle() -> (TestClient, TestClient) {
+  ann = organizer("Ann")
+  (bo, kitchen) = (housemate(ann, "Bo"), add_box(ann, "Kitchen"))
+  _ = add_thing(ann, kitchen, "Wok", dates(6, 28))
+  _ = add_thing(ann, kitchen, "Kettle", dates(10, 23))
+  set_dates(bo, "Kettle", dates(19, 21))
+  _ = add_thing(ann, add_box(ann, "Bathroom"), "Towels", dates(20, 24))
+  (ann, bo)
+}
+
+test "a box names the thing that holds it open, and one press moves that" with test_tabs {
+  play(() => {
+    tab = with_kettle().1.open_tab("/boxes")
+    expect tab.texts(css(".held")) == ["Held open by Kettle"]
+    tab.visit("/boxes/1")
+    expect tab.texts(css(".thing h3, .thing .badge")) == ["Kettle", "Holding it open", "Wok"]
+    expect tab.texts(css(".holdup h3, .gain, .advice p > *")) == [
+      "Box 1 · Kitchen could be sealed on Sat, Mar 6, but for one thing",
+      "13 days sooner",
+      "Kettle",
+      "Bo needs it until Fri, Mar 19",
+      "Box 2 · Bathroom",
+      "It's open until Sat, Mar 20 anyway. You'd open it 3 days sooner.",
+    ]
+
+    tab.click("Move Kettle to box 2")
+    expect tab.texts(css(".stats dd")) == ["Sat, Mar 6", "in 5 days", "Sun, Mar 28", "in 27 days"]
+    expect tab.count(css(".holdup")) == 0 and tab.is_visible("Kettle moved to box 2")
+    tab.click("Undo")
+    expect tab.texts(css(".thing h3")) == ["Kettle", "Wok"]
+  })
+}
+
+test "a suggestion that has gone out of date is refused, and then withdrawn" with test_tabs {
+  play(() => {
+    (ann, bo) = with_kettle()
+    tab = bo.open_tab("/boxes/1")
+    tab.set_network(:late_request(2s))
+    tab.click("Move Kettle to box 2")
+    set_dates(ann, "Towels", dates(18, 24))
+    expect becomes_true(10s, () => tab.has_text(css("body"), "that would now hold up box 2."))
+    expect tab.is_visible("No later box suits it. Ann can add one.")
+  })
+}
+
+test "a thing can go to any open box, once the person is told what that costs" with test_tabs {
+  play(() => {
+    (ann, _) = with_kettle()
+    _ = add_thing(ann, add_box(ann, "Books"), "Atlas", dates(2, 21))
+    tab = ann.open_tab("/boxes/1")
+    for button in ["More for Kettle", "Move to another box"] { tab.click(button) }
+    expect tab.texts(css("dialog small, dialog .badge")) == [
+      "It's open until Sat, Mar 20 anyway. You'd open it 3 days sooner.",
+      "Suggested",
+      "It would be sealed 17 days later.",
+    ]
+    tab.click("Choose box 3")
+    expect box_numbered(ann, 3).things.size == 2 and tab.count(css("dialog")) == 0
+  })
+}
+
+test "someone is warned before their thing holds up a box, and can't move another's"
+    with test_tabs {
+  play(() => {
+    tab = housemate(with_kettle().0, "Cy").open_tab("/boxes/1")
+    expect tab.is_visible("Ask Ann to move it") and not tab.is_visible("Move Kettle to box 2")
+    tab.type("Last day I need it", "2027-03-19")
+    expect tab.count(css(".alert")) == 0
+    tab.click("Until we go")
+    expect tab.is_visible("That keeps this box open 1 day longer.")
+  })
+}
+
+test "two people can't swap two boxes' late things, which would help neither" {
+  play(() => {
+    (ann, bo) = with_kettle()
+    (toys, tools) = (add_box(ann, "Toys"), add_box(ann, "Tools"))
+    _ = (add_thing(ann, toys, "Lego", dates(5, 25)), add_thing(ann, tools, "Saw", dates(5, 25)))
+    racing = [
+      (copy bo, Server.things.move(add_thing(bo, toys, "Bear", dates(19, 21)), tools)),
+      (copy ann, Server.things.move(add_thing(ann, tools, "Drill", dates(19, 21)), toys)),
+    ]
+    replies = simulate(only: [], () => tasks.map_index(2, i => racing[i].0.post_call(racing[i].1)))
+    expect replies.count(reply => reply.status() == 200) == 1
+  })
+}
