@@ -33,5 +33,5 @@ Whoever starts a move is its *organizer*. The *household* is the organizer and t
 - The things that hold a box open are those needed on its sealing day, while that's still to come. If several tie, they're all named.
 - A box is *held up* if everything else in it is done with sooner. The days that could be gained are counted from today at the earliest.
 - A suggested box is open, and stays open at least as long as the thing is needed. Boxes that needn't be opened any sooner come first, then those with the fewest things that are done with before it. Empty boxes come last. Of two boxes that are held open until the same day, the one with more days to gain isn't suggested for the other's things.
-- After moving day changes, "Shift" moves a person's dates by as many days as it moved, except the last day needed in a sealed box, which never gets later. "Keep" changes only the dates that are now on the wrong side of moving day, to moving day.
+- After moving day changes, "Shift" moves a person's dates by as many days as it moved, though never so that something in a sealed box is needed after the day it was sealed. "Keep" changes only the dates that are now on the wrong side of moving day, to moving day.
 - A move has up to 300 boxes and 3,000 things.

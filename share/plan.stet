@@ -21,8 +21,9 @@ pub fn Dates.without_a_break(moving_day: Date) -> Dates {
   Dates { last_needed: moving_day, first_wanted: moving_day }
 }
 
-// One person's dates for one thing.
-pub data Need { person: Person, dates: Dates }
+// One person's dates for one thing. They're outdated if moving day has changed since they were
+// chosen.
+pub data Need { person: Person, dates: Dates, is_outdated: Bool = false }
 
 pub data Thing { key id: Text, name: Title, needs: List<Need>, may_change: Bool, may_remove: Bool }
   where needs.size > 0

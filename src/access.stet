@@ -122,6 +122,10 @@ pub fn Viewer.things_in(self, db: State, box_id: Str) -> Map<Text, Thing> {
   @open_all(db.things.all_with_key(it => it.box, box_id).to_map())
 }
 
+pub fn Viewer.thing_ids(self, db: State) -> List<Text> {
+  db.things.all_with_key(it => it.move, @move_id()).keys()
+}
+
 pub fn Viewer.thing_count(self, db: State) -> Int { db.things.count_by(it => it.move, @move_id()) }
 
 // Anyone in the household may read a thing, and put their own dates on it.

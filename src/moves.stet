@@ -1,5 +1,5 @@
-// Starting a move.
-import calls
+// Starting a move, and changing its name or its day.
+import calls { Edit }
 import tzdata
 import server/backend { Tx, User }
 import server/private_rows { Private }
@@ -27,6 +27,21 @@ export mutation start(
   db.moves.insert(id, Private(id, move))
   db.memberships.insert(user.id, id)
   db.requests.remove(user.id)
+}
+
+// Everyone's dates stay as they are, until they call `needs.review`.
+export mutation update(
+  user: User,
+  edit db: State,
+  edit tx: Tx,
+  change: Edit<MoveDetails>,
+) -> MoveDetails {
+  viewer = access.organizer_for(db, user, "change the move")
+  details = change.over(viewer.move.details())
+  move = Move { ..viewer.move, name: details.name, moving_day: details.moving_day }
+  if move.moving_day != viewer.move.moving_day { check_not_past(move, tx.now) }
+  db.moves.put(viewer.move_id(), viewer.own(move))
+  details
 }
 
 fn check_not_past(move: Move, now: Moment) {

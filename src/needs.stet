@@ -3,6 +3,7 @@
 import calls { Edit, Seen }
 import time { Date }
 import server/backend { User }
+import ../share/days { days_between }
 import ../share/plan { Dates }
 import ./access
 import ./state { Move, Need, State, Thing }
@@ -55,4 +56,34 @@ export mutation clear(user: User, edit db: State, thing_id: Text) {
   }
 
   db.things.put(thing_id, viewer.own(Thing { ..thing, needs: others }))
+}
+
+// What a person can do with their dates once moving day has changed.
+pub type Review = shift | keep
+
+export mutation review(user: User, edit db: State, moving_day: Seen<Date>, choice: Review) {
+  viewer = access.viewer_for(db, user)
+  new_day = viewer.move.moving_day
+  moving_day.check_unchanged(new_day, message: "Moving day has just changed again.")
+  for id in viewer.thing_ids(db) {
+    var thing = viewer.thing(db, id)
+    need = copy (thing.needs.get(viewer.id) else continue)
+    packed_by = viewer.box(db, thing.box_id).seal?.day else new_day
+    thing.needs[viewer.id] = reviewed(need, choice, new_day, packed_by)
+    db.things.put(id, viewer.own(thing))
+  }
+}
+
+// Each need knows the day that it was chosen for, so one that's up to date isn't shifted again.
+fn reviewed(need: Need, choice: Review, moving_day: Date, packed_by: Date) -> Need {
+  shift = if choice is :shift { days_between(need.moving_day, moving_day) } else { 0 }
+
+  // A date that would run off the end of the calendar stays where it is.
+  last_needed = need.last_needed.plus_days(shift) else need.last_needed
+  first_wanted = need.first_wanted.plus_days(shift) else need.first_wanted
+  Need {
+    last_needed: min(last_needed, min(packed_by, moving_day)),
+    first_wanted: max(first_wanted, moving_day),
+    moving_day,
+  }
 }

@@ -9,7 +9,7 @@ export query current(user: User, db: State, now: Now) -> Plan {
   boxes = viewer.boxes(db).map((id, saved) => shown_box(db, viewer, id, saved))
   Plan {
     move_id: viewer.move_id(),
-    move: MoveDetails { name: viewer.move.name, moving_day: viewer.move.moving_day },
+    move: viewer.move.details(),
     today: viewer.move.today(now),
     me: person(db, viewer.id),
     organizer: person(db, viewer.move.organizer_id),
@@ -40,6 +40,7 @@ pub fn shown_thing(db: State, viewer: Viewer, id: Str, saved: state.Thing) -> Th
   needs = saved.needs.map((person_id, need) => Need {
     person: person(db, person_id),
     dates: need.dates(),
+    is_outdated: need.moving_day != viewer.move.moving_day,
   })
 
   Thing {

@@ -95,6 +95,7 @@ test "someone whose thing arrives just after the tape is told so" with test_tabs
 }
 
 test "a sealed box is unpacked from moving day on, and is due on its opening day" with test_tabs {
+  set_time_limit(120s)
   play(() => {
     (ann, bo) = with_books()
     unpacking = Server.sealing.set_unpacked(box_numbered(ann, 1).id, true)

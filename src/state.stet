@@ -7,7 +7,7 @@ import server/members
 import server/private_rows { Private }
 import server/saved_state
 import server/store
-import ../share/plan { Dates, Room, Title }
+import ../share/plan { Dates, MoveDetails, Room, Title }
 
 pub type UserName = Text
   where not it.is_blank() and it.char_count() <= 40, "Enter a name of up to 40 characters."
@@ -19,6 +19,8 @@ pub data Move {
   organizer_id: Text,
   last_box_number: Int = 0,  // A number may be written on a real box, so none is used twice.
 }
+
+pub fn Move.details(self) -> MoveDetails { MoveDetails { name: @name, moving_day: @moving_day } }
 
 pub fn Move.today(self, now: Moment) -> Date {
   // The zone was known when it was saved, but a later copy of the database might drop it.

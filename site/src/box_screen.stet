@@ -12,6 +12,7 @@ import ./box_days { BoxDays }
 import ./box_forms { RenameBoxDialog }
 import ./holdup_card { HoldupCard }
 import ./layout { Shell }
+import ./outdated_dates { ReviewPrompt, outdated_warning }
 import ./seal_controls { SealButton, SealedCard }
 import ./stages { StageBadge }
 import ./thing_forms { NewThingForm }
@@ -24,6 +25,8 @@ view BoxScreen(number: Int) at "/boxes/{number}" in Shell {
   if @plan.boxes.first_where(it => it.number == number) is some(box) {
     <title>{box_title(box)}</title>
     <BoxHeader box={box} plan={@plan}/>
+    <ReviewPrompt plan={@plan}/>
+    if outdated_warning(box) is some(warning) { <p class="alert warning">{warning}</p> }
     <BoxDays class="stats" box={box} today={@plan.today} says_how_soon/>
     <div class="with-aside">
       <Contents box={box} plan={@plan}/>

@@ -2,7 +2,6 @@
 import avatar { Avatar }
 import browser { window }
 import icons { Icon }
-import router
 import widgets/dialog
 import widgets/menus
 import widgets/toasts
@@ -10,6 +9,7 @@ import ../../share/plan { Person, Plan }
 import ../../src/household { Newcomer }
 import ../../src/overview
 import ./layout { Shell }
+import ./move_settings { Leaving, MoveForm }
 
 view HouseholdScreen() at "/household" in Shell {
   live plan = await Server.overview.current()
@@ -28,7 +28,7 @@ view HouseholdScreen() at "/household" in Shell {
     </section>
     <section>
       <h2>"The move"</h2>
-      if not @plan.is_organizer { <Leaving plan={@plan}/> }
+      if @plan.is_organizer { <MoveForm plan={@plan}/> } else { <Leaving plan={@plan}/> }
     </section>
   </div>
 }
@@ -120,22 +120,4 @@ view InvitationLink(plan: Plan) {
       <button on.click={await copy_link()}><Icon name={icons.link}/>"Copy link"</button>
     </div>
   </div>
-}
-
-view Leaving(plan: Plan) {
-  fn leave() {
-    detail = "Your things and dates stay in the plan, and nobody else can change them."
-    if await dialog.confirm(
-      "Leave this move?",
-      detail: detail,
-      accept: "Leave",
-      is_destructive: true,
-    ) {
-      await Server.household.leave()
-      router.push("/")
-    }
-  }
-
-  <p class="muted">"{plan.organizer.name} sets moving day, lists the boxes and lets people in."</p>
-  <div><button on.click={await leave()}>"Leave this move"</button></div>
 }

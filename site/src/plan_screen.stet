@@ -3,6 +3,7 @@ import locale
 import ../../src/household
 import ../../src/overview
 import ./layout { Shell }
+import ./outdated_dates { ReviewPrompt }
 import ./wording { day_text, how_soon }
 
 view PlanScreen() at "/" in Shell {
@@ -19,6 +20,7 @@ view PlanScreen() at "/" in Shell {
       <p>"Moving day {verb} {day_text(moving_day, today)}, {how_soon(moving_day, today)}"</p>
     </hgroup>
   </header>
+  <ReviewPrompt plan={@plan}/>
   if not @newcomers.is_empty() {
     <p class="alert primary">
       <a href="/household">"{locale.list(@newcomers.map(it => it.name))} asked to join."</a>

@@ -6,6 +6,7 @@ import widgets/dialog
 import ../../share/days { last_needed }
 import ../../share/plan { Box, Plan, Seal }
 import ../../src/sealing
+import ./outdated_dates { outdated_warning }
 import ./wording { day_text, thing_names }
 
 pub view SealButton(box: Box, today: Date, ...button) {
@@ -18,6 +19,7 @@ pub view SealButton(box: Box, today: Date, ...button) {
       detail += " Today is the last day for {thing_names(in_use)}."
     }
 
+    if outdated_warning(box) is some(warning) { detail += " {warning}" }
     if await dialog.confirm("Seal box {box.number}?", detail: detail, accept: "Tape it up") {
       await Server.sealing.seal(box.id, @contents.seen)
     }

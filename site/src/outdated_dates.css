@@ -1,0 +1,1 @@
+.review { border-color: var(--warning-mark); background: var(--warning-soft) }
