@@ -13,6 +13,7 @@
 }
 
 h1, h2, h3, p, li { overflow-wrap: anywhere }
+.list > li { align-items: center; column-gap: 0.625rem }
 .account-link { color: inherit; text-decoration: none }
 .short-form { max-width: 28rem }
 .centered { align-items: center; justify-items: center; padding: 3rem 1rem; text-align: center }
@@ -37,6 +38,6 @@ fieldset[name=code] { display: contents }
 .label-days dd { margin: 0; font-weight: 600 }
 
 /* A main column, and beside it a narrow one if there's a second child and room for it. */
-.with-aside { display: flex; flex-wrap: wrap; align-items: start; gap: 2rem 2.5rem }
+.with-aside { display: flex; flex-wrap: wrap; align-items: start; gap: 2rem 2.5rem; margin-top: 2rem }
 .with-aside > * { flex: 1 1 22rem; min-width: 0 }
 .with-aside > :first-child { flex: 99 1 28rem }

@@ -87,3 +87,31 @@ pub fn seal_call(client: TestClient, number: Int) -> ExportCall<()> {
 }
 
 pub fn seal_box(client: TestClient, number: Int) { client.send(seal_call(client, number)) }
+
+// A move that's well under way. It returns Ann, who organizes it, Bo and Mia. Box 1 is sealed, box
+// 2 is ready, 3 to 5 are held up, 6 is for the last morning, and 7 is empty.
+pub fn busy_family() -> (TestClient, TestClient, TestClient) {
+  ann = organizer("Ann")
+  (bo, mia) = (housemate(ann, "Bo"), housemate(ann, "Mia"))
+  fill(ann, add_box(ann, "Books", "Study"), [("Novels", 1, 31), ("Cookbooks", 1, 26)])
+  fill(bo, add_box(ann, "Camping gear", "Garage"), [("Tent", 1, 31)])
+  fill(ann, add_box(ann, "Pots and pans", "Kitchen"), [
+    ("Wok", 8, 25), ("Cake tins", 3, 30), ("Kettle", 12, 22),
+  ])
+  set_dates(bo, "Kettle", dates(18, 21))
+  fill(mia, add_box(ann, "Toys", "Mia's room"), [("Lego", 5, 23), ("Mr. Bear", 19, 20)])
+  fill(bo, add_box(ann, "Tools", "Garage"), [
+    ("Saw", 11, 29), ("Drill", 15, 24), ("Pliers", 15, 27),
+  ])
+  fill(ann, add_box(ann, "Last morning", "Bathroom"), [("Toothbrushes", 20, 20)])
+  set_dates(mia, "Toothbrushes", dates(20, 20))
+  _ = add_box(ann, "Spare")
+  seal_box(ann, 1)
+  (ann, bo, mia)
+}
+
+fn fill(client: TestClient, box_id: Str, contents: [(Str, Int, Int)]) {
+  for (name, last_needed, first_wanted) in contents {
+    client.send(adding(box_id, name, dates(last_needed, first_wanted)))
+  }
+}

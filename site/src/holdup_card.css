@@ -8,7 +8,7 @@
 }
 
 .heading { gap: 0.375rem 1rem }
-h3 { flex: 1 1 16rem; font: 400 1rem / 1.4 var(--font-sans) }
+h3 { margin: 0; flex: 1 1 16rem; font: 400 1rem / 1.4 var(--font-sans) }
 h3 a { font-weight: 600 }
 
 .advice {
@@ -21,6 +21,8 @@ h3 a { font-weight: 600 }
   background: var(--muted);
 }
 
-.advice > p { display: grid; flex: 1 1 10rem }
+.advice > p { display: grid; flex: 1 1 10rem; margin: 0 }
 .advice small { color: var(--muted-foreground) }
 .deed { flex: 0 0 5.5rem }
+button.deed { border: 1px solid var(--primary); background: var(--card); color: var(--primary-text) }
+button.deed:hover { background: var(--selected) }

@@ -15,7 +15,7 @@ pub view HoldupCard(box: Box, holdup: Holdup, plan: Plan) {
   when = if sooner == plan.today { "today" } else { "on {day_text(sooner, plan.today)}" }
   culprits = if holdup.things.size == 1 { "one thing" } else { "{holdup.things.size} things" }
 
-  <article class="holdup">
+  <div class="holdup">
     <div class="row heading">
       <h3>
         <a href="/boxes/{box.number}">{box_title(box)}</a>
@@ -29,7 +29,7 @@ pub view HoldupCard(box: Box, holdup: Holdup, plan: Plan) {
     if holdup.things.size > max_shown {
       <small class="muted">"…and {holdup.things.size - max_shown} more"</small>
     }
-  </article>
+  </div>
 }
 
 view Advice(thing: Thing, box: Box, plan: Plan) {

@@ -21,7 +21,7 @@ pub view ThingRow(thing: Thing, is_holding: Bool, box: Box, plan: Plan) {
     <div class="row heading">
       <h3>{thing.name}</h3>
       if is_holding { <span class="badge primary">"Holding it open"</span> }
-      <div class="row end buttons">
+      <div class="row buttons">
         <button class="small" aria-label="{label}: {thing.name}" on.click={@editor = :dates}>
           {label}
         </button>

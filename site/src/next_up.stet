@@ -1,0 +1,46 @@
+// The next few boxes to seal or to open.
+import time { Date }
+import ../../share/days { opening_day, sealing_day, stage }
+import ../../share/plan { Box, Plan }
+import ./seal_controls { SealButton, UnpackButton }
+import ./wording { box_title, day_text, how_soon }
+
+const max_shown = 7
+
+pub view NextUp(plan: Plan) {
+  // All the sealing comes before any of the opening.
+  live chores = plan.boxes
+    .filter_map(box => next_day(box).map(day => (day, copy box)))
+    .sorted_by(((day, box)) => (box.seal is not none, day))
+
+  if @chores.is_empty() { return }
+  <div class="stack next-up">
+    <h2>"Next up"</h2>
+    <ul class="list">
+      for (day, box) in @chores[..min(max_shown, @chores.size)] key box.id {
+        <Chore box={box} day={day} plan={plan}/>
+      }
+    </ul>
+  </div>
+}
+
+fn next_day(box: Box) -> Date? {
+  seal = box.seal else return sealing_day(box.things)
+  if seal.is_unpacked { none } else { opening_day(box.things) }
+}
+
+view Chore(box: Box, day: Date, plan: Plan) {
+  verb = if box.seal is none { "Seal" } else { "Open" }
+
+  <li>
+    <div>
+      <a href="/boxes/{box.number}">{box_title(box)}</a>
+      <small>"{verb} on {day_text(day, plan.today)}, {how_soon(day, plan.today)}"</small>
+    </div>
+    match stage(box, plan) {
+      :ready_to_seal => <SealButton box={box} today={plan.today} class="small"/>
+      :ready_to_open => <UnpackButton box={box} class="small"/>
+      else => {}
+    }
+  </li>
+}

@@ -1,0 +1,1 @@
+.progress { width: 13rem }
