@@ -52,6 +52,9 @@ view Navigation() {
   <nav>
     <NavLink href="/" section=""><Icon name={icons.truck}/>"Plan"</NavLink>
     <NavLink href="/boxes" section="boxes"><Icon name={icons.boxes}/>"Boxes"</NavLink>
+    <NavLink href="/timeline" section="timeline">
+      <Icon name={icons.calendar_range}/>"Timeline"
+    </NavLink>
     <NavLink href="/household" section="household"><Icon name={icons.users}/>"Household"</NavLink>
   </nav>
 }
