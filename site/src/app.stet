@@ -10,6 +10,7 @@ import ./layout { Layout }
 import ./plan_screen
 import ./reset_screens
 import ./start_screen { StartScreen }
+import ./things_screen
 import ./timeline_screen
 import ./welcome { Welcome }
 

@@ -55,6 +55,7 @@ view Navigation() {
     <NavLink href="/timeline" section="timeline">
       <Icon name={icons.calendar_range}/>"Timeline"
     </NavLink>
+    <NavLink href="/things" section="things"><Icon name={icons.search}/>"Find"</NavLink>
     <NavLink href="/household" section="household"><Icon name={icons.users}/>"Household"</NavLink>
   </nav>
 }

@@ -1,0 +1,82 @@
+// Everything in every box, for answering "Where's the kettle?"
+import fields
+import time { Date }
+import extra/data_table
+import ../../share/days { first_wanted, last_needed, stage }
+import ../../share/plan { Box, Plan, Thing }
+import ../../src/overview
+import ./layout { Shell }
+import ./stages { stage_name }
+import ./wording { day_text }
+
+pub data Entry {
+  id: Text,
+  name: Text,
+  box_number: Int,
+  box_name: Text,
+  room: Text,
+  status: Text,
+  people: Text,
+  last_needed: Date,
+  first_wanted: Date,
+}
+
+pub Entry is fields.Fields
+
+fn Entry.new(thing: Thing, box: Box, status: Str) -> Entry {
+  Entry {
+    id: thing.id,
+    name: thing.name,
+    box_number: box.number,
+    box_name: box.details.name,
+    room: box.details.room,
+    status,
+    people: thing.needs.map(need => need.person.name).join(", "),
+    last_needed: last_needed(thing),
+    first_wanted: first_wanted(thing),
+  }
+}
+
+fn entries(plan: Plan, only_mine: Bool) -> List<Entry> {
+  plan.boxes.flat_map(box => {
+    status = stage_name(stage(box, plan))
+    listed = box.things.filter(thing => not only_mine or thing.dates_of(plan.me) is not none)
+    listed.map(thing => Entry(thing, box, status))
+  })
+}
+
+view ThingsScreen(edit only_mine: Bool = false) at "/things" in Shell {
+  live plan = await Server.overview.current()
+  live columns = [
+    data_table.column("name", "Thing", cell_class: "wrap"),
+    data_table.column("box_number", "Box", cell_class: "card-top"),
+    data_table.column("box_name", "Label", cell_class: "wrap"),
+    data_table.column("room", "Room", filter: true),
+    data_table.column("status", "Status", filter: true),
+    data_table.column("people", "Needed by", cell_class: "wrap"),
+    data_table.column("last_needed", "Until"),
+    data_table.column("first_wanted", "Back on"),
+  ]
+  live rows = entries(@plan, @only_mine)
+  live table = data_table.table(@rows, entry => entry.id, @columns, default_sort: "name")
+
+  <title>"Find a thing"</title>
+  <header><h1>"Where did we put it?"</h1></header>
+  <data_table.DataTable
+    table={@table}
+    label="Things"
+    empty="Things are listed here once they're in a box."
+  >
+    view filters() {
+      <label><input type="checkbox" checked={edit @only_mine}/>"Only mine"</label>
+    }
+    view cell(entry, field) {
+      match field {
+        "name" => <a class="row-link" href="/boxes/{entry.box_number}">{entry.name}</a>
+        "last_needed" => "{day_text(entry.last_needed, @plan.today)}"
+        "first_wanted" => "{day_text(entry.first_wanted, @plan.today)}"
+        else => "{@table.cell_text(entry, field)}"
+      }
+    }
+  </data_table.DataTable>
+}
