@@ -1,6 +1,6 @@
 import test_tabs { css }
 import server/scenarios
-import ./family { add_box, housemate, organizer, plan_of }
+import ./family { add_box, busy_family, housemate, organizer, plan_of }
 import ./main { play }
 
 with scenarios
@@ -55,5 +55,20 @@ test "a move has up to 300 boxes" {
     (ann, adding) = (organizer("Ann"), Server.boxes.add(BoxDetails { name: "Books", room: "" }))
     for _ in 0..300 { _ = ann.send(adding) }
     expect ann.send(adding) fails e and e.message == "A move can have up to 300 boxes."
+  })
+}
+
+test "each box that has things gets a label, which can leave them out" with test_tabs {
+  play(() => {
+    tab = busy_family().1.open_tab("/boxes")
+    tab.click("Print labels")
+    expect tab.texts(css(".numeral")) == ["1", "2", "3", "4", "5", "6"]
+
+    tab.visit("/boxes/3")
+    tab.click("Label")
+    expect tab.texts(css(".box-label p, .box-label h2, .box-label dd"))
+      == ["Kitchen", "Pots and pans", "Thu, Mar 18", "Sun, Mar 21", "Wok, Cake tins, Kettle"]
+    tab.click("List what's inside")
+    expect not tab.has_text(css(".box-label"), "Kettle")
   })
 }

@@ -6,6 +6,7 @@ import ./box_screen
 import ./boxes_screen
 import ./household_screen
 import ./invitation_screen
+import ./labels_screen
 import ./layout { Layout }
 import ./plan_screen
 import ./reset_screens

@@ -55,6 +55,9 @@ view BoxHeader(box: Box, plan: Plan) {
       if stage(box, plan) is :ready_to_seal {
         <SealButton box={box} today={plan.today} class="primary"/>
       }
+      if not box.things.is_empty() {
+        <a class="button" href="/labels?only={box.number}"><Icon name={icons.printer}/>"Label"</a>
+      }
       if plan.is_organizer { <BoxMenu box={box}/> }
     </div>
   </header>

@@ -1,4 +1,5 @@
 // All the boxes, each drawn as cardboard with a label on it.
+import icons { Icon }
 import ../../share/days { stage }
 import ../../share/holdups { holdup }
 import ../../share/plan { Box, Plan }
@@ -13,7 +14,10 @@ view BoxesScreen() at "/boxes" in Shell {
   live plan = await Server.overview.current()
 
   <title>"Boxes"</title>
-  <header><h1>"Boxes"</h1></header>
+  <header>
+    <h1>"Boxes"</h1>
+    <a class="button" href="/labels"><Icon name={icons.printer}/>"Print labels"</a>
+  </header>
   if @plan.is_organizer { <NewBoxForm/> }
   if @plan.boxes.is_empty() {
     <p class="empty">
