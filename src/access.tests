@@ -1,3 +1,4 @@
+import calls { Seen }
 import server/access_test { Customer }
 import server/scenarios { anonymous }
 import server/two_worlds
@@ -73,6 +74,12 @@ fn set_up_household(name: Str) -> Customer {
   (child, lodger) = (housemate(adult, "child-{name}"), housemate(adult, "lodger-{name}"))
   guest = housemate(adult, "guest-{name}")
   guest.send(Server.household.leave())
+  guest.send(Server.moves.start("UTC", MoveDetails {
+    name: "Trip of {name}",
+    moving_day: march(9),
+  }))
+
+  guest.send(Server.moves.delete(Seen.of(plan_of(guest).move_id)))
   new_session = guest.post_call(Server.account.change_password("a-password", "another-password"))
   newcomer = asking_to_join(adult, "new-{name}")
   _ = add_box(adult, "Empty box of {name}")

@@ -1,5 +1,5 @@
-// Starting a move, and changing its name or its day.
-import calls { Edit }
+// Starting a move, changing its name or its day, and deleting it.
+import calls { Edit, Seen }
 import tzdata
 import server/backend { Tx, User }
 import server/private_rows { Private }
@@ -42,6 +42,22 @@ export mutation update(
   if move.moving_day != viewer.move.moving_day { check_not_past(move, tx.now) }
   db.moves.put(viewer.move_id(), viewer.own(move))
   details
+}
+
+// This takes the move's id so that a screen that was left open can't delete a later move.
+export mutation delete(user: User, edit db: State, move_id: Seen<Text>) {
+  viewer = access.organizer_for(db, user, "delete the move")
+  id = Text(viewer.move_id())
+  move_id.check_unchanged(id, message: "That move has already gone.")
+  if db.memberships.count_by(it => it.move, id) > 1 {
+    fail calls.invalid("Other people are still in this move, so it can't be deleted.")
+  }
+
+  for key in db.things.all_with_key(it => it.move, id).keys() { db.things.remove(key) }
+  for key in db.boxes.all_with_key(it => it.move, id).keys() { db.boxes.remove(key) }
+  for key in db.requests.all_with_key(it => it.move, id).keys() { db.requests.remove(key) }
+  db.memberships.remove(viewer.id)
+  db.moves.remove(id)
 }
 
 fn check_not_past(move: Move, now: Moment) {

@@ -1,8 +1,9 @@
 import test_tabs { css, open_tab }
 import server/scenarios { wait }
 import ./account { join_by_form, joined }
-import ./family { march, organizer, plan_of }
+import ./family { asking_to_join, busy_family, march, organizer, plan_of }
 import ./main { play }
+import ./household
 
 with scenarios
 
@@ -46,5 +47,27 @@ test "today is the day in the move's time zone, or in UTC if that isn't known" {
     bo.send(Server.moves.start("Nowhere/Special", details))
     wait(3h)
     expect plan_of(ann).today == march(2) and plan_of(bo).today == march(1)
+  })
+}
+
+test "the organizer deletes a move once the others have left, and can then start another"
+    with test_tabs {
+  play(() => {
+    (ann, bo, mia) = busy_family()
+    (cy, deleting) = (asking_to_join(ann, "Cy"), Server.moves.delete(Seen.of(plan_of(ann).move_id)))
+    tab = ann.open_tab("/household")
+    expect not tab.is_visible("Delete this move")
+    mia.send(Server.household.leave())
+    expect bo.send(deleting) fails e and e.message == "Only Ann can delete the move."
+    expect ann.send(deleting) fails e and e.message.starts_with("Other people are still in")
+
+    bo.send(Server.household.leave())
+    tab.reload()
+    for button in ["Delete this move", "Delete"] { tab.click(button) }
+    expect tab.is_visible("Start the plan") and cy.send(Server.household.awaited()) is none
+
+    ann.send(Server.moves.start("UTC", MoveDetails { name: "Again", moving_day: march(30) }))
+    expect ann.send(deleting) fails e and e.message == "That move has already gone."
+    expect plan_of(ann).boxes.is_empty()
   })
 }

@@ -21,6 +21,14 @@ pub State is saved_state.Stored {
     )
     proved require kept_move
 
+    kept_company = tx.keeps_rule(
+      "a move isn't deleted while other people are in it",
+      after.moves.all_changes(before.moves, (id, _, now) => {
+        now is not none or before.memberships.count_by(it => it.move, id) <= 1
+      }),
+    )
+    proved require kept_company
+
     kept_requests = tx.keeps_rule(
       "nobody asks to join in someone else's name",
       people_ask_for_themselves(before, after, user_id),
@@ -95,6 +103,11 @@ fn State.is_organizer(self, user_id: Str, move_id: Str) -> Bool {
   @moves.get(move_id) is some(move) and opened(move).organizer_id == user_id
 }
 
+// When a move is deleted, all that's in it goes too.
+fn State.has_lost_move_of<T>(self, row: Private<T>?) -> Bool {
+  row is some(stored) and not @moves.has(stored.owner)
+}
+
 fn organizer_changes_move(before: State, after: State, user_id: Str) -> Bool {
   after.moves.all_changes(before.moves, (id, was, _) => {
     if was is none { after.is_organizer(user_id, id) } else { before.is_organizer(user_id, id) }
@@ -144,10 +157,14 @@ fn others_dates_stay(before: State, after: State, user_id: Str) -> Bool {
   after.things.all_changes(before.things, (_, was, now) => match (was, now) {
     (some(old_thing), some(new_thing)) =>
       differ_only_for(user_id, opened(old_thing).needs, opened(new_thing).needs)
-    (some(thing), none) | (none, some(thing)) =>
-      opened(thing).needs.all((person_id, _) => person_id == user_id)
+    (none, some(thing)) => is_only_for(user_id, opened(thing))
+    (some(thing), none) => is_only_for(user_id, opened(thing)) or after.has_lost_move_of(was)
     (none, none) => true
   })
+}
+
+fn is_only_for(user_id: Str, thing: Thing) -> Bool {
+  thing.needs.all((person_id, _) => person_id == user_id)
 }
 
 fn differ_only_for(user_id: Str, a: Map<Text, Need>, b: Map<Text, Need>) -> Bool {
@@ -163,8 +180,8 @@ fn things_have_boxes(before: State, after: State) -> Bool {
     ((move_id, box_id)) => boxes.get(box_id)?.owner == move_id,
   )
 
-  only_empty_boxes_go = boxes.all_changes(before.boxes, (id, _, now) => {
-    now is not none or things.count_by(it => it.box, id) == 0
+  only_empty_boxes_go = boxes.all_changes(before.boxes, (id, was, now) => {
+    now is not none or things.count_by(it => it.box, id) == 0 or after.has_lost_move_of(was)
   })
 
   is_in_a_box and only_empty_boxes_go
@@ -183,7 +200,9 @@ fn State.is_sealed_in(self, thing: Private<Thing>?) -> Bool {
 fn sealed_boxes_stay_shut(before: State, after: State) -> Bool {
   after.things.all_changes(before.things, (_, was, now) => {
     stays_put = was is some(a) and now is some(b) and opened(a).box_id == opened(b).box_id
-    stays_put or not (before.is_sealed_in(was) or before.is_sealed_in(now))
+    stays_put
+      or after.has_lost_move_of(was)
+      or not (before.is_sealed_in(was) or before.is_sealed_in(now))
   })
 }
 

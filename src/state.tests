@@ -154,3 +154,9 @@ test "only the organizer or its sealer reopens a box" {
   expect broken_by("cy", db => put_box(edit db, "shut", each(books, sealed("cy", 8)))) == rule
   expect broken_by("cy", day: 11, db => put_box(edit db, "open", sealed("bo", 11))) == rule
 }
+
+test "a move isn't deleted while other people are in it" {
+  expect broken_by("mal", db => db.moves.remove("theirs")) is none
+  expect broken_by("ann", db => db.moves.remove("ours"))
+    == "a move isn't deleted while other people are in it"
+}

@@ -9,7 +9,7 @@ import ../../share/plan { Person, Plan }
 import ../../src/household { Newcomer }
 import ../../src/overview
 import ./layout { Shell }
-import ./move_settings { Leaving, MoveForm }
+import ./move_settings { Deleting, Leaving, MoveForm }
 
 view HouseholdScreen() at "/household" in Shell {
   live plan = await Server.overview.current()
@@ -28,7 +28,12 @@ view HouseholdScreen() at "/household" in Shell {
     </section>
     <section>
       <h2>"The move"</h2>
-      if @plan.is_organizer { <MoveForm plan={@plan}/> } else { <Leaving plan={@plan}/> }
+      if @plan.is_organizer {
+        <MoveForm plan={@plan}/>
+        <Deleting plan={@plan}/>
+      } else {
+        <Leaving plan={@plan}/>
+      }
     </section>
   </div>
 }

@@ -1,4 +1,5 @@
 // What each person can do about the move as a whole.
+import calls { Seen }
 import editing { Draft }
 import router
 import widgets/dialog
@@ -44,4 +45,26 @@ pub view Leaving(plan: Plan) {
 
   <p class="muted">"{plan.organizer.name} sets moving day, lists the boxes and lets people in."</p>
   <div><button on.click={await leave()}>"Leave this move"</button></div>
+}
+
+pub view Deleting(plan: Plan) {
+  fn delete() {
+    detail = "All its boxes, things and dates go for good."
+    if await dialog.confirm(
+      "Delete {plan.move.name}?",
+      detail: detail,
+      accept: "Delete",
+      is_destructive: true,
+    ) {
+      await Server.moves.delete(Seen.of(plan.move_id))
+      router.push("/")
+    }
+  }
+
+  <h3>"Finished with it?"</h3>
+  if plan.people.size == 1 {
+    <div><button on.click={await delete()}>"Delete this move"</button></div>
+  } else {
+    <p class="muted">"You can delete the move once everyone else has left it."</p>
+  }
 }
