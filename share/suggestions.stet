@@ -49,7 +49,13 @@ pub fn destinations(thing: Thing, source: Box, boxes: [Box]) -> List<Destination
   }
 
   var places = List<Destination>()
-  for box in boxes {
+  for at, box in boxes {
+    invariant every earlier in boxes[..at] {
+      if earlier.id != source.id and earlier.seal is none {
+        places.has(destination(thing, source, earlier))
+      }
+    }
+
     if box.id != source.id and box.seal is none { places.push(destination(thing, source, box)) }
   }
 
@@ -63,6 +69,9 @@ pub fn destinations(thing: Thing, source: Box, boxes: [Box]) -> List<Destination
 }
 
 fn destination(thing: Thing, source: Box, box: Box) -> Destination {
+  claim result.box_id == box.id
+  claim if sealing_day(box.things) is some(day) and last_needed(thing) < day { result.is_suggested }
+
   (last_day, first_day) = (last_needed(thing), first_wanted(thing))
   open_until = sealing_day(box.things)
   Destination {

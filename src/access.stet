@@ -40,9 +40,13 @@ pub fn Viewer.is_organizer(self) -> Bool { @move.organizer_id == @id }
 pub fn Viewer.own<T>(self, take row: T) -> Private<T> { Private(@reader.owner, row) }
 
 fn Viewer.open_all<T: Copy + Owned>(self, rows: Map<Text, Private<T>>) -> Map<Text, T> {
+  claim every id, stored in rows {
+    result.get(id) is some(row) and stored.read(@reader) is some(saved) and identical(row, saved)
+  }
+
   var opened = Map<Text, T>()
   for id, stored in rows {
-    if stored.read(@reader) is some(row) { opened[id] = row }
+    opened[id] = stored.read(@reader) else panic("the index gave another household's row")
   }
 
   opened

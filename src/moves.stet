@@ -53,11 +53,38 @@ export mutation delete(user: User, edit db: State, move_id: Seen<Text>) {
     fail calls.invalid("Other people are still in this move, so it can't be deleted.")
   }
 
-  for key in db.things.all_with_key(it => it.move, id).keys() { db.things.remove(key) }
-  for key in db.boxes.all_with_key(it => it.move, id).keys() { db.boxes.remove(key) }
-  for key in db.requests.all_with_key(it => it.move, id).keys() { db.requests.remove(key) }
+  spec before = db
+  for key in db.things.all_with_key(it => it.move, id).keys() {
+    invariant every other: Text {
+      is_kept_unless_in(id, before.things.row(other), db.things.row(other))
+    }
+
+    db.things.remove(key)
+  }
+
+  for key in db.boxes.all_with_key(it => it.move, id).keys() {
+    invariant every other: Text {
+      is_kept_unless_in(id, before.boxes.row(other), db.boxes.row(other))
+    }
+
+    db.boxes.remove(key)
+  }
+
+  for key in db.requests.all_with_key(it => it.move, id).keys() {
+    invariant every other: Text {
+      is_kept_unless_in(id, before.requests.row(other), db.requests.row(other))
+    }
+
+    db.requests.remove(key)
+  }
+
   db.memberships.remove(viewer.id)
   db.moves.remove(id)
+}
+
+// The row is as it was, or else it was this move's and has gone.
+spec fn is_kept_unless_in<T>(move_id: Str, was: Private<T>?, now: Private<T>?) -> Bool {
+  identical(was, now) or (now is none and was is some(row) and row.owner == move_id)
 }
 
 fn check_not_past(move: Move, now: Moment) {

@@ -3,9 +3,10 @@
 import calls { Edit, Seen }
 import time { Date }
 import server/backend { User }
+import server/private_rows { Private }
 import ../share/days { days_between }
 import ../share/plan { Dates }
-import ./access
+import ./access { Viewer }
 import ./state { Move, Need, State, Thing }
 
 // People choose their dates by looking at moving day, so `seen_day` is the one that they were
@@ -33,7 +34,7 @@ export mutation set(
   change: Edit<Dates>,
 ) -> Dates {
   viewer = access.viewer_for(db, user)
-  var thing = viewer.thing(db, thing_id)
+  thing = viewer.thing(db, thing_id)
   saved = thing.needs.get(viewer.id)?.dates() else Dates.without_a_break(moving_day.value)
   dates = change.over(saved)
   box = viewer.box(db, thing.box_id)
@@ -41,8 +42,8 @@ export mutation set(
     fail calls.invalid("Box {box.number} was sealed before that day. Have it reopened first.")
   }
 
-  thing.needs[viewer.id] = checked(viewer.move, moving_day, dates)
-  db.things.put(thing_id, viewer.own(thing))
+  need = checked(viewer.move, moving_day, dates)
+  db.things.put(thing_id, viewer.own(thing.with_need(viewer.id, need)))
   dates
 }
 
@@ -63,19 +64,34 @@ pub type Review = shift | keep
 
 export mutation review(user: User, edit db: State, moving_day: Seen<Date>, choice: Review) {
   viewer = access.viewer_for(db, user)
-  new_day = viewer.move.moving_day
-  moving_day.check_unchanged(new_day, message: "Moving day has just changed again.")
-  for id in viewer.thing_ids(db) {
-    var thing = viewer.thing(db, id)
-    need = copy (thing.needs.get(viewer.id) else continue)
-    packed_by = viewer.box(db, thing.box_id).seal?.day else new_day
-    thing.needs[viewer.id] = reviewed(need, choice, new_day, packed_by)
-    db.things.put(id, viewer.own(thing))
+  moving_day.check_unchanged(viewer.move.moving_day, message: "Moving day has just changed again.")
+  rows = viewer.thing_ids(db).map(id => (Text(id), reviewed_thing(db, viewer, id, choice)))
+  spec before = db
+  for (id, row) in rows {
+    invariant every key: Text {
+      identical(db.things.row(key), before.things.row(key))
+        or (db.things.row(key) is some(now) and before.is_redating(viewer.id, key, now))
+    }
+
+    db.things.put(id, row)
   }
+}
+
+fn reviewed_thing(db: State, viewer: Viewer, id: Str, choice: Review) -> Private<Thing> {
+  proved require db.memberships.get(viewer.id) == viewer.move_id()
+  claim if succeeds { db.is_redating(viewer.id, id, result) }
+
+  thing = viewer.thing(db, id)
+  need = thing.needs.get(viewer.id) else return viewer.own(thing)
+  moving_day = viewer.move.moving_day
+  packed_by = viewer.box(db, thing.box_id).seal?.day else moving_day
+  viewer.own(thing.with_need(viewer.id, reviewed(need, choice, moving_day, packed_by)))
 }
 
 // Each need knows the day that it was chosen for, so one that's up to date isn't shifted again.
 fn reviewed(need: Need, choice: Review, moving_day: Date, packed_by: Date) -> Need {
+  claim result.last_needed <= packed_by
+
   shift = if choice is :shift { days_between(need.moving_day, moving_day) } else { 0 }
 
   // A date that would run off the end of the calendar stays where it is.

@@ -214,12 +214,13 @@ fn seals_wait_for_needs(before: State, after: State, time_now: Moment) -> Bool {
     if seal_on(was)?.day == seal.day { return true }
 
     move = after.moves.get(box.owner) else return false
-    contents = after.things.all_with_key(it => it.box, id).to_map()
-    seal.day == opened(move).today(time_now)
-      and contents.all(
-        (_, thing) => opened(thing).needs.all((_, need) => need.last_needed <= seal.day)
-      )
+    seal.day == opened(move).today(time_now) and after.is_done_with(id, seal.day)
   })
+}
+
+pub fn State.is_done_with(self, box_id: Str, day: Date) -> Bool {
+  contents = @things.all_with_key(it => it.box, box_id).to_map()
+  contents.all((_, thing) => opened(thing).needs.all((_, need) => need.last_needed <= day))
 }
 
 // This looks only at the user's own dates, since another rule keeps them from changing the rest.
@@ -241,4 +242,21 @@ fn seals_are_respected(before: State, after: State, user_id: Str) -> Bool {
     (some(seal), none) =>
       seal.sealer_id == user_id or (was is some(box) and before.is_organizer(user_id, box.owner))
   })
+}
+
+// For the proof of a loop that edits many things: this edit changes only the user's own dates, and
+// those fit any seal on the box.
+pub spec fn State.is_redating(self, user_id: Str, id: Str, now: Private<Thing>) -> Bool {
+  was = @things.row(id) else return false
+  (old_thing, thing) = (opened(was), opened(now))
+  fits_seal = if @seal_of(thing.box_id) is some(seal) and thing.needs.get(user_id) is some(need) {
+    need.last_needed <= seal.day
+  } else {
+    true
+  }
+
+  @stays_at_home(user_id, some(was), some(now))
+    and old_thing.box_id == thing.box_id
+    and differ_only_for(user_id, old_thing.needs, thing.needs)
+    and fits_seal
 }

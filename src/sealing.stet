@@ -1,8 +1,9 @@
 // A box goes from open to sealed to unpacked, and each step can be taken back.
 import calls { Seen }
+import time { Date }
 import server/backend { Tx, User }
 import ./access { Viewer }
-import ./state { Box, Seal, State }
+import ./state { Box, Seal, State, Thing }
 
 // Whoever tapes a box up is saying that everything on its list is inside. So `thing_ids` is the
 // list that they saw.
@@ -28,14 +29,25 @@ export mutation seal(
 
   today = viewer.move.today(tx.now)
   for _, thing in things {
-    for person_id, need in thing.needs {
-      if need.last_needed > today {
-        fail calls.invalid("Not yet! {db.name_of(person_id)} still needs “{thing.name}”.")
-      }
+    invariant every key, done in things {
+      _rest.has(key) or every _, need in done.needs { need.last_needed <= today }
     }
+
+    check_is_done_with(db, thing, today)
   }
 
+  prove db.is_done_with(id, today)
   db.boxes.put(id, viewer.own(Box { ..box, seal: Seal { sealer_id: viewer.id, day: today } }))
+}
+
+fn check_is_done_with(db: State, thing: Thing, today: Date) {
+  claim succeeds == (every _, need in thing.needs { need.last_needed <= today })
+
+  for person_id, need in thing.needs {
+    if need.last_needed > today {
+      fail calls.invalid("Not yet! {db.name_of(person_id)} still needs “{thing.name}”.")
+    }
+  }
 }
 
 export mutation reopen(user: User, edit db: State, id: Text) {

@@ -48,6 +48,15 @@ pub fn Need.dates(self) -> Dates {
 // Its needs are by user id.
 pub data Thing { name: Title, box_id: Text, needs: Map<Text, Need> } where needs.size > 0
 
+pub fn Thing.with_need(self, user_id: Str, need: Need) -> Thing {
+  claim result.box_id == @box_id and result.needs.get(user_id) == need
+  claim differ_only_for(user_id, @needs, result.needs)
+
+  var changed = copy self
+  changed.needs[user_id] = need
+  changed
+}
+
 pub data ThingIndexes { move: store.Index<Text>, box: store.Index<Text> }
 
 pub ThingIndexes is store.Indexes<Text, Private<Thing>> {

@@ -1,5 +1,5 @@
 // What each person can do about the move as a whole.
-import calls { Seen }
+import calls
 import editing { Draft }
 import router
 import widgets/dialog
@@ -48,6 +48,8 @@ pub view Leaving(plan: Plan) {
 }
 
 pub view Deleting(plan: Plan) {
+  live decision = calls.deciding_on(plan.move_id)
+
   fn delete() {
     detail = "All its boxes, things and dates go for good."
     if await dialog.confirm(
@@ -56,7 +58,7 @@ pub view Deleting(plan: Plan) {
       accept: "Delete",
       is_destructive: true,
     ) {
-      await Server.moves.delete(Seen.of(plan.move_id))
+      await Server.moves.delete(@decision.seen)
       router.push("/")
     }
   }
