@@ -14,9 +14,12 @@
 
 h1, h2, h3, p, li { overflow-wrap: anywhere }
 .list > li { align-items: center; column-gap: 0.625rem }
+.list > li small { white-space: normal }
+.alert { max-width: none }
 .account-link { color: inherit; text-decoration: none }
 .short-form { max-width: 28rem }
 .centered { align-items: center; justify-items: center; padding: 3rem 1rem; text-align: center }
+.centered > * { align-self: center }
 .grow { flex: 1 1 12rem; min-width: 0 }
 
 .sign-in { width: 100%; max-width: 24rem; margin-inline: auto }

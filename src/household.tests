@@ -14,6 +14,7 @@ test "someone follows an invitation, waits, and is let in" with test_tabs {
     move_id = Text(ann.value("Invitation link").cut_text("/join/").1 else never)
     ann.click("Plan")
     bo = open_tab("/join/{move_id}")
+    expect bo.has_text(css(".alert"), "You've been invited to a move.")
     join_by_form(bo, "Bo")
     expect bo.is_visible("Ann has invited you to pack with them.")
     bo.click("Ask to join")

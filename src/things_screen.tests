@@ -12,7 +12,7 @@ test "a search finds a thing's box, and everyone's dates for it taken together" 
     tab.type("Search", "kett")
     wait(1s)
     expect tab.texts(css("tbody td")) == [
-      "Kettle", "3", "Pots and pans", "Kitchen", "Still in use", "Ann, Bo", "Thu, Mar 18",
+      "Kettle", "Box 3", "Pots and pans", "Kitchen", "Still in use", "Ann, Bo", "Thu, Mar 18",
       "Sun, Mar 21",
     ]
     tab.click("Kettle")

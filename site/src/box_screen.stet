@@ -69,7 +69,15 @@ view Contents(box: Box, plan: Plan) {
 
   <div class="stack">
     if @held is some(held) { <HoldupCard box={box} holdup={held} plan={plan}/> }
-    <h2>"What's in it"</h2>
+    <div class="row">
+      <h2>"What's in it"</h2>
+      // On a phone, the form is below the whole list.
+      if box.seal is none {
+        <button class="end narrow-only" on.click={Window.focus("thing-name")}>
+          <Icon name={icons.plus}/>"Add"
+        </button>
+      }
+    </div>
     if box.things.is_empty() {
       <p class="empty">"Nothing yet. The box gets its days once there's something in it."</p>
     } else {

@@ -26,3 +26,9 @@ h3 a { font-weight: 600 }
 .deed { flex: 0 0 5.5rem }
 button.deed { border: 1px solid var(--primary); background: var(--card); color: var(--primary-text) }
 button.deed:hover { background: var(--selected) }
+
+@media (width < 40rem) {
+  .advice { column-gap: 0.5rem }
+  .advice > p { flex-basis: 7rem }
+  .advice > p:first-child { flex-basis: 100% }
+}

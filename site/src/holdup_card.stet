@@ -38,7 +38,7 @@ view Advice(thing: Thing, box: Box, plan: Plan) {
   <div class="advice">
     <p><b>{thing.name}</b><small>{who_needs(thing, plan)}</small></p>
     if @best is some(place) {
-      <Icon name={icons.arrow_right} class="wide-only muted"/>
+      <Icon name={icons.arrow_right} class="muted"/>
       <p>
         <b>"Box {place.number} · {place.name}"</b><small>{effect_text(place, plan.today)}</small>
       </p>

@@ -1,6 +1,6 @@
 .thing { display: grid; grid-template-columns: minmax(0, 1fr); gap: 0.375rem }
-.heading { width: 100% }
-.buttons { margin-inline-start: auto }
+.heading { width: 100%; max-width: none }
+.buttons { flex: 1 0 auto; justify-content: end }
 .heading, .buttons { gap: 0.25rem 0.5rem }
 h3 { font: 600 1rem var(--font-sans) }
 

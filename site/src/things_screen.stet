@@ -52,10 +52,10 @@ view ThingsScreen(edit only_mine: Bool = false) at "/things" in Shell {
     data_table.column("box_number", "Box", cell_class: "card-top"),
     data_table.column("box_name", "Label", cell_class: "wrap"),
     data_table.column("room", "Room", filter: true),
-    data_table.column("status", "Status", filter: true),
+    data_table.column("status", "Box status", filter: true),
     data_table.column("people", "Needed by", cell_class: "wrap"),
-    data_table.column("last_needed", "Until"),
-    data_table.column("first_wanted", "Back on"),
+    data_table.column("last_needed", "Until", cell_class: "wide-only"),
+    data_table.column("first_wanted", "Back on", cell_class: "wide-only"),
   ]
   live rows = entries(@plan, @only_mine)
   live table = data_table.table(@rows, entry => entry.id, @columns, default_sort: "name")
@@ -73,6 +73,7 @@ view ThingsScreen(edit only_mine: Bool = false) at "/things" in Shell {
     view cell(entry, field) {
       match field {
         "name" => <a class="row-link" href="/boxes/{entry.box_number}">{entry.name}</a>
+        "box_number" => <b>"Box {entry.box_number}"</b>
         "last_needed" => "{day_text(entry.last_needed, @plan.today)}"
         "first_wanted" => "{day_text(entry.first_wanted, @plan.today)}"
         else => "{@table.cell_text(entry, field)}"

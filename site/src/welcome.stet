@@ -1,4 +1,5 @@
 // What a visitor sees: what the app is for, and the way in.
+import router
 import ./sign_in { SignInForm }
 
 pub view Welcome() {
@@ -9,6 +10,11 @@ pub view Welcome() {
       <p>
         "Everyone says how long they need their things. You get a day to seal each box, a day to open it, and the name of the one thing that's holding it up."
       </p>
+      if router.segments().first() == "join" {
+        <div class="alert primary">
+          "You've been invited to a move. Sign in or create an account to join it."
+        </div>
+      }
     </div>
     <SignInForm/>
   </main>
