@@ -16,9 +16,9 @@ pub data Person { key id: Text, name: Text }
 
 pub data Dates { last_needed: Date, first_wanted: Date }
 
-// These suit a toothbrush. They're where someone's dates for a thing start, since they're safe.
-pub fn Dates.without_a_break(moving_day: Date) -> Dates {
-  Dates { last_needed: moving_day, first_wanted: moving_day }
+// Someone's dates for a thing start out keeping it from them for as short a time as possible.
+pub fn Dates.to_start_from(moving_day: Date, sealed_on: Date?) -> Dates {
+  Dates { last_needed: min(sealed_on else moving_day, moving_day), first_wanted: moving_day }
 }
 
 // One person's dates for one thing. They're outdated if moving day has changed since they were

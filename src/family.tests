@@ -71,7 +71,8 @@ pub fn add_thing(client: TestClient, box_id: Str, name: Str, wanted: Dates) -> T
 pub fn set_dates(client: TestClient, name: Str, wanted: Dates) {
   (shown, thing) = (plan_of(client), thing_named(client, name))
   moving_day = shown.move.moving_day
-  saved = thing.dates_of(shown.me) else Dates.without_a_break(moving_day)
+  box = shown.boxes.first_where(it => it.things.has(thing)) else never
+  saved = thing.dates_of(shown.me) else Dates.to_start_from(moving_day, box.seal?.day)
   _ = client.send(Server.needs.set(thing.id, Seen.of(moving_day), Edit.of(saved, wanted)))
 }
 

@@ -35,9 +35,10 @@ export mutation set(
 ) -> Dates {
   viewer = access.viewer_for(db, user)
   thing = viewer.thing(db, thing_id)
-  saved = thing.needs.get(viewer.id)?.dates() else Dates.without_a_break(moving_day.value)
-  dates = change.over(saved)
   box = viewer.box(db, thing.box_id)
+  saved =
+    thing.needs.get(viewer.id)?.dates() else Dates.to_start_from(moving_day.value, box.seal?.day)
+  dates = change.over(saved)
   if box.seal is some(seal) and dates.last_needed > seal.day {
     fail calls.invalid("Box {box.number} was sealed before that day. Have it reopened first.")
   }

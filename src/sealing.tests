@@ -116,3 +116,14 @@ test "a sealed box is unpacked from moving day on, and is due on its opening day
     expect tab.texts(css("header .badge")) == ["Time to open"]
   })
 }
+
+test "someone can ask for a thing back sooner, days after its box was sealed" with test_tabs {
+  play(() => {
+    (ann, bo) = with_books()
+    seal_box(ann, 1)
+    wait(48h)
+    tab = bo.open_tab("/boxes/1")
+    for button in ["I need it too: Atlas", "First night", "Save"] { tab.click(button) }
+    expect tab.texts(css(".stats dd")) == ["Mon, Mar 1", "2 days ago", "Sat, Mar 20", "in 17 days"]
+  })
+}

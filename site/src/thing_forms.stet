@@ -7,7 +7,7 @@ import ../../share/days { days_between, sealing_day }
 import ../../share/plan { Box, Dates, Plan, Thing }
 import ../../src/needs
 import ../../src/things { NewThing }
-import ./date_fields { DateFields }
+import ./date_fields { FirstWantedField, LastNeededField }
 import ./layout { Field }
 import ./wording { count_days, day_text }
 
@@ -43,7 +43,8 @@ pub view NewThingForm(box: Box, plan: Plan) {
       required
       autocomplete="off"
     />
-    <DateFields dates={edit @draft.dates} plan={plan}/>
+    <LastNeededField date={edit @draft.dates.last_needed} plan={plan}/>
+    <FirstWantedField date={edit @draft.dates.first_wanted} plan={plan}/>
     if @draft.dates.last_needed.value() is some(day) {
       <DelayWarning box={box} until={day} today={plan.today}/>
     }
@@ -61,8 +62,9 @@ view DelayWarning(box: Box, until: Date, today: Date) {
   }
 }
 
-pub view MyDatesDialog(thing: Thing, plan: Plan, on.close) {
-  var draft = Draft.of(thing.dates_of(plan.me) else Dates.without_a_break(plan.move.moving_day))
+pub view MyDatesDialog(thing: Thing, box: Box, plan: Plan, on.close) {
+  var draft =
+    Draft.of(thing.dates_of(plan.me) else Dates.to_start_from(plan.move.moving_day, box.seal?.day))
   live moving_day = calls.deciding_on(plan.move.moving_day)
 
   <dialog.Dialog aria-label="My dates" on.close={on.close()}>
@@ -80,7 +82,12 @@ pub view MyDatesDialog(thing: Thing, plan: Plan, on.close) {
           "Moving day is {day_text(plan.move.moving_day, plan.today)}. Only you can change these dates."
         </p>
       </hgroup>
-      <DateFields dates={edit @draft} plan={plan}/>
+      if box.seal is none {
+        <LastNeededField date={edit @draft.last_needed} plan={plan}/>
+      } else {
+        <p>"It's sealed in. If you need it before the move, have the box reopened."</p>
+      }
+      <FirstWantedField date={edit @draft.first_wanted} plan={plan}/>
       <footer>
         <button type="button" on.click={on.close()}>"Cancel"</button>
         <button class="primary">"Save"</button>

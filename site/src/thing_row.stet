@@ -32,7 +32,7 @@ pub view ThingRow(thing: Thing, is_holding: Bool, box: Box, plan: Plan) {
     </div>
     for need in thing.needs key need.person.id { <NeedLine need={need} plan={plan}/> }
     match @editor {
-      some(:dates) => <MyDatesDialog thing={thing} plan={plan} on.close={@editor = none}/>
+      some(:dates) => <MyDatesDialog thing={thing} box={box} plan={plan} on.close={@editor = none}/>
       some(:name) => <RenameThingDialog thing={thing} on.close={@editor = none}/>
       some(:place) => <MoveDialog thing={thing} box={box} plan={plan} on.close={@editor = none}/>
       none => {}
