@@ -21,9 +21,12 @@ pub fn Dates.to_start_from(moving_day: Date, sealed_on: Date?) -> Dates {
   Dates { last_needed: min(sealed_on else moving_day, moving_day), first_wanted: moving_day }
 }
 
-// One person's dates for one thing. They're outdated if moving day has changed since they were
-// chosen.
-pub data Need { person: Person, dates: Dates, is_outdated: Bool = false }
+// One person's dates for one thing.
+pub data Need {
+  person: Person,
+  dates: Dates,
+  old_moving_day: Date? = none,  // the one that they were chosen for, if it has changed since
+}
 
 pub data Thing { key id: Text, name: Title, needs: List<Need>, may_change: Bool, may_remove: Bool }
   where needs.size > 0

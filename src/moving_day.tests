@@ -47,7 +47,7 @@ test "nobody's dates move until they shift them, and then only theirs do" with t
     settings.click("Tape it up")
 
     tab = bo.open_tab("/")
-    expect tab.has_text(css(".review"), "You dated 2 things before it changed.")
+    expect tab.has_text(css(".review"), "You dated 2 things for a move on Sat, Mar 20.")
     tab.click("Shift my dates")
     expect tab.count(css(".review")) == 0
     expect dates_on(ann, "Kettle") == [dates(10, 22), dates(23, 25)]

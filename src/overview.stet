@@ -40,7 +40,7 @@ pub fn shown_thing(db: State, viewer: Viewer, id: Str, saved: state.Thing) -> Th
   needs = saved.needs.map((person_id, need) => Need {
     person: person(db, person_id),
     dates: need.dates(),
-    is_outdated: need.moving_day != viewer.move.moving_day,
+    old_moving_day: if need.moving_day == viewer.move.moving_day { none } else { need.moving_day },
   })
 
   Thing {

@@ -1,22 +1,26 @@
 // Nobody's dates change when moving day does, so the page asks each person to look at their own.
 import calls
 import locale
-import ../../share/plan { Box, Plan }
+import ../../share/plan { Box, Need, Plan }
 import ../../src/needs
 import ./wording { day_text }
 
 pub view ReviewPrompt(plan: Plan) {
-  live count = plan.boxes.sum(box => box.things.count(thing => {
-    thing.needs.any(need => need.is_outdated and need.person.id == plan.me.id)
-  }))
-
+  live old_days = plan.boxes.flat_map(needs_in)
+    .filter(need => need.person.id == plan.me.id)
+    .filter_map(need => need.old_moving_day)
   live moving_day = calls.deciding_on(plan.move.moving_day)
 
-  if @count > 0 {
+  if @old_days.first() is some(old_day) {
+    when = if @old_days.all(day => day == old_day) {
+      day_text(old_day, plan.today)
+    } else {
+      "other days"
+    }
     <div class="card stack review">
       <h2>"Moving day is now {day_text(plan.move.moving_day, plan.today)}"</h2>
       <p>
-        "You dated {@count.with_noun("thing", "things")} before it changed. Should those dates move with it?"
+        "You dated {@old_days.size.with_noun("thing", "things")} for a move on {when}. Should those dates shift by as much?"
       </p>
       <div class="row">
         <button class="primary" on.click={await Server.needs.review(@moving_day.seen, :shift)}>
@@ -34,9 +38,11 @@ pub view ReviewPrompt(plan: Plan) {
 }
 
 pub fn outdated_warning(box: Box) -> Text? {
-  outdated = box.things.flat_map(thing => thing.needs).filter(need => need.is_outdated)
+  outdated = needs_in(box).filter(need => need.old_moving_day is not none)
   if outdated.is_empty() { return none }
   names = Map.of(outdated, need => (need.person.id, need.person.name)).values()
   verb = if names.size == 1 { "hasn't" } else { "haven't" }
   "{locale.list(names)} {verb} checked their dates since moving day changed."
 }
+
+fn needs_in(box: Box) -> List<Need> { box.things.flat_map(thing => thing.needs) }
