@@ -36,7 +36,6 @@ export mutation seal(
     check_is_done_with(db, thing, today)
   }
 
-  prove db.is_done_with(id, today)
   db.boxes.put(id, viewer.own(Box { ..box, seal: Seal { sealer_id: viewer.id, day: today } }))
 }
 

@@ -1,4 +1,6 @@
 // What the server saves. rules.stet has the rules that every change follows.
+part household_rules
+part packing_rules
 part rules
 
 import time { Date }

@@ -156,7 +156,15 @@ test "only the organizer or its sealer reopens a box" {
 }
 
 test "a move isn't deleted while other people are in it" {
-  expect broken_by("mal", db => db.moves.remove("theirs")) is none
+  expect broken_by("mal", db => {
+    db.moves.remove("theirs")
+    db.memberships.remove("mal")
+  }) is none
+
   expect broken_by("ann", db => db.moves.remove("ours"))
     == "a move isn't deleted while other people are in it"
+}
+
+test "a deleted move leaves nothing behind" {
+  expect broken_by("mal", db => db.moves.remove("theirs")) == "a deleted move leaves nothing behind"
 }
