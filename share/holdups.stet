@@ -30,6 +30,12 @@ pub fn holdup(box: Box, today: Date) -> Holdup? {
     }
   }
 
+  // It offers one whenever anything is done with sooner, and none could be earlier.
+  claim if result is some(found) and any thing in box.things { last_needed(thing) < found.until } {
+    found.day_without is some(day)
+      and (day == today or any thing in box.things { last_needed(thing) == day })
+  }
+
   until = try sealing_day(box.things)
   if box.seal is not none or until <= today { return none }
   Holdup {

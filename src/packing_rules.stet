@@ -71,7 +71,7 @@ fn seals_wait_for_needs(before: State, after: State, time_now: Moment) -> Bool {
   })
 }
 
-fn State.is_done_with(self, box_id: Str, day: Date) -> Bool {
+pub fn State.is_done_with(self, box_id: Str, day: Date) -> Bool {
   contents = @things.all_with_key(it => it.box, box_id).to_map()
   contents.all((_, thing) => opened(thing).needs.all((_, need) => need.last_needed <= day))
 }

@@ -36,6 +36,8 @@ export mutation seal(
     check_is_done_with(db, thing, today)
   }
 
+  // The loop saw the same things that the rule looks at.
+  prove db.is_done_with(id, today)
   db.boxes.put(id, viewer.own(Box { ..box, seal: Seal { sealer_id: viewer.id, day: today } }))
 }
 
