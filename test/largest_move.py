@@ -1,0 +1,98 @@
+#!/usr/bin/env python3
+"""Fills the built server with the largest move that it allows, and restarts it."""
+import datetime
+import http.client
+import json
+import os
+import re
+import subprocess
+import time
+import uuid
+
+BOXES, THINGS = 300, 3000
+MOVING_DAY = datetime.date.today() + datetime.timedelta(days=30)
+
+
+def day(offset):
+    return str(MOVING_DAY + datetime.timedelta(days=offset))
+
+
+def eventually(attempt):
+    for _ in range(300):
+        try:
+            if result := attempt():
+                return result
+        except OSError:
+            pass
+        time.sleep(0.1)
+    raise TimeoutError(open("log").read()[-2000:])
+
+
+class Client:
+    cookie = ""
+
+    def request(self, method, path, body=None):
+        connection = http.client.HTTPConnection("127.0.0.1", os.environ["PORT"], timeout=60)
+        connection.request(method, path, body, {
+            "Content-Type": "application/json",
+            "Cookie": self.cookie,
+            "Idempotency-Key": str(uuid.uuid4()),
+            "Origin": os.environ["URL"].rstrip("/"),
+        })
+        reply = connection.getresponse()
+        if cookies := reply.headers.get_all("Set-Cookie"):
+            self.cookie = "; ".join(cookie.split(";")[0] for cookie in cookies)
+        return reply.status, reply.read().decode()
+
+    def call(self, export, status=200, **arguments):
+        got, text = self.request("POST", f"/_calls/{export}", json.dumps(arguments))
+        assert got == status, (export, got, text)
+        return json.loads(text)
+
+
+def join(client):
+    """With SMTP=log, the server prints the code that it would have sent."""
+    details = dict(name="Ann", email="ann@example.com", password="a long enough password")
+    client.call("account/join", **details)
+    mail = eventually(lambda: re.search(r"mail: +(\w{4}-\w{4}-\w{4})", open("log").read()))
+    client.call("account/join", code=mail[1], **details)
+
+
+def fill(client):
+    join(client)
+    client.call("moves/start", device_zone="UTC", details=dict(name="Big", moving_day=day(0)))
+    for _ in range(BOXES):
+        client.call("boxes/add", details=dict(name="b" * 60, room="r" * 40))
+    boxes = client.call("overview/current")["boxes"]
+    for n in range(THINGS + 1):
+        dates = dict(last_needed=day(-(n % 29)), first_wanted=day(n % 31))
+        client.call(
+            "things/add",
+            status=200 if n < THINGS else 400,
+            box_id=boxes[n % BOXES]["id"],
+            moving_day=day(0),
+            new_thing=dict(name=f"{n:060}", dates=dates),
+        )
+
+
+def read_and_delete(client):
+    plan = client.call("overview/current")
+    assert sum(len(box["things"]) for box in plan["boxes"]) == THINGS
+
+    # A plan this large is left for the browser to draw, so the document has none of it.
+    assert client.request("GET", "/")[0] == 200
+    client.call("needs/review", moving_day=day(0), choice="shift")
+    client.call("moves/delete", move_id=plan["move_id"])
+
+
+os.environ["SMTP"] = "log"
+ann = Client()
+for step in [fill, read_and_delete]:
+    with open("log", "w") as log:
+        server = subprocess.Popen([os.environ["PROGRAM"]], stdout=log, stderr=log)
+        try:
+            eventually(lambda: ann.request("GET", "/healthz")[0] == 200)
+            step(ann)
+        finally:
+            server.kill()
+            server.wait()
