@@ -107,3 +107,15 @@ test "only the organizer sets the day, and not to one that has passed" with test
     expect not tab.is_visible("Moving day")
   })
 }
+
+test "a box isn't due to be opened before a move that has been put off" with test_tabs {
+  play(() => {
+    (ann, _) = with_dates()
+    seal_box(ann, 2)
+    set_moving_day(ann, 28)
+    wait(24h * 25)
+    tab = ann.open_tab("/boxes/2")
+    expect tab.texts(css(".stats dd"))[3] == "yesterday"
+      and tab.texts(css("header .badge")) == ["Sealed"]
+  })
+}

@@ -63,3 +63,24 @@ test "the plan follows a move from its first box to its last" with test_tabs {
     expect tab.is_visible("Welcome home") and not tab.is_visible("Next up")
   })
 }
+
+test "long lists of holdups are cut short, and say how many more there are" with test_tabs {
+  play(() => {
+    ann = organizer("Ann")
+    for number in 1..=7 {
+      box_id = add_box(ann, "Odds and ends")
+      _ = add_thing(ann, box_id, "Junk", dates(1, 25))
+      for mug in 1..=number {
+        _ = add_thing(ann, box_id, "Mug {mug}", dates(10 + number, 25))
+      }
+    }
+
+    tab = ann.open_tab("/")
+    expect tab.has_text(css(".headline"), "Mug 1, Mug 2, and 5 more")
+    expect tab.texts(css(".holdup h3"))[0]
+      == "Box 7 · Odds and ends could be sealed today, but for 7 things"
+    expect tab.texts(css(".holdup > small"))
+      == ["…and 4 more", "…and 3 more", "…and 2 more", "…and 1 more"]
+    expect tab.texts(css(".holdup + a")) == ["…and 2 more"]
+  })
+}

@@ -1,8 +1,8 @@
 import test_tabs { BrowserTab, css }
 import time
-import server/scenarios
+import server/scenarios { wait }
 import ../share/plan { Dates }
-import ./family { add_box, add_thing, busy_family, march, organizer }
+import ./family { add_box, add_thing, busy_family, march, organizer, seal_box }
 import ./main { play }
 
 with scenarios
@@ -52,5 +52,14 @@ test "days that are far off are drawn at the ends, and written with their years"
     tab.reload()
     expect tab.is_visible("Seal Fri, Dec 31, 1999 · open Fri, Dec 31, 9999")
     expect style_of(tab, 2, ".shut") == "left:0% width:100%"
+  })
+}
+
+test "a box that was sealed late is shown with the day that it really was" with test_tabs {
+  play(() => {
+    (ann, _, _) = busy_family()
+    wait(48h)
+    seal_box(ann, 2)
+    expect ann.open_tab("/timeline").is_visible("Sealed Wed, Mar 3 · open Wed, Mar 31")
   })
 }
