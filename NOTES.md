@@ -3,7 +3,7 @@
 ## Open questions
 - **May a box be sealed before its sealing day?** We say no. Whoever needs the last thing can change their own date, or the thing can move to another box. On the sealing day itself it may be sealed, and the page first says what's needed until that day.
 - **What happens to people's dates when moving day changes?** Shifting them would let the organizer change other people's dates, so they stay. Each person is asked to shift or keep their own, and a box says whose dates haven't been checked.
-- **What happens to the dates of someone who leaves, or is removed?** They stay, and still count, for the same reason. The organizer can move their things to another box, but nobody can remove them.
+- **What happens to the dates of someone who leaves, or is removed?** They stay, and still count, for the same reason. The organizer can move their things to another box, but nobody can remove them. If moving day is then brought forward, such a date can keep its box open past it.
 - **What about a child who has no email address?** An account needs one, so an adult lists the child's things under their own dates.
 
 ## Rules that always hold
@@ -34,4 +34,6 @@ Whoever starts a move is its *organizer*. The *household* is the organizer and t
 - A box is *held up* if everything else in it is done with sooner. The days that could be gained are counted from today at the earliest.
 - A suggested box is open, and stays open at least as long as the thing is needed. Boxes that needn't be opened any sooner come first, then those with the fewest things that are done with before it. Empty boxes come last. Of two boxes that are held open until the same day, the one with more days to gain isn't suggested for the other's things.
 - After moving day changes, "Shift" moves a person's dates by as many days as it moved, though never so that something in a sealed box is needed after the day it was sealed. "Keep" changes only the dates that are now on the wrong side of moving day, to moving day.
+- If the plan changes so that a suggested move would hold up the other box, it's refused. So is a seal, if the box's list has changed since the person saw it.
+- A move's invitation link never changes, so someone who was turned away or removed can ask again.
 - A move has up to 300 boxes and 3,000 things.
