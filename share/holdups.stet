@@ -46,7 +46,7 @@ pub fn holdup(box: Box, today: Date) -> Holdup? {
 }
 
 // The sealing day of just those things that are done with before `day`.
-pub fn latest_before(things: [Thing], day: Date) -> Date? {
+fn latest_before(things: [Thing], day: Date) -> Date? {
   things.map(last_needed).filter(other => other < day).max()
 }
 

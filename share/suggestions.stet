@@ -1,7 +1,7 @@
 // Where else a thing could go.
 import time { Date }
 import ./days { days_between, first_wanted, last_needed, opening_day, sealing_day }
-import ./holdups { latest_before }
+import ./holdups { holdup }
 import ./plan { Box, Thing }
 
 // Another open box, and what moving the thing there would do to it.
@@ -27,7 +27,7 @@ pub fn takes_without_delay(box: Box, thing: Thing) -> Bool {
 }
 
 // The boxes that a thing could move to from `source`, with the best first.
-pub fn destinations(thing: Thing, source: Box, boxes: [Box]) -> List<Destination> {
+pub fn destinations(thing: Thing, source: Box, boxes: [Box], today: Date) -> List<Destination> {
   // Each is another open box, and one that's suggested doesn't have to wait for the thing.
   claim every place in result {
     any box in boxes {
@@ -52,11 +52,13 @@ pub fn destinations(thing: Thing, source: Box, boxes: [Box]) -> List<Destination
   for at, box in boxes {
     invariant every earlier in boxes[..at] {
       if earlier.id != source.id and earlier.seal is none {
-        places.has(destination(thing, source, earlier))
+        places.has(destination(thing, source, earlier, today))
       }
     }
 
-    if box.id != source.id and box.seal is none { places.push(destination(thing, source, box)) }
+    if box.id != source.id and box.seal is none {
+      places.push(destination(thing, source, box, today))
+    }
   }
 
   places.sort_by(
@@ -68,7 +70,7 @@ pub fn destinations(thing: Thing, source: Box, boxes: [Box]) -> List<Destination
   places
 }
 
-fn destination(thing: Thing, source: Box, box: Box) -> Destination {
+fn destination(thing: Thing, source: Box, box: Box, today: Date) -> Destination {
   claim result.box_id == box.id
   claim if sealing_day(box.things) is some(day) and last_needed(thing) < day { result.is_suggested }
 
@@ -83,12 +85,13 @@ fn destination(thing: Thing, source: Box, box: Box) -> Destination {
     days_opened_sooner: max(0, days_between(first_day, opening_day(box.things) else first_day)),
     things_kept_waiting: box.things.count(other => last_needed(other) < last_day),
     is_suggested: takes_without_delay(box, thing)
-      and not (open_until == last_day and has_more_to_gain(box, source, last_day)),
+      and not (open_until == last_day and has_more_to_gain(box, source, today)),
   }
 }
 
 // Two boxes that are held open until the same day could each take the other's things. Only one of
 // them can gain by that, so we don't spoil it for the one that would gain more.
-fn has_more_to_gain(box: Box, rival: Box, day: Date) -> Bool {
-  (latest_before(box.things, day) else day) < (latest_before(rival.things, day) else day)
+fn has_more_to_gain(box: Box, rival: Box, today: Date) -> Bool {
+  (some(own), some(rivals)) = (holdup(box, today), holdup(rival, today)) else return false
+  own.until == rivals.until and own.days_to_gain() > rivals.days_to_gain()
 }

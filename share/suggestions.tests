@@ -1,10 +1,12 @@
-import ./samples { open_box, sealed_box, thing }
+import ./samples { day, open_box, sealed_box, thing }
 
 const kettle = thing("Kettle", [(9, 30), (18, 22)])
 const kitchen = open_box(1, [thing("Wok", [(6, 30)]), kettle])
+const bear = thing("Bear", [(18, 20)])
+const toys = open_box(2, [thing("Lego", [(3, 30)]), bear])
 
-fn suggested(moved: Thing, source: Box, boxes: [Box]) -> List<Int> {
-  destinations(moved, source, boxes).filter(it => it.is_suggested).map(it => it.number)
+fn suggested(moved: Thing, source: Box, boxes: [Box], today: Int = 1) -> List<Int> {
+  destinations(moved, source, boxes, day(today)).filter(it => it.is_suggested).map(it => it.number)
 }
 
 test "the best box needn't open sooner, and has the fewest things waiting" {
@@ -19,16 +21,27 @@ test "the best box needn't open sooner, and has the fewest things waiting" {
   ]
 
   expect suggested(kettle, kitchen, boxes) == [5, 4, 3, 2]
-  effects = destinations(kettle, kitchen, boxes)
+  effects = destinations(kettle, kitchen, boxes, day(1))
     .map(it => (it.number, it.days_sealed_later, it.days_opened_sooner))
   expect effects == [(5, 0, 0), (4, 0, 0), (3, 0, 7), (2, 0, 0), (6, 1, 0)]
 }
 
 test "of two boxes that are held open until one day, the one with more to gain is left alone" {
-  bear = thing("Bear", [(18, 20)])
-  toys = open_box(2, [thing("Lego", [(3, 30)]), bear])
   expect suggested(bear, toys, [kitchen, toys]) == [1]
   expect suggested(kettle, kitchen, [kitchen, toys]).is_empty()
+}
+
+test "days that have passed don't give a box more to gain" {
+  expect suggested(kettle, kitchen, [kitchen, toys], today: 5).is_empty()
+
+  today = each(6, 17, 18, 19)
+  expect suggested(kettle, kitchen, [kitchen, toys], today: today) == [2]
+  expect suggested(bear, toys, [kitchen, toys], today: today) == [1]
+}
+
+test "a box is left alone only for a rival that's held open until the same day" {
+  later_kitchen = open_box(1, kitchen.things + [thing("Soap", [(19, 20)])])
+  expect suggested(kettle, later_kitchen, [later_kitchen, toys]) == [2]
 }
 
 type SmallDay = Int where 1 <= it <= 8
@@ -36,6 +49,7 @@ type SmallDay = Int where 1 <= it <= 8
 test "what's said of each box is what moving the thing there does" (
   own: (SmallDay, SmallDay),
   contents: List<List<(SmallDay, SmallDay)>>,
+  today: SmallDay,
 ) {
   moved = thing("Moved", [own])
   var boxes: List<Box> = [open_box(0, [moved])]
@@ -43,7 +57,7 @@ test "what's said of each box is what moving the thing there does" (
     boxes.push(open_box(boxes.size, needs.map(it => thing("Other", [it]))))
   }
 
-  places = destinations(moved, boxes[0], boxes)
+  places = destinations(moved, boxes[0], boxes, day(today))
   expect places.size == contents.size
   for place in places {
     before = boxes[place.number].things

@@ -82,6 +82,22 @@ test "someone is warned before their thing holds up a box, and can't move anothe
   })
 }
 
+test "two boxes with as many days to gain are each offered the other" with test_tabs {
+  play(() => {
+    ann = organizer("Ann")
+    (kitchen, toys) = (add_box(ann, "Kitchen"), add_box(ann, "Toys"))
+    _ = add_thing(ann, kitchen, "Wok", dates(4, 25))
+    _ = add_thing(ann, kitchen, "Kettle", dates(14, 21))
+    _ = add_thing(ann, toys, "Lego", dates(1, 25))
+    _ = add_thing(ann, toys, "Bear", dates(14, 21))
+    wait(72h)
+    tab = ann.open_tab("/")
+    expect tab.texts(css(".gain")) == ["10 days sooner", "10 days sooner"]
+    expect tab.is_visible("Move Bear to box 1")
+    expect tab.is_visible("Move Kettle to box 2")
+  })
+}
+
 test "two people can't swap two boxes' late things, which would help neither" {
   play(() => {
     (ann, bo) = with_kettle()

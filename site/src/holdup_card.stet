@@ -33,7 +33,8 @@ pub view HoldupCard(box: Box, holdup: Holdup, plan: Plan) {
 }
 
 view Advice(thing: Thing, box: Box, plan: Plan) {
-  live best = destinations(thing, box, plan.boxes).first_where(place => place.is_suggested)
+  live best =
+    destinations(thing, box, plan.boxes, plan.today).first_where(place => place.is_suggested)
 
   <div class="advice">
     <p><b>{thing.name}</b><small>{who_needs(thing, plan)}</small></p>

@@ -37,7 +37,7 @@ pub fn effect_text(place: Destination, today: Date) -> Text {
 }
 
 pub view MoveDialog(thing: Thing, box: Box, plan: Plan, on.close) {
-  live places = destinations(thing, box, plan.boxes)
+  live places = destinations(thing, box, plan.boxes, plan.today)
 
   <dialog.Dialog aria-label="Move to another box" on.close={on.close()}>
     <div class="stack">
