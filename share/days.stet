@@ -3,7 +3,11 @@ import time { Date }
 import ./plan { Box, Plan, Thing }
 
 // This is negative if `to` is the earlier day.
-pub fn days_between(from: Date, to: Date) -> Int { Int(to.day_number()) - from.day_number() }
+pub fn days_between(from: Date, to: Date) -> Int {
+  claim (result > 0) == (from < to)
+
+  Int(to.day_number()) - from.day_number()
+}
 
 // The latest day that anyone needs the thing.
 pub fn last_needed(thing: Thing) -> Date {

@@ -48,6 +48,22 @@ pub fn destinations(thing: Thing, source: Box, boxes: [Box], today: Date) -> Lis
     }
   }
 
+  // Each other open box is listed, and this settles whether it's suggested, even if the days tie.
+  claim result.size == boxes.count(box => box.id != source.id and box.seal is none)
+  claim every box in boxes {
+    if box.id != source.id and box.seal is none {
+      any place in result {
+        place.box_id == box.id and place.is_suggested == suits(thing, source, box, today)
+      }
+    }
+  }
+
+  // The page lets a move delay a box only if it has shown a delay, so a suggestion mustn't show
+  // one.
+  claim every place in result {
+    if place.is_suggested { place.days_sealed_later == 0 }
+  }
+
   var places = List<Destination>()
   for at, box in boxes {
     invariant every earlier in boxes[..at] {
@@ -70,9 +86,18 @@ pub fn destinations(thing: Thing, source: Box, boxes: [Box], today: Date) -> Lis
   places
 }
 
+spec fn suits(thing: Thing, source: Box, box: Box, today: Date) -> Bool {
+  day = sealing_day(box.things) else return true
+  if last_needed(thing) != day { return last_needed(thing) < day }
+  (some(theirs), some(ours)) = (holdup(box, today), holdup(source, today)) else return true
+  ours.until != day or theirs.days_to_gain() <= ours.days_to_gain()
+}
+
 fn destination(thing: Thing, source: Box, box: Box, today: Date) -> Destination {
   claim result.box_id == box.id
   claim if sealing_day(box.things) is some(day) and last_needed(thing) < day { result.is_suggested }
+  claim result.is_suggested == suits(thing, source, box, today)
+  claim (result.days_sealed_later == 0) == takes_without_delay(box, thing)
 
   (last_day, first_day) = (last_needed(thing), first_wanted(thing))
   open_until = sealing_day(box.things)
@@ -94,4 +119,12 @@ fn destination(thing: Thing, source: Box, box: Box, today: Date) -> Destination 
 fn has_more_to_gain(box: Box, rival: Box, today: Date) -> Bool {
   (some(own), some(rivals)) = (holdup(box, today), holdup(rival, today)) else return false
   own.until == rivals.until and own.days_to_gain() > rivals.days_to_gain()
+}
+
+// Two boxes never both wait for the other: at least one is suggested for what holds the other open.
+pub proof fn ties_leave_a_way_out(a: Box, b: Box, from_a: Thing, from_b: Thing, today: Date) {
+  require sealing_day(a.things) == last_needed(from_a)
+  require sealing_day(b.things) == last_needed(from_b)
+  claim destination(from_a, a, b, today).is_suggested
+    or destination(from_b, b, a, today).is_suggested
 }
