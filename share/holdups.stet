@@ -36,6 +36,11 @@ pub fn holdup(box: Box, today: Date) -> Holdup? {
       and (day == today or any thing in box.things { last_needed(thing) == day })
   }
 
+  // If everything is needed equally long, it promises no gain.
+  claim if result is some(found) and found.day_without is not none {
+    any thing in box.things { last_needed(thing) < found.until }
+  }
+
   until = try sealing_day(box.things)
   if box.seal is not none or until <= today { return none }
   Holdup {
@@ -52,7 +57,34 @@ fn latest_before(things: [Thing], day: Date) -> Date? {
 
 // The open boxes that have the latest sealing day.
 pub fn last_to_close(boxes: [Box]) -> List<Box> {
+  claim result == boxes.filter(box => is_last_to_close(box, boxes))
+
+  // The page says that the last box is closed when there's none, so no open box may be overlooked.
+  claim result.is_empty() == every box in boxes { box.seal is not none or box.things.is_empty() }
+
+  // Once one of them can be sealed, nobody needs anything that's in any open box.
+  claim every last in result {
+    sealing_day(last.things) is some(day) and every box in boxes {
+      box.seal is not none or every thing in box.things {
+        every need in thing.needs { need.dates.last_needed <= day }
+      }
+    }
+  }
+
   open = boxes.filter(box => box.seal is none)
   latest = open.filter_map(box => sealing_day(box.things)).max() else return []
-  open.filter(box => sealing_day(box.things) == latest)
+  proof filter_same(
+    boxes,
+    box => is_last_to_close(box, boxes),
+    box => box.seal is none and sealing_day(box.things) == latest,
+  )
+
+  boxes.filter(box => box.seal is none and sealing_day(box.things) == latest)
+}
+
+spec fn is_last_to_close(box: Box, boxes: [Box]) -> Bool {
+  day = sealing_day(box.things) else return false
+  box.seal is none and every other in boxes {
+    if other.seal is none and sealing_day(other.things) is some(other_day) { other_day <= day }
+  }
 }
