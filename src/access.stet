@@ -44,6 +44,8 @@ fn Viewer.open_all<T: Copy + Owned>(self, rows: Map<Text, Private<T>>) -> Map<Te
     result.get(id) is some(row) and stored.read(@reader) is some(saved) and identical(row, saved)
   }
 
+  claim every id: Text { result.has(id) == rows.has(id) }
+
   var opened = Map<Text, T>()
   for id, stored in rows {
     opened[id] = stored.read(@reader) else panic("the index gave another household's row")
@@ -98,6 +100,9 @@ pub fn Viewer.check_is_member(self, db: State, person_id: Str) {
 // ## Boxes
 
 pub fn Viewer.boxes(self, db: State) -> Map<Text, Box> {
+  claim every id: Text { result.has(id) == (db.boxes.row(id)?.owner == @move_id()) }
+  claim every id, box in result { db.saved_box(id) == box }
+
   @open_all(db.boxes.all_with_key(it => it.move, @move_id()).to_map())
 }
 
@@ -123,6 +128,11 @@ pub fn Viewer.box_to_reopen(self, db: State, id: Str) -> Box {
 // ## Things
 
 pub fn Viewer.things_in(self, db: State, box_id: Str) -> Map<Text, Thing> {
+  claim every id: Text { result.has(id) == (db.saved_thing(id)?.box_id == box_id) }
+  claim every id, thing in result {
+    db.saved_thing(id) is some(saved) and identical(saved, thing)
+  }
+
   @open_all(db.things.all_with_key(it => it.box, box_id).to_map())
 }
 

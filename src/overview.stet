@@ -1,10 +1,44 @@
 // The one query that a household's screens are drawn from.
+import time { Date }
 import server/backend { Now, User }
+import ../share/days { opening_day, sealing_day }
 import ../share/plan { Box, BoxDetails, MoveDetails, Need, Person, Plan, Seal, Thing }
 import ./access { Viewer }
 import ./state { State }
 
 export query current(user: User, db: State, now: Now) -> Plan {
+  claim succeeds == db.memberships.has(user.id)
+  claim if succeeds {
+    db.move_for(user.id) is some(move)
+      and result.move.moving_day == move.moving_day
+      and result.today == move.today(now)
+  }
+
+  // It has each of the household's boxes once, and nobody else's.
+  claim if succeeds {
+    every id: Text {
+      result.boxes.any(box => box.id == id) == (db.box_for(user.id, id) is not none)
+    }
+  }
+
+  claim if succeeds {
+    every i, box in result.boxes {
+      every earlier in result.boxes[..i] { earlier.id != box.id }
+    }
+  }
+
+  claim if succeeds {
+    every box in result.boxes {
+      db.saved_box(box.id) is some(saved)
+        and box.number == saved.number
+        and box.seal?.day == saved.seal?.day
+    }
+  }
+
+  claim if succeeds {
+    every box in result.boxes { has_saved_things(db, box) }
+  }
+
   viewer = access.viewer_for(db, user)
   boxes = viewer.boxes(db).map((id, saved) => shown_box(db, viewer, id, saved))
   Plan {
@@ -22,6 +56,9 @@ export query current(user: User, db: State, now: Now) -> Plan {
 fn person(db: State, id: Str) -> Person { Person { id, name: db.name_of(id) } }
 
 pub fn shown_box(db: State, viewer: Viewer, id: Str, saved: state.Box) -> Box {
+  claim result.id == id and result.number == saved.number and result.seal?.day == saved.seal?.day
+  claim has_saved_things(db, result)
+
   Box {
     id,
     number: saved.number,
@@ -37,6 +74,8 @@ pub fn shown_box(db: State, viewer: Viewer, id: Str, saved: state.Box) -> Box {
 }
 
 pub fn shown_thing(db: State, viewer: Viewer, id: Str, saved: state.Thing) -> Thing {
+  claim result.id == id and is_thing_as_saved(result, saved)
+
   needs = saved.needs.map((person_id, need) => Need {
     person: person(db, person_id),
     dates: need.dates(),
@@ -50,4 +89,39 @@ pub fn shown_thing(db: State, viewer: Viewer, id: Str, saved: state.Thing) -> Th
     may_change: viewer.may_change(saved),
     may_remove: viewer.may_remove(saved),
   }
+}
+
+// Rules 1 and 2: for a box that `current` sends, the page works out the days of the saved rows.
+pub proof fn days_are_those_of_saved_rows(db: State, box: Box, day: Date) {
+  require has_saved_things(db, box)
+  claim db.is_needed_until(box.id, day) == (sealing_day(box.things) is some(last) and day <= last)
+  claim db.is_wanted_by(box.id, day) == (opening_day(box.things) is some(first) and first <= day)
+}
+
+// It has every thing that's saved in it, and no other.
+spec fn has_saved_things(db: State, box: Box) -> Bool {
+  has_all = every id: Text {
+    if db.saved_thing(id)?.box_id == box.id {
+      any thing in box.things { thing.id == id }
+    }
+  }
+
+  has_no_other = every thing in box.things {
+    db.saved_thing(thing.id) is some(row) and row.box_id == box.id and is_thing_as_saved(thing, row)
+  }
+
+  has_all and has_no_other
+}
+
+// It has each person's saved dates, as that person's, and no others.
+spec fn is_thing_as_saved(thing: Thing, saved: state.Thing) -> Bool {
+  has_all = every person_id, need in saved.needs {
+    any shown in thing.needs { shown.person.id == person_id and need.has_dates(shown.dates) }
+  }
+
+  has_no_other = every shown in thing.needs {
+    saved.needs.get(shown.person.id) is some(need) and need.has_dates(shown.dates)
+  }
+
+  thing.name == saved.name and has_all and has_no_other
 }

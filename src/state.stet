@@ -1,4 +1,5 @@
 // What the server saves. rules.stet has the rules that every change follows.
+part claim_terms
 part household_rules
 part packing_rules
 part rules

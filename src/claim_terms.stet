@@ -1,0 +1,48 @@
+// How claims speak of the saved rows. These read the tables by key, and share nothing with
+// access.stet or the indexes, so a slip there can't change a claim along with the code.
+part of state
+
+pub spec fn State.saved_move(self, id: Str) -> Move? { opened(try @moves.row(id)) }
+pub spec fn State.saved_box(self, id: Str) -> Box? { opened(try @boxes.row(id)) }
+pub spec fn State.saved_thing(self, id: Str) -> Thing? { opened(try @things.row(id)) }
+
+// These three are none unless the row belongs to the user's household.
+pub spec fn State.move_for(self, user_id: Str) -> Move? {
+  @saved_move(try @memberships.row(user_id))
+}
+
+pub spec fn State.box_for(self, user_id: Str, id: Str) -> Box? {
+  row = try @boxes.row(id)
+  if @memberships.row(user_id) == row.owner { opened(row) } else { none }
+}
+
+pub spec fn State.thing_for(self, user_id: Str, id: Str) -> Thing? {
+  row = try @things.row(id)
+  if @memberships.row(user_id) == row.owner { opened(row) } else { none }
+}
+
+pub spec fn State.is_empty_box(self, box_id: Str) -> Bool {
+  every id: Text { @saved_thing(id)?.box_id != box_id }
+}
+
+// Someone needs something in the box on that day, or later.
+pub spec fn State.is_needed_until(self, box_id: Str, day: Date) -> Bool {
+  any id: Text {
+    @saved_thing(id) is some(thing)
+      and thing.box_id == box_id
+      and any _, need in thing.needs { day <= need.last_needed }
+  }
+}
+
+// Someone wants something in the box back on that day, or earlier.
+pub spec fn State.is_wanted_by(self, box_id: Str, day: Date) -> Bool {
+  any id: Text {
+    @saved_thing(id) is some(thing)
+      and thing.box_id == box_id
+      and any _, need in thing.needs { need.first_wanted <= day }
+  }
+}
+
+pub spec fn Need.has_dates(self, dates: Dates) -> Bool {
+  @last_needed == dates.last_needed and @first_wanted == dates.first_wanted
+}
