@@ -25,6 +25,16 @@ fn differ_only_for(user_id: Str, a: Map<Text, Need>, b: Map<Text, Need>) -> Bool
     and b.all((person_id, _) => person_id == user_id or a.has(person_id))
 }
 
+fn things_are_changed_by_their_people(before: State, after: State, user_id: Str) -> Bool {
+  after.things.all_changes(before.things, (_, was, now) => {
+    (some(old_row), some(new_row)) = (was, now) else return true
+    (old_thing, thing) = (opened(old_row), opened(new_row))
+    (old_thing.name == thing.name and old_thing.box_id == thing.box_id)
+      or old_thing.needs.has(user_id)
+      or before.is_organizer(user_id, old_row.owner)
+  })
+}
+
 fn things_have_boxes(before: State, after: State) -> Bool {
   State { boxes, things, .. } = after
   is_in_a_box = things.all_new_values(
@@ -109,6 +119,7 @@ pub spec fn State.is_redating(self, user_id: Str, id: Str, now: Private<Thing>) 
   }
 
   @stays_at_home(user_id, some(was), some(now))
+    and old_thing.name == thing.name
     and old_thing.box_id == thing.box_id
     and differ_only_for(user_id, old_thing.needs, thing.needs)
     and fits_seal

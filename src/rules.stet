@@ -71,6 +71,12 @@ pub State is saved_state.Stored {
     )
     proved require kept_shut
 
+    kept_things = tx.keeps_rule(
+      "only the organizer or someone who needs a thing renames or moves it",
+      things_are_changed_by_their_people(before, after, user_id),
+    )
+    proved require kept_things
+
     kept_needs = tx.keeps_rule(
       "nothing is sealed away while someone needs it",
       seals_wait_for_needs(before, after, tx.now) and needs_end_by_seals(before, after, user_id),

@@ -14,6 +14,7 @@ fn sample_state() -> State {
   put_box(edit db, "open", books)
   put_box(edit db, "empty", books)
   put_thing(edit db, "kettle", "open", [("bo", 10), ("cy", 11)])
+  put_thing(edit db, "lamp", "open", [("bo", 4)])
   put_box(edit db, "shut", sealed("bo", 8))
   put_thing(edit db, "atlas", "shut", [("bo", 7)])
   db
@@ -137,6 +138,18 @@ test "nothing goes into or out of a sealed box" {
     == rule
   expect broken_by("bo", db => put_thing(edit db, "atlas", "open", [("bo", 7)])) == rule
   expect broken_by("bo", db => db.things.remove("atlas")) == rule
+}
+
+test "only the organizer or someone who needs a thing renames or moves it" {
+  rule = "only the organizer or someone who needs a thing renames or moves it"
+  lamp = copy opened(sample_state().things.get("lamp") else never)
+  changed = each(Thing { ..lamp, name: "Light" }, Thing { ..lamp, box_id: "empty" })
+  expect broken_by(each("ann", "bo"), db => db.things.put("lamp", Private("ours", changed))) is none
+  expect broken_by("cy", db => db.things.put("lamp", Private("ours", changed))) == rule
+
+  // Dates that are added by the same change don't count.
+  with_dates = changed.with_need("cy", lamp.needs["bo"])
+  expect broken_by("cy", db => db.things.put("lamp", Private("ours", with_dates))) == rule
 }
 
 test "nothing is sealed away while someone needs it" {
