@@ -21,6 +21,14 @@ pub spec fn State.thing_for(self, user_id: Str, id: Str) -> Thing? {
   if @memberships.row(user_id) == row.owner { opened(row) } else { none }
 }
 
+pub spec fn State.organizes(self, user_id: Str) -> Bool {
+  @move_for(user_id)?.organizer_id == user_id
+}
+
+pub spec fn State.is_open_for(self, user_id: Str, box_id: Str) -> Bool {
+  @box_for(user_id, box_id) is some(box) and box.seal is none
+}
+
 pub spec fn State.is_empty_box(self, box_id: Str) -> Bool {
   every id: Text { @saved_thing(id)?.box_id != box_id }
 }
@@ -45,4 +53,21 @@ pub spec fn State.is_wanted_by(self, box_id: Str, day: Date) -> Bool {
 
 pub spec fn Need.has_dates(self, dates: Dates) -> Bool {
   @last_needed == dates.last_needed and @first_wanted == dates.first_wanted
+}
+
+// ## What a change saved
+
+// The only change since `was` is that the user's household now has `thing` under `id`.
+pub spec fn State.has_only_put_thing(
+  self,
+  was: State,
+  user_id: Str,
+  id: Str,
+  thing: Thing,
+) -> Bool {
+  @thing_for(user_id, id) == thing and @differs_only_in_thing(was, id)
+}
+
+pub spec fn State.differs_only_in_thing(self, was: State, id: Str) -> Bool {
+  @things.differs_only_at(was.things, id) and identical(self, State { ..was, things: @things })
 }

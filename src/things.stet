@@ -2,9 +2,10 @@
 import calls { Edit, Seen }
 import time { Date }
 import server/backend { Tx, User }
+import ../share/days { last_needed }
 import ../share/plan { Dates, Title }
 import ../share/suggestions { takes_without_delay }
-import ./access
+import ./access { Viewer }
 import ./needs
 import ./overview
 import ./sealing
@@ -45,17 +46,51 @@ export mutation rename(user: User, edit db: State, id: Text, change: Edit<Title>
 // `may_delay` says that the person was told that the other box would be sealed later. A suggestion
 // promises that it won't, and that may have stopped being true since it was drawn.
 export mutation move(user: User, edit db: State, id: Text, box_id: Text, may_delay: Bool = false) {
+  spec before = old db
+  claim succeeds
+    == (before.thing_for(user.id, id) is some(saved)
+      and (before.organizes(user.id) or saved.needs.has(user.id))
+      and before.is_open_for(user.id, saved.box_id)
+      and before.is_open_for(user.id, box_id)
+      and (may_delay or stays_open_for(before, box_id, saved)))
+  claim if succeeds {
+    before.saved_thing(id) is some(saved)
+      and db.has_only_put_thing(before, user.id, id, Thing { ..saved, box_id })
+  }
+
+  // Rule 11: no box that had a sealing day now has a later one.
+  claim if succeeds and not may_delay {
+    every other_id: Text {
+      before.is_empty_box(other_id) or every day: Date {
+        if db.is_needed_until(other_id, day) { before.is_needed_until(other_id, day) }
+      }
+    }
+  }
+
   viewer = access.viewer_for(db, user)
   thing = viewer.thing_to_change(db, id)
   sealing.check_is_open(db, viewer, thing.box_id)
   sealing.check_is_open(db, viewer, box_id)
+  if not may_delay { check_causes_no_delay(db, viewer, id, thing, box_id) }
+  db.things.put(id, viewer.own(Thing { ..thing, box_id }))
+}
+
+fn check_causes_no_delay(db: State, viewer: Viewer, id: Str, thing: Thing, box_id: Str) {
+  proved require db.boxes.row(box_id)?.owner == viewer.move_id()
+  claim succeeds == stays_open_for(db, box_id, thing)
+
   target = overview.shown_box(db, viewer, box_id, viewer.box(db, box_id))
-  if not may_delay
-      and not takes_without_delay(target, overview.shown_thing(db, viewer, id, thing)) {
+  moved = overview.shown_thing(db, viewer, id, thing)
+  proof overview.days_are_those_of_saved_rows(db, target, last_needed(moved))
+  prove target.things.is_empty() == db.is_empty_box(box_id)
+  if not takes_without_delay(target, moved) {
     fail calls.invalid("The plan has just changed, and that would now hold up box {target.number}.")
   }
+}
 
-  db.things.put(id, viewer.own(Thing { ..thing, box_id }))
+spec fn stays_open_for(db: State, box_id: Str, thing: Thing) -> Bool {
+  db.is_empty_box(box_id)
+    or every _, need in thing.needs { db.is_needed_until(box_id, need.last_needed) }
 }
 
 export mutation remove(user: User, edit db: State, id: Text) {
