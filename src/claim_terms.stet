@@ -29,6 +29,10 @@ pub spec fn State.is_open_for(self, user_id: Str, box_id: Str) -> Bool {
   @box_for(user_id, box_id) is some(box) and box.seal is none
 }
 
+pub spec fn State.may_change_thing(self, user_id: Str, id: Str) -> Bool {
+  @thing_for(user_id, id) is some(thing) and (@organizes(user_id) or thing.needs.has(user_id))
+}
+
 pub spec fn State.is_empty_box(self, box_id: Str) -> Bool {
   every id: Text { @saved_thing(id)?.box_id != box_id }
 }

@@ -26,6 +26,18 @@ pub fn checked(move: Move, seen_day: Seen<Date>, dates: Dates) -> Need {
   Need { last_needed, first_wanted, moving_day }
 }
 
+// The dates were chosen for the user's moving day as it is now, and lie on either side of it.
+pub spec fn fit_move(db: State, user_id: Str, seen_day: Seen<Date>, dates: Dates) -> Bool {
+  day = db.move_for(user_id)?.moving_day else return false
+  seen_day.value == day and dates.last_needed <= day and day <= dates.first_wanted
+}
+
+pub spec fn are_saved(thing: Thing, user_id: Str, seen_day: Seen<Date>, dates: Dates) -> Bool {
+  thing.needs.get(user_id) is some(need)
+    and need.has_dates(dates)
+    and need.moving_day == seen_day.value
+}
+
 export mutation set(
   user: User,
   edit db: State,

@@ -23,6 +23,26 @@ export mutation add(
   moving_day: Seen<Date>,
   new_thing: NewThing,
 ) {
+  spec before = old db
+  claim succeeds
+    == (before.is_open_for(user.id, box_id)
+      and needs.fit_move(before, user.id, moving_day, new_thing.dates)
+      and before.memberships.row(user.id) is some(move_id)
+      and before.things.rows_with(it => it.move, move_id).size() < 3_000)
+
+  // It adds one thing, whose only dates are those that were sent, as the sender's.
+  claim if succeeds {
+    any id: Text {
+      db.thing_for(user.id, id) is some(added)
+        and before.saved_thing(id) is none
+        and db.differs_only_in_thing(before, id)
+        and added.name == new_thing.name
+        and added.box_id == box_id
+        and added.needs.size == 1
+        and needs.are_saved(added, user.id, moving_day, new_thing.dates)
+    }
+  }
+
   viewer = access.viewer_for(db, user)
   sealing.check_is_open(db, viewer, box_id)
   if viewer.thing_count(db) >= max_things {
@@ -36,6 +56,17 @@ export mutation add(
 }
 
 export mutation rename(user: User, edit db: State, id: Text, change: Edit<Title>) -> Title {
+  spec before = old db
+  claim succeeds
+    == (before.saved_thing(id) is some(saved)
+      and before.may_change_thing(user.id, id)
+      and change.over(saved.name) returns _)
+  claim if succeeds {
+    before.saved_thing(id) is some(saved)
+      and change.over(saved.name) == result
+      and db.has_only_put_thing(before, user.id, id, Thing { ..saved, name: result })
+  }
+
   viewer = access.viewer_for(db, user)
   thing = viewer.thing_to_change(db, id)
   name = change.over(thing.name)
@@ -48,8 +79,8 @@ export mutation rename(user: User, edit db: State, id: Text, change: Edit<Title>
 export mutation move(user: User, edit db: State, id: Text, box_id: Text, may_delay: Bool = false) {
   spec before = old db
   claim succeeds
-    == (before.thing_for(user.id, id) is some(saved)
-      and (before.organizes(user.id) or saved.needs.has(user.id))
+    == (before.saved_thing(id) is some(saved)
+      and before.may_change_thing(user.id, id)
       and before.is_open_for(user.id, saved.box_id)
       and before.is_open_for(user.id, box_id)
       and (may_delay or stays_open_for(before, box_id, saved)))
@@ -94,6 +125,15 @@ spec fn stays_open_for(db: State, box_id: Str, thing: Thing) -> Bool {
 }
 
 export mutation remove(user: User, edit db: State, id: Text) {
+  spec before = old db
+  claim succeeds
+    == (before.thing_for(user.id, id) is some(saved)
+      and before.is_open_for(user.id, saved.box_id)
+      and every person_id, _ in saved.needs { person_id == user.id })
+  claim if succeeds {
+    db.saved_thing(id) is none and db.differs_only_in_thing(before, id)
+  }
+
   viewer = access.viewer_for(db, user)
   thing = viewer.thing_to_remove(db, id)
   sealing.check_is_open(db, viewer, thing.box_id)
