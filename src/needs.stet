@@ -7,7 +7,7 @@ import server/private_rows { Private }
 import ../share/days { days_between }
 import ../share/plan { Dates }
 import ./access { Viewer }
-import ./state { Move, Need, State, Thing }
+import ./state { Box, Move, Need, State, Thing }
 
 // People choose their dates by looking at moving day, so `seen_day` is the one that they were
 // shown.
@@ -45,6 +45,25 @@ export mutation set(
   moving_day: Seen<Date>,
   change: Edit<Dates>,
 ) -> Dates {
+  spec before = old db
+  claim succeeds
+    == (before.thing_for(user.id, thing_id) is some(was)
+      and before.box_for(user.id, was.box_id) is some(its_box)
+      and change.over(dates_in_form(was, its_box, user.id, moving_day.value)) returns sent
+      and fit_move(before, user.id, moving_day, sent)
+      and if its_box.seal is some(seal) { sent.last_needed <= seal.day })
+
+  // It saves the dates that were sent, as the sender's, and nothing else.
+  claim if succeeds {
+    before.thing_for(user.id, thing_id) is some(was)
+      and before.box_for(user.id, was.box_id) is some(its_box)
+      and result == change.over(dates_in_form(was, its_box, user.id, moving_day.value))
+      and db.thing_for(user.id, thing_id) is some(now)
+      and are_saved(now, user.id, moving_day, result)
+      and now.differs_only_in_dates_of(was, user.id)
+      and db.differs_only_in_thing(before, thing_id)
+  }
+
   viewer = access.viewer_for(db, user)
   thing = viewer.thing(db, thing_id)
   box = viewer.box(db, thing.box_id)
@@ -60,7 +79,24 @@ export mutation set(
   dates
 }
 
+// What a form that's up to date began with.
+spec fn dates_in_form(thing: Thing, box: Box, user_id: Str, moving_day: Date) -> Dates {
+  thing.needs.get(user_id)?.dates() else Dates.to_start_from(moving_day, box.seal?.day)
+}
+
 export mutation clear(user: User, edit db: State, thing_id: Text) {
+  spec before = old db
+  claim succeeds
+    == (before.thing_for(user.id, thing_id) is some(was)
+      and any person_id, _ in was.needs { person_id != user.id })
+  claim if succeeds {
+    before.thing_for(user.id, thing_id) is some(was)
+      and db.thing_for(user.id, thing_id) is some(now)
+      and not now.needs.has(user.id)
+      and now.differs_only_in_dates_of(was, user.id)
+      and db.differs_only_in_thing(before, thing_id)
+  }
+
   viewer = access.viewer_for(db, user)
   thing = viewer.thing(db, thing_id)
   var others = copy thing.needs

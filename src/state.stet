@@ -52,7 +52,7 @@ pub fn Need.dates(self) -> Dates {
 pub data Thing { name: Title, box_id: Text, needs: Map<Text, Need> } where needs.size > 0
 
 pub fn Thing.with_need(self, user_id: Str, need: Need) -> Thing {
-  claim result.name == @name and result.box_id == @box_id and result.needs.get(user_id) == need
+  claim result.needs.get(user_id) == need and result.differs_only_in_dates_of(self, user_id)
   claim differ_only_for(user_id, @needs, result.needs)
 
   var changed = copy self
