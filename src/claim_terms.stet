@@ -2,6 +2,8 @@
 // access.stet or the indexes, so a slip there can't change a claim along with the code.
 part of state
 
+pub spec fn inside<T: Copy>(row: Private<T>) -> T { opened(row) }
+
 pub spec fn State.saved_move(self, id: Str) -> Move? { opened(try @moves.row(id)) }
 pub spec fn State.saved_box(self, id: Str) -> Box? { opened(try @boxes.row(id)) }
 pub spec fn State.saved_thing(self, id: Str) -> Thing? { opened(try @things.row(id)) }
@@ -31,6 +33,13 @@ pub spec fn State.is_open_for(self, user_id: Str, box_id: Str) -> Bool {
 
 pub spec fn State.may_change_thing(self, user_id: Str, id: Str) -> Bool {
   @thing_for(user_id, id) is some(thing) and (@organizes(user_id) or thing.needs.has(user_id))
+}
+
+// This is rule 10, for the user's household.
+pub spec fn State.has_boxes_for_things(self, user_id: Str) -> Bool {
+  every id: Text {
+    if @thing_for(user_id, id) is some(thing) { @box_for(user_id, thing.box_id) is not none }
+  }
 }
 
 pub spec fn State.is_empty_box(self, box_id: Str) -> Bool {

@@ -112,11 +112,28 @@ export mutation clear(user: User, edit db: State, thing_id: Text) {
 pub type Review = shift | keep
 
 export mutation review(user: User, edit db: State, moving_day: Seen<Date>, choice: Review) {
+  claim if (old db).has_boxes_for_things(user.id) {
+    succeeds == ((old db).move_for(user.id)?.moving_day == moving_day.value)
+  }
+
+  // None of the household's things is missed.
+  claim if succeeds {
+    every id: Text {
+      if (old db).thing_for(user.id, id) is not none {
+        is_reviewed(old db, user.id, id, choice, db.saved_thing(id))
+      }
+    }
+  }
+
   viewer = access.viewer_for(db, user)
   moving_day.check_unchanged(viewer.move.moving_day, message: "Moving day has just changed again.")
   rows = viewer.thing_ids(db).map(id => (Text(id), reviewed_thing(db, viewer, id, choice)))
   spec before = db
-  for (id, row) in rows {
+  for at, (id, row) in rows {
+    invariant every done in rows[..at] {
+      is_reviewed(before, viewer.id, done.0, choice, db.saved_thing(done.0))
+    }
+
     invariant every key: Text {
       identical(db.things.row(key), before.things.row(key))
         or (db.things.row(key) is some(now) and before.is_redating(viewer.id, key, now))
@@ -128,7 +145,14 @@ export mutation review(user: User, edit db: State, moving_day: Seen<Date>, choic
 
 fn reviewed_thing(db: State, viewer: Viewer, id: Str, choice: Review) -> Private<Thing> {
   proved require db.memberships.get(viewer.id) == viewer.move_id()
+  proved require db.move_for(viewer.id) == viewer.move
+  claim if db.thing_for(viewer.id, id) is some(was)
+      and db.box_for(viewer.id, was.box_id) is not none {
+    succeeds
+  }
+
   claim if succeeds { db.is_redating(viewer.id, id, result) }
+  claim if succeeds { is_reviewed(db, viewer.id, id, choice, state.inside(result)) }
 
   thing = viewer.thing(db, id)
   need = thing.needs.get(viewer.id) else return viewer.own(thing)
@@ -137,9 +161,34 @@ fn reviewed_thing(db: State, viewer: Viewer, id: Str, choice: Review) -> Private
   viewer.own(thing.with_need(viewer.id, reviewed(need, choice, moving_day, packed_by)))
 }
 
+// `now` has the user's dates as `reviewed` gives them, or still has none of theirs.
+spec fn is_reviewed(db: State, user_id: Str, id: Str, choice: Review, now: Thing?) -> Bool {
+  (some(was), some(thing), some(move)) =
+    (db.saved_thing(id), now, db.move_for(user_id)) else return false
+  need = was.needs.get(user_id) else return not thing.needs.has(user_id)
+  packed_by = db.saved_box(was.box_id)?.seal?.day else move.moving_day
+  thing.needs.get(user_id) == reviewed(need, choice, move.moving_day, packed_by)
+}
+
 // Each need knows the day that it was chosen for, so one that's up to date isn't shifted again.
 fn reviewed(need: Need, choice: Review, moving_day: Date, packed_by: Date) -> Need {
-  claim result.last_needed <= packed_by
+  claim result.last_needed <= packed_by and result.moving_day == moving_day
+  claim if need.moving_day == moving_day and need.last_needed <= packed_by { result == need }
+
+  // Keeping changes only a date that's on the wrong side of moving day.
+  claim if choice is :keep and min(need.last_needed, moving_day) <= packed_by {
+    result.last_needed == min(need.last_needed, moving_day)
+      and result.first_wanted == max(need.first_wanted, moving_day)
+  }
+
+  spec days_moved = days_between(need.moving_day, moving_day)
+  claim if choice is :shift and need.last_needed.plus_days(days_moved) is some(day) {
+    result.last_needed == min(day, packed_by)
+  }
+
+  claim if choice is :shift and need.first_wanted.plus_days(days_moved) is some(day) {
+    result.first_wanted == day
+  }
 
   shift = if choice is :shift { days_between(need.moving_day, moving_day) } else { 0 }
 
