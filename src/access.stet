@@ -15,6 +15,10 @@ pub fn viewer_for(db: State, user: User) -> Viewer {
     result.id == user.id and db.memberships.get(user.id) == result.reader.owner
   }
 
+  claim if succeeds {
+    db.move_for(user.id) is some(saved) and identical(saved, result.move)
+  }
+
   move_id = db.memberships.get(user.id)
     else fail calls.forbidden("You aren't part of a move.").with_code("no_move")
   reader = private_rows.read_as(move_id)
@@ -45,6 +49,7 @@ fn Viewer.open_all<T: Copy + Owned>(self, rows: Map<Text, Private<T>>) -> Map<Te
   }
 
   claim every id: Text { result.has(id) == rows.has(id) }
+  claim result.keys() == rows.keys()
 
   var opened = Map<Text, T>()
   for id, stored in rows {
@@ -110,6 +115,9 @@ pub fn Viewer.box_count(self, db: State) -> Int { db.boxes.count_by(it => it.mov
 
 // Another household's box gets the same answer as one that doesn't exist.
 pub fn Viewer.box(self, db: State, id: Str) -> Box {
+  claim succeeds == (db.boxes.row(id)?.owner == @move_id())
+  claim if succeeds { db.saved_box(id) == result }
+
   if db.boxes.get(id) is some(stored) and stored.read(@reader) is some(box) { return box }
   fail calls.not_found("That box has been removed.")
 }
@@ -128,6 +136,7 @@ pub fn Viewer.box_to_reopen(self, db: State, id: Str) -> Box {
 // ## Things
 
 pub fn Viewer.things_in(self, db: State, box_id: Str) -> Map<Text, Thing> {
+  claim result.keys() == db.list_of(box_id)
   claim every id: Text { result.has(id) == (db.saved_thing(id)?.box_id == box_id) }
   claim every id, thing in result {
     db.saved_thing(id) is some(saved) and identical(saved, thing)

@@ -9,6 +9,19 @@ const max_boxes = 300
 
 // Returns the box's number.
 export mutation add(user: User, edit db: State, edit tx: Tx, details: BoxDetails) -> Int {
+  spec before = old db
+  claim succeeds
+    == (before.organizes(user.id)
+      and before.memberships.row(user.id) is some(move_id)
+      and before.boxes.rows_with(it => it.move, move_id).size() < 300)
+  claim if succeeds {
+    any id: Text {
+      db.box_for(user.id, id) == Box { number: result, name: details.name, room: details.room }
+        and before.saved_box(id) is none
+        and db.boxes.differs_only_at(before.boxes, id)
+    }
+  }
+
   viewer = access.organizer_for(db, user, "add boxes")
   if viewer.box_count(db) >= max_boxes {
     fail calls.invalid("A move can have up to {max_boxes} boxes.")
@@ -26,6 +39,21 @@ export mutation rename(
   id: Text,
   change: Edit<BoxDetails>,
 ) -> BoxDetails {
+  spec before = old db
+  claim succeeds
+    == (before.organizes(user.id)
+      and before.box_for(user.id, id) is some(saved)
+      and change.over(BoxDetails { name: saved.name, room: saved.room }) returns _)
+  claim if succeeds {
+    before.saved_box(id) is some(saved)
+      and result == change.over(BoxDetails { name: saved.name, room: saved.room })
+      and db.has_only_put_box(before, user.id, id, Box {
+        ..saved,
+        name: result.name,
+        room: result.room,
+      })
+  }
+
   viewer = access.organizer_for(db, user, "rename boxes")
   box = viewer.box(db, id)
   details = change.over(BoxDetails { name: box.name, room: box.room })
@@ -34,11 +62,28 @@ export mutation rename(
 }
 
 export mutation remove(user: User, edit db: State, id: Text) {
+  spec before = old db
+  claim succeeds
+    == (before.organizes(user.id)
+      and before.box_for(user.id, id) is not none
+      and before.is_empty_box(id))
+  claim if succeeds {
+    db.saved_box(id) is none and db.differs_only_in_box(before, id)
+  }
+
   viewer = access.organizer_for(db, user, "remove boxes")
   box = viewer.box(db, id)
-  if db.things.count_by(it => it.box, id) > 0 {
+  if has_things(db, id) {
     fail calls.invalid("Box {box.number} has things in it. Move them to another box first.")
   }
 
   db.boxes.remove(id)
+}
+
+fn has_things(db: State, box_id: Str) -> Bool {
+  claim result == not db.is_empty_box(box_id)
+
+  spec ids = db.things.rows_with(it => it.box, box_id).keys()
+  prove if ids.size > 0 { db.saved_thing(ids[0])?.box_id == box_id }
+  db.things.count_by(it => it.box, box_id) > 0
 }

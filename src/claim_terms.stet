@@ -46,6 +46,11 @@ pub spec fn State.is_empty_box(self, box_id: Str) -> Bool {
   every id: Text { @saved_thing(id)?.box_id != box_id }
 }
 
+// The ids of the things in a box, in the order that the plan lists them.
+pub spec fn State.list_of(self, box_id: Str) -> [Text] {
+  @things.all_with_key(it => it.box, box_id).to_map().keys()
+}
+
 // Someone needs something in the box on that day, or later.
 pub spec fn State.is_needed_until(self, box_id: Str, day: Date) -> Bool {
   any id: Text {
@@ -89,4 +94,12 @@ pub spec fn Thing.differs_only_in_dates_of(self, was: Thing, user_id: Str) -> Bo
   @name == was.name and @box_id == was.box_id and every person_id: Text {
     person_id == user_id or @needs.get(person_id) == was.needs.get(person_id)
   }
+}
+
+pub spec fn State.has_only_put_box(self, was: State, user_id: Str, id: Str, box: Box) -> Bool {
+  @box_for(user_id, id) == box and @differs_only_in_box(was, id)
+}
+
+pub spec fn State.differs_only_in_box(self, was: State, id: Str) -> Bool {
+  @boxes.differs_only_at(was.boxes, id) and identical(self, State { ..was, boxes: @boxes })
 }

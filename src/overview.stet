@@ -39,6 +39,11 @@ export query current(user: User, db: State, now: Now) -> Plan {
     every box in result.boxes { has_saved_things(db, box) }
   }
 
+  // A seal is accepted for a box's list just as it's sent here.
+  claim if succeeds {
+    every box in result.boxes { box.things.map(thing => thing.id) == db.list_of(box.id) }
+  }
+
   viewer = access.viewer_for(db, user)
   boxes = viewer.boxes(db).map((id, saved) => shown_box(db, viewer, id, saved))
   Plan {
@@ -58,6 +63,7 @@ fn person(db: State, id: Str) -> Person { Person { id, name: db.name_of(id) } }
 pub fn shown_box(db: State, viewer: Viewer, id: Str, saved: state.Box) -> Box {
   claim result.id == id and result.number == saved.number and result.seal?.day == saved.seal?.day
   claim has_saved_things(db, result)
+  claim result.things.map(thing => thing.id) == db.list_of(id)
 
   Box {
     id,

@@ -14,6 +14,36 @@ export mutation seal(
   id: Text,
   thing_ids: Seen<List<Text>>,
 ) {
+  spec before = old db
+  spec day_now = before.move_for(user.id)?.today(old tx.now)
+  claim if succeeds {
+    day_now is some(day)
+      and is_ready(before, user.id, id, day)
+      and before.saved_box(id) is some(saved)
+      and db.has_only_put_box(before, user.id, id, Box {
+        ..saved,
+        seal: Seal { sealer_id: user.id, day },
+      })
+  }
+
+  // Nothing is taped in that the person didn't see on the list.
+  claim if succeeds {
+    every key: Text {
+      thing_ids.value.has(key) == (before.saved_thing(key)?.box_id == id)
+    }
+  }
+
+  claim if day_now is some(day)
+      and is_ready(before, user.id, id, day)
+      and thing_ids.value == before.list_of(id) {
+    succeeds
+  }
+
+  // This is what the proof of the stored rule needs.
+  claim if succeeds {
+    tx.now == old tx.now and day_now is some(day) and db.is_done_with(id, day)
+  }
+
   viewer = access.viewer_for(db, user)
   box = viewer.box(db, id)
   if box.seal is some(earlier) {
@@ -26,6 +56,7 @@ export mutation seal(
     message: "The box's list has just changed. Check it again.",
   )
   if things.size == 0 { fail calls.invalid("Box {box.number} is empty.") }
+  prove db.saved_thing(things.keys()[0])?.box_id == id
 
   today = viewer.move.today(tx.now)
   for _, thing in things {
@@ -38,7 +69,16 @@ export mutation seal(
 
   // The loop saw the same things that the rule looks at.
   prove db.is_done_with(id, today)
+  prove day_now == today and is_ready(db, user.id, id, today)
   db.boxes.put(id, viewer.own(Box { ..box, seal: Seal { sealer_id: viewer.id, day: today } }))
+}
+
+spec fn is_ready(db: State, user_id: Str, box_id: Str, today: Date) -> Bool {
+  db.is_open_for(user_id, box_id) and not db.is_empty_box(box_id) and every id: Text {
+    if db.saved_thing(id) is some(thing) and thing.box_id == box_id {
+      every _, need in thing.needs { need.last_needed <= today }
+    }
+  }
 }
 
 fn check_is_done_with(db: State, thing: Thing, today: Date) {
@@ -52,12 +92,35 @@ fn check_is_done_with(db: State, thing: Thing, today: Date) {
 }
 
 export mutation reopen(user: User, edit db: State, id: Text) {
+  spec before = old db
+  claim succeeds
+    == (before.box_for(user.id, id) is some(saved)
+      and (saved.seal is none or saved.seal?.sealer_id == user.id or before.organizes(user.id)))
+  claim if succeeds {
+    before.saved_box(id) is some(saved)
+      and db.has_only_put_box(before, user.id, id, Box { ..saved, seal: none })
+  }
+
   viewer = access.viewer_for(db, user)
   box = viewer.box_to_reopen(db, id)
   db.boxes.put(id, viewer.own(Box { ..box, seal: none }))
 }
 
 export mutation set_unpacked(user: User, edit db: State, edit tx: Tx, id: Text, is_unpacked: Bool) {
+  spec before = old db
+  claim succeeds
+    == (before.box_for(user.id, id)?.seal is not none
+      and before.move_for(user.id) is some(move)
+      and (not is_unpacked or move.moving_day <= move.today(old tx.now)))
+  claim if succeeds {
+    before.saved_box(id) is some(saved)
+      and saved.seal is some(was)
+      and db.has_only_put_box(before, user.id, id, Box {
+        ..saved,
+        seal: Seal { ..was, is_unpacked },
+      })
+  }
+
   viewer = access.viewer_for(db, user)
   box = viewer.box(db, id)
   sealed = box.seal else fail calls.invalid("Box {box.number} isn't sealed.")
