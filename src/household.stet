@@ -31,15 +31,27 @@ export query newcomers(user: User, db: State) -> List<Newcomer> {
 
 // This replaces any request that the user has made to another move.
 export mutation ask_to_join(user: User, edit db: State, edit tx: Tx, move_id: Text) {
+  claim succeeds == ((old db).moves.has(move_id) and not (old db).memberships.has(user.id))
+  claim if succeeds { db.requests.row(user.id)?.owner == move_id }
+
   _ = access.invitation(db, move_id)
   access.check_has_no_move(db, user)
   email = tx.members.get(user.id)?.name else panic("a user has an account")
   db.requests.put(user.id, Private(move_id, Request { email }))
 }
 
-export mutation stop_asking(user: User, edit db: State) { db.requests.remove(user.id) }
+export mutation stop_asking(user: User, edit db: State) {
+  claim not db.requests.has(user.id)
+
+  db.requests.remove(user.id)
+}
 
 export mutation let_in(user: User, edit db: State, person_id: Text) {
+  claim succeeds == ((old db).organizes(user.id) and is_asking(old db, person_id, user.id))
+  claim if succeeds {
+    are_together(db, person_id, user.id) and not db.requests.has(person_id)
+  }
+
   viewer = access.organizer_for(db, user, "let people in")
   viewer.check_is_asking(db, person_id)
   db.requests.remove(person_id)
@@ -47,23 +59,40 @@ export mutation let_in(user: User, edit db: State, person_id: Text) {
 }
 
 export mutation turn_away(user: User, edit db: State, person_id: Text) {
+  claim succeeds == ((old db).organizes(user.id) and is_asking(old db, person_id, user.id))
+  claim if succeeds {
+    not db.requests.has(person_id) and identical(db.memberships, (old db).memberships)
+  }
+
   access.organizer_for(db, user, "turn people away").check_is_asking(db, person_id)
   db.requests.remove(person_id)
 }
 
 export mutation hand_over(user: User, edit db: State, person_id: Text) {
+  claim succeeds == ((old db).organizes(user.id) and are_together(old db, person_id, user.id))
+  claim if succeeds { db.organizes(person_id) }
+
   viewer = access.organizer_for(db, user, "choose a new organizer")
   viewer.check_is_member(db, person_id)
   db.moves.put(viewer.move_id(), viewer.own(Move { ..viewer.move, organizer_id: person_id }))
 }
 
 export mutation remove(user: User, edit db: State, edit tx: Tx, person_id: Text) {
+  claim succeeds
+    == ((old db).organizes(user.id)
+      and are_together(old db, person_id, user.id)
+      and person_id != user.id)
+  claim if succeeds { has_only_lost(db, old db, person_id) }
+
   viewer = access.organizer_for(db, user, "remove people")
   viewer.check_is_member(db, person_id)
   end_membership(edit db, edit tx, viewer.move, person_id)
 }
 
 export mutation leave(user: User, edit db: State, edit tx: Tx) {
+  claim succeeds == ((old db).memberships.has(user.id) and not (old db).organizes(user.id))
+  claim if succeeds { has_only_lost(db, old db, user.id) }
+
   viewer = access.viewer_for(db, user)
   end_membership(edit db, edit tx, viewer.move, viewer.id)
 }
@@ -75,4 +104,18 @@ fn end_membership(edit db: State, edit tx: Tx, move: Move, person_id: Str) {
 
   db.memberships.remove(person_id)
   tx.withhold_stored_responses(person_id)
+}
+
+spec fn is_asking(db: State, person_id: Str, host_id: Str) -> Bool {
+  db.requests.row(person_id) is some(request) and db.memberships.row(host_id) == request.owner
+}
+
+spec fn are_together(db: State, person_id: Str, other_id: Str) -> Bool {
+  db.memberships.row(person_id) is some(move_id) and db.memberships.row(other_id) == move_id
+}
+
+spec fn has_only_lost(db: State, was: State, person_id: Str) -> Bool {
+  not db.memberships.has(person_id)
+    and db.memberships.differs_only_at(was.memberships, person_id)
+    and identical(db, State { ..was, memberships: db.memberships })
 }

@@ -15,6 +15,18 @@ export mutation start(
   device_zone: Text,
   details: MoveDetails,
 ) {
+  spec zone = if tzdata.load(device_zone) is none { "UTC" } else { device_zone }
+  spec asked = Move {
+    name: details.name,
+    moving_day: details.moving_day,
+    time_zone: zone,
+    organizer_id: user.id,
+  }
+
+  claim succeeds
+    == (not (old db).memberships.has(user.id) and asked.today(old tx.now) <= details.moving_day)
+  claim if succeeds { db.move_for(user.id) == asked }
+
   access.check_has_no_move(db, user)
 
   // Nobody could do anything about a zone that we don't know, so it isn't refused.
@@ -36,6 +48,19 @@ export mutation update(
   edit tx: Tx,
   change: Edit<MoveDetails>,
 ) -> MoveDetails {
+  spec before = old db
+  claim succeeds
+    == (before.organizes(user.id)
+      and before.move_for(user.id) is some(was)
+      and change.over(was.details()) returns sent
+      and (sent.moving_day == was.moving_day or was.today(old tx.now) <= sent.moving_day))
+  claim if succeeds {
+    before.move_for(user.id) is some(was)
+      and result == change.over(was.details())
+      and db.move_for(user.id) == Move { ..was, name: result.name, moving_day: result.moving_day }
+      and identical(db, State { ..before, moves: db.moves })
+  }
+
   viewer = access.organizer_for(db, user, "change the move")
   details = change.over(viewer.move.details())
   move = Move { ..viewer.move, name: details.name, moving_day: details.moving_day }
