@@ -20,6 +20,7 @@ Whoever starts a move is its *organizer*. The *household* is the organizer and t
 9. Only the household sees or changes its boxes, things and dates. Someone who has its invitation link sees just the move's name and the organizer's.
 10. Every thing is in one of its own household's boxes, and has at least one person's dates.
 11. Following a suggestion never makes another box wait longer to be sealed.
+12. A move's organizer is in its household.
 
 ## Other rules
 - A person is in one move at a time, and can ask to join one at a time.

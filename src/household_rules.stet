@@ -11,6 +11,20 @@ fn organizer_changes_move(before: State, after: State, user_id: Str) -> Bool {
   })
 }
 
+// This can be broken by saving a move, or by ending a membership.
+fn organizers_are_members(before: State, after: State) -> Bool {
+  State { moves, memberships, .. } = after
+  are_chosen_from_members = moves.all_changes(before.moves, (id, _, now) => {
+    move = now else return true
+    memberships.get(opened(move).organizer_id) == id
+  })
+
+  are_chosen_from_members and memberships.all_changes(before.memberships, (person_id, was, _) => {
+    left = was else return true
+    not after.is_organizer(person_id, left)
+  })
+}
+
 fn moves_outlast_their_people(before: State, after: State) -> Bool {
   after.moves.all_changes(before.moves, (id, _, now) => {
     now is not none or before.memberships.count_by(it => it.move, id) <= 1

@@ -41,6 +41,10 @@ pub State is saved_state.Stored {
     )
     proved require kept_household
 
+    kept_organizer =
+      tx.keeps_rule("a move's organizer is in its household", organizers_are_members(before, after))
+    proved require kept_organizer
+
     kept_boxes = tx.keeps_rule(
       "only the organizer adds, renames or removes a box",
       organizer_lists_boxes(before, after, user_id),

@@ -71,6 +71,15 @@ test "only its organizer changes a move" {
   expect broken_by("di", db => put_move(edit db, "new", "bo")) == rule
 }
 
+test "a move's organizer is in its household" {
+  rule = "a move's organizer is in its household"
+  expect broken_by("ann", db => put_move(edit db, "ours", "bo")) is none
+  expect broken_by("ann", db => put_move(edit db, "ours", each("di", "mal", ""))) == rule
+  expect broken_by("ann", db => db.memberships.remove("ann")) == rule
+  expect broken_by("di", db => put_move(edit db, "new", "di")) == rule
+  expect broken_by("ann", db => put_move(edit db, "new", "ann")) == rule
+}
+
 test "nobody asks to join in someone else's name" {
   rule = "nobody asks to join in someone else's name"
   request = Private("ours", Request { email: "ed@example.com" })
