@@ -21,6 +21,7 @@ Whoever starts a move is its *organizer*. The *household* is the organizer and t
 10. Every thing is in one of its own household's boxes, and has at least one person's dates.
 11. Following a suggestion never makes another box wait longer to be sealed.
 12. A move's organizer is in its household.
+13. A box keeps its number, and no other box of that move ever has it, even after the first is removed.
 
 ## Other rules
 - A person is in one move at a time, and can ask to join one at a time.
@@ -30,7 +31,7 @@ Whoever starts a move is its *organizer*. The *household* is the organizer and t
 - Moving day can't be set to a day that has passed. "Today" is the day in the move's time zone, which is that of the device that started it.
 - When dates are saved, the last day needed is on or before moving day, and may have passed. The first day wanted is on or after moving day.
 - In a sealed box, the day that you want something back can still change, but the last day that you need it can't go past the day that the box was sealed.
-- An empty box has no sealing or opening day, and can't be sealed. Only an empty box can be removed, and its number isn't used again.
+- An empty box has no sealing or opening day, and can't be sealed. Only an empty box can be removed.
 - The things that hold a box open are those needed on its sealing day, while that's still to come. If several tie, they're all named.
 - A box is *held up* if everything else in it is done with sooner. The days that could be gained are counted from today at the earliest.
 - A suggested box is open, and stays open at least as long as the thing is needed. Boxes that needn't be opened any sooner come first, then those with the fewest things that are done with before it. Empty boxes come last. Every such box is suggested, with one exception. Of two boxes that are held open until the same day, the one with more days to gain isn't suggested for the things that hold the other open. If they have as many, each is suggested for the other.

@@ -22,6 +22,12 @@ export mutation add(user: User, edit db: State, edit tx: Tx, details: BoxDetails
     }
   }
 
+  claim if succeeds {
+    before.move_for(user.id) is some(was)
+      and result == was.last_box_number + 1
+      and db.move_for(user.id) == Move { ..was, last_box_number: result }
+  }
+
   viewer = access.organizer_for(db, user, "add boxes")
   if viewer.box_count(db) >= max_boxes {
     fail calls.invalid("A move can have up to {max_boxes} boxes.")

@@ -74,6 +74,34 @@ fn has_same_label(a: Box, b: Box) -> Bool {
   a.number == b.number and a.name == b.name and a.room == b.room
 }
 
+// A move's counter never goes back, and each new box gets its own one of the numbers that the
+// counter has just passed.
+fn numbers_are_used_once(before: State, after: State) -> Bool {
+  counters_rise = after.moves.all_changes(before.moves, (id, _, now) => {
+    now is none or before.last_box_number(id) <= after.last_box_number(id)
+  })
+
+  counters_rise and after.boxes.all_changes(before.boxes, (id, was, now) => {
+    box = now else return true
+    number = opened(box).number
+    if was is some(old_box) { return opened(old_box).number == number }
+
+    before.last_box_number(box.owner) < number <= after.last_box_number(box.owner)
+      and after.boxes.all_changes(before.boxes, (other_id, _, other) => {
+        other_id == id or not (other is some(row) and share_a_number(box, row))
+      })
+  })
+}
+
+fn State.last_box_number(self, move_id: Str) -> Int {
+  move = @moves.get(move_id) else return 0
+  opened(move).last_box_number
+}
+
+fn share_a_number(a: Private<Box>, b: Private<Box>) -> Bool {
+  a.owner == b.owner and opened(a).number == opened(b).number
+}
+
 fn outsiders_change_nothing(before: State, after: State, user_id: Str) -> Bool {
   State { boxes, things, .. } = after
   boxes.all_changes(before.boxes, (_, was, now) => before.stays_at_home(user_id, was, now))

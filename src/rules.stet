@@ -51,6 +51,12 @@ pub State is saved_state.Stored {
     )
     proved require kept_boxes
 
+    kept_numbers = tx.keeps_rule(
+      "a box's number never changes, and is never used again",
+      numbers_are_used_once(before, after),
+    )
+    proved require kept_numbers
+
     kept_outsiders = tx.keeps_rule(
       "only its household changes a box or a thing",
       outsiders_change_nothing(before, after, user_id),

@@ -3,7 +3,7 @@
 import ./family { march }
 
 // Ann organizes the move "ours", which Bo and Cy are in and Di has asked to join. Mal organizes
-// "theirs".
+// "theirs". Box 4 has been removed.
 fn sample_state() -> State {
   var db = State {}
   put_move(edit db, "ours", "ann")
@@ -12,23 +12,31 @@ fn sample_state() -> State {
   db.memberships.put("mal", "theirs")
   db.requests.put("di", Private("ours", Request { email: "di@example.com" }))
   put_box(edit db, "open", books)
-  put_box(edit db, "empty", books)
+  put_box(edit db, "empty", Box { ..books, number: 2 })
   put_thing(edit db, "kettle", "open", [("bo", 10), ("cy", 11)])
   put_thing(edit db, "lamp", "open", [("bo", 4)])
-  put_box(edit db, "shut", sealed("bo", 8))
+  put_box(edit db, "shut", sealed("bo", 8, box: maps))
   put_thing(edit db, "atlas", "shut", [("bo", 7)])
   db
 }
 
-fn put_move(edit db: State, id: Str, organizer_id: Str, day: Int = 20) {
-  move = Move { name: "A move", moving_day: march(day), time_zone: "UTC", organizer_id }
+fn put_move(edit db: State, id: Str, organizer_id: Str, day: Int = 20, last_box_number: Int = 4) {
+  move = Move {
+    name: "A move",
+    moving_day: march(day),
+    time_zone: "UTC",
+    organizer_id,
+    last_box_number,
+  }
+
   db.moves.put(id, Private(id, move))
 }
 
 const books = Box { number: 1, name: "Books", room: "" }
+const maps = Box { number: 3, name: "Maps", room: "" }
 
-fn sealed(sealer_id: Str, day: Int) -> Box {
-  Box { ..books, seal: Seal { sealer_id, day: march(day) } }
+fn sealed(sealer_id: Str, day: Int, box: Box = books) -> Box {
+  Box { ..box, seal: Seal { sealer_id, day: march(day) } }
 }
 
 fn put_box(edit db: State, id: Str, box: Box, move_id: Str = "ours") {
@@ -103,9 +111,24 @@ test "only the organizer adds, renames or removes a box" {
   changed =
     each(Box { ..books, name: "Toys" }, Box { ..books, room: "Den" }, Box { ..books, number: 9 })
   id = each("open", "new")
-  expect broken_by("ann", db => put_box(edit db, id, changed)) is none
+  expect broken_by("ann", db => put_box(edit db, "open", Box { ..changed, number: 1 })) is none
+  expect broken_by("ann", db => add_boxes(edit db, [5], 5)) is none
   expect broken_by("bo", db => put_box(edit db, id, changed)) == rule
   expect broken_by("bo", db => db.boxes.remove("empty")) == rule
+}
+
+fn add_boxes(edit db: State, numbers: [Int], counter: Int) {
+  put_move(edit db, "ours", "ann", last_box_number: counter)
+  for at, number in numbers { put_box(edit db, "new {at}", Box { ..books, number }) }
+}
+
+test "a box's number never changes, and is never used again" {
+  rule = "a box's number never changes, and is never used again"
+  expect broken_by("ann", db => add_boxes(edit db, [5, 6], 6)) is none
+  expect broken_by("ann", db => add_boxes(edit db, [5, 5], 6)) == rule
+  expect broken_by("ann", db => add_boxes(edit db, [each(1, 4, 6)], 5)) == rule
+  expect broken_by("ann", db => add_boxes(edit db, [], 3)) == rule
+  expect broken_by("ann", db => put_box(edit db, "open", Box { ..books, number: 4 })) == rule
 }
 
 test "only its household changes a box or a thing" {
@@ -113,7 +136,7 @@ test "only its household changes a box or a thing" {
   outsider = each("di", "mal", "")
   expect broken_by("bo", db => put_thing(edit db, "new", "open", [("bo", 5)])) is none
   expect broken_by(outsider, db => put_thing(edit db, "new", "open", [(outsider, 5)])) == rule
-  expect broken_by(each("ann", "mal"), db => put_box(edit db, "empty", books, move_id: "theirs"))
+  expect broken_by(each("ann", "mal"), db => put_box(edit db, "open", books, move_id: "theirs"))
     == rule
 }
 
@@ -172,8 +195,9 @@ test "nothing is sealed away while someone needs it" {
 
 test "only the organizer or its sealer reopens a box" {
   rule = "only the organizer or its sealer reopens a box"
-  expect broken_by(each("ann", "bo"), db => put_box(edit db, "shut", books)) is none
-  expect broken_by("cy", db => put_box(edit db, "shut", each(books, sealed("cy", 8)))) == rule
+  expect broken_by(each("ann", "bo"), db => put_box(edit db, "shut", maps)) is none
+  expect broken_by("cy", db => put_box(edit db, "shut", each(maps, sealed("cy", 8, box: maps))))
+    == rule
   expect broken_by("cy", day: 11, db => put_box(edit db, "open", sealed("bo", 11))) == rule
 }
 
