@@ -71,6 +71,12 @@ export mutation update(
 
 // This takes the move's id so that a screen that was left open can't delete a later move.
 export mutation delete(user: User, edit db: State, move_id: Seen<Text>) {
+  spec before = old db
+  claim succeeds
+    == (before.organizes(user.id)
+      and before.memberships.row(user.id) == move_id.value
+      and before.memberships.rows_with(it => it.move, move_id.value).size() <= 1)
+
   viewer = access.organizer_for(db, user, "delete the move")
   id = Text(viewer.move_id())
   move_id.check_unchanged(id, message: "That move has already gone.")
@@ -78,8 +84,9 @@ export mutation delete(user: User, edit db: State, move_id: Seen<Text>) {
     fail calls.invalid("Other people are still in this move, so it can't be deleted.")
   }
 
-  spec before = db
-  for key in db.things.all_with_key(it => it.move, id).keys() {
+  things = db.things.all_with_key(it => it.move, id).keys()
+  for at, key in things {
+    invariant every done in things[..at] { db.things.row(done) is none }
     invariant every other: Text {
       is_kept_unless_in(id, before.things.row(other), db.things.row(other))
     }
@@ -87,7 +94,9 @@ export mutation delete(user: User, edit db: State, move_id: Seen<Text>) {
     db.things.remove(key)
   }
 
-  for key in db.boxes.all_with_key(it => it.move, id).keys() {
+  boxes = db.boxes.all_with_key(it => it.move, id).keys()
+  for at, key in boxes {
+    invariant every done in boxes[..at] { db.boxes.row(done) is none }
     invariant every other: Text {
       is_kept_unless_in(id, before.boxes.row(other), db.boxes.row(other))
     }
@@ -95,7 +104,9 @@ export mutation delete(user: User, edit db: State, move_id: Seen<Text>) {
     db.boxes.remove(key)
   }
 
-  for key in db.requests.all_with_key(it => it.move, id).keys() {
+  requests = db.requests.all_with_key(it => it.move, id).keys()
+  for at, key in requests {
+    invariant every done in requests[..at] { db.requests.row(done) is none }
     invariant every other: Text {
       is_kept_unless_in(id, before.requests.row(other), db.requests.row(other))
     }

@@ -27,7 +27,9 @@ pub State is saved_state.Stored {
     )
     proved require kept_company
 
-    tx.guard_rule("a deleted move leaves nothing behind", deleted_moves_are_gone(before, after))
+    kept_tidy =
+      tx.keeps_rule("a deleted move leaves nothing behind", deleted_moves_are_gone(before, after))
+    proved require kept_tidy
 
     kept_requests = tx.keeps_rule(
       "nobody asks to join in someone else's name",
