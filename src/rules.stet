@@ -100,6 +100,11 @@ pub State is saved_state.Stored {
       seals_are_respected(before, after, user_id),
     )
     proved require kept_seals
+
+    // Only the tests that break a rule on purpose skip the proof.
+    if not tx.skips_proof {
+      proved require if before.is_valid() { after.is_valid() }
+    }
   }
 }
 
