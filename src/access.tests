@@ -1,6 +1,7 @@
-import calls { Seen }
+import calls { Edit, Seen }
 import server/access_test { Customer }
-import server/scenarios { anonymous }
+import server/request_search
+import server/scenarios { TestClient, anonymous }
 import server/two_worlds
 import ../share/plan { MoveDetails }
 import ./account { joined }
@@ -11,6 +12,9 @@ import ./family {
 import ./household
 import ./main { play }
 import ./moves
+import ./things
+import ./sealing
+import ./boxes
 
 // This finds each export by itself, and fails if one lets someone see or change what belongs to
 // another household.
@@ -19,9 +23,16 @@ test "each route keeps households apart" with scenarios {
   access_test.run(play, set_up_household, [
     :shared("/_calls/account/join"),
     :shared("/_calls/reset/*"),
-    // An invitation works for whoever has its link.
-    :shared("/_calls/household/invitation /_calls/household/ask_to_join"),
+    // An invitation works for whoever has its link, even if they were once removed.
+    :shared_input("/_calls/household/invitation /_calls/household/ask_to_join", "move_id"),
+    :outlives_removal("/_calls/household/invitation /_calls/household/ask_to_join"),
   ])
+}
+
+// The proofs say nothing of a call that panics, so this looks for one.
+test "no request breaks a rule or gets a 500" (seed: request_search.Seed) with scenarios {
+  set_time_limit(5m)
+  request_search.run(play, seed, set_up_household)
 }
 
 // This plays a scene twice, changing only a secret, and fails if any route then sends an outsider
@@ -74,22 +85,19 @@ fn set_up_household(name: Str) -> Customer {
   (child, lodger) = (housemate(adult, "child-{name}"), housemate(adult, "lodger-{name}"))
   guest = housemate(adult, "guest-{name}")
   guest.send(Server.household.leave())
-  guest.send(Server.moves.start("UTC", MoveDetails {
-    name: "Trip of {name}",
-    moving_day: march(9),
-  }))
-
-  guest.send(Server.moves.delete(Seen.of(plan_of(guest).move_id)))
-  new_session = guest.post_call(Server.account.change_password("a-password", "another-password"))
   newcomer = asking_to_join(adult, "new-{name}")
+  expect newcomer.send(Server.household.awaited())?.organizer_name == name
   _ = add_box(adult, "Empty box of {name}")
   box_id = add_box(adult, "Box of {name}")
-  _ = add_thing(adult, box_id, "Lamp of {name}", dates(1, 22))
+  lamp_id = add_thing(adult, box_id, "Lamp", dates(1, 22))
+  _ = adult.send(Server.things.rename(lamp_id, Edit.of("Lamp", "Lamp of {name}")))
   _ = add_thing(lodger, box_id, "Kettle of {name}", dates(1, 21))
   set_dates(adult, "Kettle of {name}", dates(1, 20))
   _ = add_thing(adult, add_box(adult, "Sealed box of {name}"), "Atlas of {name}", dates(1, 22))
   seal_box(adult, 3)
   removal = adult.new_call(Server.household.remove(plan_of(lodger).me.id))
+  move_alone(guest, name)
+  new_session = guest.post_call(Server.account.change_password("a-password", "another-password"))
   Customer {
     people: [adult, copy child, copy newcomer, guest.with_login(new_session)],
     refused: [
@@ -99,4 +107,20 @@ fn set_up_household(name: Str) -> Customer {
     ],
     leavers: [(lodger, removal)],
   }
+}
+
+// Goes through a whole move in one day, since nothing can be unpacked before moving day.
+fn move_alone(client: TestClient, name: Str) {
+  details = MoveDetails { name: "Trip of {name}", moving_day: march(20) }
+  client.send(Server.moves.start("UTC", details))
+  box_id = add_box(client, "Bag of {name}")
+  client.send(adding(box_id, "Hat of {name}", dates(1, 20)))
+  seal_box(client, 1)
+  _ = client.send(Server.moves.update(Edit.of(details, MoveDetails {
+    ..details,
+    moving_day: march(1),
+  })))
+
+  client.send(Server.sealing.set_unpacked(box_id, true))
+  client.send(Server.moves.delete(Seen.of(plan_of(client).move_id)))
 }
