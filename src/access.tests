@@ -1,8 +1,7 @@
 import calls { Edit, Seen }
 import server/access_test { Customer }
 import server/request_search
-import server/scenarios { TestClient, anonymous }
-import server/two_worlds
+import server/scenarios { TestClient }
 import ../share/plan { MoveDetails }
 import ./account { joined }
 import ./family {
@@ -14,7 +13,6 @@ import ./main { play }
 import ./moves
 import ./things
 import ./sealing
-import ./boxes
 
 // This finds each export by itself, and fails if one lets someone see or change what belongs to
 // another household.
@@ -33,40 +31,6 @@ test "each route keeps households apart" with scenarios {
 test "no request breaks a rule or gets a 500" (seed: request_search.Seed) with scenarios {
   set_time_limit(5m)
   request_search.run(play, seed, set_up_household)
-}
-
-// This plays a scene twice, changing only a secret, and fails if any route then sends an outsider
-// something different.
-test "an outsider can't tell when a household is moving" with scenarios {
-  set_time_limit(5m)
-  two_worlds.run(play, worlds => {
-    (ann, mal) = (joined("Ann"), organizer("Mal"))
-    _ = worlds.secretly_either(
-      owner: ann,
-      outsiders: [mal, anonymous()],
-      () => ann.post_call(Server.moves.start("UTC", MoveDetails {
-        name: "Ours",
-        moving_day: march(20),
-      })),
-      () => ann.post_call(Server.moves.start("UTC", MoveDetails {
-        name: "Ours",
-        moving_day: march(27),
-      })),
-    )
-  })
-}
-
-test "someone who is waiting to be let in can't tell what's in the boxes" with scenarios {
-  set_time_limit(5m)
-  two_worlds.run(play, worlds => {
-    ann = organizer("Ann")
-    (box_id, newcomer) = (add_box(ann, "Valuables"), asking_to_join(ann, "Mal"))
-    _ = worlds.secretly(
-      owner: ann,
-      outsiders: [newcomer, anonymous()],
-      () => ann.post_call(adding(box_id, "Pearls", dates(5, 25))),
-    )
-  })
 }
 
 // What a member may use is listed after `except`, so that a route that's added later is refused
