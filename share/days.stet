@@ -4,6 +4,7 @@ import ./plan { Box, Plan, Thing }
 
 // This is negative if `to` is the earlier day.
 pub fn days_between(from: Date, to: Date) -> Int {
+  claim from.plus_days(result) == to
   claim (result > 0) == (from < to)
 
   Int(to.day_number()) - from.day_number()

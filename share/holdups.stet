@@ -11,7 +11,11 @@ pub data Holdup {
   day_without: Date?,
 }
 
-pub fn Holdup.days_to_gain(self) -> Int { days_between(@day_without else @until, @until) }
+pub fn Holdup.days_to_gain(self) -> Int {
+  claim if @day_without is some(day) { day.plus_days(result) == @until } else { result == 0 }
+
+  days_between(@day_without else @until, @until)
+}
 
 pub fn holdup(box: Box, today: Date) -> Holdup? {
   claim (result is not none)
