@@ -1,5 +1,5 @@
-// How claims speak of the saved rows. These read the tables by key, and share nothing with
-// access.stet or the indexes, so a slip there can't change a claim along with the code.
+// How claims speak of the saved rows. None of these calls access.stet, and only `list_of` uses an
+// index, so a slip in finding rows can't change a claim along with the code.
 part of state
 
 pub spec fn inside<T: Copy>(row: Private<T>) -> T { opened(row) }
