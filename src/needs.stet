@@ -158,7 +158,15 @@ fn reviewed_thing(db: State, viewer: Viewer, id: Str, choice: Review) -> Private
   need = thing.needs.get(viewer.id) else return viewer.own(thing)
   moving_day = viewer.move.moving_day
   packed_by = viewer.box(db, thing.box_id).seal?.day else moving_day
-  viewer.own(thing.with_need(viewer.id, reviewed(need, choice, moving_day, packed_by)))
+
+  // These tell the proof that the claim gives `reviewed` the same arguments.
+  prove db.saved_thing(id) is some(was) and identical(was.needs.get(viewer.id), some(need))
+  prove identical(db.move_for(viewer.id)?.moving_day, some(moving_day))
+  prove identical(db.saved_box(thing.box_id)?.seal?.day else moving_day, packed_by)
+  changed = thing.with_need(viewer.id, reviewed(need, choice, moving_day, packed_by))
+  prove identical(state.inside(viewer.own(changed)), changed)
+  proof state.own_dates_redate(db, viewer.id, id, viewer.own(changed))
+  viewer.own(changed)
 }
 
 // `now` has the user's dates as `reviewed` gives them, or still has none of theirs.

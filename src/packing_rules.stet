@@ -124,3 +124,16 @@ pub spec fn State.is_redating(self, user_id: Str, id: Str, now: Private<Thing>) 
     and differ_only_for(user_id, old_thing.needs, thing.needs)
     and fits_seal
 }
+
+// This keeps the search short in a function that has much else to prove.
+pub proof fn own_dates_redate(db: State, user_id: Str, id: Str, now: Private<Thing>) {
+  require db.memberships.row(user_id) == now.owner
+  require db.thing_for(user_id, id) is some(was)
+    and opened(now).differs_only_in_dates_of(was, user_id)
+  require if db.saved_box(opened(now).box_id)?.seal is some(seal)
+      and opened(now).needs.get(user_id) is some(need) {
+    need.last_needed <= seal.day
+  }
+
+  claim db.is_redating(user_id, id, now)
+}
