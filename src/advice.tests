@@ -70,6 +70,25 @@ test "a thing can go to any open box, once the person is told what that costs" w
   })
 }
 
+test "a box that's ready to seal is delayed only by the days from today" with test_tabs {
+  play(() => {
+    (ann, _) = with_kettle()
+    _ = add_thing(ann, add_box(ann, "Books"), "Atlas", dates(1, 21))
+    wait(24h * 17)
+    (name, effect) = each(
+      ("Kettle", "It would be sealed 1 day later."),
+      ("Wok", "It could still be sealed today."),
+    )
+
+    tab = ann.open_tab("/boxes/1")
+    tab.click("More for {name}")
+    tab.click("Move to another box")
+    expect tab.texts(css("dialog small"))[1] == effect
+    tab.click("Choose box 3")
+    expect box_numbered(ann, 3).things.size == 2
+  })
+}
+
 test "someone is warned before their thing holds up a box, and can't move another's"
     with test_tabs {
   play(() => {
