@@ -99,6 +99,10 @@ fn destination(thing: Thing, source: Box, box: Box, today: Date) -> Destination 
   claim result.is_suggested == suits(thing, source, box, today)
   claim (result.days_sealed_later == 0) == takes_without_delay(box, thing)
 
+  // Nobody is told that a move costs a day that has already passed.
+  claim result.days_sealed_later <= max(0, days_between(today, last_needed(thing)))
+  claim result.days_opened_sooner <= max(0, days_between(today, opening_day(box.things) else today))
+
   (last_day, first_day) = (last_needed(thing), first_wanted(thing))
   open_until = sealing_day(box.things)
   Destination {

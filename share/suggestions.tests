@@ -62,9 +62,21 @@ test "what's said of each box is what moving the thing there does" (
   for place in places {
     before = boxes[place.number].things
     after = before + [moved]
-    (some(sealing), some(opening)) = (sealing_day(before), opening_day(before)) else continue
-    expect sealing_day(after) == sealing.plus_days(place.days_sealed_later)
-    expect opening_day(after) == opening.plus_days(-place.days_opened_sooner)
-    if place.is_suggested { expect sealing_day(after) == sealing }
+    if before.is_empty() { continue }
+
+    // This lives through each day that's left, with the thing in the box and without it.
+    var days_kept_open = 0, days_opened_early = 0
+    for number in today..=8 {
+      now = day(number)
+      if is_in_use(after, now) and not is_in_use(before, now) { days_kept_open += 1 }
+      if is_wanted(after, now) and not is_wanted(before, now) { days_opened_early += 1 }
+    }
+
+    expect place.days_sealed_later == days_kept_open
+    expect place.days_opened_sooner == days_opened_early
+    if place.is_suggested { expect days_kept_open == 0 }
   }
 }
+
+fn is_in_use(things: [Thing], now: Date) -> Bool { things.any(it => now < last_needed(it)) }
+fn is_wanted(things: [Thing], now: Date) -> Bool { things.any(it => first_wanted(it) <= now) }
