@@ -10,6 +10,13 @@ pub fn days_between(from: Date, to: Date) -> Int {
   Int(to.day_number()) - from.day_number()
 }
 
+// Counts just those of the days between that haven't passed.
+pub fn days_to_come(from: Date, to: Date, today: Date) -> Int {
+  claim if max(from, today) < to { max(from, today).plus_days(result) == to } else { result == 0 }
+
+  max(0, days_between(max(from, today), to))
+}
+
 // The latest day that anyone needs the thing.
 pub fn last_needed(thing: Thing) -> Date {
   claim every need in thing.needs { need.dates.last_needed <= result }

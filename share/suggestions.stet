@@ -1,6 +1,6 @@
 // Where else a thing could go.
 import time { Date }
-import ./days { days_between, first_wanted, last_needed, opening_day, sealing_day }
+import ./days { days_between, days_to_come, first_wanted, last_needed, opening_day, sealing_day }
 import ./holdups { holdup }
 import ./plan { Box, Thing }
 
@@ -16,14 +16,15 @@ pub data Destination {
   is_suggested: Bool,
 }
 
-// Returns whether a box can take the thing without waiting any longer to be sealed.
-pub fn takes_without_delay(box: Box, thing: Thing) -> Bool {
-  claim result
+// How many more days a box would wait to be sealed, if it took the thing.
+pub fn delay(box: Box, thing: Thing, today: Date) -> Int {
+  claim (result == 0)
     == (box.things.is_empty()
+      or last_needed(thing) <= today
       or any other in box.things { last_needed(thing) <= last_needed(other) })
 
-  day = sealing_day(box.things) else return true
-  last_needed(thing) <= day
+  day = sealing_day(box.things) else return 0
+  days_to_come(day, last_needed(thing), today)
 }
 
 // The boxes that a thing could move to from `source`, with the best first.
@@ -34,7 +35,7 @@ pub fn destinations(thing: Thing, source: Box, boxes: [Box], today: Date) -> Lis
       box.id == place.box_id
         and box.id != source.id
         and box.seal is none
-        and (not place.is_suggested or takes_without_delay(box, thing))
+        and (not place.is_suggested or delay(box, thing, today) == 0)
     }
   }
 
@@ -88,6 +89,7 @@ pub fn destinations(thing: Thing, source: Box, boxes: [Box], today: Date) -> Lis
 
 spec fn suits(thing: Thing, source: Box, box: Box, today: Date) -> Bool {
   day = sealing_day(box.things) else return true
+  if last_needed(thing) <= today { return true }
   if last_needed(thing) != day { return last_needed(thing) < day }
   (some(theirs), some(ours)) = (holdup(box, today), holdup(source, today)) else return true
   ours.until != day or theirs.days_to_gain() <= ours.days_to_gain()
@@ -97,23 +99,23 @@ fn destination(thing: Thing, source: Box, box: Box, today: Date) -> Destination 
   claim result.box_id == box.id
   claim if sealing_day(box.things) is some(day) and last_needed(thing) < day { result.is_suggested }
   claim result.is_suggested == suits(thing, source, box, today)
-  claim (result.days_sealed_later == 0) == takes_without_delay(box, thing)
+  claim result.days_sealed_later == delay(box, thing, today)
 
   // Nobody is told that a move costs a day that has already passed.
   claim result.days_sealed_later <= max(0, days_between(today, last_needed(thing)))
   claim result.days_opened_sooner <= max(0, days_between(today, opening_day(box.things) else today))
 
   (last_day, first_day) = (last_needed(thing), first_wanted(thing))
-  open_until = sealing_day(box.things)
+  (open_until, days_sealed_later) = (sealing_day(box.things), delay(box, thing, today))
   Destination {
     box_id: box.id,
     number: box.number,
     name: box.details.name,
     open_until,
-    days_sealed_later: max(0, days_between(open_until else last_day, last_day)),
-    days_opened_sooner: max(0, days_between(first_day, opening_day(box.things) else first_day)),
+    days_sealed_later,
+    days_opened_sooner: days_to_come(first_day, opening_day(box.things) else first_day, today),
     things_kept_waiting: box.things.count(other => last_needed(other) < last_day),
-    is_suggested: takes_without_delay(box, thing)
+    is_suggested: days_sealed_later == 0
       and not (open_until == last_day and has_more_to_gain(box, source, today)),
   }
 }

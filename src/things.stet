@@ -4,7 +4,7 @@ import time { Date }
 import server/backend { Tx, User }
 import ../share/days { last_needed }
 import ../share/plan { Dates, Title }
-import ../share/suggestions { takes_without_delay }
+import ../share/suggestions { delay }
 import ./access { Viewer }
 import ./needs
 import ./overview
@@ -76,24 +76,35 @@ export mutation rename(user: User, edit db: State, id: Text, change: Edit<Title>
 
 // `may_delay` says that the person was told that the other box would be sealed later. A suggestion
 // promises that it won't, and that may have stopped being true since it was drawn.
-export mutation move(user: User, edit db: State, id: Text, box_id: Text, may_delay: Bool = false) {
+export mutation move(
+  user: User,
+  edit db: State,
+  edit tx: Tx,
+  id: Text,
+  box_id: Text,
+  may_delay: Bool = false,
+) {
   spec before = old db
+  spec day_now = before.move_for(user.id)?.today(old tx.now)
   claim succeeds
     == (before.saved_thing(id) is some(saved)
       and before.may_change_thing(user.id, id)
       and before.is_open_for(user.id, saved.box_id)
       and before.is_open_for(user.id, box_id)
-      and (may_delay or stays_open_for(before, box_id, saved)))
+      and day_now is some(today)
+      and (may_delay or stays_open_for(before, box_id, saved, today)))
   claim if succeeds {
     before.saved_thing(id) is some(saved)
       and db.has_only_put_thing(before, user.id, id, Thing { ..saved, box_id })
   }
 
-  // Rule 11: no box that had a sealing day now has a later one.
+  // Rule 11: no box that had a sealing day has to wait any longer to be sealed.
   claim if succeeds and not may_delay {
-    every other_id: Text {
+    day_now is some(today) and every other_id: Text {
       before.is_empty_box(other_id) or every day: Date {
-        if db.is_needed_until(other_id, day) { before.is_needed_until(other_id, day) }
+        if today < day and db.is_needed_until(other_id, day) {
+          before.is_needed_until(other_id, day)
+        }
       }
     }
   }
@@ -102,26 +113,37 @@ export mutation move(user: User, edit db: State, id: Text, box_id: Text, may_del
   thing = viewer.thing_to_change(db, id)
   sealing.check_is_open(db, viewer, thing.box_id)
   sealing.check_is_open(db, viewer, box_id)
-  if not may_delay { check_causes_no_delay(db, viewer, id, thing, box_id) }
+  if not may_delay {
+    check_causes_no_delay(db, viewer, id, thing, box_id, viewer.move.today(tx.now))
+  }
+
   db.things.put(id, viewer.own(Thing { ..thing, box_id }))
 }
 
-fn check_causes_no_delay(db: State, viewer: Viewer, id: Str, thing: Thing, box_id: Str) {
+fn check_causes_no_delay(
+  db: State,
+  viewer: Viewer,
+  id: Str,
+  thing: Thing,
+  box_id: Str,
+  today: Date,
+) {
   proved require db.boxes.row(box_id)?.owner == viewer.move_id()
-  claim succeeds == stays_open_for(db, box_id, thing)
+  claim succeeds == stays_open_for(db, box_id, thing, today)
 
   target = overview.shown_box(db, viewer, box_id, viewer.box(db, box_id))
   moved = overview.shown_thing(db, viewer, id, thing)
   proof overview.days_are_those_of_saved_rows(db, target, last_needed(moved))
   prove target.things.is_empty() == db.is_empty_box(box_id)
-  if not takes_without_delay(target, moved) {
+  if delay(target, moved, today) > 0 {
     fail calls.invalid("The plan has just changed, and that would now hold up box {target.number}.")
   }
 }
 
-spec fn stays_open_for(db: State, box_id: Str, thing: Thing) -> Bool {
-  db.is_empty_box(box_id)
-    or every _, need in thing.needs { db.is_needed_until(box_id, need.last_needed) }
+spec fn stays_open_for(db: State, box_id: Str, thing: Thing, today: Date) -> Bool {
+  db.is_empty_box(box_id) or every _, need in thing.needs {
+    need.last_needed <= today or db.is_needed_until(box_id, need.last_needed)
+  }
 }
 
 export mutation remove(user: User, edit db: State, id: Text) {

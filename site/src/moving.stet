@@ -26,10 +26,12 @@ action offer_undo(news: Text, thing_id: Text, box_id: Text) {
 // Says what the move would do to that box.
 pub fn effect_text(place: Destination, today: Date) -> Text {
   open_until = place.open_until else return "It's still empty."
-  sealing = if place.days_sealed_later == 0 {
-    "It's open until {day_text(open_until, today)} anyway."
-  } else {
+  sealing = if place.days_sealed_later > 0 {
     "It would be sealed {count_days(place.days_sealed_later)} later."
+  } else if open_until <= today {
+    "It could still be sealed today."
+  } else {
+    "It's open until {day_text(open_until, today)} anyway."
   }
 
   if place.days_opened_sooner == 0 { return sealing }

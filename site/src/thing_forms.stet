@@ -3,7 +3,7 @@ import calls
 import editing { Draft }
 import time { Date }
 import widgets/dialog
-import ../../share/days { days_between, sealing_day }
+import ../../share/days { days_to_come, sealing_day }
 import ../../share/plan { Box, Dates, Plan, Thing }
 import ../../src/needs
 import ../../src/things { NewThing }
@@ -53,7 +53,7 @@ pub view NewThingForm(box: Box, plan: Plan) {
 }
 
 view DelayWarning(box: Box, until: Date, today: Date) {
-  delay = days_between(max(sealing_day(box.things) else until, today), until)
+  delay = days_to_come(sealing_day(box.things) else until, until, today)
 
   if delay > 0 {
     <p class="alert warning" role="status">
