@@ -54,6 +54,39 @@ test "a suggestion that has gone out of date is refused, and then withdrawn" wit
   })
 }
 
+test "a move is refused if it would now cost more days than the person was told" with test_tabs {
+  play(() => {
+    (ann, bo) = with_kettle()
+    _ = add_thing(bo, add_box(ann, "Books"), "Atlas", dates(18, 21))
+    tab = ann.open_tab("/boxes/1")
+    for button in ["More for Kettle", "Move to another box"] { tab.click(button) }
+    expect tab.is_visible("It would be sealed 1 day later.")
+    tab.set_network(:late_request(2s))
+    tab.click("Choose box 3")
+    set_dates(bo, "Atlas", dates(2, 21))
+    expect becomes_true(
+      10s,
+      () => tab.has_text(css("body"), "that would now hold up box 3 for longer."),
+    )
+    expect tab.is_visible("It would be sealed 17 days later.")
+  })
+}
+
+test "Undo leaves a thing where someone else has since put it" with test_tabs {
+  play(() => {
+    (ann, bo) = with_kettle()
+    _ = add_box(ann, "Spare")
+    tab = ann.open_tab("/boxes/1")
+    tab.click("Move Kettle to box 2")
+    bos = bo.open_tab("/boxes/2")
+    for button in ["More for Kettle", "Move to another box", "Choose box 3"] { bos.click(button) }
+    wait(1s)
+    tab.click("Undo")
+    expect box_numbered(ann, 3).things.size == 1
+    expect tab.has_text(css("body"), "Someone has just moved that to another box.")
+  })
+}
+
 test "a thing can go to any open box, once the person is told what that costs" with test_tabs {
   play(() => {
     (ann, _) = with_kettle()
