@@ -1,0 +1,64 @@
+// A move may arrive after someone else has changed the plan that it was chosen from.
+import test_tabs { BrowserTab }
+import server/scenarios { TestClient, wait }
+import ./family { add_box, add_thing, box_numbered, dates, housemate, organizer, set_dates }
+import ./main { play }
+
+with scenarios
+
+// The last day of March that Bo needs each thing, or else that he moves the kettle to box 3.
+type Meanwhile = redates(wok: Int, kettle: Int, atlas: Int) | moves_it
+
+fn any_change() -> Meanwhile {
+  if each(true, false) { return :moves_it }
+  (wok, atlas) = each((5, 13), (6, 12), (7, 11))
+  :redates(wok, each(14, 15, 16), atlas)
+}
+
+fn choose_box(tab: BrowserTab, number: Int) {
+  for button in ["More for Kettle", "Move to another box"] { tab.click(button) }
+  tab.click("Choose box {number}")
+}
+
+fn has_kettle(client: TestClient, number: Int) -> Bool {
+  box_numbered(client, number).things.any(thing => thing.name == "Kettle")
+}
+
+test "a move or its Undo is saved just if the thing is where it was, and it costs no more"
+    with test_tabs {
+  set_time_limit(120s)
+  (is_undo, change) = (each(false, true), any_change())
+  play(() => {
+    ann = organizer("Ann")
+    (bo, kitchen) = (housemate(ann, "Bo"), add_box(ann, "Kitchen"))
+    _ = add_thing(bo, kitchen, "Wok", dates(6, 21))
+    _ = add_thing(bo, kitchen, "Kettle", dates(15, 21))
+    _ = add_thing(bo, add_box(ann, "Books"), "Atlas", dates(12, 21))
+    _ = add_box(ann, "Spare")
+
+    // Ann has seen that the kettle costs box 1 nine days, and would cost box 2 three.
+    (source, target, days_agreed) = if is_undo { (2, 1, 9) } else { (1, 2, 3) }
+    tab = ann.open_tab("/boxes/1")
+    if is_undo { choose_box(tab, 2) }
+    tab.set_network(:late_request(2s))
+    if is_undo { tab.click("Undo") } else { choose_box(tab, 2) }
+
+    ends_in = match change {
+      :moves_it => {
+        choose_box(bo.open_tab("/boxes/{source}"), 3)
+        3
+      }
+      :redates(wok, kettle, atlas) => {
+        for (name, day) in [("Wok", wok), ("Kettle", kettle), ("Atlas", atlas)] {
+          set_dates(bo, name, dates(day, 21))
+        }
+
+        cost = kettle - if is_undo { wok } else { atlas }
+        if cost <= days_agreed { target } else { source }
+      }
+    }
+
+    wait(5s)
+    expect has_kettle(ann, ends_in)
+  })
+}
