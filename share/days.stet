@@ -17,6 +17,28 @@ pub fn days_to_come(from: Date, to: Date, today: Date) -> Int {
   max(0, days_between(max(from, today), to))
 }
 
+// This stops at the calendar's first day.
+pub spec fn days_before(day: Date, count: Size) -> Date {
+  opaque
+
+  claim result <= day
+
+  day.plus_days(-count) else Date { year: 0, month: 1, day: 1 }
+}
+
+// These two keep the calendar's arithmetic out of proofs about the saved rows.
+pub proof fn days_before_keeps_order(count: Size) {
+  claim every a: Date {
+    every b: Date {
+      if a <= b { days_before(a, count) <= days_before(b, count) }
+    }
+  }
+}
+
+pub proof fn days_to_come_are_within(from: Date, to: Date, today: Date, count: Size) {
+  claim (days_to_come(from, to, today) <= count) == (days_before(to, count) <= max(from, today))
+}
+
 // The latest day that anyone needs the thing.
 pub fn last_needed(thing: Thing) -> Date {
   claim every need in thing.needs { need.dates.last_needed <= result }

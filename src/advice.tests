@@ -156,8 +156,8 @@ test "two people can't swap two boxes' late things, which would help neither" {
     (toys, tools) = (add_box(ann, "Toys"), add_box(ann, "Tools"))
     _ = (add_thing(ann, toys, "Lego", dates(5, 25)), add_thing(ann, tools, "Saw", dates(5, 25)))
     racing = [
-      (copy bo, Server.things.move(add_thing(bo, toys, "Bear", dates(19, 21)), tools)),
-      (copy ann, Server.things.move(add_thing(ann, tools, "Drill", dates(19, 21)), toys)),
+      (copy bo, Server.things.move(add_thing(bo, toys, "Bear", dates(19, 21)), toys, tools)),
+      (copy ann, Server.things.move(add_thing(ann, tools, "Drill", dates(19, 21)), tools, toys)),
     ]
     replies = simulate(only: [], () => tasks.map_index(2, i => racing[i].0.post_call(racing[i].1)))
     expect replies.count(reply => reply.status() == 200) == 1

@@ -44,8 +44,8 @@ test "nothing goes into or out of a sealed box, and nobody needs it for longer" 
     seal_box(bo, 1)
     attempt = each(
       adding(shut, "Novel", dates(1, 22)),
-      Server.things.move(globe, shut),
-      Server.things.move(atlas, spare),
+      Server.things.move(globe, spare, shut),
+      Server.things.move(atlas, shut, spare),
       Server.things.remove(atlas),
     )
     expect ann.send(attempt) fails e and e.message.starts_with("Box 1 has been sealed")

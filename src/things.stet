@@ -2,7 +2,7 @@
 import calls { Edit, Seen }
 import time { Date }
 import server/backend { Tx, User }
-import ../share/days { last_needed }
+import ../share/days { days_before, last_needed, sealing_day }
 import ../share/plan { Dates, Title }
 import ../share/suggestions { delay }
 import ./access { Viewer }
@@ -74,76 +74,125 @@ export mutation rename(user: User, edit db: State, id: Text, change: Edit<Title>
   name
 }
 
-// `may_delay` says that the person was told that the other box would be sealed later. A suggestion
-// promises that it won't, and that may have stopped being true since it was drawn.
+// The plan may have changed since the person chose. So `source_id` is the box that they saw the
+// thing in, and `max_delay` is the days that they accepted for the other box, which is 0 for a
+// suggestion.
 export mutation move(
   user: User,
   edit db: State,
   edit tx: Tx,
   id: Text,
+  source_id: Text,
   box_id: Text,
-  may_delay: Bool = false,
+  max_delay: Size = 0,
 ) {
   spec before = old db
   spec day_now = before.move_for(user.id)?.today(old tx.now)
   claim succeeds
     == (before.saved_thing(id) is some(saved)
       and before.may_change_thing(user.id, id)
+      and saved.box_id == source_id
       and before.is_open_for(user.id, saved.box_id)
       and before.is_open_for(user.id, box_id)
       and day_now is some(today)
-      and (may_delay or stays_open_for(before, box_id, saved, today)))
+      and can_wait_for(before, box_id, saved, today, max_delay))
   claim if succeeds {
     before.saved_thing(id) is some(saved)
       and db.has_only_put_thing(before, user.id, id, Thing { ..saved, box_id })
   }
 
-  // Rule 11: no box that had a sealing day has to wait any longer to be sealed.
-  claim if succeeds and not may_delay {
-    day_now is some(today) and every other_id: Text {
-      before.is_empty_box(other_id) or every day: Date {
-        if today < day and db.is_needed_until(other_id, day) {
-          before.is_needed_until(other_id, day)
-        }
-      }
-    }
+  // No box has to wait longer to be sealed than the person accepted. That includes rule 11.
+  claim if succeeds {
+    day_now is some(today) and delays_no_box_more(before, db, today, max_delay)
   }
 
   viewer = access.viewer_for(db, user)
   thing = viewer.thing_to_change(db, id)
-  sealing.check_is_open(db, viewer, thing.box_id)
-  sealing.check_is_open(db, viewer, box_id)
-  if not may_delay {
-    check_causes_no_delay(db, viewer, id, thing, box_id, viewer.move.today(tx.now))
+  if thing.box_id != source_id {
+    fail calls.invalid("Someone has just moved that to another box.")
   }
 
+  sealing.check_is_open(db, viewer, thing.box_id)
+  sealing.check_is_open(db, viewer, box_id)
+  check_delay(db, viewer, id, thing, box_id, viewer.move.today(tx.now), max_delay)
+  spec moved = thing
   db.things.put(id, viewer.own(Thing { ..thing, box_id }))
+  proof only_the_target_waits(before, db, id, moved, box_id, viewer.move.today(tx.now), max_delay)
 }
 
-fn check_causes_no_delay(
+fn check_delay(
   db: State,
   viewer: Viewer,
   id: Str,
   thing: Thing,
   box_id: Str,
   today: Date,
+  max_delay: Size,
 ) {
   proved require db.boxes.row(box_id)?.owner == viewer.move_id()
-  claim succeeds == stays_open_for(db, box_id, thing, today)
+  claim succeeds == can_wait_for(db, box_id, thing, today, max_delay)
 
   target = overview.shown_box(db, viewer, box_id, viewer.box(db, box_id))
   moved = overview.shown_thing(db, viewer, id, thing)
-  proof overview.days_are_those_of_saved_rows(db, target, last_needed(moved))
+  spec earliest = days_before(last_needed(moved), max_delay)
+  proof overview.days_are_those_of_saved_rows(db, target, earliest)
+  proof days.days_to_come_are_within(
+    sealing_day(target.things) else today,
+    last_needed(moved),
+    today,
+    max_delay,
+  )
+  proof days.days_before_keeps_order(max_delay)
   prove target.things.is_empty() == db.is_empty_box(box_id)
-  if delay(target, moved, today) > 0 {
-    fail calls.invalid("The plan has just changed, and that would now hold up box {target.number}.")
+  prove target.things.is_empty()
+    or (delay(target, moved, today) <= max_delay)
+      == is_within_delay(db, box_id, last_needed(moved), today, max_delay)
+  prove any _, need in thing.needs { need.last_needed == last_needed(moved) }
+  if delay(target, moved, today) > max_delay {
+    extent = if max_delay > 0 { " for longer" } else { "" }
+    fail calls.invalid(
+      "The plan has just changed, and that would now hold up box {target.number}{extent}."
+    )
   }
 }
 
-spec fn stays_open_for(db: State, box_id: Str, thing: Thing, today: Date) -> Bool {
+spec fn can_wait_for(db: State, box_id: Str, thing: Thing, today: Date, max_delay: Size) -> Bool {
   db.is_empty_box(box_id) or every _, need in thing.needs {
-    need.last_needed <= today or db.is_needed_until(box_id, need.last_needed)
+    is_within_delay(db, box_id, need.last_needed, today, max_delay)
   }
+}
+
+// The box can't be sealed more than `max_delay` days before `day` anyway.
+spec fn is_within_delay(db: State, box_id: Str, day: Date, today: Date, max_delay: Size) -> Bool {
+  earliest = days_before(day, max_delay)
+  earliest <= today or db.is_needed_until(box_id, earliest)
+}
+
+spec fn delays_no_box_more(was: State, db: State, today: Date, max_delay: Size) -> Bool {
+  every box_id: Text {
+    was.is_empty_box(box_id) or every day: Date {
+      if db.is_needed_until(box_id, day) { is_within_delay(was, box_id, day, today, max_delay) }
+    }
+  }
+}
+
+proof fn only_the_target_waits(
+  was: State,
+  db: State,
+  id: Str,
+  thing: Thing,
+  box_id: Str,
+  today: Date,
+  max_delay: Size,
+) {
+  require db.things.differs_only_at(was.things, id)
+  require db.saved_thing(id) is some(now)
+    and now.box_id == box_id
+    and identical(now.needs, thing.needs)
+  require can_wait_for(was, box_id, thing, today, max_delay)
+  claim delays_no_box_more(was, db, today, max_delay)
+
+  days.days_before_keeps_order(max_delay)
 }
 
 export mutation remove(user: User, edit db: State, id: Text) {

@@ -15,7 +15,7 @@ test "a thing is renamed or moved by the organizer or by someone who needs it, w
     (first, second) = (add_box(ann, "Toys"), add_box(ann, "Bedding"))
     id = add_thing(bo, first, "Bear", dates(19, 21))
     (renaming, moving) =
-      (Server.things.rename(id, Edit.of("Bear", "Teddy")), Server.things.move(id, second))
+      (Server.things.rename(id, Edit.of("Bear", "Teddy")), Server.things.move(id, first, second))
     expect not thing_named(cy, "Bear").may_change
     expect cy.send(renaming) fails e and e.kind is :forbidden
     expect cy.send(moving) fails e and e.kind is :forbidden
@@ -55,8 +55,8 @@ test "nothing passes between households" {
       (add_thing(ann, ours, "Pearls", dates(5, 25)), add_thing(mal, theirs, "Junk", dates(5, 25)))
     attempt = each(
       adding(ours, "More junk", dates(5, 25)),
-      Server.things.move(junk, ours),
-      Server.things.move(pearls, theirs),
+      Server.things.move(junk, theirs, ours),
+      Server.things.move(pearls, ours, theirs),
       Server.things.remove(pearls),
     )
     expect mal.send(attempt) fails e and e.kind is :not_found

@@ -47,7 +47,7 @@ view Advice(thing: Thing, box: Box, plan: Plan) {
         <button
           class="deed"
           aria-label="Move {thing.name} to box {place.number}"
-          on.click={await move_thing(thing, box.id, place)}
+          on.click={await move_thing(thing, box, place, plan.today)}
         >
           "Move it"
         </button>

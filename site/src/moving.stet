@@ -3,23 +3,33 @@ import time { Date }
 import widgets/dialog
 import widgets/toasts
 import ../../share/plan { Box, Plan, Thing }
-import ../../share/suggestions { Destination, destinations }
+import ../../share/suggestions { Destination, delay, destinations }
 import ../../src/things
 import ./wording { count_days, day_text }
 
-pub fn move_thing(thing: Thing, source_id: Str, place: Destination) {
+pub fn move_thing(thing: Thing, source: Box, place: Destination, today: Date) {
   // The screen is drawn again during the call, so these are read before it.
-  (id, news, way_back) =
-    (copy thing.id, "{thing.name} moved to box {place.number}", Text(source_id))
-  await Server.things.move(id, place.box_id, may_delay: place.days_sealed_later > 0)
-  offer_undo(news, id, way_back)
+  news = "{thing.name} moved to box {place.number}"
+  left = Box { ..source, things: source.things.filter(other => other.id != thing.id) }
+  back = WayBack {
+    thing_id: thing.id,
+    source_id: place.box_id,
+    box_id: source.id,
+    max_delay: delay(left, thing, today),
+  }
+
+  await Server.things.move(thing.id, source.id, place.box_id, max_delay: place.days_sealed_later)
+  offer_undo(news, back)
 }
 
-action offer_undo(news: Text, thing_id: Text, box_id: Text) {
+// Undo may hold up the first box by as many days as the thing did before it was moved.
+data WayBack { thing_id: Text, source_id: Text, box_id: Text, max_delay: Int }
+
+action offer_undo(news: Text, back: WayBack) {
   restart if running
 
   if await toasts.show_with_button(news, "Undo") {
-    await Server.things.move(thing_id, box_id, may_delay: true)
+    await Server.things.move(back.thing_id, back.source_id, back.box_id, max_delay: back.max_delay)
   }
 }
 
@@ -56,7 +66,7 @@ pub view MoveDialog(thing: Thing, box: Box, plan: Plan, on.close) {
             <button
               class="small"
               aria-label="Choose box {place.number}"
-              on.click={await move_thing(thing, box.id, place)}
+              on.click={await move_thing(thing, box, place, plan.today)}
             >
               "Choose"
             </button>
