@@ -1,9 +1,10 @@
 // The plan can change between the page's question and the person's answer.
 import calls { Edit }
-import test_tabs { css }
+import test_tabs { BrowserTab, css }
 import server/scenarios { TestClient, wait }
 import ./family {
-  add_box, add_thing, box_numbered, dates, housemate, organizer, plan_of, set_dates, thing_named,
+  add_box, add_thing, box_numbered, dates, housemate, organizer, plan_of, set_dates, set_moving_day,
+  thing_named,
 }
 import ./household
 import ./main { play }
@@ -55,5 +56,62 @@ test "a question about leaving one move can't take someone out of the next" with
     tab.click("Leave")
     wait(5s)
     expect bo.send(Server.household.has_move())
+  })
+}
+
+type Question = seal_box | remove_atlas
+
+// Opens the question, and returns what the person reads before they answer.
+fn ask(tab: BrowserTab, question: Question) -> List<Text> {
+  match question {
+    :seal_box => {
+      tab.click("Seal box 1")
+      tab.texts(css("dialog, .thing h3"))
+    }
+    :remove_atlas => {
+      tab.click(css(".thing:first-child .ghost"))
+      tab.click("Remove from the plan")
+      tab.texts(css("dialog"))
+    }
+  }
+}
+
+type Change = renamed | needed_today | wanted_sooner | added | added_elsewhere | moved_out | put_off
+
+fn make(change: Change, ann: TestClient, bo: TestClient) {
+  (books, spare) = (copy box_numbered(ann, 1).id, copy box_numbered(ann, 2).id)
+  match change {
+    :renamed => {
+      id = copy thing_named(ann, "Atlas").id
+      _ = ann.send(Server.things.rename(id, Edit.of("Atlas", "Atlas and passports")))
+    }
+    :needed_today => set_dates(bo, "Atlas", dates(3, 22))
+    :wanted_sooner => set_dates(bo, "Atlas", dates(1, 20))
+    :added => _ = add_thing(ann, books, "Novel", dates(1, 22))
+    :added_elsewhere => _ = add_thing(ann, spare, "Novel", dates(1, 22))
+    :moved_out => ann.send(Server.things.move(thing_named(ann, "Globe").id, books, spare))
+    :put_off => set_moving_day(ann, 27)
+  }
+}
+
+test "an answer is acted on just if a fresh page would ask the same question" with test_tabs {
+  set_time_limit(5m)
+  (question, change, is_on_its_way) = (each(Question.all), each(Change.all), each(false, true))
+  play(() => {
+    (ann, bo) = with_books()
+    tab = bo.open_tab("/boxes/1")
+    asked = ask(tab, question)
+    answer = if question is :seal_box { "Tape it up" } else { "Remove" }
+    if is_on_its_way {
+      tab.set_network(:late_request(2s))
+      tab.click(answer)
+    }
+
+    make(change, ann, bo)
+    is_same = ask(bo.open_tab("/boxes/1", browser: "phone"), question) == asked
+    before = plan_of(bo)
+    wait(5s)
+    if not is_on_its_way { tab.click(answer) }
+    expect (plan_of(bo) != before) == is_same
   })
 }

@@ -24,6 +24,14 @@ pub fn organizer(name: Str) -> TestClient {
 
 pub fn plan_of(client: TestClient) -> Plan { client.send(Server.overview.current()) }
 
+pub fn set_moving_day(client: TestClient, day: Int) {
+  was = copy plan_of(client).move
+  _ = client.send(Server.moves.update(Edit.of(was, MoveDetails {
+    name: "Renamed",
+    moving_day: march(day),
+  })))
+}
+
 // Has someone ask to join the organizer's move, and lets them in.
 pub fn housemate(host: TestClient, name: Str) -> TestClient {
   client = asking_to_join(host, name)

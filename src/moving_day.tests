@@ -5,7 +5,7 @@ import server/scenarios { TestClient, wait }
 import ../share/plan { MoveDetails }
 import ./family {
   add_box, add_thing, adding, box_numbered, dates, dates_on, housemate, march, organizer, plan_of,
-  seal_box, set_dates,
+  seal_box, set_dates, set_moving_day,
 }
 import ./main { play }
 import ./moves
@@ -21,14 +21,6 @@ fn with_dates() -> (TestClient, TestClient) {
   set_dates(bo, "Kettle", dates(19, 21))
   _ = add_thing(bo, add_box(ann, "Books"), "Atlas", dates(1, 25))
   (ann, bo)
-}
-
-fn set_moving_day(client: TestClient, day: Int) {
-  was = copy plan_of(client).move
-  _ = client.send(Server.moves.update(Edit.of(was, MoveDetails {
-    name: "Renamed",
-    moving_day: march(day),
-  })))
 }
 
 test "nobody's dates move until they shift them, and then only theirs do" with test_tabs {
