@@ -5,8 +5,8 @@ import server/scenarios { TestClient }
 import ../share/plan { MoveDetails }
 import ./account { joined }
 import ./family {
-  add_box, add_thing, adding, asking_to_join, dates, seal_box, set_dates, housemate, march,
-  organizer, plan_of,
+  add_box, add_thing, adding, asking_to_join, dates, housemate, leaving, march, organizer, plan_of,
+  seal_box, set_dates,
 }
 import ./household
 import ./main { play }
@@ -44,18 +44,27 @@ const only_for_organizers = """
 
 // This is called for each of two households, on one server.
 fn set_up_household(name: Str) -> Customer {
-  (adult, signed_out) = (organizer(name), joined("old-{name}"))
+  (adult, signed_out) = (organizer(name), organizer("old-{name}"))
+
+  // The test may have the adult let the newcomer in, but nobody is left to answer this request.
+  waiting = asking_to_join(signed_out, "waiting-{name}")
   expect signed_out.post("/_calls/sign_out", "").status() == 204
   (child, lodger) = (housemate(adult, "child-{name}"), housemate(adult, "lodger-{name}"))
   guest = housemate(adult, "guest-{name}")
-  guest.send(Server.household.leave())
+  guest_id = copy plan_of(guest).me.id
+  guest.send(leaving(guest))
+  guest.send(Server.household.ask_to_join(plan_of(adult).move_id))
+  adult.send(Server.household.turn_away(guest_id))
   newcomer = asking_to_join(adult, "new-{name}")
   expect newcomer.send(Server.household.awaited())?.organizer_name == name
-  _ = add_box(adult, "Empty box of {name}")
+  empty_id = add_box(adult, "Empty box of {name}")
   box_id = add_box(adult, "Box of {name}")
   lamp_id = add_thing(adult, box_id, "Lamp", dates(1, 22))
   _ = adult.send(Server.things.rename(lamp_id, Edit.of("Lamp", "Lamp of {name}")))
-  _ = add_thing(lodger, box_id, "Kettle of {name}", dates(1, 21))
+  kettle_id = add_thing(lodger, empty_id, "Kettle of {name}", dates(1, 21))
+  adult.send(Server.things.move(kettle_id, empty_id, box_id))
+  junk_id = add_thing(adult, box_id, "Junk", dates(1, 22))
+  adult.send(Server.things.remove(junk_id, Seen.of("Junk")))
   set_dates(adult, "Kettle of {name}", dates(1, 20))
   _ = add_thing(adult, add_box(adult, "Sealed box of {name}"), "Atlas of {name}", dates(1, 22))
   seal_box(adult, 3)
@@ -63,11 +72,11 @@ fn set_up_household(name: Str) -> Customer {
   move_alone(guest, name)
   new_session = guest.post_call(Server.account.change_password("a-password", "another-password"))
   Customer {
-    people: [adult, copy child, copy newcomer, guest.with_login(new_session)],
+    people: [adult, copy child, newcomer, guest.with_login(new_session)],
     refused: [
       (signed_out, "/_calls/account/my_name"),
       (child, only_for_organizers),
-      (newcomer, "/_calls/overview/*"),
+      (waiting, "/_calls/overview/*"),
     ],
     leavers: [(lodger, removal)],
   }

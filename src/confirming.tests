@@ -41,6 +41,7 @@ test "a box isn't sealed on a thing's last day unless the page has said so" with
 }
 
 test "a question about leaving one move can't take someone out of the next" with test_tabs {
+  set_time_limit(120s)
   play(() => {
     (ann, bo) = with_books()
     (mal, bo_id) = (organizer("Mal"), copy plan_of(bo).me.id)

@@ -2,6 +2,7 @@
 import calls { Edit, ExportCall, Seen }
 import time { Date }
 import server/scenarios { TestClient }
+import ../share/checklist { Checklist }
 import ../share/plan { Box, BoxDetails, Dates, MoveDetails, Plan, Thing }
 import ./account { joined }
 import ./boxes
@@ -44,6 +45,11 @@ pub fn asking_to_join(host: TestClient, name: Str) -> TestClient {
   client = joined(name)
   client.send(Server.household.ask_to_join(plan_of(host).move_id))
   client
+}
+
+// The call that Leave would make, for anyone in this member's move.
+pub fn leaving(member: TestClient) -> ExportCall<()> {
+  Server.household.leave(Seen.of(plan_of(member).move_id))
 }
 
 pub fn box_numbered(client: TestClient, number: Int) -> Box {
@@ -92,7 +98,7 @@ pub fn dates_on(client: TestClient, name: Str) -> List<Dates> {
 // The call that Seal would make on this person's page as it is now.
 pub fn seal_call(client: TestClient, number: Int) -> ExportCall<()> {
   box = box_numbered(client, number)
-  Server.sealing.seal(box.id, Seen.of(box.things.map(thing => thing.id)))
+  Server.sealing.seal(box.id, Seen.of(Checklist(box, plan_of(client).move.moving_day)))
 }
 
 pub fn seal_box(client: TestClient, number: Int) { client.send(seal_call(client, number)) }

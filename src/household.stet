@@ -1,5 +1,5 @@
 // Who is in a move. Its id is also its invitation: whoever has that can ask to be let in.
-import calls
+import calls { Seen }
 import server/backend { Tx, User }
 import server/private_rows { Private }
 import ./access
@@ -89,11 +89,14 @@ export mutation remove(user: User, edit db: State, edit tx: Tx, person_id: Text)
   end_membership(edit db, edit tx, viewer.move, person_id)
 }
 
-export mutation leave(user: User, edit db: State, edit tx: Tx) {
-  claim succeeds == ((old db).memberships.has(user.id) and not (old db).organizes(user.id))
+// This takes the move's id so that a screen that was left open can't leave a later move.
+export mutation leave(user: User, edit db: State, edit tx: Tx, move_id: Seen<Text>) {
+  claim succeeds
+    == ((old db).memberships.row(user.id) == move_id.value and not (old db).organizes(user.id))
   claim if succeeds { has_only_lost(db, old db, user.id) }
 
   viewer = access.viewer_for(db, user)
+  move_id.check_unchanged(Text(viewer.move_id()), message: "You've already left that move.")
   end_membership(edit db, edit tx, viewer.move, viewer.id)
 }
 

@@ -2,7 +2,7 @@ import test_tabs { css, open_tab }
 import server/scenarios { becomes_true, wait }
 import ../share/plan { MoveDetails }
 import ./account { join_by_form, joined }
-import ./family { asking_to_join, housemate, march, organizer, plan_of }
+import ./family { asking_to_join, housemate, leaving, march, organizer, plan_of }
 import ./main { play }
 import ./moves
 
@@ -74,7 +74,7 @@ test "the organizer can leave only after handing over" with test_tabs {
   play(() => {
     ann = organizer("Ann")
     bo = housemate(ann, "Bo")
-    expect ann.send(Server.household.leave()) fails e
+    expect ann.send(leaving(ann)) fails e
       and e.message == "Make someone else the organizer before you leave."
     expect bo.send(Server.household.hand_over(plan_of(bo).me.id)) fails e and e.kind is :forbidden
 

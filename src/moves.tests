@@ -1,7 +1,7 @@
 import test_tabs { css, open_tab }
 import server/scenarios { wait }
 import ./account { join_by_form, joined }
-import ./family { asking_to_join, busy_family, march, organizer, plan_of }
+import ./family { asking_to_join, busy_family, leaving, march, organizer, plan_of }
 import ./main { play }
 import ./household
 
@@ -57,11 +57,11 @@ test "the organizer deletes a move once the others have left, and can then start
     (cy, deleting) = (asking_to_join(ann, "Cy"), Server.moves.delete(Seen.of(plan_of(ann).move_id)))
     tab = ann.open_tab("/household")
     expect not tab.is_visible("Delete this move")
-    mia.send(Server.household.leave())
+    mia.send(leaving(mia))
     expect bo.send(deleting) fails e and e.message == "Only Ann can delete the move."
     expect ann.send(deleting) fails e and e.message.starts_with("Other people are still in")
 
-    bo.send(Server.household.leave())
+    bo.send(leaving(bo))
     tab.reload()
     for button in ["Delete this move", "Delete"] { tab.click(button) }
     expect tab.is_visible("Start the plan") and cy.send(Server.household.awaited()) is none

@@ -2,13 +2,11 @@
 import calls { Edit, Seen }
 import test_tabs { css }
 import server/scenarios { TestClient, wait }
-import ../share/plan { MoveDetails }
 import ./family {
   add_box, add_thing, adding, box_numbered, dates, dates_on, housemate, march, organizer, plan_of,
   seal_box, set_dates, set_moving_day,
 }
 import ./main { play }
-import ./moves
 import ./needs
 
 with scenarios

@@ -53,8 +53,8 @@ test "someone's dates stay when they're removed from the household" {
     bo = housemate(ann, "Bo")
     id = add_thing(bo, add_box(ann, "Toys"), "Bear", dates(19, 21))
     ann.send(Server.household.remove(plan_of(bo).me.id))
-    expect ann.send(Server.things.remove(id)) fails e and e.kind is :forbidden
-    expect bo.send(Server.things.remove(id)) fails e and e.code == "no_move"
+    expect ann.send(Server.things.remove(id, Seen.of("Bear"))) fails e and e.kind is :forbidden
+    expect bo.send(Server.things.remove(id, Seen.of("Bear"))) fails e and e.code == "no_move"
     expect dates_on(ann, "Bear") == [dates(19, 21)]
   })
 }

@@ -6,7 +6,7 @@ import server/two_worlds
 import ../share/plan { BoxDetails, MoveDetails, Plan }
 import ./account { joined, reset_password }
 import ./family {
-  add_box, add_thing, adding, asking_to_join, dates, housemate, march, organizer, plan_of,
+  add_box, add_thing, adding, asking_to_join, dates, housemate, leaving, march, organizer, plan_of,
   seal_call,
 }
 import ./main { play }
@@ -56,7 +56,7 @@ test "nobody who is waiting, removed or in another move can tell what a househol
         :new_dates => ann.post_call(dating)
         :new_moving_day => ann.post_call(Server.moves.update(Edit.of(anns_move(20), anns_move(27))))
         :seal => ann.post_call(sealing)
-        :departure => cy.post_call(Server.household.leave())
+        :departure => cy.post_call(Server.household.leave(Seen.of(last_seen.move_id)))
       },
     )
 
@@ -65,7 +65,7 @@ test "nobody who is waiting, removed or in another move can tell what a househol
       _ = outsider.post_call(sealing)
       _ = outsider.post_call(dating)
       _ = outsider.post_call(Server.things.rename(ring_id, Edit.of("Ring", "Gold ring")))
-      _ = outsider.post_call(Server.things.remove(ring_id))
+      _ = outsider.post_call(Server.things.remove(ring_id, Seen.of("Ring")))
     }
 
     come_and_go(mal, removed, last_seen)
@@ -83,7 +83,8 @@ fn come_and_go(mal: TestClient, guest: TestClient, target: Plan) {
     _ = guest.post_call(Server.household.remove(person.id))
   }
 
-  _ = guest.post_call(Server.household.leave())
+  _ = guest.post_call(Server.household.leave(Seen.of(target.move_id)))
+  _ = guest.post_call(leaving(mal))
   for is_removed in [true, false] {
     guest.send(Server.household.ask_to_join(plan_of(mal).move_id))
     guest_id = copy mal.send(Server.household.newcomers())[0].id
@@ -91,7 +92,7 @@ fn come_and_go(mal: TestClient, guest: TestClient, target: Plan) {
     if is_removed {
       mal.send(Server.household.remove(guest_id))
     } else {
-      guest.send(Server.household.leave())
+      guest.send(leaving(guest))
     }
   }
 

@@ -2,18 +2,14 @@
 import calls { Seen }
 import time { Date }
 import server/backend { Tx, User }
+import ../share/checklist { Checklist, Line }
 import ./access { Viewer }
+import ./overview
 import ./state { Box, Seal, State, Thing }
 
-// Whoever tapes a box up is saying that everything on its list is inside. So `thing_ids` is the
+// Whoever tapes a box up is saying that everything on its list is inside. So `seen` is the
 // list that they saw.
-export mutation seal(
-  user: User,
-  edit db: State,
-  edit tx: Tx,
-  id: Text,
-  thing_ids: Seen<List<Text>>,
-) {
+export mutation seal(user: User, edit db: State, edit tx: Tx, id: Text, seen: Seen<Checklist>) {
   spec before = old db
   spec day_now = before.move_for(user.id)?.today(old tx.now)
   claim if succeeds {
@@ -26,16 +22,17 @@ export mutation seal(
       })
   }
 
-  // Nothing is taped in that the person didn't see on the list.
+  // Nothing is taped in that the person didn't see on the list, just as it's saved.
   claim if succeeds {
-    every key: Text {
-      thing_ids.value.has(key) == (before.saved_thing(key)?.box_id == id)
+    is_up_to_date(before, user.id, id, seen.value) and every key: Text {
+      seen.value.lines.map(line => line.thing_id).has(key)
+        == (before.saved_thing(key)?.box_id == id)
     }
   }
 
   claim if day_now is some(day)
       and is_ready(before, user.id, id, day)
-      and thing_ids.value == before.list_of(id) {
+      and is_up_to_date(before, user.id, id, seen.value) {
     succeeds
   }
 
@@ -50,11 +47,8 @@ export mutation seal(
     fail calls.invalid("{db.name_of(earlier.sealer_id)} has already sealed box {box.number}.")
   }
 
+  check_is_up_to_date(db, viewer, id, box, seen)
   things = viewer.things_in(db, id)
-  thing_ids.check_unchanged(
-    things.keys(),
-    message: "The box's list has just changed. Check it again.",
-  )
   if things.size == 0 { fail calls.invalid("Box {box.number} is empty.") }
   prove db.saved_thing(things.keys()[0])?.box_id == id
 
@@ -71,6 +65,29 @@ export mutation seal(
   prove db.is_done_with(id, today)
   prove day_now == today and is_ready(db, user.id, id, today)
   db.boxes.put(id, viewer.own(Box { ..box, seal: Seal { sealer_id: viewer.id, day: today } }))
+}
+
+fn check_is_up_to_date(db: State, viewer: Viewer, id: Str, box: Box, seen: Seen<Checklist>) {
+  proved require db.move_for(viewer.id) == viewer.move
+  claim succeeds == is_up_to_date(db, viewer.id, id, seen.value)
+
+  current = Checklist(overview.shown_box(db, viewer, id, box), viewer.move.moving_day)
+  prove is_up_to_date(db, viewer.id, id, current)
+  seen.check_unchanged(current, message: "The box's list has just changed. Check it again.")
+}
+
+spec fn is_up_to_date(db: State, user_id: Str, box_id: Str, list: Checklist) -> Bool {
+  db.move_for(user_id)?.moving_day == list.moving_day
+    and list.lines.map(line => line.thing_id) == db.list_of(box_id)
+    and every line in list.lines { is_as_saved(db, line) }
+}
+
+spec fn is_as_saved(db: State, line: Line) -> Bool {
+  thing = db.saved_thing(line.thing_id) else return false
+  is_needed_then = any _, need in thing.needs { need.last_needed == line.last_needed }
+  thing.name == line.name
+    and is_needed_then
+    and every _, need in thing.needs { need.last_needed <= line.last_needed }
 }
 
 spec fn is_ready(db: State, user_id: Str, box_id: Str, today: Date) -> Bool {

@@ -46,7 +46,7 @@ test "nothing goes into or out of a sealed box, and nobody needs it for longer" 
       adding(shut, "Novel", dates(1, 22)),
       Server.things.move(globe, spare, shut),
       Server.things.move(atlas, shut, spare),
-      Server.things.remove(atlas),
+      Server.things.remove(atlas, Seen.of("Atlas")),
     )
     expect ann.send(attempt) fails e and e.message.starts_with("Box 1 has been sealed")
     expect set_dates(bo, "Atlas", dates(2, 22)) fails e and e.message.contains("reopened first")

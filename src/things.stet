@@ -195,10 +195,11 @@ proof fn only_the_target_waits(
   days.days_before_keeps_order(max_delay)
 }
 
-export mutation remove(user: User, edit db: State, id: Text) {
+export mutation remove(user: User, edit db: State, id: Text, name: Seen<Title>) {
   spec before = old db
   claim succeeds
     == (before.thing_for(user.id, id) is some(saved)
+      and saved.name == name.value
       and before.is_open_for(user.id, saved.box_id)
       and every person_id, _ in saved.needs { person_id == user.id })
   claim if succeeds {
@@ -207,6 +208,7 @@ export mutation remove(user: User, edit db: State, id: Text) {
 
   viewer = access.viewer_for(db, user)
   thing = viewer.thing_to_remove(db, id)
+  name.check_unchanged(thing.name, message: "Someone has just renamed that. Check it again.")
   sealing.check_is_open(db, viewer, thing.box_id)
   db.things.remove(id)
 }

@@ -33,7 +33,8 @@ test "not even the organizer can get rid of someone's dates by removing a thing 
   play(() => {
     ann = organizer("Ann")
     (bo, box_id) = (housemate(ann, "Bo"), add_box(ann, "Kitchen"))
-    removing = Server.things.remove(add_thing(ann, box_id, "Kettle", dates(10, 22)))
+    removing =
+      Server.things.remove(add_thing(ann, box_id, "Kettle", dates(10, 22)), Seen.of("Kettle"))
     set_dates(bo, "Kettle", dates(19, 21))
     expect not thing_named(ann, "Kettle").may_remove
     expect ann.send(removing) fails e and e.message.starts_with("Someone else has dates on that")
@@ -57,7 +58,7 @@ test "nothing passes between households" {
       adding(ours, "More junk", dates(5, 25)),
       Server.things.move(junk, theirs, ours),
       Server.things.move(pearls, ours, theirs),
-      Server.things.remove(pearls),
+      Server.things.remove(pearls, Seen.of("Pearls")),
     )
     expect mal.send(attempt) fails e and e.kind is :not_found
   })

@@ -53,7 +53,7 @@ view BoxHeader(box: Box, plan: Plan) {
     <div class="row">
       <StageBadge stage={stage(box, plan)}/>
       if stage(box, plan) is :ready_to_seal {
-        <SealButton box={box} today={plan.today} class="primary"/>
+        <SealButton box={box} plan={plan} class="primary"/>
       }
       if not box.things.is_empty() {
         <a class="button" href="/labels?only={box.number}"><Icon name={icons.printer}/>"Label"</a>

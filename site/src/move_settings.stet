@@ -30,6 +30,8 @@ pub view MoveForm(plan: Plan) {
 }
 
 pub view Leaving(plan: Plan) {
+  live decision = calls.deciding_on(plan.move_id)
+
   fn leave() {
     detail = "Your things and dates stay in the plan, and nobody else can change them."
     if await dialog.confirm(
@@ -38,7 +40,7 @@ pub view Leaving(plan: Plan) {
       accept: "Leave",
       is_destructive: true,
     ) {
-      await Server.household.leave()
+      await Server.household.leave(@decision.seen)
       router.push("/")
     }
   }

@@ -38,7 +38,7 @@ view Chore(box: Box, day: Date, plan: Plan) {
       <small>"{verb} on {day_text(day, plan.today)}, {how_soon(day, plan.today)}"</small>
     </div>
     match stage(box, plan) {
-      :ready_to_seal => <SealButton box={box} today={plan.today} class="small"/>
+      :ready_to_seal => <SealButton box={box} plan={plan} class="small"/>
       :ready_to_open => <UnpackButton box={box} class="small"/>
       else => {}
     }

@@ -1,20 +1,20 @@
 // Sealing a box, reopening it and unpacking it.
 import calls
 import icons { Icon }
-import time { Date }
 import widgets/dialog
+import ../../share/checklist { Checklist }
 import ../../share/days { last_needed }
 import ../../share/plan { Box, Plan, Seal }
 import ../../src/sealing
 import ./outdated_dates { outdated_warning }
 import ./wording { day_text, thing_names }
 
-pub view SealButton(box: Box, today: Date, ...button) {
-  live contents = calls.deciding_on(box.things.map(thing => thing.id))
+pub view SealButton(box: Box, plan: Plan, ...button) {
+  live contents = calls.deciding_on(Checklist(box, plan.move.moving_day))
 
   fn seal() {
     var detail = "Check that everything on its list is inside. Nothing can be added after this."
-    in_use = box.things.filter(thing => last_needed(thing) == today)
+    in_use = box.things.filter(thing => last_needed(thing) == plan.today)
     if not in_use.is_empty() {
       detail += " Today is the last day for {thing_names(in_use)}."
     }

@@ -1,5 +1,6 @@
 // One thing in a box, with everyone's dates for it and what this person can do to it.
 import avatar { Avatar }
+import calls
 import icons { Icon }
 import widgets/dialog
 import widgets/menus
@@ -50,9 +51,11 @@ view NeedLine(need: Need, plan: Plan) {
 }
 
 view ThingMenu(thing: Thing, box: Box, plan: Plan, on.open: Editor) {
+  live name = calls.deciding_on(thing.name)
+
   fn remove() {
     if await dialog.confirm("Remove {thing.name}?", accept: "Remove", is_destructive: true) {
-      await Server.things.remove(thing.id)
+      await Server.things.remove(thing.id, @name.seen)
     }
   }
 
