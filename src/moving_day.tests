@@ -109,3 +109,17 @@ test "a box isn't due to be opened before a move that has been put off" with tes
       and tab.texts(css("header .badge")) == ["Sealed"]
   })
 }
+
+test "dates can still be changed in a box that was sealed after an earlier move" with test_tabs {
+  play(() => {
+    (ann, bo) = with_dates()
+    set_moving_day(ann, 15)
+    wait(24h * 18)
+    seal_box(ann, 1)
+    tab = bo.open_tab("/boxes/1")
+    tab.click("My dates: Kettle")
+    if tab.is_visible("Until we go") { tab.click("Until we go") }
+    for button in ["A week after", "Save"] { tab.click(button) }
+    expect dates_on(ann, "Kettle") == [dates(10, 22), dates(15, 22)]
+  })
+}
