@@ -123,3 +123,26 @@ test "dates can still be changed in a box that was sealed after an earlier move"
     expect dates_on(ann, "Kettle") == [dates(10, 22), dates(15, 22)]
   })
 }
+
+test "a dates form is saved whenever each field that it shows is valid" with test_tabs {
+  set_time_limit(5m)
+  (has_dates, is_sealed, moving_day) = (each(false, true), each(false, true), each(2, 3, 20, 24))
+  play(() => {
+    ann = organizer("Ann")
+    bo = housemate(ann, "Bo")
+    _ = add_thing(ann, add_box(ann, "Books"), "Atlas", dates(3, 22))
+    if has_dates { set_dates(bo, "Atlas", dates(3, 21)) }
+    set_moving_day(ann, moving_day)
+    wait(48h)
+    if is_sealed { seal_box(ann, 1) }
+
+    tab = bo.open_tab("/boxes/1")
+    tab.click(if has_dates { "My dates: Atlas" } else { "I need it too: Atlas" })
+    for field in [css("dialog input[max]"), css("dialog input[min]")] {
+      if tab.count(field) > 0 { tab.type(field, "{march(moving_day)}") }
+    }
+
+    tab.click("Save")
+    expect dates_on(ann, "Atlas").get(1)?.first_wanted == march(moving_day)
+  })
+}
