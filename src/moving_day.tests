@@ -117,9 +117,7 @@ test "dates can still be changed in a box that was sealed after an earlier move"
     wait(24h * 18)
     seal_box(ann, 1)
     tab = bo.open_tab("/boxes/1")
-    tab.click("My dates: Kettle")
-    if tab.is_visible("Until we go") { tab.click("Until we go") }
-    for button in ["A week after", "Save"] { tab.click(button) }
+    for button in ["My dates: Kettle", "Until we go", "A week after", "Save"] { tab.click(button) }
     expect dates_on(ann, "Kettle") == [dates(10, 22), dates(15, 22)]
   })
 }

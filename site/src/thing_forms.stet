@@ -67,6 +67,10 @@ pub view MyDatesDialog(thing: Thing, box: Box, plan: Plan, on.close) {
     Draft.of(thing.dates_of(plan.me) else Dates.to_start_from(plan.move.moving_day, box.seal?.day))
   live moving_day = calls.deciding_on(plan.move.moving_day)
 
+  // Such a day can't be saved again, so it has to be offered for change even in a sealed box.
+  live is_needed_after_move =
+    thing.dates_of(plan.me) is some(dates) and dates.last_needed > plan.move.moving_day
+
   <dialog.Dialog aria-label="My dates" on.close={on.close()}>
     <form
       edits={edit @draft}
@@ -82,7 +86,7 @@ pub view MyDatesDialog(thing: Thing, box: Box, plan: Plan, on.close) {
           "Moving day is {day_text(plan.move.moving_day, plan.today)}. Only you can change these dates."
         </p>
       </hgroup>
-      if box.seal is none {
+      if box.seal is none or @is_needed_after_move {
         <LastNeededField date={edit @draft.last_needed} plan={plan}/>
       } else {
         <p>"It's sealed in. If you need it before the move, have the box reopened."</p>
