@@ -26,6 +26,7 @@ export mutation add(user: User, edit db: State, edit tx: Tx, details: BoxDetails
     before.move_for(user.id) is some(was)
       and result == was.last_box_number + 1
       and db.move_for(user.id) == Move { ..was, last_box_number: result }
+      and identical(db, State { ..before, moves: db.moves, boxes: db.boxes })
   }
 
   viewer = access.organizer_for(db, user, "add boxes")

@@ -32,7 +32,9 @@ export query newcomers(user: User, db: State) -> List<Newcomer> {
 // This replaces any request that the user has made to another move.
 export mutation ask_to_join(user: User, edit db: State, edit tx: Tx, move_id: Text) {
   claim succeeds == ((old db).moves.has(move_id) and not (old db).memberships.has(user.id))
-  claim if succeeds { db.requests.row(user.id)?.owner == move_id }
+  claim if succeeds {
+    db.requests.row(user.id)?.owner == move_id and differs_only_in_request(db, old db, user.id)
+  }
 
   _ = access.invitation(db, move_id)
   access.check_has_no_move(db, user)
@@ -41,7 +43,7 @@ export mutation ask_to_join(user: User, edit db: State, edit tx: Tx, move_id: Te
 }
 
 export mutation stop_asking(user: User, edit db: State) {
-  claim not db.requests.has(user.id)
+  claim not db.requests.has(user.id) and differs_only_in_request(db, old db, user.id)
 
   db.requests.remove(user.id)
 }
@@ -49,7 +51,10 @@ export mutation stop_asking(user: User, edit db: State) {
 export mutation let_in(user: User, edit db: State, person_id: Text) {
   claim succeeds == ((old db).organizes(user.id) and is_asking(old db, person_id, user.id))
   claim if succeeds {
-    are_together(db, person_id, user.id) and not db.requests.has(person_id)
+    are_together(db, person_id, user.id)
+      and not db.requests.has(person_id)
+      and db.memberships.differs_only_at((old db).memberships, person_id)
+      and differs_only_in_request(db, State { ..old db, memberships: db.memberships }, person_id)
   }
 
   viewer = access.organizer_for(db, user, "let people in")
@@ -61,7 +66,7 @@ export mutation let_in(user: User, edit db: State, person_id: Text) {
 export mutation turn_away(user: User, edit db: State, person_id: Text) {
   claim succeeds == ((old db).organizes(user.id) and is_asking(old db, person_id, user.id))
   claim if succeeds {
-    not db.requests.has(person_id) and identical(db.memberships, (old db).memberships)
+    not db.requests.has(person_id) and differs_only_in_request(db, old db, person_id)
   }
 
   access.organizer_for(db, user, "turn people away").check_is_asking(db, person_id)
@@ -70,7 +75,12 @@ export mutation turn_away(user: User, edit db: State, person_id: Text) {
 
 export mutation hand_over(user: User, edit db: State, person_id: Text) {
   claim succeeds == ((old db).organizes(user.id) and are_together(old db, person_id, user.id))
-  claim if succeeds { db.organizes(person_id) }
+  claim if succeeds {
+    db.organizes(person_id)
+      and (old db).move_for(user.id) is some(was)
+      and db.move_for(user.id) == Move { ..was, organizer_id: person_id }
+      and identical(db, State { ..old db, moves: db.moves })
+  }
 
   viewer = access.organizer_for(db, user, "choose a new organizer")
   viewer.check_is_member(db, person_id)
@@ -115,6 +125,11 @@ spec fn is_asking(db: State, person_id: Str, host_id: Str) -> Bool {
 
 spec fn are_together(db: State, person_id: Str, other_id: Str) -> Bool {
   db.memberships.row(person_id) is some(move_id) and db.memberships.row(other_id) == move_id
+}
+
+spec fn differs_only_in_request(db: State, was: State, person_id: Str) -> Bool {
+  db.requests.differs_only_at(was.requests, person_id)
+    and identical(db, State { ..was, requests: db.requests })
 }
 
 spec fn has_only_lost(db: State, was: State, person_id: Str) -> Bool {
