@@ -29,10 +29,14 @@ pub fn delay(box: Box, thing: Thing, today: Date) -> Int {
 
 // The boxes that a thing could move to from `source`, with the best first.
 pub fn destinations(thing: Thing, source: Box, boxes: [Box], today: Date) -> List<Destination> {
-  // Each is another open box, and one that's suggested doesn't have to wait for the thing.
+  // Each is another open box, under its own label, and one that's suggested doesn't have to wait
+  // for the thing.
   claim every place in result {
     any box in boxes {
       box.id == place.box_id
+        and box.number == place.number
+        and box.details.name == place.name
+        and delay(box, thing, today) == place.days_sealed_later
         and box.id != source.id
         and box.seal is none
         and (not place.is_suggested or delay(box, thing, today) == 0)
@@ -96,7 +100,7 @@ spec fn suits(thing: Thing, source: Box, box: Box, today: Date) -> Bool {
 }
 
 fn destination(thing: Thing, source: Box, box: Box, today: Date) -> Destination {
-  claim result.box_id == box.id
+  claim result.box_id == box.id and result.number == box.number and result.name == box.details.name
   claim if sealing_day(box.things) is some(day) and last_needed(thing) < day { result.is_suggested }
   claim result.is_suggested == suits(thing, source, box, today)
   claim result.days_sealed_later == delay(box, thing, today)
