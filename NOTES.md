@@ -1,13 +1,8 @@
 # Notes
 
 ## Open questions
-- **May a box be sealed before its sealing day?** We say no. Whoever needs the last thing can change their own date, or the thing can move to another box. On the sealing day itself it may be sealed, and the page first says what's needed until that day.
-- **What happens to people's dates when moving day changes?** Shifting them would let the organizer change other people's dates, so they stay. Each person is asked to shift or keep their own, and a box's own screen says whose dates haven't been checked. Until they are, the plan and the labels can give a sealing day after the move, or an opening day before it, with no warning to anyone else.
-- **What happens to the dates of someone who leaves, or is removed?** They stay, and still count, for the same reason. The organizer can move their things to another box, but nobody can remove them. If moving day is then brought forward, such a date can keep its box from being sealed or unpacked until after the move, unless that person rejoins. The alternative is that their dates stop counting, or that any box may be sealed from moving day on.
-- **What about a child who has no email address?** An account needs one, so an adult lists the child's things under their own dates.
 - **May a thing in a sealed box be renamed?** We say yes, so that a slip can be corrected. But "Novels" can then become "Passports", which in effect adds to a sealed box. The alternative is to have it reopened first.
 - **May someone rename a thing that has another person's dates?** The organizer may, and so may anyone who puts their own dates on it, even for a moment. The other person's dates then apply to whatever it's called, and they aren't told. The alternative is to allow it only to someone whose dates are the only ones.
-- **May the organizer delete everyone's work?** They can, by removing the others and then deleting the move. The alternative is that each person has to leave by themselves.
 - **Should a removed person's invitation link stop working?** It never changes, so someone who was turned away or removed can keep asking, and can see the move's name as it changes. That name may well be the new address. The alternative is a link that the organizer can replace.
 
 ## Rules that always hold
@@ -29,16 +24,21 @@ Whoever starts a move is its *organizer*. The *household* is the organizer and t
 
 ## Other rules
 - A person is in one move at a time, and can ask to join one at a time.
+- An account needs an email address, so an adult lists the things of a child who has none, under the adult's own dates.
+- The organizer may remove everyone else and then delete the move, with everyone's dates.
+- The dates of someone who has left, or was removed, stay and count. Their things can be moved to another box, but not removed. If moving day is brought forward, such a date can keep its box open until after the move.
 - The organizer can hand the job to someone else in the household, and has to before leaving.
 - Anyone in the household can add a thing, put their own dates on any thing, seal a box that's ready, and mark a sealed box unpacked from moving day on.
 - A thing can be renamed or moved by the organizer, or by anyone who has dates on it. It can be removed only by someone whose dates are the only ones on it.
 - Moving day can't be set to a day that has passed. "Today" is the day in the move's time zone, which is that of the device that started it, or UTC if we don't know that zone. It can't be changed.
 - When dates are saved, the last day needed is on or before moving day, and may have passed. The first day wanted is on or after moving day.
 - In a sealed box, the day that you want something back can still change, but the last day that you need it can't go past the day that the box was sealed.
+- No box is sealed before its sealing day. On that day it may be, and the page first says what's needed until then.
 - An empty box has no sealing or opening day, and can't be sealed. Only an empty box can be removed.
 - The things that hold a box open are those needed on its sealing day, while that's still to come. If several tie, they're all named.
 - A box is *held up* if everything else in it is done with sooner. The days that could be gained are counted from today at the earliest, and so are those that moving a thing would cost another box.
 - A suggested box is open, and stays open at least as long as the thing is needed. Boxes that needn't be opened any sooner come first, then those with the fewest things that are done with before it. Empty boxes come last. Every such box is suggested, with one exception. Of two boxes that are held open until the same day, the one with more days to gain isn't suggested for the things that hold the other open. If they have as many, each is suggested for the other.
+- Changing moving day changes nobody's dates. Each person is asked to shift or keep their own, and a box's own screen says whose haven't been checked. Until they are, the plan and the labels can give a sealing day after the move, or an opening day before it.
 - After moving day changes, "Shift" moves a person's dates by as many days as it moved, though never so that something in a sealed box is needed after the day it was sealed. "Keep" changes only the dates that are now on the wrong side of moving day, to moving day.
 - Moving a thing is refused if it's no longer in the box that the person saw it in, or if it would now hold up the other box for more days than they were told. Undo follows the same rule, and may cost the first box as many days as the thing did before.
 - A seal is refused if, since the person saw the box's list, a thing has come, gone or been renamed, or its last day has changed, or moving day has. Removing a thing is refused if it has since been renamed, and leaving if the person is now in another move.
