@@ -35,6 +35,10 @@ fn things_are_changed_by_their_people(before: State, after: State, user_id: Str)
   })
 }
 
+fn is_renamed(was: Private<Thing>?, now: Private<Thing>?) -> Bool {
+  was is some(a) and now is some(b) and opened(a).name != opened(b).name
+}
+
 fn things_have_boxes(before: State, after: State) -> Bool {
   State { boxes, things, .. } = after
   is_in_a_box = things.all_new_values(
@@ -66,6 +70,12 @@ fn sealed_boxes_stay_shut(before: State, after: State) -> Bool {
     stays_put
       or after.has_lost_move_of(was)
       or not (before.is_sealed_in(was) or before.is_sealed_in(now))
+  })
+}
+
+fn sealed_things_keep_their_names(before: State, after: State) -> Bool {
+  after.things.all_changes(before.things, (_, was, now) => {
+    not (is_renamed(was, now) and before.is_sealed_in(was))
   })
 }
 

@@ -83,6 +83,12 @@ pub State is saved_state.Stored {
     )
     proved require kept_shut
 
+    kept_labels = tx.keeps_rule(
+      "nothing in a sealed box is renamed",
+      sealed_things_keep_their_names(before, after),
+    )
+    proved require kept_labels
+
     kept_things = tx.keeps_rule(
       "only the organizer or someone who needs a thing renames or moves it",
       things_are_changed_by_their_people(before, after, user_id),

@@ -172,6 +172,17 @@ test "nothing goes into or out of a sealed box" {
   expect broken_by("bo", db => db.things.remove("atlas")) == rule
 }
 
+fn rename(edit db: State, id: Str) {
+  thing = copy opened(db.things.get(id) else never)
+  db.things.put(id, Private("ours", Thing { ..thing, name: "Something else" }))
+}
+
+test "nothing in a sealed box is renamed" {
+  expect broken_by("bo", db => rename(edit db, "lamp")) is none
+  expect broken_by(each("ann", "bo"), db => rename(edit db, "atlas"))
+    == "nothing in a sealed box is renamed"
+}
+
 test "only the organizer or someone who needs a thing renames or moves it" {
   rule = "only the organizer or someone who needs a thing renames or moves it"
   lamp = copy opened(sample_state().things.get("lamp") else never)
