@@ -1,7 +1,6 @@
 # Notes
 
 ## Open questions
-- **May a thing in a sealed box be renamed?** We say yes, so that a slip can be corrected. But "Novels" can then become "Passports", which in effect adds to a sealed box. The alternative is to have it reopened first.
 - **May someone rename a thing that has another person's dates?** The organizer may, and so may anyone who puts their own dates on it, even for a moment. The other person's dates then apply to whatever it's called, and they aren't told. The alternative is to allow it only to someone whose dates are the only ones.
 - **Should a removed person's invitation link stop working?** It never changes, so someone who was turned away or removed can keep asking, and can see the move's name as it changes. That name may well be the new address. The alternative is a link that the organizer can replace.
 
@@ -11,7 +10,7 @@ Whoever starts a move is its *organizer*. The *household* is the organizer and t
 1. A box's sealing day is the latest day that anyone needs anything in it.
 2. A box's opening day is the earliest day that anyone wants something in it back.
 3. Nobody can set, change or remove another person's dates. They go only with the whole move, which its organizer can delete once nobody else is in it.
-4. Nothing is added to a sealed box, or taken out of one.
+4. While a box is sealed, its things and their names don't change: nothing is added, taken out or renamed. That goes for an unpacked box too.
 5. Nothing is sealed away before the last day that someone needs it.
 6. Only the organizer, or whoever sealed a box, can reopen it.
 7. Only the organizer sets moving day, and adds, renames or removes boxes.

@@ -2,10 +2,13 @@
 import calls { Edit }
 import test_tabs { css }
 import server/scenarios { TestClient, wait }
+import ../share/plan { BoxDetails }
+import ./boxes
 import ./family {
-  add_box, add_thing, dates, housemate, organizer, seal_box, set_dates, thing_named,
+  add_box, add_thing, box_numbered, dates, housemate, organizer, seal_box, set_moving_day,
 }
 import ./main { play }
+import ./sealing
 import ./things
 
 with scenarios
@@ -43,5 +46,23 @@ test "a thing isn't renamed while its box is sealed, even from a form that was o
     wait(1s)
     tab.click("Save")
     expect tab.texts(css(".thing h3")) == ["Passports"]
+  })
+}
+
+test "a thing in an unpacked box isn't renamed, though the box itself can be" with test_tabs {
+  play(() => {
+    ann = organizer("Ann")
+    books = add_box(ann, "Books")
+    id = add_thing(ann, books, "Novels", dates(1, 22))
+    seal_box(ann, 1)
+    set_moving_day(ann, 1)
+    ann.send(Server.sealing.set_unpacked(books, true))
+    expect ann.send(Server.things.rename(id, Edit.of("Novels", "Passports"))) fails e
+      and e.message == "Box 1 has been sealed, so nothing in it can be renamed."
+    expect not ann.open_tab("/boxes/1").is_visible("More for Novels")
+
+    was = BoxDetails { name: "Books", room: "" }
+    _ = ann.send(Server.boxes.rename(books, Edit.of(was, BoxDetails { ..was, name: "Fiction" })))
+    expect box_numbered(ann, 1).details.name == "Fiction"
   })
 }

@@ -148,10 +148,15 @@ export mutation set_unpacked(user: User, edit db: State, edit tx: Tx, id: Text, 
   db.boxes.put(id, viewer.own(Box { ..box, seal: Seal { ..sealed, is_unpacked } }))
 }
 
-// Call this before a thing goes into a box or comes out of it.
-pub fn check_is_open(db: State, viewer: Viewer, box_id: Str) {
+// Call this before a thing goes into a box, comes out of it or is renamed.
+pub fn check_is_open(
+  db: State,
+  viewer: Viewer,
+  box_id: Str,
+  consequence: Str = "nothing can go in or come out",
+) {
   box = viewer.box(db, box_id)
   if box.seal is not none {
-    fail calls.invalid("Box {box.number} has been sealed, so nothing can go in or come out.")
+    fail calls.invalid("Box {box.number} has been sealed, so {consequence}.")
   }
 }

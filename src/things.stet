@@ -60,6 +60,7 @@ export mutation rename(user: User, edit db: State, id: Text, change: Edit<Title>
   claim succeeds
     == (before.saved_thing(id) is some(saved)
       and before.may_change_thing(user.id, id)
+      and before.is_open_for(user.id, saved.box_id)
       and change.over(saved.name) returns _)
   claim if succeeds {
     before.saved_thing(id) is some(saved)
@@ -69,6 +70,7 @@ export mutation rename(user: User, edit db: State, id: Text, change: Edit<Title>
 
   viewer = access.viewer_for(db, user)
   thing = viewer.thing_to_change(db, id)
+  sealing.check_is_open(db, viewer, thing.box_id, consequence: "nothing in it can be renamed")
   name = change.over(thing.name)
   db.things.put(id, viewer.own(Thing { ..thing, name }))
   name

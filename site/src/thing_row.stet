@@ -59,13 +59,16 @@ view ThingMenu(thing: Thing, box: Box, plan: Plan, on.open: Editor) {
     }
   }
 
+  is_shared = thing.needs.size > 1 and thing.dates_of(plan.me) is not none
+
+  if box.seal is not none and not is_shared { return }
   <menus.Menu class="ghost icon small" aria-label="More for {thing.name}">
     view label() { <Icon name={icons.ellipsis}/> }
     if box.seal is none {
       <menus.MenuItem on.click={on.open(:place)}>"Move to another box"</menus.MenuItem>
+      <menus.MenuItem on.click={on.open(:name)}>"Rename"</menus.MenuItem>
     }
-    <menus.MenuItem on.click={on.open(:name)}>"Rename"</menus.MenuItem>
-    if thing.needs.size > 1 and thing.dates_of(plan.me) is not none {
+    if is_shared {
       <menus.MenuItem on.click={await Server.needs.clear(thing.id)}>
         "Take my dates off"
       </menus.MenuItem>
