@@ -5,9 +5,11 @@ import server/scenarios { TestClient, wait }
 import ../share/plan { BoxDetails }
 import ./boxes
 import ./family {
-  add_box, add_thing, box_numbered, dates, housemate, organizer, seal_box, set_moving_day,
+  add_box, add_thing, box_numbered, dates, housemate, organizer, seal_box, set_dates,
+  set_moving_day,
 }
 import ./main { play }
+import ./needs
 import ./sealing
 import ./things
 
@@ -64,5 +66,48 @@ test "a thing in an unpacked box isn't renamed, though the box itself can be" wi
     was = BoxDetails { name: "Books", room: "" }
     _ = ann.send(Server.boxes.rename(books, Edit.of(was, BoxDetails { ..was, name: "Fiction" })))
     expect box_numbered(ann, 1).details.name == "Fiction"
+  })
+}
+
+test "nobody can rename a thing that has someone else's dates, though they can move it"
+    with test_tabs {
+  play(() => {
+    (ann, bo, cy) = household()
+    (spare, medicine) = (add_box(ann, "Spare"), add_box(ann, "Medicine"))
+    id = add_thing(bo, medicine, "Inhaler", dates(20, 20))
+    set_dates(cy, "Inhaler", dates(1, 31))
+    renaming = Server.things.rename(id, Edit.of("Inhaler", "Old socks"))
+    for person in [copy cy, copy ann, copy bo] {
+      expect person.send(renaming) fails e
+        and e.message == "Someone else has dates on that, so you can't rename it."
+      expect not is_offered_rename(person, 2, "Inhaler")
+
+      tab = person.open_tab("/boxes/2")
+      for button in ["More for Inhaler", "Move to another box", "Choose box 1"] {
+        tab.click(button)
+      }
+
+      person.send(Server.things.move(id, spare, medicine))
+    }
+
+    cy.send(Server.needs.clear(id))
+    expect is_offered_rename(bo, 2, "Inhaler") and not is_offered_rename(ann, 2, "Inhaler")
+    expect ann.send(renaming) fails e and e.kind is :forbidden
+    expect bo.send(renaming) == "Old socks"
+  })
+}
+
+test "a rename that arrives after someone else's dates is refused with the reason" with test_tabs {
+  play(() => {
+    (ann, bo, cy) = household()
+    _ = add_thing(bo, add_box(ann, "Medicine"), "Inhaler", dates(20, 20))
+    tab = bo.open_tab("/boxes/1")
+    for button in ["More for Inhaler", "Rename"] { tab.click(button) }
+    tab.type("Name", "Old socks")
+    set_dates(cy, "Inhaler", dates(20, 20))
+    wait(each(0s, 5s))
+    tab.click("Save")
+    expect tab.texts(css(".thing h3")) == ["Inhaler"]
+    expect tab.has_text(css("dialog"), "Someone else has dates on that, so you can't rename it.")
   })
 }
