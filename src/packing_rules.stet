@@ -25,11 +25,18 @@ fn differ_only_for(user_id: Str, a: Map<Text, Need>, b: Map<Text, Need>) -> Bool
     and b.all((person_id, _) => person_id == user_id or a.has(person_id))
 }
 
-fn things_are_changed_by_their_people(before: State, after: State, user_id: Str) -> Bool {
+// A new name would put the other people's dates on something else.
+fn others_things_keep_their_names(before: State, after: State, user_id: Str) -> Bool {
+  after.things.all_changes(before.things, (_, was, now) => {
+    not is_renamed(was, now) or (was is some(thing) and is_only_for(user_id, opened(thing)))
+  })
+}
+
+fn things_are_moved_by_their_people(before: State, after: State, user_id: Str) -> Bool {
   after.things.all_changes(before.things, (_, was, now) => {
     (some(old_row), some(new_row)) = (was, now) else return true
     (old_thing, thing) = (opened(old_row), opened(new_row))
-    (old_thing.name == thing.name and old_thing.box_id == thing.box_id)
+    old_thing.box_id == thing.box_id
       or old_thing.needs.has(user_id)
       or before.is_organizer(user_id, old_row.owner)
   })

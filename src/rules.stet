@@ -89,9 +89,15 @@ pub State is saved_state.Stored {
     )
     proved require kept_labels
 
+    kept_names = tx.keeps_rule(
+      "nobody renames a thing that has another person's dates",
+      others_things_keep_their_names(before, after, user_id),
+    )
+    proved require kept_names
+
     kept_things = tx.keeps_rule(
-      "only the organizer or someone who needs a thing renames or moves it",
-      things_are_changed_by_their_people(before, after, user_id),
+      "only the organizer or someone who needs a thing moves it",
+      things_are_moved_by_their_people(before, after, user_id),
     )
     proved require kept_things
 

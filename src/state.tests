@@ -183,10 +183,23 @@ test "nothing in a sealed box is renamed" {
     == "nothing in a sealed box is renamed"
 }
 
-test "only the organizer or someone who needs a thing renames or moves it" {
-  rule = "only the organizer or someone who needs a thing renames or moves it"
+test "nobody renames a thing that has another person's dates" {
+  rule = "nobody renames a thing that has another person's dates"
+  expect broken_by("bo", db => rename(edit db, "lamp")) is none
+  expect broken_by(each("ann", "cy"), db => rename(edit db, "lamp")) == rule
+  expect broken_by(each("ann", "bo", "cy"), db => rename(edit db, "kettle")) == rule
+
+  // Dates that are added by the same change don't help.
+  expect broken_by("cy", db => {
+    put_thing(edit db, "lamp", "open", [("bo", 4), ("cy", 4)])
+    rename(edit db, "lamp")
+  }) == rule
+}
+
+test "only the organizer or someone who needs a thing moves it" {
+  rule = "only the organizer or someone who needs a thing moves it"
   lamp = copy opened(sample_state().things.get("lamp") else never)
-  changed = each(Thing { ..lamp, name: "Light" }, Thing { ..lamp, box_id: "empty" })
+  changed = Thing { ..lamp, box_id: "empty" }
   expect broken_by(each("ann", "bo"), db => db.things.put("lamp", Private("ours", changed))) is none
   expect broken_by("cy", db => db.things.put("lamp", Private("ours", changed))) == rule
 
