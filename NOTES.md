@@ -1,7 +1,6 @@
 # Notes
 
 ## Open questions
-- **May someone rename a thing that has another person's dates?** The organizer may, and so may anyone who puts their own dates on it, even for a moment. The other person's dates then apply to whatever it's called, and they aren't told. The alternative is to allow it only to someone whose dates are the only ones.
 - **Should a removed person's invitation link stop working?** It never changes, so someone who was turned away or removed can keep asking, and can see the move's name as it changes. That name may well be the new address. The alternative is a link that the organizer can replace.
 
 ## Rules that always hold
@@ -20,6 +19,7 @@ Whoever starts a move is its *organizer*. The *household* is the organizer and t
 11. Following a suggestion never makes another box wait longer to be sealed.
 12. A move's organizer is in its household.
 13. A box keeps its number, and no other box of that move ever has it, even after the first is removed.
+14. Nobody can rename a thing that has another person's dates, not even the organizer.
 
 ## Other rules
 - A person is in one move at a time, and can ask to join one at a time.
@@ -28,7 +28,7 @@ Whoever starts a move is its *organizer*. The *household* is the organizer and t
 - The dates of someone who has left, or was removed, stay and count. Their things can be moved to another box, but not removed. If moving day is brought forward, such a date can keep its box open until after the move.
 - The organizer can hand the job to someone else in the household, and has to before leaving.
 - Anyone in the household can add a thing, put their own dates on any thing, seal a box that's ready, and mark a sealed box unpacked from moving day on.
-- A thing can be renamed or moved by the organizer, or by anyone who has dates on it. It can be removed only by someone whose dates are the only ones on it.
+- A thing can be moved by the organizer, or by anyone who has dates on it. It can be renamed or removed only by someone whose dates are the only ones on it. The page offers each only where it's allowed, and a late one is refused with the reason.
 - Moving day can't be set to a day that has passed. "Today" is the day in the move's time zone, which is that of the device that started it, or UTC if we don't know that zone. It can't be changed.
 - When dates are saved, the last day needed is on or before moving day, and may have passed. The first day wanted is on or after moving day.
 - In a sealed box, the day that you want something back can still change, but the last day that you need it can't go past the day that the box was sealed.

@@ -28,7 +28,8 @@ pub data Need {
   old_moving_day: Date? = none,  // the one that they were chosen for, if it has changed since
 }
 
-pub data Thing { key id: Text, name: Title, needs: List<Need>, may_change: Bool, may_remove: Bool }
+// Only someone whose dates are the only ones on a thing may rename or remove it.
+pub data Thing { key id: Text, name: Title, needs: List<Need>, may_move: Bool, is_only_mine: Bool }
   where needs.size > 0
 
 pub fn Thing.dates_of(self, person: Person) -> Dates? {

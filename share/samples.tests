@@ -9,7 +9,7 @@ pub fn day(number: Int) -> Date { Date.of(2027, 3, 1)?.plus_days(number - 1) els
 
 // Each need is one person's last day needed and first day wanted.
 pub fn thing(name: Str, needs: [(Int, Int)]) -> Thing {
-  Thing { id: name, name, needs: needs.map(need), may_change: true, may_remove: false }
+  Thing { id: name, name, needs: needs.map(need), may_move: true, is_only_mine: false }
 }
 
 fn need(days: (Int, Int)) -> Need {

@@ -157,27 +157,28 @@ pub fn Viewer.thing(self, db: State, id: Str) -> Thing {
   fail calls.not_found("That thing has been removed.")
 }
 
-// This is about renaming it and moving it.
-pub fn Viewer.may_change(self, thing: Thing) -> Bool { @is_organizer() or thing.needs.has(@id) }
+pub fn Viewer.may_move(self, thing: Thing) -> Bool { @is_organizer() or thing.needs.has(@id) }
 
-// Removing a thing removes its dates, so even the organizer can't remove someone else's.
-pub fn Viewer.may_remove(self, thing: Thing) -> Bool {
+// Removing a thing removes its dates, and renaming it puts them on something else. So even the
+// organizer can do neither to a thing that has someone else's.
+pub fn Viewer.is_alone_on(self, thing: Thing) -> Bool {
   thing.needs.all((person_id, _) => person_id == @id)
 }
 
-pub fn Viewer.thing_to_change(self, db: State, id: Str) -> Thing {
+pub fn Viewer.thing_to_move(self, db: State, id: Str) -> Thing {
   thing = @thing(db, id)
-  if not @may_change(thing) {
-    fail calls.forbidden("Only the organizer, or someone who needs it, can rename or move that.")
+  if not @may_move(thing) {
+    fail calls.forbidden("Only the organizer, or someone who needs it, can move that.")
   }
 
   thing
 }
 
-pub fn Viewer.thing_to_remove(self, db: State, id: Str) -> Thing {
+// `deed` finishes the sentence "… so you can't …".
+pub fn Viewer.unshared_thing(self, db: State, id: Str, deed: Str) -> Thing {
   thing = @thing(db, id)
-  if not @may_remove(thing) {
-    fail calls.forbidden("Someone else has dates on that, so you can't remove it.")
+  if not @is_alone_on(thing) {
+    fail calls.forbidden("Someone else has dates on that, so you can't {deed}.")
   }
 
   thing

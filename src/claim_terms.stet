@@ -31,8 +31,12 @@ pub spec fn State.is_open_for(self, user_id: Str, box_id: Str) -> Bool {
   @box_for(user_id, box_id) is some(box) and box.seal is none
 }
 
-pub spec fn State.may_change_thing(self, user_id: Str, id: Str) -> Bool {
+pub spec fn State.may_move_thing(self, user_id: Str, id: Str) -> Bool {
   @thing_for(user_id, id) is some(thing) and (@organizes(user_id) or thing.needs.has(user_id))
+}
+
+pub spec fn State.has_only_dates_of(self, user_id: Str, id: Str) -> Bool {
+  @thing_for(user_id, id) is some(thing) and every person_id, _ in thing.needs { person_id == user_id }
 }
 
 // This is rule 10, for the user's household.

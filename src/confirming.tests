@@ -84,7 +84,7 @@ fn make(change: Change, ann: TestClient, bo: TestClient) {
   match change {
     :renamed => {
       id = copy thing_named(ann, "Atlas").id
-      _ = ann.send(Server.things.rename(id, Edit.of("Atlas", "Atlas and passports")))
+      _ = bo.send(Server.things.rename(id, Edit.of("Atlas", "Atlas and passports")))
     }
     :needed_today => set_dates(bo, "Atlas", dates(3, 22))
     :wanted_sooner => set_dates(bo, "Atlas", dates(1, 20))

@@ -92,8 +92,8 @@ pub fn shown_thing(db: State, viewer: Viewer, id: Str, saved: state.Thing) -> Th
     id,
     name: saved.name,
     needs: needs.sorted_by(need => need.person.name),
-    may_change: viewer.may_change(saved),
-    may_remove: viewer.may_remove(saved),
+    may_move: viewer.may_move(saved),
+    is_only_mine: viewer.is_alone_on(saved),
   }
 }
 

@@ -92,7 +92,7 @@ test "nobody can rename a thing that has someone else's dates, though they can m
 
     cy.send(Server.needs.clear(id))
     expect is_offered_rename(bo, 2, "Inhaler") and not is_offered_rename(ann, 2, "Inhaler")
-    expect ann.send(renaming) fails e and e.kind is :forbidden
+    for other in [ann, cy] { expect other.send(renaming) fails e and e.kind is :forbidden }
     expect bo.send(renaming) == "Old socks"
   })
 }

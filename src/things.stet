@@ -59,7 +59,7 @@ export mutation rename(user: User, edit db: State, id: Text, change: Edit<Title>
   spec before = old db
   claim succeeds
     == (before.saved_thing(id) is some(saved)
-      and before.may_change_thing(user.id, id)
+      and before.has_only_dates_of(user.id, id)
       and before.is_open_for(user.id, saved.box_id)
       and change.over(saved.name) returns _)
   claim if succeeds {
@@ -69,7 +69,7 @@ export mutation rename(user: User, edit db: State, id: Text, change: Edit<Title>
   }
 
   viewer = access.viewer_for(db, user)
-  thing = viewer.thing_to_change(db, id)
+  thing = viewer.unshared_thing(db, id, "rename it")
   sealing.check_is_open(db, viewer, thing.box_id, consequence: "nothing in it can be renamed")
   name = change.over(thing.name)
   db.things.put(id, viewer.own(Thing { ..thing, name }))
@@ -92,7 +92,7 @@ export mutation move(
   spec day_now = before.move_for(user.id)?.today(old tx.now)
   claim succeeds
     == (before.saved_thing(id) is some(saved)
-      and before.may_change_thing(user.id, id)
+      and before.may_move_thing(user.id, id)
       and saved.box_id == source_id
       and before.is_open_for(user.id, saved.box_id)
       and before.is_open_for(user.id, box_id)
@@ -109,7 +109,7 @@ export mutation move(
   }
 
   viewer = access.viewer_for(db, user)
-  thing = viewer.thing_to_change(db, id)
+  thing = viewer.thing_to_move(db, id)
   if thing.box_id != source_id {
     fail calls.invalid("Someone has just moved that to another box.")
   }
@@ -203,13 +203,13 @@ export mutation remove(user: User, edit db: State, id: Text, name: Seen<Title>) 
     == (before.thing_for(user.id, id) is some(saved)
       and saved.name == name.value
       and before.is_open_for(user.id, saved.box_id)
-      and every person_id, _ in saved.needs { person_id == user.id })
+      and before.has_only_dates_of(user.id, id))
   claim if succeeds {
     db.saved_thing(id) is none and db.differs_only_in_thing(before, id)
   }
 
   viewer = access.viewer_for(db, user)
-  thing = viewer.thing_to_remove(db, id)
+  thing = viewer.unshared_thing(db, id, "remove it")
   name.check_unchanged(thing.name, message: "Someone has just renamed that. Check it again.")
   sealing.check_is_open(db, viewer, thing.box_id)
   db.things.remove(id)

@@ -8,24 +8,21 @@ import ./boxes
 
 with scenarios
 
-test "a thing is renamed or moved by the organizer or by someone who needs it, with its dates" {
+test "a thing is moved by the organizer or by someone who needs it, with its dates" {
   play(() => {
     ann = organizer("Ann")
     (bo, cy) = (housemate(ann, "Bo"), housemate(ann, "Cy"))
     (first, second) = (add_box(ann, "Toys"), add_box(ann, "Bedding"))
     id = add_thing(bo, first, "Bear", dates(19, 21))
-    (renaming, moving) =
-      (Server.things.rename(id, Edit.of("Bear", "Teddy")), Server.things.move(id, first, second))
-    expect not thing_named(cy, "Bear").may_change
-    expect cy.send(renaming) fails e and e.kind is :forbidden
+    moving = Server.things.move(id, first, second)
+    expect not thing_named(cy, "Bear").may_move
     expect cy.send(moving) fails e and e.kind is :forbidden
 
     allowed = each(copy ann, copy bo)
-    expect thing_named(allowed, "Bear").may_change
-    _ = allowed.send(renaming)
+    expect thing_named(allowed, "Bear").may_move
     allowed.send(moving)
-    expect box_numbered(cy, 2).things.map(it => it.name) == ["Teddy"]
-    expect box_numbered(cy, 1).things.is_empty() and dates_on(cy, "Teddy") == [dates(19, 21)]
+    expect box_numbered(cy, 2).things.map(it => it.name) == ["Bear"]
+    expect box_numbered(cy, 1).things.is_empty() and dates_on(cy, "Bear") == [dates(19, 21)]
   })
 }
 
@@ -36,13 +33,13 @@ test "not even the organizer can get rid of someone's dates by removing a thing 
     removing =
       Server.things.remove(add_thing(ann, box_id, "Kettle", dates(10, 22)), Seen.of("Kettle"))
     set_dates(bo, "Kettle", dates(19, 21))
-    expect not thing_named(ann, "Kettle").may_remove
+    expect not thing_named(ann, "Kettle").is_only_mine
     expect ann.send(removing) fails e and e.message.starts_with("Someone else has dates on that")
     expect ann.send(Server.boxes.remove(box_id)) fails e
       and e.message.starts_with("Box 1 has things")
 
     bo.send(Server.needs.clear(thing_named(bo, "Kettle").id))
-    expect thing_named(ann, "Kettle").may_remove
+    expect thing_named(ann, "Kettle").is_only_mine
     ann.send(removing)
     ann.send(Server.boxes.remove(box_id))
   })

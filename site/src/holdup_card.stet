@@ -43,7 +43,7 @@ view Advice(thing: Thing, box: Box, plan: Plan) {
       <p>
         <b>"Box {place.number} · {place.name}"</b><small>{effect_text(place, plan.today)}</small>
       </p>
-      if thing.may_change {
+      if thing.may_move {
         <button
           class="deed"
           aria-label="Move {thing.name} to box {place.number}"

@@ -26,7 +26,7 @@ pub view ThingRow(thing: Thing, is_holding: Bool, box: Box, plan: Plan) {
         <button class="small" aria-label="{label}: {thing.name}" on.click={@editor = :dates}>
           {label}
         </button>
-        if thing.may_change {
+        if thing.may_move {
           <ThingMenu thing={thing} box={box} plan={plan} on.open={@editor = value}/>
         }
       </div>
@@ -66,6 +66,8 @@ view ThingMenu(thing: Thing, box: Box, plan: Plan, on.open: Editor) {
     view label() { <Icon name={icons.ellipsis}/> }
     if box.seal is none {
       <menus.MenuItem on.click={on.open(:place)}>"Move to another box"</menus.MenuItem>
+    }
+    if thing.is_only_mine and box.seal is none {
       <menus.MenuItem on.click={on.open(:name)}>"Rename"</menus.MenuItem>
     }
     if is_shared {
@@ -73,7 +75,7 @@ view ThingMenu(thing: Thing, box: Box, plan: Plan, on.open: Editor) {
         "Take my dates off"
       </menus.MenuItem>
     }
-    if thing.may_remove and box.seal is none {
+    if thing.is_only_mine and box.seal is none {
       <menus.MenuItem on.click={await remove()}>"Remove from the plan"</menus.MenuItem>
     }
   </menus.Menu>
