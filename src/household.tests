@@ -1,5 +1,6 @@
+import calls { Edit }
 import test_tabs { css, open_tab }
-import server/scenarios { becomes_true, wait }
+import server/scenarios { TestClient, becomes_true, wait }
 import ../share/plan { MoveDetails }
 import ./account { join_by_form, joined }
 import ./family { asking_to_join, housemate, leaving, march, organizer, plan_of }
@@ -99,4 +100,37 @@ test "someone who is removed loses the plan, even on a screen that's open" with 
     expect becomes_true(15s, () => bos.is_visible("Start the plan"))
     expect not bos.is_visible("Ann's move")
   })
+}
+
+test "someone who was removed isn't sent the move's name until they're let in again"
+    with test_tabs {
+  play(() => {
+    ann = organizer("Ann")
+    bo = housemate(ann, "Bo")
+    was = plan_of(bo)
+    ann.send(Server.household.remove(was.me.id))
+    renamed = MoveDetails { ..was.move, name: "To 12 Alder Street" }
+    _ = ann.send(Server.moves.update(Edit.of(was.move, renamed)))
+
+    tab = bo.open_tab("/join/{was.move_id}")
+    expect tab.is_visible("Ann has invited you to pack with them.")
+    expect not tab.screen().contains("Alder") and not is_sent(bo, was.move_id, "Alder")
+    tab.click("Ask to join")
+    expect tab.is_visible("Waiting for Ann to let you in.")
+    expect not tab.screen().contains("Alder") and not is_sent(bo, was.move_id, "Alder")
+
+    ann.send(Server.household.let_in(was.me.id))
+    expect becomes_true(15s, () => tab.texts(css("h1")) == ["To 12 Alder Street"])
+  })
+}
+
+fn is_sent(client: TestClient, move_id: Str, text: Str) -> Bool {
+  replies = [
+    client.get("/"),
+    client.get("/join/{move_id}"),
+    client.post_call(Server.household.invitation(move_id)),
+    client.post_call(Server.household.awaited()),
+  ]
+
+  replies.any(reply => reply.contains(text))
 }
