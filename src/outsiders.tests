@@ -33,7 +33,7 @@ test "an outsider can't tell when a household is moving" {
   })
 }
 
-type Secret = new_thing | new_box | new_dates | new_moving_day | seal | departure
+type Secret = new_thing | new_box | new_dates | new_moving_day | new_name | seal | departure
 
 test "nobody who is waiting, removed or in another move can tell what a household does" {
   set_time_limit(5m)
@@ -47,6 +47,7 @@ test "nobody who is waiting, removed or in another move can tell what a househol
     ann.send(Server.household.remove(last_seen.me.id))
 
     dating = Server.needs.set(ring_id, Seen.of(march(20)), Edit.of(dates(20, 20), dates(9, 21)))
+    renamed = MoveDetails { ..anns_move(20), name: "To 12 Alder Street" }
     _ = worlds.secretly(
       owner: ann,
       outsiders: [copy removed, copy waiting, copy mal, anonymous()],
@@ -55,6 +56,7 @@ test "nobody who is waiting, removed or in another move can tell what a househol
         :new_box => ann.post_call(Server.boxes.add(BoxDetails { name: "Safe", room: "" }))
         :new_dates => ann.post_call(dating)
         :new_moving_day => ann.post_call(Server.moves.update(Edit.of(anns_move(20), anns_move(27))))
+        :new_name => ann.post_call(Server.moves.update(Edit.of(anns_move(20), renamed)))
         :seal => ann.post_call(sealing)
         :departure => cy.post_call(Server.household.leave(Seen.of(last_seen.move_id)))
       },
