@@ -1,7 +1,7 @@
 # Notes
 
 ## Open questions
-- **Should a removed person's invitation link stop working?** It never changes, so someone who was turned away or removed can keep asking, and can see the move's name as it changes. That name may well be the new address. The alternative is a link that the organizer can replace.
+None.
 
 ## Rules that always hold
 Whoever starts a move is its *organizer*. The *household* is the organizer and the people whom they've let in.
@@ -14,7 +14,7 @@ Whoever starts a move is its *organizer*. The *household* is the organizer and t
 6. Only the organizer, or whoever sealed a box, can reopen it.
 7. Only the organizer sets moving day, and adds, renames or removes boxes.
 8. Nobody joins a household unless they've asked to and its organizer has let them in. Only they or the organizer can take them out.
-9. Only the household sees or changes its boxes, things and dates. Someone who has its invitation link sees just the move's name and the organizer's.
+9. Only the household sees or changes its boxes, things and dates. Nobody outside it is sent the move's name. Someone who has its invitation link, or is waiting to be let in, gets just the organizer's name.
 10. Every thing is in one of its own household's boxes, and has at least one person's dates.
 11. Following a suggestion never makes another box wait longer to be sealed.
 12. A move's organizer is in its household.
@@ -23,6 +23,7 @@ Whoever starts a move is its *organizer*. The *household* is the organizer and t
 
 ## Other rules
 - A person is in one move at a time, and can ask to join one at a time.
+- An invitation link never changes. Anyone who has it may ask to join, even after being turned away or removed.
 - An account needs an email address, so an adult lists the things of a child who has none, under the adult's own dates.
 - The organizer may remove everyone else and then delete the move, with everyone's dates.
 - The dates of someone who has left, or was removed, stay and count. Their things can be moved to another box, but not removed. If moving day is brought forward, such a date can keep its box open until after the move.

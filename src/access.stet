@@ -66,12 +66,13 @@ pub fn invitation(db: State, move_id: Str) -> Invitation {
   stored = db.moves.get(move_id)
     else fail calls.not_found("That invitation doesn't work. Ask for the link again.")
   move = stored.read(private_rows.read_as(move_id)) else panic("a move owns its own row")
-  Invitation { move_name: move.name, organizer_name: db.name_of(move.organizer_id) }
+  Invitation { organizer_name: db.name_of(move.organizer_id) }
 }
 
 pub fn standing(db: State, user: User, move_id: Str) -> Standing {
   match db.memberships.get(user.id) {
-    some(own_move) => if own_move == move_id { :member } else { :in_another_move }
+    some(own_move) if own_move == move_id => :member(viewer_for(db, user).move.name)
+    some(_) => :in_another_move
     none => if db.requests.get(user.id)?.owner == move_id { :waiting } else { :stranger }
   }
 }

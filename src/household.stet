@@ -5,21 +5,31 @@ import server/private_rows { Private }
 import ./access
 import ./state { Move, Request, State }
 
-pub data Invitation { move_name: Text, organizer_name: Text }
+pub data Invitation { organizer_name: Text }
 
-// Where a person stands with one move.
-pub type Standing = stranger | waiting | member | in_another_move
+// Where a person stands with one move. Its name may be the new address, so only a member gets that.
+pub type Standing = stranger | waiting | member(move_name: Text) | in_another_move
 
 pub data Newcomer { key id: Text, name: Text, email: Text }
 
 export query has_move(user: User, db: State) -> Bool { db.memberships.has(user.id) }
 
 export query invitation(user: User, db: State, move_id: Text) -> (Invitation, Standing) {
+  claim succeeds == db.moves.has(move_id)
+  claim if succeeds { is_invitation_to(db, move_id, result.0) }
+  claim if succeeds {
+    (result.1 is :member(_)) == (db.memberships.row(user.id) == move_id)
+  }
+
   (access.invitation(db, move_id), access.standing(db, user, move_id))
 }
 
 // The move that the user is waiting to be let into.
 export query awaited(user: User, db: State) -> Invitation? {
+  claim if succeeds and result is some(sent) {
+    db.requests.row(user.id) is some(request) and is_invitation_to(db, request.owner, sent)
+  }
+
   access.invitation(db, (try db.requests.get(user.id)).owner)
 }
 
@@ -117,6 +127,13 @@ fn end_membership(edit db: State, edit tx: Tx, move: Move, person_id: Str) {
 
   db.memberships.remove(person_id)
   tx.withhold_stored_responses(person_id)
+}
+
+// It has the organizer's name, and nothing else.
+spec fn is_invitation_to(db: State, move_id: Str, sent: Invitation) -> Bool {
+  db.saved_move(move_id) is some(move)
+    and db.names.row(move.organizer_id) is some(name)
+    and sent == Invitation { organizer_name: name }
 }
 
 spec fn is_asking(db: State, person_id: Str, host_id: Str) -> Bool {

@@ -6,6 +6,7 @@ import ./account { join_by_form, joined }
 import ./family { asking_to_join, housemate, leaving, march, organizer, plan_of }
 import ./main { play }
 import ./moves
+import ./overview
 
 with scenarios
 
@@ -126,11 +127,10 @@ test "someone who was removed isn't sent the move's name until they're let in ag
 
 fn is_sent(client: TestClient, move_id: Str, text: Str) -> Bool {
   replies = [
-    client.get("/"),
-    client.get("/join/{move_id}"),
+    client.post_call(Server.overview.current()),
     client.post_call(Server.household.invitation(move_id)),
     client.post_call(Server.household.awaited()),
   ]
 
-  replies.any(reply => reply.contains(text))
+  replies.any(reply => reply.contains(text)) or client.open_tab("/").screen().contains(text)
 }

@@ -16,8 +16,9 @@ import ./access
 import ./routes
 import ./state { database }
 
-// A household's rows can be opened only for one of its members, for the two names on an invitation,
-// or by the rules, which show nobody anything. This doesn't cover a copy of what was read.
+// A household's rows can be opened only for one of its members, for the organizer's name on an
+// invitation, or by the rules, which show nobody anything. This doesn't cover a copy of what was
+// read.
 claim never uses private_rows.read_as except [
   access.viewer_for,
   access.invitation,

@@ -11,7 +11,9 @@ view InvitationScreen(move_id: Text) at "/join/{move_id}" in Shell {
   <title>"Join a move"</title>
   <div class="stack centered">
     <OpenBoxDrawing/>
-    <h1>{invitation.move_name}</h1>
+    <h1>
+      if standing is :member(move_name) { "{move_name}" } else { "Join a move" }
+    </h1>
     match standing {
       :stranger => {
         <p>"{invitation.organizer_name} has invited you to pack with them."</p>
@@ -20,7 +22,7 @@ view InvitationScreen(move_id: Text) at "/join/{move_id}" in Shell {
         </button>
       }
       :waiting => <Waiting invitation={invitation}/>
-      :member => {
+      :member(_) => {
         <p role="status">"You're in!"</p>
         <a class="button primary" href="/">"See the plan"</a>
       }

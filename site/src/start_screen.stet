@@ -17,7 +17,7 @@ pub view StartScreen() {
         <h2>"Are you organizing the move?"</h2>
         <p>"You set the date and list the boxes. Then everyone adds their things."</p>
       </hgroup>
-      <Field label="Name of the move" name="name" placeholder="To Alder Street" required/>
+      <Field label="Name of the move" name="name" placeholder="To the new house" required/>
       <Field label="Moving day" name="moving_day" type="date" required/>
       <button class="primary">"Start the plan"</button>
     </form>
