@@ -1,17 +1,22 @@
 // "Cut the tape" may be answered, or may arrive, after the box has changed.
+import calls { Edit, Seen }
 import test_tabs { css }
 import server/scenarios { TestClient, wait }
-import ./family { add_box, add_thing, box_numbered, dates, housemate, organizer, seal_box }
+import ./family {
+  add_box, add_thing, box_numbered, dates, housemate, organizer, seal_box, set_dates,
+  set_moving_day, thing_named,
+}
 import ./main { play }
 import ./sealing
+import ./things
 
 with scenarios
 
-// Returns Ann and Bo. He has sealed box 1, which has his novels.
+// Returns Ann and Bo. He has sealed box 1, which has his novels and comics.
 fn with_sealed_box() -> (TestClient, TestClient) {
   ann = organizer("Ann")
-  bo = housemate(ann, "Bo")
-  _ = add_thing(bo, add_box(ann, "Books"), "Novels", dates(1, 22))
+  (bo, books) = (housemate(ann, "Bo"), add_box(ann, "Books"))
+  for name in ["Novels", "Comics"] { _ = add_thing(bo, books, name, dates(1, 22)) }
   seal_box(bo, 1)
   (ann, bo)
 }
@@ -39,5 +44,68 @@ test "a question that was left open doesn't cut a newer seal" with test_tabs {
     wait(1s)
     for button in ["Reopen to repack", "Cut the tape"] { tab.click(button) }
     expect box_numbered(ann, 1).seal is none
+  })
+}
+
+table Change             | is_refused: Bool {
+  resealed_by_another    | true
+  resealed_next_day      | true
+  resealed_with_more     | true
+  resealed_with_less     | true
+  resealed_with_new_name | true
+  unpacked               | true
+  resealed_as_it_was     | false
+  left_open              | false
+  redated                | false
+  move_put_off           | false
+}
+
+fn make(change: Change, ann: TestClient, bo: TestClient) {
+  (books, novels) = (copy box_numbered(bo, 1).id, copy thing_named(bo, "Novels").id)
+  match change {
+    :resealed_by_another => reseal(ann, () => {})
+    :resealed_next_day | :resealed_as_it_was => reseal(bo, () => {})
+    :resealed_with_more => reseal(bo, () => { _ = add_thing(bo, books, "Atlas", dates(1, 22)) })
+    :resealed_with_less =>
+      reseal(bo, () => bo.send(Server.things.remove(novels, Seen.of("Novels"))))
+    :resealed_with_new_name => reseal(bo, () => {
+      _ = bo.send(Server.things.rename(novels, Edit.of("Novels", "Passports")))
+    })
+    :unpacked => {
+      set_moving_day(ann, 1)
+      bo.send(Server.sealing.set_unpacked(books, true))
+    }
+    :left_open => reopen_box(bo, 1)
+    :redated => set_dates(ann, "Novels", dates(1, 20))
+    :move_put_off => set_moving_day(ann, 27)
+  }
+}
+
+fn reseal(client: TestClient, repack: fn()) {
+  reopen_box(client, 1)
+  repack()
+  seal_box(client, 1)
+}
+
+test "a Reopen is refused just if the box has another seal or list, or has been unpacked"
+    with test_tabs {
+  set_time_limit(5m)
+  (change, is_organizer, is_on_its_way) = (each(Change.all), each(true, false), each(false, true))
+  play(() => {
+    (ann, bo) = with_sealed_box()
+    if change is :resealed_next_day { wait(24h) }
+    tab = if is_organizer { ann.open_tab("/boxes/1") } else { bo.open_tab("/boxes/1") }
+    tab.click("Reopen to repack")
+    if is_on_its_way {
+      tab.set_network(:late_request(2s))
+      tab.click("Cut the tape")
+    }
+
+    make(change, ann, bo)
+    newer_seal = copy box_numbered(ann, 1).seal
+    wait(5s)
+    if not is_on_its_way { tab.click("Cut the tape") }
+    expect box_numbered(ann, 1).seal == if change.is_refused { newer_seal } else { none }
+    expect tab.has_text(css("body"), "Box 1 has changed") == change.is_refused
   })
 }
