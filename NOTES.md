@@ -42,4 +42,5 @@ Whoever starts a move is its *organizer*. The *household* is the organizer and t
 - After moving day changes, "Shift" moves a person's dates by as many days as it moved, though never so that something in a sealed box is needed after the day it was sealed. "Keep" changes only the dates that are now on the wrong side of moving day, to moving day.
 - Moving a thing is refused if it's no longer in the box that the person saw it in, or if it would now hold up the other box for more days than they were told. Undo follows the same rule, and may cost the first box as many days as the thing did before.
 - A seal is refused if, since the person saw the box's list, a thing has come, gone or been renamed, or its last day has changed, or moving day has. Removing a thing is refused if it has since been renamed, and leaving if the person is now in another move.
+- Reopening is refused if, since the person was asked, the box has been unpacked, or is now sealed by someone else, on another day or with other things or names. A change of dates doesn't count, since that needs no new seal. A box that's already open just stays open.
 - A move has up to 300 boxes and 3,000 things.

@@ -6,7 +6,7 @@ import ../share/plan { MoveDetails }
 import ./account { joined }
 import ./family {
   add_box, add_thing, adding, asking_to_join, dates, housemate, leaving, march, organizer, plan_of,
-  seal_box, set_dates,
+  reopen_box, seal_box, set_dates,
 }
 import ./household
 import ./main { play }
@@ -67,6 +67,8 @@ fn set_up_household(name: Str) -> Customer {
   adult.send(Server.things.remove(junk_id, Seen.of("Junk")))
   set_dates(adult, "Kettle of {name}", dates(1, 20))
   _ = add_thing(adult, add_box(adult, "Sealed box of {name}"), "Atlas of {name}", dates(1, 22))
+  seal_box(adult, 3)
+  reopen_box(adult, 3)
   seal_box(adult, 3)
   removal = adult.new_call(Server.household.remove(plan_of(lodger).me.id))
   move_alone(guest, name)

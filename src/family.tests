@@ -2,7 +2,7 @@
 import calls { Edit, ExportCall, Seen }
 import time { Date }
 import server/scenarios { TestClient }
-import ../share/checklist { Checklist }
+import ../share/checklist { Checklist, SealedBox }
 import ../share/plan { Box, BoxDetails, Dates, MoveDetails, Plan, Thing }
 import ./account { joined }
 import ./boxes
@@ -102,6 +102,12 @@ pub fn seal_call(client: TestClient, number: Int) -> ExportCall<()> {
 }
 
 pub fn seal_box(client: TestClient, number: Int) { client.send(seal_call(client, number)) }
+
+pub fn reopen_box(client: TestClient, number: Int) {
+  box = box_numbered(client, number)
+  seal = box.seal else panic("that box isn't sealed")
+  client.send(Server.sealing.reopen(box.id, Seen.of(SealedBox(box, seal))))
+}
 
 // A move that's well under way. It returns Ann, who organizes it, Bo and Mia. Box 1 is sealed, box
 // 2 is ready, 3 to 5 are held up, 6 is for the last morning, and 7 is empty.

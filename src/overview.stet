@@ -62,6 +62,8 @@ fn person(db: State, id: Str) -> Person { Person { id, name: db.name_of(id) } }
 
 pub fn shown_box(db: State, viewer: Viewer, id: Str, saved: state.Box) -> Box {
   claim result.id == id and result.number == saved.number and result.seal?.day == saved.seal?.day
+  claim result.seal?.sealer.id == saved.seal?.sealer_id
+  claim result.seal?.is_unpacked == saved.seal?.is_unpacked
   claim has_saved_things(db, result)
   claim result.things.map(thing => thing.id) == db.list_of(id)
 

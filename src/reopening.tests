@@ -3,7 +3,7 @@ import calls { Edit, Seen }
 import test_tabs { css }
 import server/scenarios { TestClient, wait }
 import ./family {
-  add_box, add_thing, box_numbered, dates, housemate, organizer, seal_box, set_dates,
+  add_box, add_thing, box_numbered, dates, housemate, organizer, reopen_box, seal_box, set_dates,
   set_moving_day, thing_named,
 }
 import ./main { play }
@@ -19,10 +19,6 @@ fn with_sealed_box() -> (TestClient, TestClient) {
   for name in ["Novels", "Comics"] { _ = add_thing(bo, books, name, dates(1, 22)) }
   seal_box(bo, 1)
   (ann, bo)
-}
-
-fn reopen_box(client: TestClient, number: Int) {
-  client.send(Server.sealing.reopen(box_numbered(client, number).id))
 }
 
 test "a question that was left open doesn't cut a newer seal" with test_tabs {

@@ -2,7 +2,7 @@
 import calls { Seen }
 import time { Date }
 import server/backend { Tx, User }
-import ../share/checklist { Checklist, Line }
+import ../share/checklist { Checklist, Line, SealedBox }
 import ./access { Viewer }
 import ./overview
 import ./state { Box, Seal, State, Thing }
@@ -108,19 +108,49 @@ fn check_is_done_with(db: State, thing: Thing, today: Date) {
   }
 }
 
-export mutation reopen(user: User, edit db: State, id: Text) {
+// `seen` is the box as it was when the person was asked, so that a late answer can't cut a newer
+// seal.
+export mutation reopen(user: User, edit db: State, id: Text, seen: Seen<SealedBox>) {
   spec before = old db
   claim succeeds
     == (before.box_for(user.id, id) is some(saved)
-      and (saved.seal is none or saved.seal?.sealer_id == user.id or before.organizes(user.id)))
+      and if saved.seal is some(was) {
+        is_sealed_as(before, id, seen.value)
+          and (was.sealer_id == user.id or before.organizes(user.id))
+      })
+
   claim if succeeds {
     before.saved_box(id) is some(saved)
       and db.has_only_put_box(before, user.id, id, Box { ..saved, seal: none })
   }
 
   viewer = access.viewer_for(db, user)
+
+  // This comes first, so that someone whose seal has been replaced is told what happened.
+  check_has_no_other_seal(db, viewer, id, seen)
   box = viewer.box_to_reopen(db, id)
   db.boxes.put(id, viewer.own(Box { ..box, seal: none }))
+}
+
+fn check_has_no_other_seal(db: State, viewer: Viewer, id: Str, seen: Seen<SealedBox>) {
+  claim succeeds
+    == (db.boxes.row(id)?.owner == viewer.move_id()
+      and (db.saved_box(id)?.seal is none or is_sealed_as(db, id, seen.value)))
+
+  box = overview.shown_box(db, viewer, id, viewer.box(db, id))
+  current = SealedBox(box, box.seal else return)
+  prove is_sealed_as(db, id, current)
+  seen.check_unchanged(
+    current,
+    message: "Box {box.number} has changed since you saw it. Check it again.",
+  )
+}
+
+spec fn is_sealed_as(db: State, box_id: Str, seen: SealedBox) -> Bool {
+  db.saved_box(box_id)?.seal
+      == Seal { sealer_id: seen.sealer_id, day: seen.day, is_unpacked: seen.is_unpacked }
+    and seen.contents.map(packed => packed.thing_id) == db.list_of(box_id)
+    and every packed in seen.contents { db.saved_thing(packed.thing_id)?.name == packed.name }
 }
 
 export mutation set_unpacked(user: User, edit db: State, edit tx: Tx, id: Text, is_unpacked: Bool) {

@@ -2,8 +2,8 @@ import tasks
 import test_tabs { css }
 import server/scenarios { TestClient, becomes_true, wait }
 import ./family {
-  add_box, add_thing, adding, box_numbered, dates, housemate, organizer, seal_box, seal_call,
-  set_dates, thing_named,
+  add_box, add_thing, adding, box_numbered, dates, housemate, organizer, reopen_box, seal_box,
+  seal_call, set_dates, thing_named,
 }
 import ./main { play }
 import ./things
@@ -60,7 +60,7 @@ test "a box is reopened by the organizer or by whoever sealed it" with test_tabs
     cy = housemate(ann, "Cy")
     seal_box(bo, 1)
     expect not cy.open_tab("/boxes/1").is_visible("Reopen to repack")
-    expect cy.send(Server.sealing.reopen(box_numbered(cy, 1).id)) fails e and e.kind is :forbidden
+    expect reopen_box(cy, 1) fails e and e.kind is :forbidden
 
     tab = each(copy ann, copy bo).open_tab("/boxes/1")
     for button in ["Reopen to repack", "Cut the tape"] { tab.click(button) }

@@ -3,6 +3,7 @@ import icons { Icon }
 import router
 import widgets/dialog
 import widgets/menus
+import ../../share/checklist { SealedBox }
 import ../../share/days { last_needed, stage }
 import ../../share/holdups { holdup }
 import ../../share/plan { Box, Plan }
@@ -13,7 +14,7 @@ import ./box_forms { RenameBoxDialog }
 import ./holdup_card { HoldupCard }
 import ./layout { Shell }
 import ./outdated_dates { ReviewPrompt, outdated_warning }
-import ./seal_controls { SealButton, SealedCard }
+import ./seal_controls { ReopenDialog, SealButton, SealedCard }
 import ./stages { StageBadge }
 import ./thing_forms { NewThingForm }
 import ./thing_row { ThingRow }
@@ -21,6 +22,7 @@ import ./wording { box_title }
 
 view BoxScreen(number: Int) at "/boxes/{number}" in Shell {
   live plan = await Server.overview.current()
+  var reopening: SealedBox? = none
 
   if @plan.boxes.first_where(it => it.number == number) is some(box) {
     <title>{box_title(box)}</title>
@@ -31,11 +33,14 @@ view BoxScreen(number: Int) at "/boxes/{number}" in Shell {
     <div class="with-aside">
       <Contents box={box} plan={@plan}/>
       if box.seal is some(seal) {
-        <SealedCard box={box} seal={seal} plan={@plan}/>
+        <SealedCard box={box} seal={seal} plan={@plan} on.reopen={@reopening = value}/>
       } else {
         <NewThingForm box={box} plan={@plan}/>
       }
     </div>
+    if @reopening is some(sealed) {
+      <ReopenDialog box={box} asked_about={sealed} on.close={@reopening = none}/>
+    }
   } else {
     <div class="stack centered">
       <h1>"There's no box {number} in this move."</h1>

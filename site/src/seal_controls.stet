@@ -2,7 +2,7 @@
 import calls
 import icons { Icon }
 import widgets/dialog
-import ../../share/checklist { Checklist }
+import ../../share/checklist { Checklist, SealedBox }
 import ../../share/days { last_needed }
 import ../../share/plan { Box, Plan, Seal }
 import ../../src/sealing
@@ -42,13 +42,7 @@ pub view UnpackButton(box: Box, ...button) {
 }
 
 // This takes the place of the form that adds things.
-pub view SealedCard(box: Box, seal: Seal, plan: Plan) {
-  fn reopen() {
-    if await dialog.confirm("Reopen box {box.number}?", accept: "Cut the tape") {
-      await Server.sealing.reopen(box.id)
-    }
-  }
-
+pub view SealedCard(box: Box, seal: Seal, plan: Plan, on.reopen: SealedBox) {
   <div class="card stack">
     <h2>
       if seal.is_unpacked { "All unpacked" } else { "Taped shut" }
@@ -62,7 +56,7 @@ pub view SealedCard(box: Box, seal: Seal, plan: Plan) {
       <p class="muted">"Nothing can go in or come out."</p>
       if plan.move.moving_day <= plan.today { <UnpackButton box={box} class="primary"/> }
       if seal.may_reopen {
-        <button on.click={await reopen()}><Icon name={icons.scissors}/>"Reopen to repack"</button>
+        <button on.click={on.reopen(SealedBox(box, seal))}><Icon name={icons.scissors}/>"Reopen to repack"</button>
       } else {
         <p class="muted">
           "If you need something from it, ask {plan.organizer.name} to reopen it."
@@ -70,4 +64,22 @@ pub view SealedCard(box: Box, seal: Seal, plan: Plan) {
       }
     }
   </div>
+}
+
+// This isn't a `dialog.confirm`, which would go with its button if someone else reopened the box.
+pub view ReopenDialog(box: Box, asked_about: SealedBox, on.close) {
+  fn reopen() {
+    on.close()
+
+    // allow(unchecked-edit): It was read when the question was opened, so no refresh changes it.
+    await Server.sealing.reopen(box.id, calls.Seen.of(asked_about))
+  }
+
+  <dialog.AlertDialog aria-label="Reopen box {box.number}?" on.close={on.close()}>
+    <h2>"Reopen box {box.number}?"</h2>
+    <div class="confirm-buttons">
+      <button on.click={on.close()}>"Cancel"</button>
+      <button class="primary" on.click={await reopen()}>"Cut the tape"</button>
+    </div>
+  </dialog.AlertDialog>
 }
