@@ -1,5 +1,5 @@
 // A move may arrive after someone else has changed the plan that it was chosen from.
-import test_tabs { BrowserTab }
+import test_tabs { BrowserTab, css }
 import server/scenarios { TestClient, wait }
 import ./family { add_box, add_thing, box_numbered, dates, housemate, organizer, set_dates }
 import ./main { play }
@@ -22,6 +22,28 @@ fn choose_box(tab: BrowserTab, number: Int) {
 
 fn has_kettle(client: TestClient, number: Int) -> Bool {
   box_numbered(client, number).things.any(thing => thing.name == "Kettle")
+}
+
+test "a move is refused if it would now open the other box sooner than was shown" with test_tabs {
+  (lamp_wanted, ends_in) = each((31, 2), (21, 3))
+  play(() => {
+    ann = organizer("Ann")
+    bo = housemate(ann, "Bo")
+    _ = add_box(ann, "Spare")
+    _ = add_thing(ann, add_box(ann, "Kitchen"), "Kettle", dates(19, 21))
+    _ = add_thing(bo, add_box(ann, "Lights"), "Lamp", dates(19, 22))
+    tab = ann.open_tab("/boxes/2")
+    for button in ["More for Kettle", "Move to another box"] { tab.click(button) }
+    expect tab.has_text(css("dialog"), "You'd open it 1 day sooner.")
+
+    tab.set_network(:late_request(2s))
+    tab.click("Choose box 3")
+    set_dates(bo, "Lamp", dates(19, lamp_wanted))
+    wait(5s)
+    expect has_kettle(ann, ends_in)
+    expect tab.has_text(css("body"), "you'd now open box 3 sooner than you agreed to.")
+      == (ends_in == 2)
+  })
 }
 
 test "a move or its Undo is saved just if the thing is where it was, and it costs no more"
