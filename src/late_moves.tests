@@ -84,3 +84,35 @@ test "a move or its Undo is saved just if the thing is where it was, and it cost
     expect has_kettle(ann, ends_in)
   })
 }
+
+test "a move or its Undo is saved just if it opens the box by no more days sooner" with test_tabs {
+  set_time_limit(5m)
+
+  // These are days of March that things are wanted back. The lamp may be added only afterward.
+  (is_undo, lamp_seen) = (each(false, true), each(none, some(22), some(25)))
+  (lamp, kettle) = (each(23..=26), each(22, 23))
+  play(() => {
+    ann = organizer("Ann")
+    (bo, box_ids) = (housemate(ann, "Bo"), [add_box(ann, "Kitchen"), add_box(ann, "Study")])
+    (source, target) = if is_undo { (2, 1) } else { (1, 2) }
+    _ = add_thing(bo, box_ids[0], "Kettle", dates(15, 23))
+    _ = add_thing(bo, box_ids[source - 1], "Atlas", dates(15, 31))
+    if lamp_seen is some(day) {
+      _ = add_thing(bo, box_ids[target - 1], "Lamp", dates(15, day))
+    }
+
+    tab = ann.open_tab("/boxes/1")
+    if is_undo { choose_box(tab, 2) }
+    tab.set_network(:late_request(2s))
+    if is_undo { tab.click("Undo") } else { choose_box(tab, 2) }
+
+    if lamp_seen is none {
+      _ = add_thing(bo, box_ids[target - 1], "Lamp", dates(15, 20))
+    }
+
+    for (name, day) in [("Lamp", lamp), ("Kettle", kettle)] { set_dates(bo, name, dates(15, day)) }
+    wait(5s)
+    days_agreed = if lamp_seen == 25 { 2 } else { 0 }
+    expect has_kettle(ann, if lamp - kettle <= days_agreed { target } else { source })
+  })
+}
