@@ -40,7 +40,7 @@ Whoever starts a move is its *organizer*. The *household* is the organizer and t
 - A suggested box is open, and stays open at least as long as the thing is needed. Boxes that needn't be opened any sooner come first, then those with the fewest things that are done with before it. Empty boxes come last. Every such box is suggested, with one exception. Of two boxes that are held open until the same day, the one with more days to gain isn't suggested for the things that hold the other open. If they have as many, each is suggested for the other.
 - Changing moving day changes nobody's dates. Each person is asked to shift or keep their own, and a box's own screen says whose haven't been checked. Until they are, the plan and the labels can give a sealing day after the move, or an opening day before it.
 - After moving day changes, "Shift" moves a person's dates by as many days as it moved, though never so that something in a sealed box is needed after the day it was sealed. "Keep" changes only the dates that are now on the wrong side of moving day, to moving day.
-- Moving a thing is refused if it's no longer in the box that the person saw it in, or if it would now hold up the other box for more days than they were told. Undo follows the same rule, and may cost the first box as many days as the thing did before.
+- Moving a thing is refused if it's no longer in the box that the person saw it in, or if the other box would now be sealed later, or opened sooner, by more days than they were shown. Showing none means 0. Undo follows the same rule, and may cost the first box as many days as the thing did before.
 - A seal is refused if, since the person saw the box's list, a thing has come, gone or been renamed, or its last day has changed, or moving day has. Removing a thing is refused if it has since been renamed, and leaving if the person is now in another move.
 - Reopening is refused if, since the person was asked, the box has been unpacked, or is now sealed by someone else, on another day or with other things or names. A change of dates doesn't count, since that needs no new seal. A box that's already open just stays open.
 - A move has up to 300 boxes and 3,000 things.

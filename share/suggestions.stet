@@ -27,6 +27,12 @@ pub fn delay(box: Box, thing: Thing, today: Date) -> Int {
   days_to_come(day, last_needed(thing), today)
 }
 
+// How many days sooner a box would be opened, if it took the thing.
+pub fn days_sooner(box: Box, thing: Thing, today: Date) -> Int {
+  day = opening_day(box.things) else return 0
+  days_to_come(first_wanted(thing), day, today)
+}
+
 // The boxes that a thing could move to from `source`, with the best first.
 pub fn destinations(thing: Thing, source: Box, boxes: [Box], today: Date) -> List<Destination> {
   // Each is another open box, under its own label, and one that's suggested doesn't have to wait
@@ -37,6 +43,7 @@ pub fn destinations(thing: Thing, source: Box, boxes: [Box], today: Date) -> Lis
         and box.number == place.number
         and box.details.name == place.name
         and delay(box, thing, today) == place.days_sealed_later
+        and days_sooner(box, thing, today) == place.days_opened_sooner
         and box.id != source.id
         and box.seal is none
         and (not place.is_suggested or delay(box, thing, today) == 0)
@@ -104,12 +111,13 @@ fn destination(thing: Thing, source: Box, box: Box, today: Date) -> Destination 
   claim if sealing_day(box.things) is some(day) and last_needed(thing) < day { result.is_suggested }
   claim result.is_suggested == suits(thing, source, box, today)
   claim result.days_sealed_later == delay(box, thing, today)
+  claim result.days_opened_sooner == days_sooner(box, thing, today)
 
   // Nobody is told that a move costs a day that has already passed.
   claim result.days_sealed_later <= max(0, days_between(today, last_needed(thing)))
   claim result.days_opened_sooner <= max(0, days_between(today, opening_day(box.things) else today))
 
-  (last_day, first_day) = (last_needed(thing), first_wanted(thing))
+  last_day = last_needed(thing)
   (open_until, days_sealed_later) = (sealing_day(box.things), delay(box, thing, today))
   Destination {
     box_id: box.id,
@@ -117,7 +125,7 @@ fn destination(thing: Thing, source: Box, box: Box, today: Date) -> Destination 
     name: box.details.name,
     open_until,
     days_sealed_later,
-    days_opened_sooner: days_to_come(first_day, opening_day(box.things) else first_day, today),
+    days_opened_sooner: days_sooner(box, thing, today),
     things_kept_waiting: box.things.count(other => last_needed(other) < last_day),
     is_suggested: days_sealed_later == 0
       and not (open_until == last_day and has_more_to_gain(box, source, today)),

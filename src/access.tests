@@ -62,7 +62,7 @@ fn set_up_household(name: Str) -> Customer {
   lamp_id = add_thing(adult, box_id, "Lamp", dates(1, 22))
   _ = adult.send(Server.things.rename(lamp_id, Edit.of("Lamp", "Lamp of {name}")))
   kettle_id = add_thing(lodger, empty_id, "Kettle of {name}", dates(1, 21))
-  adult.send(Server.things.move(kettle_id, empty_id, box_id))
+  adult.send(Server.things.move(kettle_id, empty_id, box_id, max_sooner: 1))
   junk_id = add_thing(adult, box_id, "Junk", dates(1, 22))
   adult.send(Server.things.remove(junk_id, Seen.of("Junk")))
   set_dates(adult, "Kettle of {name}", dates(1, 20))

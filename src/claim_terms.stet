@@ -36,7 +36,8 @@ pub spec fn State.may_move_thing(self, user_id: Str, id: Str) -> Bool {
 }
 
 pub spec fn State.has_only_dates_of(self, user_id: Str, id: Str) -> Bool {
-  @thing_for(user_id, id) is some(thing) and every person_id, _ in thing.needs { person_id == user_id }
+  @thing_for(user_id, id) is some(thing)
+    and every person_id, _ in thing.needs { person_id == user_id }
 }
 
 // This is rule 10, for the user's household.

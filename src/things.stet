@@ -2,9 +2,9 @@
 import calls { Edit, Seen }
 import time { Date }
 import server/backend { Tx, User }
-import ../share/days { days_before, last_needed, sealing_day }
+import ../share/days { days_before, first_wanted, last_needed, opening_day, sealing_day }
 import ../share/plan { Dates, Title }
-import ../share/suggestions { delay }
+import ../share/suggestions { days_sooner, delay }
 import ./access { Viewer }
 import ./needs
 import ./overview
@@ -77,8 +77,8 @@ export mutation rename(user: User, edit db: State, id: Text, change: Edit<Title>
 }
 
 // The plan may have changed since the person chose. So `source_id` is the box that they saw the
-// thing in, and `max_delay` is the days that they accepted for the other box, which is 0 for a
-// suggestion.
+// thing in. They accepted that the other box is sealed up to `max_delay` days later, which is 0 for
+// a suggestion, and opened up to `max_sooner` days sooner.
 export mutation move(
   user: User,
   edit db: State,
@@ -87,6 +87,7 @@ export mutation move(
   source_id: Text,
   box_id: Text,
   max_delay: Size = 0,
+  max_sooner: Size = 0,
 ) {
   spec before = old db
   spec day_now = before.move_for(user.id)?.today(old tx.now)
@@ -97,7 +98,8 @@ export mutation move(
       and before.is_open_for(user.id, saved.box_id)
       and before.is_open_for(user.id, box_id)
       and day_now is some(today)
-      and can_wait_for(before, box_id, saved, today, max_delay))
+      and can_wait_for(before, box_id, saved, today, max_delay)
+      and can_open_for(before, box_id, saved, today, max_sooner))
   claim if succeeds {
     before.saved_thing(id) is some(saved)
       and db.has_only_put_thing(before, user.id, id, Thing { ..saved, box_id })
@@ -117,6 +119,7 @@ export mutation move(
   sealing.check_is_open(db, viewer, thing.box_id)
   sealing.check_is_open(db, viewer, box_id)
   check_delay(db, viewer, id, thing, box_id, viewer.move.today(tx.now), max_delay)
+  check_opening(db, viewer, id, thing, box_id, viewer.move.today(tx.now), max_sooner)
   spec moved = thing
   db.things.put(id, viewer.own(Thing { ..thing, box_id }))
   proof only_the_target_waits(before, db, id, moved, box_id, viewer.move.today(tx.now), max_delay)
@@ -195,6 +198,53 @@ proof fn only_the_target_waits(
   claim delays_no_box_more(was, db, today, max_delay)
 
   days.days_before_keeps_order(max_delay)
+}
+
+fn check_opening(
+  db: State,
+  viewer: Viewer,
+  id: Str,
+  thing: Thing,
+  box_id: Str,
+  today: Date,
+  max_sooner: Size,
+) {
+  proved require db.boxes.row(box_id)?.owner == viewer.move_id()
+  claim succeeds == can_open_for(db, box_id, thing, today, max_sooner)
+
+  target = overview.shown_box(db, viewer, box_id, viewer.box(db, box_id))
+  moved = overview.shown_thing(db, viewer, id, thing)
+  prove every day: Date {
+    db.is_wanted_by(box_id, day) == (opening_day(target.things) is some(first) and first <= day)
+  } by {
+    overview.days_are_those_of_saved_rows(db, target, day)
+  }
+
+  proof days.days_to_come_are_within(
+    first_wanted(moved),
+    opening_day(target.things) else today,
+    today,
+    max_sooner,
+  )
+  proof days.days_before_keeps_order(max_sooner)
+  prove target.things.is_empty() == db.is_empty_box(box_id)
+  prove if opening_day(target.things) is some(first) { db.is_wanted_by(box_id, first) }
+  prove any _, need in thing.needs { need.first_wanted == first_wanted(moved) }
+  prove every _, need in thing.needs { first_wanted(moved) <= need.first_wanted }
+  if days_sooner(target, moved, today) > max_sooner {
+    fail calls.invalid(
+      "The plan has just changed, and you'd now open box {target.number} sooner than you agreed to."
+    )
+  }
+}
+
+// The box is to be opened at most `max_sooner` days after each person wants the thing back anyway.
+spec fn can_open_for(db: State, box_id: Str, thing: Thing, today: Date, max_sooner: Size) -> Bool {
+  db.is_empty_box(box_id) or every _, need in thing.needs {
+    any day: Date {
+      db.is_wanted_by(box_id, day) and days_before(day, max_sooner) <= max(need.first_wanted, today)
+    }
+  }
 }
 
 export mutation remove(user: User, edit db: State, id: Text, name: Seen<Title>) {

@@ -3,7 +3,7 @@ import time { Date }
 import widgets/dialog
 import widgets/toasts
 import ../../share/plan { Box, Plan, Thing }
-import ../../share/suggestions { Destination, delay, destinations }
+import ../../share/suggestions { Destination, days_sooner, delay, destinations }
 import ../../src/things
 import ./wording { count_days, day_text }
 
@@ -16,20 +16,33 @@ pub fn move_thing(thing: Thing, source: Box, place: Destination, today: Date) {
     source_id: place.box_id,
     box_id: source.id,
     max_delay: delay(left, thing, today),
+    max_sooner: days_sooner(left, thing, today),
   }
 
-  await Server.things.move(thing.id, source.id, place.box_id, max_delay: place.days_sealed_later)
+  await Server.things.move(
+    thing.id,
+    source.id,
+    place.box_id,
+    max_delay: place.days_sealed_later,
+    max_sooner: place.days_opened_sooner,
+  )
   offer_undo(news, back)
 }
 
-// Undo may hold up the first box by as many days as the thing did before it was moved.
-data WayBack { thing_id: Text, source_id: Text, box_id: Text, max_delay: Int }
+// Undo may cost the first box as many days as the thing did before it was moved.
+data WayBack { thing_id: Text, source_id: Text, box_id: Text, max_delay: Int, max_sooner: Int }
 
 action offer_undo(news: Text, back: WayBack) {
   restart if running
 
   if await toasts.show_with_button(news, "Undo") {
-    await Server.things.move(back.thing_id, back.source_id, back.box_id, max_delay: back.max_delay)
+    await Server.things.move(
+      back.thing_id,
+      back.source_id,
+      back.box_id,
+      max_delay: back.max_delay,
+      max_sooner: back.max_sooner,
+    )
   }
 }
 

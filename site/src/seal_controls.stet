@@ -56,7 +56,9 @@ pub view SealedCard(box: Box, seal: Seal, plan: Plan, on.reopen: SealedBox) {
       <p class="muted">"Nothing can go in or come out."</p>
       if plan.move.moving_day <= plan.today { <UnpackButton box={box} class="primary"/> }
       if seal.may_reopen {
-        <button on.click={on.reopen(SealedBox(box, seal))}><Icon name={icons.scissors}/>"Reopen to repack"</button>
+        <button on.click={on.reopen(SealedBox(box, seal))}>
+          <Icon name={icons.scissors}/>"Reopen to repack"
+        </button>
       } else {
         <p class="muted">
           "If you need something from it, ask {plan.organizer.name} to reopen it."
