@@ -1,8 +1,9 @@
 // What the page says of someone who has left, but whose dates are still in the plan.
 import test_tabs { css }
-import server/scenarios
+import server/scenarios { TestClient }
 import ./family {
-  add_box, add_thing, box_numbered, dates, dates_on, housemate, organizer, plan_of, set_moving_day,
+  add_box, add_thing, box_numbered, dates, dates_on, housemate, leaving, organizer, plan_of,
+  seal_box, set_dates, set_moving_day,
 }
 import ./household
 import ./main { play }
@@ -29,5 +30,43 @@ test "a box says that someone has left, and how to stop waiting for them" with t
     expect tab.count(css(".alert")) == 0
     for button in ["Seal box 3", "Tape it up"] { tab.click(button) }
     expect box_numbered(ann, 3).seal is not none and dates_on(ann, "Lamp") == [dates(19, 22)]
+  })
+}
+
+type Whereabouts = removed | left | in_another_move | asking_again | back_in
+
+fn depart(whereabouts: Whereabouts, ann: TestClient, bo: TestClient) {
+  bo_id = copy plan_of(bo).me.id
+  if whereabouts is :left { return bo.send(leaving(bo)) }
+  ann.send(Server.household.remove(bo_id))
+  if whereabouts is :removed { return }
+
+  host = if whereabouts is :in_another_move { organizer("Mal") } else { copy ann }
+  bo.send(Server.household.ask_to_join(plan_of(host).move_id))
+  if whereabouts is not :asking_again { host.send(Server.household.let_in(bo_id)) }
+}
+
+test "every screen that names someone says that they have left, until they rejoin" with test_tabs {
+  set_time_limit(120s)
+  whereabouts = each(Whereabouts.all)
+  play(() => {
+    ann = organizer("Ann")
+    (bo, study) = (housemate(ann, "Bodil"), add_box(ann, "Study"))
+    _ = add_thing(bo, study, "Lamp", dates(19, 22))
+    _ = add_thing(ann, study, "Atlas", dates(1, 22))
+    depart(whereabouts, ann, bo)
+    set_moving_day(ann, 15)
+
+    var shown = ""
+    seal_box(ann, 1) catch refusal { shown += refusal.message }
+    tab = ann.open_tab("/")
+    for address in ["/", "/boxes", "/boxes/1", "/timeline", "/things", "/labels", "/household"] {
+      tab.visit(address)
+      shown += tab.screen()
+    }
+
+    endings = shown.split_text("Bodil").list()[1..]
+    marks = endings.count(it => it.starts_with(" (has left)") or it.starts_with(" has left"))
+    expect endings.size >= 7 and marks == if whereabouts is :back_in { 0 } else { endings.size }
   })
 }
