@@ -27,6 +27,7 @@ Whoever starts a move is its *organizer*. The *household* is the organizer and t
 - An account needs an email address, so an adult lists the things of a child who has none, under the adult's own dates.
 - The organizer may remove everyone else and then delete the move, with everyone's dates.
 - The dates of someone who has left, or was removed, stay and count. Their things can be moved to another box, but not removed. If moving day is brought forward, such a date can keep its box open until after the move.
+- Wherever the page says that such a person needs something, it marks them "(has left)", until they rejoin. Where a box would say that they haven't checked their dates, it says instead that they have left, that their dates still count, and that the organizer can move their things while the box is open.
 - The organizer can hand the job to someone else in the household, and has to before leaving.
 - Anyone in the household can add a thing, put their own dates on any thing, seal a box that's ready, and mark a sealed box unpacked from moving day on.
 - A thing can be moved by the organizer, or by anyone who has dates on it. It can be renamed or removed only by someone whose dates are the only ones on it. The page offers each only where it's allowed, and a late one is refused with the reason.

@@ -12,7 +12,13 @@ pub data MoveDetails { name: Title, moving_day: Date }
 // `room` is where the box goes in the new home, and may be blank.
 pub data BoxDetails { name: Title, room: Room }
 
-pub data Person { key id: Text, name: Text }
+// Someone's dates stay in the plan after they've left the household.
+pub data Person { key id: Text, name: Text, has_left: Bool = false }
+
+// How to name them when saying that they need something.
+pub fn Person.label(self) -> Text {
+  if @has_left { "{@name} (has left)" } else { @name }
+}
 
 pub data Dates { last_needed: Date, first_wanted: Date }
 

@@ -97,8 +97,12 @@ pub fn Viewer.check_is_asking(self, db: State, person_id: Str) {
   }
 }
 
+pub fn Viewer.has_member(self, db: State, person_id: Str) -> Bool {
+  db.memberships.get(person_id) == @move_id()
+}
+
 pub fn Viewer.check_is_member(self, db: State, person_id: Str) {
-  if db.memberships.get(person_id) != @move_id() {
+  if not @has_member(db, person_id) {
     fail calls.not_found("That person is no longer in your household.")
   }
 }

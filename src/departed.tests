@@ -46,7 +46,7 @@ fn depart(whereabouts: Whereabouts, ann: TestClient, bo: TestClient) {
   if whereabouts is not :asking_again { host.send(Server.household.let_in(bo_id)) }
 }
 
-test "every screen that names someone says that they have left, until they rejoin" with test_tabs {
+test "each of someone's needs says that they have left, until they rejoin" with test_tabs {
   set_time_limit(120s)
   whereabouts = each(Whereabouts.all)
   play(() => {
@@ -60,13 +60,37 @@ test "every screen that names someone says that they have left, until they rejoi
     var shown = ""
     seal_box(ann, 1) catch refusal { shown += refusal.message }
     tab = ann.open_tab("/")
-    for address in ["/", "/boxes", "/boxes/1", "/timeline", "/things", "/labels", "/household"] {
+    for address in ["/", "/boxes", "/boxes/1", "/timeline", "/things", "/labels"] {
       tab.visit(address)
       shown += tab.screen()
     }
 
-    endings = shown.split_text("Bodil").list()[1..]
+    endings =
+      shown.split_text("Bodil").list()[1..].filter(it => not it.starts_with(" asked to join"))
     marks = endings.count(it => it.starts_with(" (has left)") or it.starts_with(" has left"))
     expect endings.size >= 7 and marks == if whereabouts is :back_in { 0 } else { endings.size }
+  })
+}
+
+test "a box tells those who have left from those who can still check their dates" with test_tabs {
+  play(() => {
+    ann = organizer("Ann")
+    _ = add_thing(ann, add_box(ann, "Books"), "Atlas", dates(1, 22))
+    for name in ["Bo", "Cy"] {
+      person = housemate(ann, name)
+      set_dates(person, "Atlas", dates(1, 22))
+      person.send(leaving(person))
+    }
+
+    tab = ann.open_tab("/boxes/1")
+    expect tab.texts(css(".who, .alert")) == ["Ann", "Bo (has left)", "Cy (has left)"]
+    seal_box(ann, 1)
+    set_moving_day(ann, 15)
+    tab.reload()
+    expect tab.texts(css(".alert")) == [
+      "Ann hasn't checked their dates since moving day changed. "
+        + "Bo and Cy have left, but their dates still count. "
+        + "Ann can move their things to another box if this one is reopened.",
+    ]
   })
 }

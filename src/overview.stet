@@ -50,15 +50,17 @@ export query current(user: User, db: State, now: Now) -> Plan {
     move_id: viewer.move_id(),
     move: viewer.move.details(),
     today: viewer.move.today(now),
-    me: person(db, viewer.id),
-    organizer: person(db, viewer.move.organizer_id),
+    me: person(db, viewer, viewer.id),
+    organizer: person(db, viewer, viewer.move.organizer_id),
     is_organizer: viewer.is_organizer(),
-    people: viewer.member_ids(db).map(id => person(db, id)).sorted_by(it => it.name),
+    people: viewer.member_ids(db).map(id => person(db, viewer, id)).sorted_by(it => it.name),
     boxes: boxes.sorted_by(box => box.number),
   }
 }
 
-fn person(db: State, id: Str) -> Person { Person { id, name: db.name_of(id) } }
+pub fn person(db: State, viewer: Viewer, id: Str) -> Person {
+  Person { id, name: db.name_of(id), has_left: not viewer.has_member(db, id) }
+}
 
 pub fn shown_box(db: State, viewer: Viewer, id: Str, saved: state.Box) -> Box {
   claim result.id == id and result.number == saved.number and result.seal?.day == saved.seal?.day
@@ -73,7 +75,7 @@ pub fn shown_box(db: State, viewer: Viewer, id: Str, saved: state.Box) -> Box {
     details: BoxDetails { name: saved.name, room: saved.room },
     things: viewer.things_in(db, id).map((key, thing) => shown_thing(db, viewer, key, thing)),
     seal: saved.seal.map(seal => Seal {
-      sealer: person(db, seal.sealer_id),
+      sealer: person(db, viewer, seal.sealer_id),
       day: seal.day,
       is_unpacked: seal.is_unpacked,
       may_reopen: viewer.may_reopen(seal),
@@ -85,7 +87,7 @@ pub fn shown_thing(db: State, viewer: Viewer, id: Str, saved: state.Thing) -> Th
   claim result.id == id and is_thing_as_saved(result, saved)
 
   needs = saved.needs.map((person_id, need) => Need {
-    person: person(db, person_id),
+    person: person(db, viewer, person_id),
     dates: need.dates(),
     old_moving_day: if need.moving_day == viewer.move.moving_day { none } else { need.moving_day },
   })

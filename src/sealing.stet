@@ -58,7 +58,7 @@ export mutation seal(user: User, edit db: State, edit tx: Tx, id: Text, seen: Se
       _rest.has(key) or every _, need in done.needs { need.last_needed <= today }
     }
 
-    check_is_done_with(db, thing, today)
+    check_is_done_with(db, viewer, thing, today)
   }
 
   // The loop saw the same things that the rule looks at.
@@ -98,12 +98,13 @@ spec fn is_ready(db: State, user_id: Str, box_id: Str, today: Date) -> Bool {
   }
 }
 
-fn check_is_done_with(db: State, thing: Thing, today: Date) {
+fn check_is_done_with(db: State, viewer: Viewer, thing: Thing, today: Date) {
   claim succeeds == (every _, need in thing.needs { need.last_needed <= today })
 
   for person_id, need in thing.needs {
     if need.last_needed > today {
-      fail calls.invalid("Not yet! {db.name_of(person_id)} still needs “{thing.name}”.")
+      person = overview.person(db, viewer, person_id)
+      fail calls.invalid("Not yet! {person.label()} still needs “{thing.name}”.")
     }
   }
 }

@@ -28,7 +28,7 @@ view BoxScreen(number: Int) at "/boxes/{number}" in Shell {
     <title>{box_title(box)}</title>
     <BoxHeader box={box} plan={@plan}/>
     <ReviewPrompt plan={@plan}/>
-    if outdated_warning(box) is some(warning) { <p class="alert warning">{warning}</p> }
+    if outdated_warning(box, @plan) is some(warning) { <p class="alert warning">{warning}</p> }
     <BoxDays class="stats" box={box} today={@plan.today} says_how_soon/>
     <div class="with-aside">
       <Contents box={box} plan={@plan}/>

@@ -37,12 +37,28 @@ pub view ReviewPrompt(plan: Plan) {
   }
 }
 
-pub fn outdated_warning(box: Box) -> Text? {
+pub fn outdated_warning(box: Box, plan: Plan) -> Text? {
   outdated = needs_in(box).filter(need => need.old_moving_day is not none)
   if outdated.is_empty() { return none }
-  names = Map.of(outdated, need => (need.person.id, need.person.name)).values()
-  verb = if names.size == 1 { "hasn't" } else { "haven't" }
-  "{locale.list(names)} {verb} checked their dates since moving day changed."
+  people = Map.of(outdated, need => (need.person.id, need.person)).values()
+  present = people.filter(it => not it.has_left).map(it => it.name)
+  gone = people.filter(it => it.has_left).map(it => it.name)
+
+  var sentences = List<Text>()
+  if not present.is_empty() {
+    verb = if present.size == 1 { "hasn't" } else { "haven't" }
+    sentences.push("{locale.list(present)} {verb} checked their dates since moving day changed.")
+  }
+
+  // They can't check theirs, so there's no use in waiting.
+  if not gone.is_empty() {
+    verb = if gone.size == 1 { "has" } else { "have" }
+    when = if box.seal is none { "while this one is open" } else { "if this one is reopened" }
+    sentences.push("{locale.list(gone)} {verb} left, but their dates still count.")
+    sentences.push("{plan.organizer.name} can move their things to another box {when}.")
+  }
+
+  sentences.join(" ")
 }
 
 fn needs_in(box: Box) -> List<Need> { box.things.flat_map(thing => thing.needs) }

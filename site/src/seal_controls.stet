@@ -19,7 +19,7 @@ pub view SealButton(box: Box, plan: Plan, ...button) {
       detail += " Today is the last day for {thing_names(in_use)}."
     }
 
-    if outdated_warning(box) is some(warning) { detail += " {warning}" }
+    if outdated_warning(box, plan) is some(warning) { detail += " {warning}" }
     if await dialog.confirm("Seal box {box.number}?", detail: detail, accept: "Tape it up") {
       await Server.sealing.seal(box.id, @contents.seen)
     }

@@ -43,8 +43,8 @@ pub view ThingRow(thing: Thing, is_holding: Bool, box: Box, plan: Plan) {
 
 view NeedLine(need: Need, plan: Plan) {
   <p class="need">
-    <Avatar name={need.person.name} class="face"/>
-    <span class="who">{need.person.name}</span>
+    <Avatar name={need.person.name} class="face" aria-hidden="true"/>
+    <span class="who">{need.person.label()}</span>
     <span class="when">"until " <b>{day_text(need.dates.last_needed, plan.today)}</b></span>
     <span class="when">"back on " <b>{day_text(need.dates.first_wanted, plan.today)}</b></span>
   </p>

@@ -31,7 +31,7 @@ fn Entry.new(thing: Thing, box: Box, status: Str) -> Entry {
     box_name: box.details.name,
     room: box.details.room,
     status,
-    people: thing.needs.map(need => need.person.name).join(", "),
+    people: thing.needs.map(need => need.person.label()).join(", "),
     last_needed: last_needed(thing),
     first_wanted: first_wanted(thing),
   }

@@ -36,7 +36,8 @@ pub fn thing_names(things: [Thing]) -> Text {
 // As in "Bo needs it until Fri, Mar 19". It names only those who need it that long.
 pub fn who_needs(thing: Thing, plan: Plan) -> Text {
   until = last_needed(thing)
-  names = thing.needs.filter(need => need.dates.last_needed == until).map(need => need.person.name)
+  names =
+    thing.needs.filter(need => need.dates.last_needed == until).map(need => need.person.label())
   verb = if names.size == 1 { "needs" } else { "need" }
   "{locale.list(names)} {verb} it until {day_text(until, plan.today)}"
 }
