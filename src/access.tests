@@ -44,11 +44,7 @@ const only_for_organizers = """
 
 // This is called for each of two households, on one server.
 fn set_up_household(name: Str) -> Customer {
-  (adult, signed_out) = (organizer(name), organizer("old-{name}"))
-
-  // The test may have the adult let the newcomer in, but nobody is left to answer this request.
-  waiting = asking_to_join(signed_out, "waiting-{name}")
-  expect signed_out.post("/_calls/sign_out", "").status() == 204
+  adult = organizer(name)
   (child, lodger) = (housemate(adult, "child-{name}"), housemate(adult, "lodger-{name}"))
   guest = housemate(adult, "guest-{name}")
   guest_id = copy plan_of(guest).me.id
@@ -59,19 +55,21 @@ fn set_up_household(name: Str) -> Customer {
   expect newcomer.send(Server.household.awaited())?.organizer_name == name
   empty_id = add_box(adult, "Empty box of {name}")
   box_id = add_box(adult, "Box of {name}")
-  lamp_id = add_thing(adult, box_id, "Lamp", dates(1, 22))
-  _ = adult.send(Server.things.rename(lamp_id, Edit.of("Lamp", "Lamp of {name}")))
   kettle_id = add_thing(lodger, empty_id, "Kettle of {name}", dates(1, 21))
   adult.send(Server.things.move(kettle_id, empty_id, box_id, max_sooner: 1))
+  set_dates(adult, "Kettle of {name}", dates(1, 20))
+  lamp_id = add_thing(adult, box_id, "Lamp", dates(1, 22))
+  _ = adult.send(Server.things.rename(lamp_id, Edit.of("Lamp", "Lamp of {name}")))
   junk_id = add_thing(adult, box_id, "Junk", dates(1, 22))
   adult.send(Server.things.remove(junk_id, Seen.of("Junk")))
-  set_dates(adult, "Kettle of {name}", dates(1, 20))
   _ = add_thing(adult, add_box(adult, "Sealed box of {name}"), "Atlas of {name}", dates(1, 22))
   seal_box(adult, 3)
-  reopen_box(adult, 3)
-  seal_box(adult, 3)
+
+  // The test picks the thing that a leaver asks for, so the lodger has dates on every one.
+  for thing in ["Lamp", "Atlas"] { set_dates(lodger, "{thing} of {name}", dates(1, 21)) }
   removal = adult.new_call(Server.household.remove(plan_of(lodger).me.id))
   move_alone(guest, name)
+  (signed_out, waiting) = unanswered_request(name)
   new_session = guest.post_call(Server.account.change_password("a-password", "another-password"))
   Customer {
     people: [adult, copy child, newcomer, guest.with_login(new_session)],
@@ -84,12 +82,24 @@ fn set_up_household(name: Str) -> Customer {
   }
 }
 
+// The test may have the adult let the newcomer in. So this returns the organizer of another move,
+// who has signed out, and someone who is left waiting to join that.
+fn unanswered_request(name: Str) -> (TestClient, TestClient) {
+  host = organizer("old-{name}")
+  _ = add_thing(host, add_box(host, "Trunk of {name}"), "Coat of {name}", dates(1, 22))
+  waiting = asking_to_join(host, "waiting-{name}")
+  expect host.post("/_calls/sign_out", "").status() == 204
+  (host, waiting)
+}
+
 // Goes through a whole move in one day, since nothing can be unpacked before moving day.
 fn move_alone(client: TestClient, name: Str) {
   details = MoveDetails { name: "Trip of {name}", moving_day: march(20) }
   client.send(Server.moves.start("UTC", details))
   box_id = add_box(client, "Bag of {name}")
   client.send(adding(box_id, "Hat of {name}", dates(1, 20)))
+  seal_box(client, 1)
+  reopen_box(client, 1)
   seal_box(client, 1)
   _ = client.send(Server.moves.update(Edit.of(details, MoveDetails {
     ..details,
