@@ -1,7 +1,7 @@
 import calls { Edit, Seen }
 import server/access_test { Customer }
 import server/request_search
-import server/scenarios { TestClient }
+import server/scenarios { TestClient, served_routes }
 import ../share/plan { MoveDetails }
 import ./account { joined }
 import ./family {
@@ -13,6 +13,8 @@ import ./main { play }
 import ./moves
 import ./things
 import ./sealing
+import ./overview
+import ./needs
 
 // This finds each export by itself, and fails if one lets someone see or change what belongs to
 // another household.
@@ -25,6 +27,47 @@ test "each route keeps households apart" with scenarios {
     :shared_input("/_calls/household/invitation /_calls/household/ask_to_join", "move_id"),
     :outlives_removal("/_calls/household/invitation /_calls/household/ask_to_join"),
   ])
+}
+
+// The test above chooses its own requests, and a small change to its set-up can change them. So
+// this one tries a certain thing's id on every export, including any that's added later.
+test "someone who was removed, or is only waiting, can't see or change a thing" with scenarios {
+  play(() => {
+    ann = organizer("Ann")
+    (bo, di) = (housemate(ann, "Bo"), asking_to_join(ann, "Di"))
+    (kitchen, spare) = (add_box(ann, "Kitchen"), add_box(ann, "Spare"))
+    kettle = add_thing(bo, kitchen, "Kettle", dates(19, 21))
+    set_dates(ann, "Kettle", dates(10, 22))
+    ann.send(Server.household.remove(plan_of(bo).me.id))
+    (outsider, before) = (each(copy bo, copy di), plan_of(ann))
+
+    redating = Edit.of(dates(19, 21), dates(5, 25))
+    for reply in [
+      outsider.post_call(Server.overview.current()),
+      outsider.post_call(Server.things.rename(kettle, Edit.of("Kettle", "Socks"))),
+      outsider.post_call(Server.things.move(kettle, kitchen, spare)),
+      outsider.post_call(Server.things.remove(kettle, Seen.of("Kettle"))),
+      outsider.post_call(Server.needs.set(kettle, Seen.of(march(20)), redating)),
+      outsider.post_call(Server.needs.clear(kettle)),
+    ] {
+      expect reply.status() == 403 and reply.text_at("message") == "You aren't part of a move."
+      expect not reply.contains("Kettle")
+    }
+
+    // An export's path is /_calls/FILE/NAME.
+    paths =
+      served_routes().map(it => it.1).filter(it => it.split('/').list() is ["", "_calls", _, _])
+    expect paths.has("/_calls/needs/clear")
+    for path in paths {
+      for input in ["id", "thing_id"] {
+        real = outsider.post(path, "\{\"{input}\":\"{kettle}\"}")
+        made_up = outsider.post(path, "\{\"{input}\":\"made-up\"}")
+        expect real.body == made_up.body
+      }
+    }
+
+    expect plan_of(ann) == before and di.send(Server.household.awaited()) is not none
+  })
 }
 
 // The proofs say nothing of a call that panics, so this looks for one.
