@@ -1,11 +1,12 @@
 // A name is all that says what a thing is, so a new one can put something else in its place.
 import calls { Edit }
+import tasks
 import test_tabs { css }
 import server/scenarios { TestClient, wait }
 import ../share/plan { BoxDetails }
 import ./boxes
 import ./family {
-  add_box, add_thing, box_numbered, dates, housemate, organizer, seal_box, set_dates,
+  add_box, add_thing, box_numbered, dates, housemate, organizer, seal_box, seal_call, set_dates,
   set_moving_day,
 }
 import ./main { play }
@@ -109,5 +110,21 @@ test "a rename that arrives after someone else's dates is refused with the reaso
     tab.click("Save")
     expect tab.texts(css(".thing h3")) == ["Inhaler"]
     expect tab.has_text(css("dialog"), "Someone else has dates on that, so you can't rename it.")
+  })
+}
+
+test "of a rename and a seal, sent together, just one is saved" {
+  play(() => {
+    (ann, bo, _) = household()
+    id = add_thing(bo, add_box(ann, "Books"), "Novels", dates(1, 22))
+    (taping, renaming) =
+      (seal_call(ann, 1), Server.things.rename(id, Edit.of("Novels", "Passports")))
+    replies = simulate(only: [], () => tasks.map_index(2, i => {
+      if i == 0 { ann.post_call(taping) } else { bo.post_call(renaming) }
+    }))
+
+    box = box_numbered(ann, 1)
+    expect replies.count(reply => reply.status() == 200) == 1
+    expect box.things[0].name == if box.seal is none { "Passports" } else { "Novels" }
   })
 }
