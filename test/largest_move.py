@@ -45,7 +45,8 @@ class Client:
         return reply.status, reply.read().decode()
 
     def call(self, export, status=200, **arguments):
-        got, text = self.request("POST", f"/_calls/{export}", json.dumps(arguments))
+        body = json.dumps(arguments, ensure_ascii=False, separators=(",", ":")).encode()
+        got, text = self.request("POST", f"/_calls/{export}", body)
         assert got == status, (export, got, text)
         return json.loads(text)
 
@@ -85,9 +86,32 @@ def read_and_delete(client):
     client.call("moves/delete", move_id=plan["move_id"])
 
 
+def pack_one_box(client):
+    """Sealing and reopening each send a box's whole list, so this makes that as long as it can be."""
+    client.call("moves/start", device_zone="UTC", details=dict(name="Full", moving_day=day(0)))
+    for _ in range(2):
+        client.call("boxes/add", details=dict(name="Crate", room=""))
+    full, spare = (box["id"] for box in client.call("overview/current")["boxes"])
+    name, dates = "\N{PACKAGE}" * 60, dict(last_needed=day(-40), first_wanted=day(1))
+    for _ in range(THINGS):
+        new_thing = dict(name=name, dates=dates)
+        client.call("things/add", box_id=full, moving_day=day(0), new_thing=new_thing)
+
+    things = client.call("overview/current")["boxes"][0]["things"]
+    contents = [dict(thing_id=thing["id"], name=name) for thing in things]
+    lines = [dict(packed, last_needed=day(-40)) for packed in contents]
+    client.call("sealing/seal", id=full, seen=dict(lines=lines, moving_day=day(0)))
+    seal = client.call("overview/current")["boxes"][0]["seal"]
+    seen = dict(sealer_id=seal["sealer"]["id"], day=seal["day"], is_unpacked=False)
+    client.call("sealing/reopen", id=full, seen=dict(seen, contents=contents))
+    client.call("things/rename", id=things[0]["id"], change=dict(was=name, now="Kettle"))
+    for source, target in [(full, spare), (spare, full)]:
+        client.call("things/move", id=things[0]["id"], source_id=source, box_id=target)
+
+
 os.environ["SMTP"] = "log"
 ann = Client()
-for step in [fill, read_and_delete]:
+for step in [fill, read_and_delete, pack_one_box]:
     with open("log", "w") as log:
         server = subprocess.Popen([os.environ["PROGRAM"]], stdout=log, stderr=log)
         try:
