@@ -5,7 +5,7 @@ import server/scenarios { TestClient, served_routes }
 import ../share/plan { MoveDetails }
 import ./account { joined }
 import ./family {
-  add_box, add_thing, adding, asking_to_join, dates, housemate, leaving, march, organizer, plan_of,
+  add_box, add_thing, asking_to_join, dates, housemate, leaving, march, organizer, plan_of,
   reopen_box, seal_box, set_dates,
 }
 import ./household
@@ -108,8 +108,9 @@ fn set_up_household(name: Str) -> Customer {
   _ = add_thing(adult, add_box(adult, "Sealed box of {name}"), "Atlas of {name}", dates(1, 22))
   seal_box(adult, 3)
 
-  // The test picks the thing that a leaver asks for, so the lodger has dates on every one.
-  for thing in ["Lamp", "Atlas"] { set_dates(lodger, "{thing} of {name}", dates(1, 21)) }
+  // The test picks the thing that a leaver asks for, so the lodger has dates on the first in each
+  // box. The lamp is the adult's alone, so that there's something to rename.
+  set_dates(lodger, "Atlas of {name}", dates(1, 21))
   removal = adult.new_call(Server.household.remove(plan_of(lodger).me.id))
   move_alone(guest, name)
   (signed_out, waiting) = unanswered_request(name)
@@ -140,7 +141,8 @@ fn move_alone(client: TestClient, name: Str) {
   details = MoveDetails { name: "Trip of {name}", moving_day: march(20) }
   client.send(Server.moves.start("UTC", details))
   box_id = add_box(client, "Bag of {name}")
-  client.send(adding(box_id, "Hat of {name}", dates(1, 20)))
+  hat_id = add_thing(client, box_id, "Hat", dates(1, 20))
+  _ = client.send(Server.things.rename(hat_id, Edit.of("Hat", "Hat of {name}")))
   seal_box(client, 1)
   reopen_box(client, 1)
   seal_box(client, 1)
