@@ -1,5 +1,6 @@
 // A household's plan, as the server sends it to one of its members.
 import time { Date }
+import ./space { BoxSize, ThingSize }
 
 // A form shows the message that follows each `where`.
 pub type Title = Text
@@ -35,8 +36,14 @@ pub data Need {
 }
 
 // Only someone whose dates are the only ones on a thing may rename or remove it.
-pub data Thing { key id: Text, name: Title, needs: List<Need>, may_move: Bool, is_only_mine: Bool }
-  where needs.size > 0
+pub data Thing {
+  key id: Text,
+  name: Title,
+  size: ThingSize,
+  needs: List<Need>,
+  may_move: Bool,
+  is_only_mine: Bool,
+} where needs.size > 0
 
 pub fn Thing.dates_of(self, person: Person) -> Dates? {
   @needs.first_where(need => need.person.id == person.id)?.dates
@@ -44,7 +51,16 @@ pub fn Thing.dates_of(self, person: Person) -> Dates? {
 
 pub data Seal { sealer: Person, day: Date, is_unpacked: Bool, may_reopen: Bool }
 
-pub data Box { key id: Text, number: Int, details: BoxDetails, things: List<Thing>, seal: Seal? }
+pub data Box {
+  key id: Text,
+  number: Int,
+  details: BoxDetails,
+  size: BoxSize,
+  things: List<Thing>,
+  seal: Seal?,
+}
+
+pub fn Box.spaces_used(self) -> Int { @things.sum(thing => thing.size.spaces) }
 
 pub data Plan {
   move_id: Text,

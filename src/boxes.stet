@@ -2,13 +2,20 @@
 import calls { Edit }
 import server/backend { Tx, User }
 import ../share/plan { BoxDetails }
+import ../share/space { BoxSize }
 import ./access
 import ./state { Box, Move, State }
 
 const max_boxes = 300
 
 // Returns the box's number.
-export mutation add(user: User, edit db: State, edit tx: Tx, details: BoxDetails) -> Int {
+export mutation add(
+  user: User,
+  edit db: State,
+  edit tx: Tx,
+  details: BoxDetails,
+  size: BoxSize = :medium,
+) -> Int {
   spec before = old db
   claim succeeds
     == (before.organizes(user.id)
@@ -16,7 +23,8 @@ export mutation add(user: User, edit db: State, edit tx: Tx, details: BoxDetails
       and before.boxes.rows_with(it => it.move, move_id).size() < 300)
   claim if succeeds {
     any id: Text {
-      db.box_for(user.id, id) == Box { number: result, name: details.name, room: details.room }
+      db.box_for(user.id, id)
+          == Box { number: result, name: details.name, room: details.room, size }
         and before.saved_box(id) is none
         and db.boxes.differs_only_at(before.boxes, id)
     }
@@ -36,7 +44,10 @@ export mutation add(user: User, edit db: State, edit tx: Tx, details: BoxDetails
 
   number = viewer.move.last_box_number + 1
   db.moves.put(viewer.move_id(), viewer.own(Move { ..viewer.move, last_box_number: number }))
-  db.boxes.insert(tx.new_id(), viewer.own(Box { number, name: details.name, room: details.room }))
+  db.boxes.insert(
+    tx.new_id(),
+    viewer.own(Box { number, name: details.name, room: details.room, size }),
+  )
   number
 }
 

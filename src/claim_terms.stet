@@ -96,7 +96,7 @@ pub spec fn State.differs_only_in_thing(self, was: State, id: Str) -> Bool {
 }
 
 pub spec fn Thing.differs_only_in_dates_of(self, was: Thing, user_id: Str) -> Bool {
-  @name == was.name and @box_id == was.box_id and every person_id: Text {
+  @name == was.name and @size == was.size and @box_id == was.box_id and every person_id: Text {
     person_id == user_id or @needs.get(person_id) == was.needs.get(person_id)
   }
 }

@@ -4,6 +4,7 @@ import time { Date }
 import server/scenarios { TestClient }
 import ../share/checklist { Checklist, SealedBox }
 import ../share/plan { Box, BoxDetails, Dates, MoveDetails, Plan, Thing }
+import ../share/space { BoxSize, ThingSize }
 import ./account { joined }
 import ./boxes
 import ./household
@@ -57,8 +58,8 @@ pub fn box_numbered(client: TestClient, number: Int) -> Box {
 }
 
 // Returns the new box's id.
-pub fn add_box(host: TestClient, name: Str, room: Str = "") -> Text {
-  box_numbered(host, host.send(Server.boxes.add(BoxDetails { name, room }))).id
+pub fn add_box(host: TestClient, name: Str, room: Str = "", size: BoxSize = :medium) -> Text {
+  box_numbered(host, host.send(Server.boxes.add(BoxDetails { name, room }, size: size))).id
 }
 
 // Both are days of March.
@@ -71,13 +72,19 @@ pub fn thing_named(client: TestClient, name: Str) -> Thing {
   everything.first_where(thing => thing.name == name) else panic("there's no such thing")
 }
 
-pub fn adding(box_id: Str, name: Str, wanted: Dates) -> ExportCall<()> {
-  Server.things.add(box_id, Seen.of(march(20)), NewThing { name, dates: wanted })
+pub fn adding(box_id: Str, name: Str, wanted: Dates, size: ThingSize = :small) -> ExportCall<()> {
+  Server.things.add(box_id, Seen.of(march(20)), NewThing { name, dates: wanted, size })
 }
 
 // Returns the new thing's id.
-pub fn add_thing(client: TestClient, box_id: Str, name: Str, wanted: Dates) -> Text {
-  client.send(adding(box_id, name, wanted))
+pub fn add_thing(
+  client: TestClient,
+  box_id: Str,
+  name: Str,
+  wanted: Dates,
+  size: ThingSize = :small,
+) -> Text {
+  client.send(adding(box_id, name, wanted, size: size))
   thing_named(client, name).id
 }
 

@@ -31,6 +31,7 @@ export query current(user: User, db: State, now: Now) -> Plan {
     every box in result.boxes {
       db.saved_box(box.id) is some(saved)
         and box.number == saved.number
+        and box.size == saved.size
         and box.seal?.day == saved.seal?.day
     }
   }
@@ -64,6 +65,7 @@ pub fn person(db: State, viewer: Viewer, id: Str) -> Person {
 
 pub fn shown_box(db: State, viewer: Viewer, id: Str, saved: state.Box) -> Box {
   claim result.id == id and result.number == saved.number and result.seal?.day == saved.seal?.day
+  claim result.size == saved.size
   claim result.seal?.sealer.id == saved.seal?.sealer_id
   claim result.seal?.is_unpacked == saved.seal?.is_unpacked
   claim has_saved_things(db, result)
@@ -73,6 +75,7 @@ pub fn shown_box(db: State, viewer: Viewer, id: Str, saved: state.Box) -> Box {
     id,
     number: saved.number,
     details: BoxDetails { name: saved.name, room: saved.room },
+    size: saved.size,
     things: viewer.things_in(db, id).map((key, thing) => shown_thing(db, viewer, key, thing)),
     seal: saved.seal.map(seal => Seal {
       sealer: person(db, viewer, seal.sealer_id),
@@ -95,6 +98,7 @@ pub fn shown_thing(db: State, viewer: Viewer, id: Str, saved: state.Thing) -> Th
   Thing {
     id,
     name: saved.name,
+    size: saved.size,
     needs: needs.sorted_by(need => need.person.name),
     may_move: viewer.may_move(saved),
     is_only_mine: viewer.is_alone_on(saved),
@@ -133,5 +137,5 @@ spec fn is_thing_as_saved(thing: Thing, saved: state.Thing) -> Bool {
     saved.needs.get(shown.person.id) is some(need) and need.has_dates(shown.dates)
   }
 
-  thing.name == saved.name and has_all and has_no_other
+  thing.name == saved.name and thing.size == saved.size and has_all and has_no_other
 }

@@ -137,6 +137,7 @@ pub spec fn State.is_redating(self, user_id: Str, id: Str, now: Private<Thing>) 
 
   @stays_at_home(user_id, some(was), some(now))
     and old_thing.name == thing.name
+    and old_thing.size == thing.size
     and old_thing.box_id == thing.box_id
     and differ_only_for(user_id, old_thing.needs, thing.needs)
     and fits_seal

@@ -12,6 +12,7 @@ import server/private_rows { Private }
 import server/saved_state
 import server/store
 import ../share/plan { Dates, MoveDetails, Room, Title }
+import ../share/space { BoxSize, ThingSize }
 
 pub type UserName = Text
   where not it.is_blank() and it.char_count() <= 40, "Enter a name of up to 40 characters."
@@ -33,7 +34,14 @@ pub fn Move.today(self, now: Moment) -> Date {
 
 pub data Seal { sealer_id: Text, day: Date, is_unpacked: Bool = false }
 
-pub data Box { number: Int, name: Title, room: Room, seal: Seal? = none }
+// A box or a thing that was saved before there were sizes is read with the default.
+pub data Box {
+  number: Int,
+  name: Title,
+  room: Room,
+  seal: Seal? = none,
+  size: BoxSize = :unmeasured,
+}
 
 pub data BoxIndexes { move: store.Index<Text> }
 
@@ -50,7 +58,8 @@ pub fn Need.dates(self) -> Dates {
 }
 
 // Its needs are by user id.
-pub data Thing { name: Title, box_id: Text, needs: Map<Text, Need> } where needs.size > 0
+pub data Thing { name: Title, box_id: Text, needs: Map<Text, Need>, size: ThingSize = :small }
+  where needs.size > 0
 
 pub fn Thing.with_need(self, user_id: Str, need: Need) -> Thing {
   claim result.needs.get(user_id) == need and result.differs_only_in_dates_of(self, user_id)

@@ -4,6 +4,7 @@ import time { Date }
 import server/backend { Tx, User }
 import ../share/days { days_before, first_wanted, last_needed, opening_day, sealing_day }
 import ../share/plan { Dates, Title }
+import ../share/space { ThingSize }
 import ../share/suggestions { days_sooner, delay }
 import ./access { Viewer }
 import ./needs
@@ -13,7 +14,7 @@ import ./state { Need, State, Thing }
 
 const max_things = 3_000
 
-pub data NewThing { name: Title, dates: Dates }
+pub data NewThing { name: Title, dates: Dates, size: ThingSize = :small }
 
 export mutation add(
   user: User,
@@ -37,6 +38,7 @@ export mutation add(
         and before.saved_thing(id) is none
         and db.differs_only_in_thing(before, id)
         and added.name == new_thing.name
+        and added.size == new_thing.size
         and added.box_id == box_id
         and added.needs.size == 1
         and needs.are_saved(added, user.id, moving_day, new_thing.dates)
@@ -51,7 +53,7 @@ export mutation add(
 
   var first_needs = Map<Text, Need>()
   first_needs[viewer.id] = needs.checked(viewer.move, moving_day, new_thing.dates)
-  thing = Thing { name: new_thing.name, box_id, needs: first_needs }
+  thing = Thing { name: new_thing.name, box_id, needs: first_needs, size: new_thing.size }
   db.things.insert(tx.new_id(), viewer.own(thing))
 }
 

@@ -5,6 +5,7 @@ import widgets/toasts
 import ../../share/plan { Box }
 import ../../src/boxes
 import ./layout { Field }
+import ./sizes { BoxSizeField }
 
 // The form stays ready for the next box, since people list many in a row.
 pub view NewBoxForm() {
@@ -26,6 +27,7 @@ pub view NewBoxForm() {
       autocomplete="off"
     />
     <Field label="Room it goes to" name="room" placeholder="Kitchen"/>
+    <BoxSizeField name="size" value="medium"/>
     <button class="primary">"Add box"</button>
   </form>
 }

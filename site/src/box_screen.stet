@@ -15,6 +15,7 @@ import ./holdup_card { HoldupCard }
 import ./layout { Shell }
 import ./outdated_dates { ReviewPrompt, outdated_warning }
 import ./seal_controls { ReopenDialog, SealButton, SealedCard }
+import ./sizes { SpaceUsed }
 import ./stages { StageBadge }
 import ./thing_forms { NewThingForm }
 import ./thing_row { ThingRow }
@@ -83,6 +84,7 @@ view Contents(box: Box, plan: Plan) {
         </button>
       }
     </div>
+    <SpaceUsed box={box}/>
     if box.things.is_empty() {
       <p class="empty">"Nothing yet. The box gets its days once there's something in it."</p>
     } else {

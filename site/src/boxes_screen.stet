@@ -7,6 +7,7 @@ import ../../src/overview
 import ./box_days { BoxDays }
 import ./box_forms { NewBoxForm }
 import ./layout { Shell }
+import ./sizes { SpaceUsed }
 import ./stages { StageBadge }
 import ./wording { thing_names }
 
@@ -50,6 +51,7 @@ view Carton(box: Box, plan: Plan) {
       if holdup(box, plan.today) is some(held) and held.days_to_gain() > 0 {
         <p class="held">"Held open by " <b>{thing_names(held.things)}</b></p>
       }
+      <SpaceUsed box={box}/>
       <p class="row summary">
         <StageBadge stage={stage(box, plan)}/>
         <small class="end muted">{box.things.size.with_noun("thing", "things")}</small>

@@ -9,6 +9,7 @@ import ../../src/needs
 import ../../src/things { NewThing }
 import ./date_fields { FirstWantedField, LastNeededField }
 import ./layout { Field }
+import ./sizes { ThingSizeField }
 import ./wording { count_days, day_text }
 
 pub view NewThingForm(box: Box, plan: Plan) {
@@ -43,6 +44,7 @@ pub view NewThingForm(box: Box, plan: Plan) {
       required
       autocomplete="off"
     />
+    <ThingSizeField value={edit @draft.size}/>
     <LastNeededField date={edit @draft.dates.last_needed} plan={plan}/>
     <FirstWantedField date={edit @draft.dates.first_wanted} plan={plan}/>
     if @draft.dates.last_needed.value() is some(day) {

@@ -8,6 +8,7 @@ import ../../share/plan { Box, Need, Plan, Thing }
 import ../../src/needs
 import ../../src/things
 import ./moving { MoveDialog }
+import ./sizes { thing_size_text }
 import ./thing_forms { MyDatesDialog, RenameThingDialog }
 import ./wording { day_text }
 
@@ -21,6 +22,7 @@ pub view ThingRow(thing: Thing, is_holding: Bool, box: Box, plan: Plan) {
   <li class="thing" tabindex="-1">
     <div class="row heading">
       <h3>{thing.name}</h3>
+      <small class="muted size">{thing_size_text(thing.size)}</small>
       if is_holding { <span class="badge primary">"Holding it open"</span> }
       <div class="row buttons">
         <button class="small" aria-label="{label}: {thing.name}" on.click={@editor = :dates}>
