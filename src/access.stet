@@ -150,6 +150,12 @@ pub fn Viewer.things_in(self, db: State, box_id: Str) -> Map<Text, Thing> {
   @open_all(db.things.all_with_key(it => it.box, box_id).to_map())
 }
 
+pub fn Viewer.spaces_used(self, db: State, box_id: Str) -> Int {
+  claim result == db.spaces_in(box_id)
+
+  @things_in(db, box_id).values().sum(thing => thing.size.spaces)
+}
+
 pub fn Viewer.thing_ids(self, db: State) -> List<Text> {
   db.things.all_with_key(it => it.move, @move_id()).keys()
 }

@@ -78,6 +78,39 @@ pub spec fn Need.has_dates(self, dates: Dates) -> Bool {
   @last_needed == dates.last_needed and @first_wanted == dates.first_wanted
 }
 
+// ## Space
+
+// The numbers here are written out again, so that a slip in share/space.stet can't pass.
+pub spec fn spaces_for(size: ThingSize) -> Int {
+  match size {
+    :small => 1
+    :medium => 3
+    :large => 6
+  }
+}
+
+pub spec fn Box.can_hold(self, spaces: Int) -> Bool {
+  match @size {
+    :small => spaces <= 12
+    :medium => spaces <= 24
+    :large => spaces <= 36
+    :unmeasured => true
+  }
+}
+
+pub spec fn Thing.spaces_in(self, box_id: Str) -> Int {
+  if @box_id == box_id { spaces_for(@size) } else { 0 }
+}
+
+pub spec fn State.spaces_in(self, box_id: Str) -> Int {
+  @things.entries().sum(entry => opened(entry.1).spaces_in(box_id))
+}
+
+// The box wouldn't be overfull if its things took `extra` more spaces.
+pub spec fn State.has_space_for(self, box_id: Str, extra: Int) -> Bool {
+  if @saved_box(box_id) is some(box) { box.can_hold(@spaces_in(box_id) + extra) } else { true }
+}
+
 // ## What a change saved
 
 // The only change since `was` is that the user's household now has `thing` under `id`.

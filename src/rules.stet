@@ -113,6 +113,10 @@ pub State is saved_state.Stored {
     )
     proved require kept_seals
 
+    kept_space =
+      tx.keeps_rule("no box holds more than it has space for", boxes_have_space(before, after))
+    proved require kept_space
+
     // Only the tests that break a rule on purpose skip the proof.
     if not tx.skips_proof {
       proved require if before.is_valid() { after.is_valid() }

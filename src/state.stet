@@ -3,6 +3,7 @@ part claim_terms
 part household_rules
 part packing_rules
 part rules
+part space_rules
 part valid_rows
 
 import time { Date }

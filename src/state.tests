@@ -12,7 +12,7 @@ fn sample_state() -> State {
   db.memberships.put("mal", "theirs")
   db.requests.put("di", Private("ours", Request { email: "di@example.com" }))
   put_box(edit db, "open", books)
-  put_box(edit db, "empty", Box { ..books, number: 2 })
+  put_box(edit db, "empty", Box { ..books, number: 2, size: :small })
   put_thing(edit db, "kettle", "open", [("bo", 10), ("cy", 11)])
   put_thing(edit db, "lamp", "open", [("bo", 4)])
   put_box(edit db, "shut", sealed("bo", 8, box: maps))
@@ -237,4 +237,23 @@ test "a move isn't deleted while other people are in it" {
 
 test "a deleted move leaves nothing behind" {
   expect broken_by("mal", db => db.moves.remove("theirs")) == "a deleted move leaves nothing behind"
+}
+
+// Adds that many large things of Bo's.
+fn add_trunks(edit db: State, box_id: Str, count: Int) {
+  lamp = copy opened(db.things.get("lamp") else never)
+  for n in 0..count {
+    db.things.put("trunk {n}", Private("ours", Thing { ..lamp, box_id, size: :large }))
+  }
+}
+
+test "no box holds more than it has space for" {
+  rule = "no box holds more than it has space for"
+  expect broken_by("bo", db => add_trunks(edit db, "empty", 2)) is none
+  expect broken_by("bo", db => add_trunks(edit db, "open", 50)) is none
+  expect broken_by("bo", db => add_trunks(edit db, "empty", 3)) == rule
+  expect broken_by("bo", db => {
+    add_trunks(edit db, "empty", 2)
+    put_thing(edit db, "lamp", "empty", [("bo", 4)])
+  }) == rule
 }

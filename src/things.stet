@@ -7,6 +7,7 @@ import ../share/plan { Dates, Title }
 import ../share/space { ThingSize }
 import ../share/suggestions { days_sooner, delay }
 import ./access { Viewer }
+import ./fitting
 import ./needs
 import ./overview
 import ./sealing
@@ -28,6 +29,7 @@ export mutation add(
   claim succeeds
     == (before.is_open_for(user.id, box_id)
       and needs.fit_move(before, user.id, moving_day, new_thing.dates)
+      and before.has_space_for(box_id, state.spaces_for(new_thing.size))
       and before.memberships.row(user.id) is some(move_id)
       and before.things.rows_with(it => it.move, move_id).size() < 3_000)
 
@@ -53,6 +55,7 @@ export mutation add(
 
   var first_needs = Map<Text, Need>()
   first_needs[viewer.id] = needs.checked(viewer.move, moving_day, new_thing.dates)
+  fitting.check_fits(db, viewer, box_id, viewer.box(db, box_id), new_thing.size.spaces)
   thing = Thing { name: new_thing.name, box_id, needs: first_needs, size: new_thing.size }
   db.things.insert(tx.new_id(), viewer.own(thing))
 }
@@ -99,6 +102,7 @@ export mutation move(
       and saved.box_id == source_id
       and before.is_open_for(user.id, saved.box_id)
       and before.is_open_for(user.id, box_id)
+      and before.has_space_for(box_id, state.spaces_for(saved.size) - saved.spaces_in(box_id))
       and day_now is some(today)
       and can_wait_for(before, box_id, saved, today, max_delay)
       and can_open_for(before, box_id, saved, today, max_sooner))
@@ -122,6 +126,8 @@ export mutation move(
   sealing.check_is_open(db, viewer, box_id)
   check_delay(db, viewer, id, thing, box_id, viewer.move.today(tx.now), max_delay)
   check_opening(db, viewer, id, thing, box_id, viewer.move.today(tx.now), max_sooner)
+  extra = if box_id == source_id { 0 } else { thing.size.spaces }
+  fitting.check_fits(db, viewer, box_id, viewer.box(db, box_id), extra)
   spec moved = thing
   db.things.put(id, viewer.own(Thing { ..thing, box_id }))
   proof only_the_target_waits(before, db, id, moved, box_id, viewer.move.today(tx.now), max_delay)

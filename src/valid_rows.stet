@@ -9,6 +9,7 @@ spec fn State.is_valid(self) -> Bool {
     and @has_distinct_numbers()
     and @has_everything_boxed()
     and @seals_nothing_needed()
+    and @overfills_no_box()
 }
 
 spec fn State.has_organizers_at_home(self) -> Bool {
@@ -45,4 +46,8 @@ spec fn State.seals_nothing_needed(self) -> Bool {
       every _, need in thing.needs { need.last_needed <= seal.day }
     }
   }
+}
+
+spec fn State.overfills_no_box(self) -> Bool {
+  every id: Text { @has_space_for(id, 0) }
 }

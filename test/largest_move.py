@@ -90,7 +90,7 @@ def pack_one_box(client):
     """Sealing and reopening each send a box's whole list, so this makes that as long as it can be."""
     client.call("moves/start", device_zone="UTC", details=dict(name="Full", moving_day=day(0)))
     for _ in range(2):
-        client.call("boxes/add", details=dict(name="Crate", room=""))
+        client.call("boxes/add", details=dict(name="Crate", room=""), size="unmeasured")
     full, spare = (box["id"] for box in client.call("overview/current")["boxes"])
     name, dates = "\N{PACKAGE}" * 60, dict(last_needed=day(-40), first_wanted=day(1))
     for _ in range(THINGS):
