@@ -176,10 +176,11 @@ pub fn Viewer.is_alone_on(self, thing: Thing) -> Bool {
   thing.needs.all((person_id, _) => person_id == @id)
 }
 
-pub fn Viewer.thing_to_move(self, db: State, id: Str) -> Thing {
+// Whoever may move a thing may resize it too. `verb` says which they're doing.
+pub fn Viewer.thing_to_move(self, db: State, id: Str, verb: Str = "move") -> Thing {
   thing = @thing(db, id)
   if not @may_move(thing) {
-    fail calls.forbidden("Only the organizer, or someone who needs it, can move that.")
+    fail calls.forbidden("Only the organizer, or someone who needs it, can {verb} that.")
   }
 
   thing

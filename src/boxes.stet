@@ -4,6 +4,8 @@ import server/backend { Tx, User }
 import ../share/plan { BoxDetails }
 import ../share/space { BoxSize }
 import ./access
+import ./fitting
+import ./sealing
 import ./state { Box, Move, State }
 
 const max_boxes = 300
@@ -77,6 +79,29 @@ export mutation rename(
   details = change.over(BoxDetails { name: box.name, room: box.room })
   db.boxes.put(id, viewer.own(Box { ..box, name: details.name, room: details.room }))
   details
+}
+
+export mutation resize(user: User, edit db: State, id: Text, change: Edit<BoxSize>) -> BoxSize {
+  spec before = old db
+  claim succeeds
+    == (before.organizes(user.id)
+      and before.box_for(user.id, id) is some(saved)
+      and saved.seal is none
+      and change.over(saved.size) returns sent
+      and Box { ..saved, size: sent }.can_hold(before.spaces_in(id)))
+  claim if succeeds {
+    before.saved_box(id) is some(saved)
+      and result == change.over(saved.size)
+      and db.has_only_put_box(before, user.id, id, Box { ..saved, size: result })
+  }
+
+  viewer = access.organizer_for(db, user, "change a box's size")
+  sealing.check_is_open(db, viewer, id, consequence: "its size can't change")
+  box = viewer.box(db, id)
+  resized = Box { ..box, size: change.over(box.size) }
+  fitting.check_fits(db, viewer, id, resized, 0)
+  db.boxes.put(id, viewer.own(resized))
+  resized.size
 }
 
 export mutation remove(user: User, edit db: State, id: Text) {

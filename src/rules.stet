@@ -113,6 +113,16 @@ pub State is saved_state.Stored {
     )
     proved require kept_seals
 
+    kept_sizes = tx.keeps_rule(
+      "only the organizer resizes a box, and only they or someone who needs a thing resizes that",
+      sizes_are_set_by_their_people(before, after, user_id),
+    )
+    proved require kept_sizes
+
+    kept_packing =
+      tx.keeps_rule("no size changes in a sealed box", sealed_sizes_stay(before, after))
+    proved require kept_packing
+
     kept_space =
       tx.keeps_rule("no box holds more than it has space for", boxes_have_space(before, after))
     proved require kept_space

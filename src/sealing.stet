@@ -179,7 +179,8 @@ export mutation set_unpacked(user: User, edit db: State, edit tx: Tx, id: Text, 
   db.boxes.put(id, viewer.own(Box { ..box, seal: Seal { ..sealed, is_unpacked } }))
 }
 
-// Call this before a thing goes into a box, comes out of it or is renamed.
+// Call this before a thing goes into a box, comes out of it or is renamed, and before either is
+// resized.
 pub fn check_is_open(
   db: State,
   viewer: Viewer,

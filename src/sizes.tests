@@ -1,9 +1,16 @@
 // The sizes of things and boxes, and what fits.
+import calls { Edit }
 import tasks
 import test_tabs { BrowserTab, css }
 import server/scenarios { TestClient, wait }
-import ./family { add_box, add_thing, adding, box_numbered, dates, housemate, organizer }
+import ../share/space { BoxSize, ThingSize }
+import ./boxes
+import ./family {
+  add_box, add_thing, adding, box_numbered, dates, dates_on, housemate, organizer, seal_box,
+  set_dates, set_moving_day, thing_named,
+}
 import ./main { play }
+import ./sealing
 import ./things
 
 with scenarios
@@ -121,5 +128,102 @@ test "a move, or its Undo, is refused if the space has gone" with test_tabs {
     refusal = if is_undo { lack(1, "5 spaces") } else { lack(2, "3 spaces") }
     expect tab.has_text(css("body"), refusal)
     expect box_numbered(ann, 2).things.any(it => it.name == "Duvet") == is_undo
+  })
+}
+
+fn open_size_form(tab: BrowserTab, menu: Str, size: Str) {
+  for button in ["More for {menu}", "Change size"] { tab.click(button) }
+  tab.type(css("dialog select"), size)
+}
+
+fn resize(tab: BrowserTab, menu: Str, size: Str) {
+  open_size_form(tab, menu, size)
+  tab.click("Save")
+}
+
+test "neither size can change so as to overfill the box" with test_tabs {
+  play(() => {
+    (ann, bo, box_id) = with_bedding()
+    _ = add_thing(bo, box_id, "Cap", dates(8, 25))
+    tab = ann.open_tab("/boxes/1")
+    resize(tab, "Lamp", "large")
+    expect tab.is_visible(lack(1, "3 spaces")) and space_used(tab) == ["12 of 12 spaces used"]
+    tab.click("Cancel")
+
+    resize(tab, "this box", "medium")
+    resize(tab, "Lamp", "large")
+    expect space_used(tab) == ["15 of 24 spaces used"]
+    resize(tab, "this box", "small")
+    expect tab.is_visible(lack(1, "3 spaces"))
+    tab.click("Cancel")
+
+    resize(tab, "Duvet", "medium")
+    resize(tab, "this box", "small")
+    expect space_used(tab) == ["12 of 12 spaces used"]
+  })
+}
+
+test "only the organizer resizes a box, and whoever may move a thing resizes that" with test_tabs {
+  play(() => {
+    ann = organizer("Ann")
+    (bo, box_id) = (housemate(ann, "Bo"), add_box(ann, "Books"))
+    atlas = add_thing(ann, box_id, "Atlas", dates(1, 22))
+    tab = bo.open_tab("/boxes/1")
+    expect not tab.is_visible("More for this box") and not tab.is_visible("More for Atlas")
+    expect bo.send(Server.boxes.resize(box_id, Edit.of(BoxSize.medium, :large))) fails e
+      and e.message == "Only Ann can change a box's size."
+    expect bo.send(Server.things.resize(atlas, Edit.of(ThingSize.small, :medium))) fails e
+      and e.message == "Only the organizer, or someone who needs it, can resize that."
+
+    set_dates(bo, "Atlas", dates(1, 22))
+    wait(4s)
+    resize(tab, "Atlas", "medium")
+    expect space_used(tab) == ["3 of 24 spaces used"]
+    expect dates_on(ann, "Atlas") == [dates(1, 22), dates(1, 22)]
+  })
+}
+
+test "neither size changes once the box is sealed or unpacked, though its name can" with test_tabs {
+  (menu, is_unpacked) = (each("Atlas", "this box"), each(false, true))
+  play(() => {
+    ann = organizer("Ann")
+    (bo, box_id) = (housemate(ann, "Bo"), add_box(ann, "Books"))
+    _ = add_thing(ann, box_id, "Atlas", dates(1, 22), size: :medium)
+    tab = ann.open_tab("/boxes/1")
+    open_size_form(tab, menu, "large")
+    if is_unpacked { set_moving_day(ann, 1) }
+    seal_box(bo, 1)
+    if is_unpacked { bo.send(Server.sealing.set_unpacked(box_id, true)) }
+    wait(4s)
+    tab.click("Save")
+    expect tab.has_text(css("dialog"), "Box 1 has been sealed, so ")
+    expect space_used(tab) == ["3 of 24 spaces used"]
+
+    for button in ["Cancel", "More for this box"] { tab.click(button) }
+    expect not tab.is_visible("Change size") and not tab.is_visible("More for Atlas")
+    tab.click("Rename box")
+    tab.type("Name", "Maps")
+    tab.click("Save")
+    expect tab.is_visible("Box 1 · Maps") and space_used(tab) == ["3 of 24 spaces used"]
+  })
+}
+
+test "a box can't shrink while what's in it grows, if both wouldn't fit" {
+  play(() => {
+    ann = organizer("Ann")
+    (bo, box_id) = (housemate(ann, "Bo"), add_box(ann, "Bedding"))
+    for name in ["Duvet", "Quilt"] { _ = add_thing(bo, box_id, name, dates(8, 25), size: :large) }
+    _ = bo.send(
+      Server.things.resize(thing_named(bo, "Quilt").id, Edit.of(ThingSize.large, :medium))
+    )
+    lamp = add_thing(bo, box_id, "Lamp", dates(8, 25))
+    replies = simulate(only: [], () => tasks.map_index(2, i => if i == 0 {
+      ann.post_call(Server.boxes.resize(box_id, Edit.of(BoxSize.medium, :small)))
+    } else {
+      bo.post_call(Server.things.resize(lamp, Edit.of(ThingSize.small, :large)))
+    }))
+
+    expect replies.count(reply => reply.status() == 200) == 1
+    expect replies.count(reply => reply.contains(lack(1, "3 spaces"))) == 1
   })
 }

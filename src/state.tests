@@ -17,6 +17,12 @@ fn sample_state() -> State {
   put_thing(edit db, "lamp", "open", [("bo", 4)])
   put_box(edit db, "shut", sealed("bo", 8, box: maps))
   put_thing(edit db, "atlas", "shut", [("bo", 7)])
+  put_box(edit db, "full", Box { ..books, number: 0, size: :medium })
+  for n in 0..8 {
+    put_thing(edit db, "full {n}", "full", [("bo", 4)])
+    resize_thing(edit db, "full {n}", :medium)
+  }
+
   db
 }
 
@@ -256,4 +262,40 @@ test "no box holds more than it has space for" {
     add_trunks(edit db, "empty", 2)
     put_thing(edit db, "lamp", "empty", [("bo", 4)])
   }) == rule
+}
+
+fn resize_box(edit db: State, id: Str, size: BoxSize) {
+  put_box(edit db, id, Box { ..opened(db.boxes.get(id) else never), size })
+}
+
+fn resize_thing(edit db: State, id: Str, size: ThingSize) {
+  db.things.put(id, Private("ours", Thing { ..opened(db.things.get(id) else never), size }))
+}
+
+test "no change of size overfills a box" {
+  rule = "no box holds more than it has space for"
+  expect broken_by("ann", db => resize_box(edit db, "full", :large)) is none
+  expect broken_by("ann", db => resize_box(edit db, "full", :small)) == rule
+  expect broken_by("bo", db => resize_thing(edit db, "full 0", :small)) is none
+  expect broken_by("bo", db => resize_thing(edit db, "full 0", :large)) == rule
+}
+
+test "only the organizer resizes a box, and only they or someone who needs a thing resizes that" {
+  rule = "only the organizer resizes a box, and only they or someone who needs a thing resizes that"
+  expect broken_by("ann", db => resize_box(edit db, "open", :small)) is none
+  expect broken_by("bo", db => resize_box(edit db, "open", :small)) == rule
+  expect broken_by(each("ann", "bo"), db => resize_thing(edit db, "lamp", :large)) is none
+  expect broken_by("cy", db => resize_thing(edit db, "lamp", :large)) == rule
+
+  // Dates that are added by the same change don't count.
+  expect broken_by("cy", db => {
+    put_thing(edit db, "lamp", "open", [("bo", 4), ("cy", 4)])
+    resize_thing(edit db, "lamp", :large)
+  }) == rule
+}
+
+test "no size changes in a sealed box" {
+  rule = "no size changes in a sealed box"
+  expect broken_by("ann", db => resize_box(edit db, "shut", :large)) == rule
+  expect broken_by(each("ann", "bo"), db => resize_thing(edit db, "atlas", :large)) == rule
 }

@@ -81,6 +81,30 @@ export mutation rename(user: User, edit db: State, id: Text, change: Edit<Title>
   name
 }
 
+export mutation resize(user: User, edit db: State, id: Text, change: Edit<ThingSize>) -> ThingSize {
+  spec before = old db
+  claim succeeds
+    == (before.saved_thing(id) is some(saved)
+      and before.may_move_thing(user.id, id)
+      and before.is_open_for(user.id, saved.box_id)
+      and change.over(saved.size) returns sent
+      and before.has_space_for(saved.box_id, state.spaces_for(sent) - state.spaces_for(saved.size)))
+  claim if succeeds {
+    before.saved_thing(id) is some(saved)
+      and change.over(saved.size) == result
+      and db.has_only_put_thing(before, user.id, id, Thing { ..saved, size: result })
+  }
+
+  viewer = access.viewer_for(db, user)
+  thing = viewer.thing_to_move(db, id, verb: "resize")
+  sealing.check_is_open(db, viewer, thing.box_id, consequence: "nothing in it can be resized")
+  size = change.over(thing.size)
+  extra = Int(size.spaces) - thing.size.spaces
+  fitting.check_fits(db, viewer, thing.box_id, viewer.box(db, thing.box_id), extra)
+  db.things.put(id, viewer.own(Thing { ..thing, size }))
+  size
+}
+
 // The plan may have changed since the person chose. So `source_id` is the box that they saw the
 // thing in. They accepted that the other box is sealed up to `max_delay` days later, which is 0 for
 // a suggestion, and opened up to `max_sooner` days sooner.

@@ -10,7 +10,7 @@ import ../../share/plan { Box, Plan }
 import ../../src/boxes
 import ../../src/overview
 import ./box_days { BoxDays }
-import ./box_forms { RenameBoxDialog }
+import ./box_forms { RenameBoxDialog, ResizeBoxDialog }
 import ./holdup_card { HoldupCard }
 import ./layout { Shell }
 import ./outdated_dates { ReviewPrompt, outdated_warning }
@@ -104,6 +104,7 @@ view Contents(box: Box, plan: Plan) {
 
 view BoxMenu(box: Box) {
   var is_renaming = false
+  var is_resizing = false
 
   fn remove() {
     if await dialog.confirm("Remove box {box.number}?", accept: "Remove", is_destructive: true) {
@@ -115,9 +116,15 @@ view BoxMenu(box: Box) {
   <menus.Menu class="icon" aria-label="More for this box">
     view label() { <Icon name={icons.ellipsis}/> }
     <menus.MenuItem on.click={@is_renaming = true}>"Rename box"</menus.MenuItem>
+    if box.seal is none {
+      <menus.MenuItem on.click={@is_resizing = true}>"Change size"</menus.MenuItem>
+    }
     <menus.MenuItem on.click={await remove()}>"Remove box"</menus.MenuItem>
   </menus.Menu>
   if @is_renaming {
     <RenameBoxDialog box={box} on.close={@is_renaming = false}/>
+  }
+  if @is_resizing {
+    <ResizeBoxDialog box={box} on.close={@is_resizing = false}/>
   }
 }

@@ -1,4 +1,4 @@
-// The forms that add a thing, date it and rename it.
+// The forms that add a thing, date it, rename it and resize it.
 import calls
 import editing { Draft }
 import time { Date }
@@ -115,6 +115,28 @@ pub view RenameThingDialog(thing: Thing, on.close) {
       }
     >
       <Field label="Name" value={edit @draft} required/>
+      <footer>
+        <button type="button" on.click={on.close()}>"Cancel"</button>
+        <button class="primary">"Save"</button>
+      </footer>
+    </form>
+  </dialog.Dialog>
+}
+
+pub view ResizeThingDialog(thing: Thing, on.close) {
+  var draft = Draft.of(thing.size)
+
+  <dialog.Dialog aria-label="Change the thing's size" on.close={on.close()}>
+    <form
+      edits={edit @draft}
+      key={thing.id}
+      on.submit={
+        await Server.things.resize(thing.id, form)
+        on.close()
+      }
+    >
+      <h2>{thing.name}</h2>
+      <ThingSizeField value={edit @draft}/>
       <footer>
         <button type="button" on.click={on.close()}>"Cancel"</button>
         <button class="primary">"Save"</button>

@@ -9,10 +9,10 @@ import ../../src/needs
 import ../../src/things
 import ./moving { MoveDialog }
 import ./sizes { thing_size_text }
-import ./thing_forms { MyDatesDialog, RenameThingDialog }
+import ./thing_forms { MyDatesDialog, RenameThingDialog, ResizeThingDialog }
 import ./wording { day_text }
 
-type Editor = dates | name | place
+type Editor = dates | name | size | place
 
 pub view ThingRow(thing: Thing, is_holding: Bool, box: Box, plan: Plan) {
   var editor: Editor? = none
@@ -37,6 +37,7 @@ pub view ThingRow(thing: Thing, is_holding: Bool, box: Box, plan: Plan) {
     match @editor {
       some(:dates) => <MyDatesDialog thing={thing} box={box} plan={plan} on.close={@editor = none}/>
       some(:name) => <RenameThingDialog thing={thing} on.close={@editor = none}/>
+      some(:size) => <ResizeThingDialog thing={thing} on.close={@editor = none}/>
       some(:place) => <MoveDialog thing={thing} box={box} plan={plan} on.close={@editor = none}/>
       none => {}
     }
@@ -68,6 +69,7 @@ view ThingMenu(thing: Thing, box: Box, plan: Plan, on.open: Editor) {
     view label() { <Icon name={icons.ellipsis}/> }
     if box.seal is none {
       <menus.MenuItem on.click={on.open(:place)}>"Move to another box"</menus.MenuItem>
+      <menus.MenuItem on.click={on.open(:size)}>"Change size"</menus.MenuItem>
     }
     if thing.is_only_mine and box.seal is none {
       <menus.MenuItem on.click={on.open(:name)}>"Rename"</menus.MenuItem>
