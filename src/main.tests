@@ -2,13 +2,16 @@
 import server/scenarios
 import ./family { busy_family }  // so that stet eval has it
 
-// Starts the server and runs a scene. Put any settings that the server needs here, as in "LIMIT=5".
-pub fn play(scene: fn()) {
+// Starts the server and runs a scene.
+pub fn play(scene: fn()) { play_on([], scene) }
+
+// The disk starts with these files. Put any settings that the server needs here, as in "LIMIT=5".
+pub fn play_on(files: [(Str, [u8])], scene: fn()) {
   settings: [Str] = [
     "SMTP={scenarios.mail_relay_address("smtp")}",
     "MAIL_FROM=app@example.com",
     "SITE_URL=https://app.example",
   ]
 
-  scenarios.run(main, settings: settings, scene)
+  scenarios.run(main, settings: settings, files: files, scene)
 }

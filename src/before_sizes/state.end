@@ -1,0 +1,2 @@
+
+3755992687 29089 51 2 4718
