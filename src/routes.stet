@@ -12,6 +12,7 @@ import ./reset
 import ./sealing
 import ./state { database }
 import ./things
+import ./together
 
 // To keep one user from filling the server, add `calls_per_tenant` (`stet doc OVERLOAD`).
 pub fn config() -> http.Config {
@@ -31,6 +32,7 @@ pub fn add(edit router: backend.Router) {
   reset.add_routes(edit router)
   sealing.add_routes(edit router)
   things.add_routes(edit router)
+  together.add_routes(edit router)
   backend.add_sign_out(edit router, database)
   router.background(() => account_mail.send_codes(database))
   router.background(() => account_mail.send_links(database))

@@ -1,0 +1,123 @@
+// Moving several things in one change. Its Undo is the same change, the other way.
+import calls { CallError }
+import time { Date }
+import server/backend { Tx, User }
+import ./access { Viewer }
+import ./fitting
+import ./state { State, Thing }
+import ./transfers { Target, Transfer }
+
+// Each move is checked against the boxes as they stand before any of the things moves.
+export mutation move_all(user: User, edit db: State, edit tx: Tx, asked: List<Transfer>) {
+  spec before = old db
+  spec day_now = before.move_for(user.id)?.today(old tx.now)
+  claim succeeds == (day_now is some(today) and are_allowed(before, user.id, asked, today))
+
+  // It moves every thing that was listed and no other, or else nothing.
+  claim if succeeds { has_moved_just(before, db, user.id, asked) } else { identical(db, before) }
+
+  // No box has to wait longer to be sealed than the person accepted. That includes rule 11.
+  claim if succeeds {
+    day_now is some(today) and every limit: Size {
+      if every transfer in asked { transfer.max_delay <= limit } {
+        transfers.delays_no_box_more(before, db, today, limit)
+      }
+    }
+  }
+
+  viewer = access.viewer_for(db, user)
+  check_all(db, viewer, asked, viewer.move.today(tx.now)) catch e {
+    fail CallError { ..e, message: "Nothing was moved. {e.message}" }
+  }
+
+  for transfer in asked {
+    thing = viewer.thing(db, transfer.thing_id)
+    db.things.put(transfer.thing_id, viewer.own(Thing { ..thing, box_id: transfer.box_id }))
+  }
+}
+
+fn check_all(db: State, viewer: Viewer, asked: [Transfer], today: Date) {
+  proved require db.memberships.get(viewer.id) == viewer.move_id()
+  proved require db.move_for(viewer.id) == viewer.move
+  claim succeeds == are_allowed(db, viewer.id, asked, today)
+
+  var listed = Set<Text>()
+  for transfer in asked {
+    if not listed.add(transfer.thing_id) { fail calls.invalid("A thing was listed twice.") }
+  }
+
+  for box_id in Set.of(asked.map(transfer => transfer.box_id)) {
+    check_arrivals(db, viewer, asked, box_id, today)
+  }
+}
+
+// Checks the moves into one box. The space comes last, so that all that's lacking is counted.
+fn check_arrivals(db: State, viewer: Viewer, asked: [Transfer], box_id: Str, today: Date) {
+  proved require db.memberships.get(viewer.id) == viewer.move_id()
+  proved require db.move_for(viewer.id) == viewer.move
+  claim succeeds
+    == (db.box_for(viewer.id, box_id) is not none
+      and db.has_space_for(box_id, spaces_arriving(db, asked, box_id))
+      and every transfer in asked {
+        if transfer.box_id == box_id { transfers.is_allowed(db, viewer.id, transfer, today) }
+      })
+
+  target = Target(db, viewer, box_id)
+  var extra = 0
+  for transfer in asked {
+    if transfer.box_id != box_id { continue }
+    thing = viewer.thing(db, transfer.thing_id) catch _ {
+      fail calls.not_found("One of the things has been removed.")
+    }
+
+    _ = transfers.check(db, viewer, transfer, target, today) catch e {
+      fail CallError { ..e, message: "“{thing.name}” can't go. {e.message}" }
+    }
+
+    if thing.box_id != box_id { extra += thing.size.spaces }
+  }
+
+  fitting.check_fits(db, viewer, box_id, viewer.box(db, box_id), extra)
+}
+
+spec fn are_allowed(db: State, user_id: Str, asked: [Transfer], today: Date) -> Bool {
+  lists_each_once(asked) and every transfer in asked {
+    transfers.is_allowed(db, user_id, transfer, today)
+      and db.has_space_for(transfer.box_id, spaces_arriving(db, asked, transfer.box_id))
+  }
+}
+
+spec fn lists_each_once(asked: [Transfer]) -> Bool {
+  every i, transfer in asked {
+    every j in 0..i { asked[j].thing_id != transfer.thing_id }
+  }
+}
+
+// Nothing is taken off for what leaves the box, since each move has to fit by itself too.
+spec fn spaces_arriving(db: State, asked: [Transfer], box_id: Str) -> Int {
+  asked.sum(transfer => spaces_brought(db, transfer, box_id))
+}
+
+spec fn spaces_brought(db: State, transfer: Transfer, box_id: Str) -> Int {
+  thing = db.saved_thing(transfer.thing_id) else return 0
+  if transfer.box_id == box_id and thing.box_id != box_id {
+    state.spaces_for(thing.size)
+  } else {
+    0
+  }
+}
+
+spec fn has_moved_just(was: State, db: State, user_id: Str, moved: [Transfer]) -> Bool {
+  has_moved_each = every transfer in moved {
+    was.saved_thing(transfer.thing_id) is some(saved)
+      and db.thing_for(user_id, transfer.thing_id) is some(now)
+      and identical(now, Thing { ..saved, box_id: transfer.box_id })
+  }
+
+  has_left_the_rest = every id: Text {
+    identical(db.things.row(id), was.things.row(id))
+      or any transfer in moved { transfer.thing_id == id }
+  }
+
+  has_moved_each and has_left_the_rest and identical(db, State { ..was, things: db.things })
+}
