@@ -2,6 +2,7 @@
 import time { Date }
 import ./days { days_between, days_to_come, first_wanted, last_needed, opening_day, sealing_day }
 import ./holdups { holdup }
+import ./outline { Outline }
 import ./plan { Box, Thing }
 
 // Another open box, and what moving the thing there would do to it.
@@ -9,11 +10,26 @@ pub data Destination {
   key box_id: Text,
   number: Int,
   name: Text,
+  room: Text,
+  free_spaces: Int?,  // none if it's unmeasured
   open_until: Date?,  // none for an empty box
   days_sealed_later: Int,
   days_opened_sooner: Int,
   things_kept_waiting: Int,
-  is_suggested: Bool,
+  is_same_room: Bool,
+  has_space: Bool,
+  suits_days: Bool,  // It's suggested, or would be but for space.
+}
+
+pub fn Destination.is_suggested(self) -> Bool { @has_space and @suits_days }
+
+// The best has the lowest rank.
+pub fn Destination.rank(self) -> ((Bool, Bool, Bool), (Int, Bool), (Int, Int, Int)) {
+  (
+    (not @has_space, not @is_suggested(), not (@is_suggested() and @is_same_room)),
+    (@days_sealed_later, @open_until is none),
+    (@days_opened_sooner, @things_kept_waiting, @number),
+  )
 }
 
 // How many more days a box would wait to be sealed, if it took the thing.
@@ -35,28 +51,32 @@ pub fn days_sooner(box: Box, thing: Thing, today: Date) -> Int {
 
 // The boxes that a thing could move to from `source`, with the best first.
 pub fn destinations(thing: Thing, source: Box, boxes: [Box], today: Date) -> List<Destination> {
-  // Each is another open box, under its own label, and one that's suggested doesn't have to wait
-  // for the thing.
+  // Each is another open box, under its own label, and one that's suggested has space for the thing
+  // and doesn't have to wait for it.
   claim every place in result {
     any box in boxes {
       box.id == place.box_id
         and box.number == place.number
         and box.details.name == place.name
+        and box.details.room == place.room
+        and free_spaces(box) == place.free_spaces
+        and can_take(box, [thing]) == place.has_space
         and delay(box, thing, today) == place.days_sealed_later
         and days_sooner(box, thing, today) == place.days_opened_sooner
         and box.id != source.id
         and box.seal is none
-        and (not place.is_suggested or delay(box, thing, today) == 0)
+        and (not place.is_suggested() or (delay(box, thing, today) == 0 and can_take(box, [thing])))
     }
   }
 
-  // Every other open box that's sealed after the thing's last day is suggested.
+  // Every other open box that's sealed after the thing's last day is suggested, if it has space.
   claim every box in boxes {
     if box.id != source.id
         and box.seal is none
         and sealing_day(box.things) is some(day)
-        and last_needed(thing) < day {
-      any place in result { place.box_id == box.id and place.is_suggested }
+        and last_needed(thing) < day
+        and can_take(box, [thing]) {
+      any place in result { place.box_id == box.id and place.is_suggested() }
     }
   }
 
@@ -65,7 +85,9 @@ pub fn destinations(thing: Thing, source: Box, boxes: [Box], today: Date) -> Lis
   claim every box in boxes {
     if box.id != source.id and box.seal is none {
       any place in result {
-        place.box_id == box.id and place.is_suggested == suits(thing, source, box, today)
+        place.box_id == box.id
+          and place.suits_days == suits(thing, source, box, today)
+          and place.is_suggested() == (suits(thing, source, box, today) and can_take(box, [thing]))
       }
     }
   }
@@ -73,28 +95,24 @@ pub fn destinations(thing: Thing, source: Box, boxes: [Box], today: Date) -> Lis
   // The page lets a move delay a box only if it has shown a delay, so a suggestion mustn't show
   // one.
   claim every place in result {
-    if place.is_suggested { place.days_sealed_later == 0 }
+    if place.is_suggested() { place.days_sealed_later == 0 }
   }
 
+  from = Outline(source, today)
   var places = List<Destination>()
   for at, box in boxes {
     invariant every earlier in boxes[..at] {
       if earlier.id != source.id and earlier.seal is none {
-        places.has(destination(thing, source, earlier, today))
+        places.has(destination(thing, from, Outline(earlier, today), today))
       }
     }
 
     if box.id != source.id and box.seal is none {
-      places.push(destination(thing, source, box, today))
+      places.push(destination(thing, from, Outline(box, today), today))
     }
   }
 
-  places.sort_by(
-    place => (
-      (not place.is_suggested, place.days_sealed_later, place.open_until is none),
-      (place.days_opened_sooner, place.things_kept_waiting, place.number),
-    )
-  )
+  places.sort_by(place => place.rank())
   places
 }
 
@@ -103,46 +121,65 @@ spec fn suits(thing: Thing, source: Box, box: Box, today: Date) -> Bool {
   if last_needed(thing) <= today { return true }
   if last_needed(thing) != day { return last_needed(thing) < day }
   (some(theirs), some(ours)) = (holdup(box, today), holdup(source, today)) else return true
-  ours.until != day or theirs.days_to_gain() <= ours.days_to_gain()
+  ours.until != day
+    or theirs.days_to_gain() <= ours.days_to_gain()
+    or not can_take(source, theirs.things)
 }
 
-fn destination(thing: Thing, source: Box, box: Box, today: Date) -> Destination {
-  claim result.box_id == box.id and result.number == box.number and result.name == box.details.name
-  claim if sealing_day(box.things) is some(day) and last_needed(thing) < day { result.is_suggested }
-  claim result.is_suggested == suits(thing, source, box, today)
-  claim result.days_sealed_later == delay(box, thing, today)
-  claim result.days_opened_sooner == days_sooner(box, thing, today)
+spec fn free_spaces(box: Box) -> Int? {
+  (try box.size.spaces) - box.things.sum(thing => thing.size.spaces)
+}
 
+spec fn can_take(box: Box, things: [Thing]) -> Bool {
+  free = free_spaces(box) else return true
+  things.sum(thing => thing.size.spaces) <= free
+}
+
+pub fn destination(thing: Thing, source: Outline, box: Outline, today: Date) -> Destination {
   // Nobody is told that a move costs a day that has already passed.
   claim result.days_sealed_later <= max(0, days_between(today, last_needed(thing)))
-  claim result.days_opened_sooner <= max(0, days_between(today, opening_day(box.things) else today))
+  claim result.days_opened_sooner <= max(0, days_between(today, box.opens_on else today))
 
-  last_day = last_needed(thing)
-  (open_until, days_sealed_later) = (sealing_day(box.things), delay(box, thing, today))
+  (last_day, first_day) = (last_needed(thing), first_wanted(thing))
+  days_sealed_later = days_to_come(box.open_until else last_day, last_day, today)
   Destination {
-    box_id: box.id,
+    box_id: box.box_id,
     number: box.number,
     name: box.details.name,
-    open_until,
+    room: box.details.room,
+    free_spaces: box.free_spaces,
+    open_until: box.open_until,
     days_sealed_later,
-    days_opened_sooner: days_sooner(box, thing, today),
-    things_kept_waiting: box.things.count(other => last_needed(other) < last_day),
-    is_suggested: days_sealed_later == 0
-      and not (open_until == last_day and has_more_to_gain(box, source, today)),
+    days_opened_sooner: days_to_come(first_day, box.opens_on else first_day, today),
+    things_kept_waiting: box.last_days.count(day => day < last_day),
+    is_same_room: box.shares_room_with(source),
+    has_space: box.has_space_for(thing.size.spaces),
+    suits_days: days_sealed_later == 0
+      and not (box.open_until == last_day and has_more_to_gain(box, source)),
   }
 }
 
 // Two boxes that are held open until the same day could each take the other's things. Only one of
-// them can gain by that, so we don't spoil it for the one that would gain more.
-fn has_more_to_gain(box: Box, rival: Box, today: Date) -> Bool {
-  (some(own), some(rivals)) = (holdup(box, today), holdup(rival, today)) else return false
-  own.until == rivals.until and own.days_to_gain() > rivals.days_to_gain()
+// them can gain by that, so we don't spoil it for the one that would gain more. But it gains
+// nothing unless its rival has space for all that holds it open.
+fn has_more_to_gain(box: Outline, rival: Outline) -> Bool {
+  (some(own), some(rivals)) = (box.held, rival.held) else return false
+  own.until == rivals.until
+    and own.days_to_gain > rivals.days_to_gain
+    and rival.has_space_for(own.spaces)
 }
 
-// Two boxes never both wait for the other: at least one is suggested for what holds the other open.
+// Two boxes never both wait for the other: at least one suits what holds the other open.
 pub proof fn ties_leave_a_way_out(a: Box, b: Box, from_a: Thing, from_b: Thing, today: Date) {
   require sealing_day(a.things) == last_needed(from_a)
   require sealing_day(b.things) == last_needed(from_b)
-  claim destination(from_a, a, b, today).is_suggested
-    or destination(from_b, b, a, today).is_suggested
+
+  spec to_b = destination(from_a, Outline(a, today), Outline(b, today), today)
+  spec to_a = destination(from_b, Outline(b, today), Outline(a, today), today)
+  claim to_b.suits_days or to_a.suits_days
+
+  // A box that has the space is never passed over in favor of a move that wouldn't fit.
+  claim if last_needed(from_a) == last_needed(from_b) and b.things.has(from_b) and to_b.has_space {
+    to_b.is_suggested() or to_a.is_suggested()
+  }
 }

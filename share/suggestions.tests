@@ -1,4 +1,5 @@
 import ./samples { day, open_box, sealed_box, thing }
+import ./space { ThingSize }
 
 const kettle = thing("Kettle", [(9, 30), (18, 22)])
 const kitchen = open_box(1, [thing("Wok", [(6, 30)]), kettle])
@@ -6,7 +7,9 @@ const bear = thing("Bear", [(18, 20)])
 const toys = open_box(2, [thing("Lego", [(3, 30)]), bear])
 
 fn suggested(moved: Thing, source: Box, boxes: [Box], today: Int = 1) -> List<Int> {
-  destinations(moved, source, boxes, day(today)).filter(it => it.is_suggested).map(it => it.number)
+  destinations(moved, source, boxes, day(today))
+    .filter(it => it.is_suggested())
+    .map(it => it.number)
 }
 
 test "the best box needn't open sooner, and has the fewest things waiting" {
@@ -44,6 +47,39 @@ test "a box is left alone only for a rival that's held open until the same day" 
   expect suggested(kettle, later_kitchen, [later_kitchen, toys]) == [2]
 }
 
+test "a box is left alone only while its rival has space for all that holds it open" {
+  (wok_size, is_left_alone) = each((ThingSize.small, true), (ThingSize.medium, false))
+  pans = thing("Pans", [(6, 30)], size: :medium)
+  tight = open_box(1, [thing("Wok", [(6, 30)], size: wok_size), pans, kettle], size: :small)
+  more_toys = open_box(2, toys.things + [thing("Kite", [(18, 20)], size: :large)])
+  expect suggested(kettle, tight, [tight, more_toys]).is_empty() == is_left_alone
+}
+
+test "suggested boxes for the same room come first, and boxes with no space last" {
+  (late, early) = ([thing("Soap", [(20, 20)])], [thing("Lamp", [(17, 21)])])
+  trunks = [thing("Trunk", [(20, 20)], size: :large), thing("Chest", [(20, 20)], size: :large)]
+  source = open_box(1, kitchen.things, room: "Küche ")
+  boxes = [
+    source,
+    open_box(2, trunks, size: :small, room: "Küche"),
+    open_box(3, early),
+    open_box(4, [thing("Lamp", [(16, 21)])], room: "Küche"),
+    open_box(5, []),
+    open_box(6, late, room: "Küche 2"),
+    open_box(7, [], room: "\u{a0}KÜCHE"),
+    open_box(8, late, room: "küche"),
+  ]
+
+  expect destinations(kettle, source, boxes, day(1)).map(it => it.number) == [8, 7, 6, 5, 3, 4, 2]
+  expect suggested(kettle, source, boxes) == [8, 7, 6, 5]
+}
+
+test "a blank room matches none" {
+  source = open_box(1, kitchen.things, room: each("", " "))
+  late = open_box(3, [thing("Soap", [(20, 20)])], room: "Hall")
+  expect suggested(kettle, source, [source, open_box(2, [], room: each("", " ")), late]) == [3, 2]
+}
+
 type SmallDay = Int where 1 <= it <= 8
 
 test "what's said of each box is what moving the thing there does" (
@@ -74,7 +110,7 @@ test "what's said of each box is what moving the thing there does" (
 
     expect place.days_sealed_later == days_kept_open
     expect place.days_opened_sooner == days_opened_early
-    if place.is_suggested { expect days_kept_open == 0 }
+    if place.is_suggested() { expect days_kept_open == 0 }
   }
 }
 

@@ -1,8 +1,11 @@
 // What the page says is holding a box open, and what happens when people act on that.
+import calls { Edit }
 import tasks
 import test_tabs { css }
 import server/scenarios { TestClient, becomes_true, wait }
 import ./family { add_box, add_thing, box_numbered, dates, housemate, organizer, set_dates }
+import ../share/space { BoxSize }
+import ./boxes
 import ./main { play }
 import ./things
 
@@ -31,6 +34,7 @@ test "a box names the thing that holds it open, and one press moves that" with t
       "Kettle",
       "Bo needs it until Fri, Mar 19",
       "Box 2 · Bathroom",
+      "23 spaces free",
       "It's open until Sat, Mar 20 anyway. You'd open it 3 days sooner.",
     ]
 
@@ -94,8 +98,10 @@ test "a thing can go to any open box, once the person is told what that costs" w
     tab = ann.open_tab("/boxes/1")
     for button in ["More for Kettle", "Move to another box"] { tab.click(button) }
     expect tab.texts(css("dialog small, dialog .badge")) == [
+      "23 spaces free",
       "It's open until Sat, Mar 20 anyway. You'd open it 3 days sooner.",
       "Suggested",
+      "23 spaces free",
       "It would be sealed 17 days later.",
     ]
     tab.click("Choose box 3")
@@ -116,7 +122,7 @@ test "a box that's ready to seal is delayed only by the days from today" with te
     tab = ann.open_tab("/boxes/1")
     tab.click("More for {name}")
     tab.click("Move to another box")
-    expect tab.texts(css("dialog small"))[1] == effect
+    expect tab.texts(css("dialog .effect"))[1] == effect
     tab.click("Choose box 3")
     expect box_numbered(ann, 3).things.size == 2
   })
@@ -161,5 +167,70 @@ test "two people can't swap two boxes' late things, which would help neither" {
     ]
     replies = simulate(only: [], () => tasks.map_index(2, i => racing[i].0.post_call(racing[i].1)))
     expect replies.count(reply => reply.status() == 200) == 1
+  })
+}
+
+test "boxes for the same room are offered first, and one with no space can't be chosen"
+    with test_tabs {
+  play(() => {
+    ann = organizer("Ann")
+    pots = add_box(ann, "Pots", "Kitchen")
+    _ = add_thing(ann, pots, "Wok", dates(8, 25))
+    _ = add_thing(ann, pots, "Kettle", dates(18, 21), size: :medium)
+    _ = add_thing(ann, add_box(ann, "Linen", "Bathroom"), "Towels", dates(20, 20))
+    _ = add_thing(ann, add_box(ann, "Cups", " kitchen"), "Mugs", dates(19, 23))
+    _ = add_box(ann, "Spare", "Kitchen")
+    pans = add_box(ann, "Pans", "Kitchen", size: :small)
+    for name in ["Big pan", "Roaster"] {
+      _ = add_thing(ann, pans, name, dates(20, 20), size: :large)
+    }
+
+    tab = ann.open_tab("/")
+    expect tab.texts(css(".advice p > *"))[2..4] == ["Box 3 · Cups", "kitchen · 23 spaces free"]
+    expect tab.is_visible("Move Kettle to box 3")
+    tab.visit("/boxes/1")
+    for button in ["More for Kettle", "Move to another box"] { tab.click(button) }
+    expect tab.texts(css("dialog small, dialog .badge")) == [
+      "kitchen · 23 spaces free",
+      "It's open until Fri, Mar 19 anyway. You'd open it 2 days sooner.",
+      "Suggested",
+      "Kitchen · 24 spaces free",
+      "It's still empty.",
+      "Suggested",
+      "Bathroom · 23 spaces free",
+      "It's open until Sat, Mar 20 anyway.",
+      "Suggested",
+      "Kitchen · 0 spaces free",
+      "It's open until Sat, Mar 20 anyway.",
+      "No space",
+    ]
+    expect [2, 3, 4, 5].map(n => tab.is_disabled("Choose box {n}")) == [false, false, false, true]
+  })
+}
+
+test "an unmeasured box is offered with just its room" with test_tabs {
+  play(() => {
+    (ann, _) = with_kettle()
+    _ = add_thing(ann, add_box(ann, "Sack", "Hall", size: :unmeasured), "Coat", dates(20, 20))
+    expect ann.open_tab("/").texts(css(".room-and-space")) == ["Hall"]
+  })
+}
+
+test "a box isn't passed over for one that's too full to be helped" with test_tabs {
+  play(() => {
+    ann = organizer("Ann")
+    (bedding, camping) = (add_box(ann, "Bedding"), add_box(ann, "Camping", size: :small))
+    _ = add_thing(ann, bedding, "Novels", dates(2, 22))
+    _ = add_thing(ann, bedding, "Duvet", dates(18, 22), size: :large)
+    _ = add_thing(ann, camping, "Tent", dates(15, 22), size: :large)
+    _ = add_thing(ann, camping, "Torch", dates(18, 22))
+    tab = ann.open_tab("/")
+    expect tab.is_visible("Move Torch to box 1") and not tab.is_visible("Move Duvet to box 2")
+    expect tab.has_text(css(".advice", showing: "Duvet"), "The later boxes are too full.")
+
+    _ = ann.send(Server.boxes.resize(camping, Edit.of(BoxSize.small, :medium)))
+    wait(4s)
+    expect tab.is_visible("Move Duvet to box 2") and not tab.is_visible("Move Torch to box 1")
+    expect tab.has_text(css(".advice", showing: "Torch"), "No later box suits it.")
   })
 }

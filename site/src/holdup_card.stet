@@ -3,7 +3,7 @@ import icons { Icon }
 import ../../share/holdups { Holdup }
 import ../../share/plan { Box, Plan, Thing }
 import ../../share/suggestions { destinations }
-import ./moving { effect_text, move_thing }
+import ./moving { RoomAndSpace, effect_text, move_thing }
 import ./wording { box_title, count_days, day_text, who_needs }
 
 // More than this can tie, and each of those can still be moved from its own row.
@@ -33,15 +33,16 @@ pub view HoldupCard(box: Box, holdup: Holdup, plan: Plan) {
 }
 
 view Advice(thing: Thing, box: Box, plan: Plan) {
-  live best =
-    destinations(thing, box, plan.boxes, plan.today).first_where(place => place.is_suggested)
+  live places = destinations(thing, box, plan.boxes, plan.today)
 
   <div class="advice">
     <p><b>{thing.name}</b><small>{who_needs(thing, plan)}</small></p>
-    if @best is some(place) {
+    if @places.first_where(it => it.is_suggested()) is some(place) {
       <Icon name={icons.arrow_right} class="muted"/>
       <p>
-        <b>"Box {place.number} · {place.name}"</b><small>{effect_text(place, plan.today)}</small>
+        <b>"Box {place.number} · {place.name}"</b>
+        <RoomAndSpace place={place}/>
+        <small>{effect_text(place, plan.today)}</small>
       </p>
       if thing.may_move {
         <button
@@ -57,7 +58,11 @@ view Advice(thing: Thing, box: Box, plan: Plan) {
     } else {
       <p>
         <small>
-          "No later box suits it. "
+          if @places.any(it => it.suits_days) {
+            "The later boxes are too full. "
+          } else {
+            "No later box suits it. "
+          }
           if plan.is_organizer {
             <a href="/boxes">"Add one for last-minute things."</a>
           } else {

@@ -3,6 +3,7 @@ import time { Date }
 import widgets/dialog
 import widgets/toasts
 import ../../share/plan { Box, Plan, Thing }
+import ../../share/space { count_spaces }
 import ../../share/suggestions { Destination, days_sooner, delay, destinations }
 import ../../src/things
 import ./wording { count_days, day_text }
@@ -46,6 +47,15 @@ action offer_undo(news: Text, back: WayBack) {
   }
 }
 
+// As in "Kitchen · 23 spaces free". This draws nothing for an unmeasured box that has no room.
+pub view RoomAndSpace(place: Destination) {
+  room = if place.room.is_blank() { none } else { some(Text(place.room.trim())) }
+  free = place.free_spaces.map(count => "{count_spaces(count)} free")
+  facts = [room, free].filter_map(fact => fact)
+
+  if not facts.is_empty() { <small class="room-and-space">{facts.join(" · ")}</small> }
+}
+
 // Says what the move would do to that box.
 pub fn effect_text(place: Destination, today: Date) -> Text {
   open_until = place.open_until else return "It's still empty."
@@ -73,12 +83,15 @@ pub view MoveDialog(thing: Thing, box: Box, plan: Plan, on.close) {
           <li>
             <div>
               "Box {place.number} · {place.name}"
-              <small>{effect_text(place, plan.today)}</small>
+              <RoomAndSpace place={place}/>
+              <small class="effect">{effect_text(place, plan.today)}</small>
             </div>
-            if place.is_suggested { <span class="badge success">"Suggested"</span> }
+            if place.is_suggested() { <span class="badge success">"Suggested"</span> }
+            if not place.has_space { <span class="badge">"No space"</span> }
             <button
               class="small"
               aria-label="Choose box {place.number}"
+              disabled={not place.has_space}
               on.click={await move_thing(thing, box, place, plan.today)}
             >
               "Choose"

@@ -1,0 +1,49 @@
+// What the suggestions need to know of a box. The plan compares each box with every other, so this
+// is worked out once.
+import time { Date }
+import unicode
+import ./days { last_needed, opening_day, sealing_day }
+import ./holdups { holdup }
+import ./plan { Box, BoxDetails }
+
+pub data Outline {
+  box_id: Text,
+  number: Int,
+  details: BoxDetails,
+  room_key: Text,
+  free_spaces: Int?,  // none if it's unmeasured
+  open_until: Date?,
+  opens_on: Date?,
+  last_days: List<Date>,  // one for each thing
+  held: Held?,
+}
+
+// `spaces` is what the things that hold the box open take.
+pub data Held { until: Date, days_to_gain: Int, spaces: Int }
+
+pub fn Outline.new(box: Box, today: Date) -> Outline {
+  Outline {
+    box_id: box.id,
+    number: box.number,
+    details: box.details,
+    room_key: unicode.name_key(box.details.room),
+    free_spaces: box.size.spaces.map(spaces => spaces - box.spaces_used()),
+    open_until: sealing_day(box.things),
+    opens_on: opening_day(box.things),
+    last_days: box.things.map(last_needed),
+    held: holdup(box, today).map(found => Held {
+      until: found.until,
+      days_to_gain: found.days_to_gain(),
+      spaces: found.things.sum(thing => thing.size.spaces),
+    }),
+  }
+}
+
+pub fn Outline.has_space_for(self, spaces: Int) -> Bool {
+  free = @free_spaces else return true
+  spaces <= free
+}
+
+pub fn Outline.shares_room_with(self, other: Outline) -> Bool {
+  not @room_key.is_empty() and @room_key == other.room_key
+}
