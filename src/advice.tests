@@ -227,10 +227,13 @@ test "a box isn't passed over for one that's too full to be helped" with test_ta
     tab = ann.open_tab("/")
     expect tab.is_visible("Move Torch to box 1") and not tab.is_visible("Move Duvet to box 2")
     expect tab.has_text(css(".advice", showing: "Duvet"), "The later boxes are too full.")
+    expect tab.texts(css(".holdup h3 a, .gain"))
+      == ["Box 2 · Camping", "3 days sooner", "Box 1 · Bedding", "16 days sooner"]
 
     _ = ann.send(Server.boxes.resize(camping, Edit.of(BoxSize.small, :medium)))
     wait(4s)
     expect tab.is_visible("Move Duvet to box 2") and not tab.is_visible("Move Torch to box 1")
     expect tab.has_text(css(".advice", showing: "Torch"), "No later box suits it.")
+    expect tab.texts(css(".holdup h3 a")) == ["Box 1 · Bedding", "Box 2 · Camping"]
   })
 }

@@ -77,6 +77,11 @@ test "long lists of holdups are cut short, and say how many more there are" with
 
     tab = ann.open_tab("/")
     expect tab.has_text(css(".headline"), "Mug 1, Mug 2, and 5 more")
+
+    // Box 7 has the most to gain, but no later box to send its mugs to.
+    expect tab.texts(css(".holdup h3 a")) == [6, 5, 4, 3, 2].map(n => "Box {n} · Odds and ends")
+    _ = add_box(ann, "Spare")
+    wait(4s)
     expect tab.texts(css(".holdup h3"))[0]
       == "Box 7 · Odds and ends could be sealed today, but for 7 things"
     expect tab.texts(css(".holdup > small"))

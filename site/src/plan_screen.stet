@@ -1,7 +1,7 @@
 // The first screen, which says how the move stands and what would help most.
 import locale
 import ../../share/days { Stage, stage }
-import ../../share/holdups { holdup }
+import ../../share/placing { first_to_show, held_boxes }
 import ../../share/plan { Plan }
 import ../../src/household
 import ../../src/overview
@@ -59,18 +59,16 @@ view Progress(plan: Plan) {
 }
 
 view Holdups(plan: Plan) {
-  live held = plan.boxes
-    .filter_map(box => holdup(box, plan.today).map(found => (copy box, found)))
-    .filter(((_, found)) => found.days_to_gain() > 0)
-    .sorted_by(((_, found)) => -found.days_to_gain())
+  live held = held_boxes(plan.boxes, plan.today)
+  live shown = first_to_show(@held, plan.boxes, plan.today, max_holdups)
 
   <div class="stack">
     <h2>"Holding things up"</h2>
     if @held.is_empty() {
       <p class="empty">"No box is waiting on just part of what's in it."</p>
     }
-    for (box, found) in @held[..min(max_holdups, @held.size)] key box.id {
-      <HoldupCard box={box} holdup={found} plan={plan}/>
+    for it in @shown key it.box.id {
+      <HoldupCard box={it.box} holdup={it.holdup} plan={plan}/>
     }
     if @held.size > max_holdups { <a href="/boxes">"…and {@held.size - max_holdups} more"</a> }
   </div>
