@@ -1,7 +1,9 @@
 // What moving a thing to another box is checked against.
 import calls
 import time { Date }
-import ../share/days { days_before, days_to_come, first_wanted, last_needed, opening_day, sealing_day }
+import ../share/days {
+  days_before, days_to_come, first_wanted, last_needed, opening_day, sealing_day,
+}
 import ./access { Viewer }
 import ./overview
 import ./sealing
@@ -10,7 +12,13 @@ import ./state { State, Thing }
 // The plan may have changed since the person chose. So `source_id` is the box that they saw the
 // thing in. They accepted that the other box is sealed up to `max_delay` days later, which is 0 for
 // a suggestion, and opened up to `max_sooner` days sooner.
-pub data Transfer { thing_id: Text, source_id: Text, box_id: Text, max_delay: Size, max_sooner: Size }
+pub data Transfer {
+  thing_id: Text,
+  source_id: Text,
+  box_id: Text,
+  max_delay: Size,
+  max_sooner: Size,
+}
 
 // The box that a thing is going to. It has no days if it's empty.
 pub data Target { number: Int, sealing_day: Date?, opening_day: Date? }
@@ -51,7 +59,9 @@ pub fn check(db: State, viewer: Viewer, transfer: Transfer, target: Target, toda
   proved require db.move_for(viewer.id) == viewer.move
   proved require target.has_days_of(db, transfer.box_id)
   claim succeeds == is_allowed(db, viewer.id, transfer, today)
-  claim if succeeds { db.saved_thing(transfer.thing_id) is some(saved) and identical(saved, result) }
+  claim if succeeds {
+    db.saved_thing(transfer.thing_id) is some(saved) and identical(saved, result)
+  }
 
   thing = viewer.thing_to_move(db, transfer.thing_id)
   if thing.box_id != transfer.source_id {
@@ -75,7 +85,14 @@ pub spec fn is_allowed(db: State, user_id: Str, transfer: Transfer, today: Date)
     and can_open_for(db, transfer.box_id, saved, today, transfer.max_sooner)
 }
 
-fn check_delay(db: State, viewer: Viewer, transfer: Transfer, thing: Thing, target: Target, today: Date) {
+fn check_delay(
+  db: State,
+  viewer: Viewer,
+  transfer: Transfer,
+  thing: Thing,
+  target: Target,
+  today: Date,
+) {
   proved require target.has_days_of(db, transfer.box_id)
   claim succeeds == can_wait_for(db, transfer.box_id, thing, today, transfer.max_delay)
 
@@ -132,7 +149,14 @@ pub proof fn only_the_target_waits(
   days.days_before_keeps_order(max_delay)
 }
 
-fn check_opening(db: State, viewer: Viewer, transfer: Transfer, thing: Thing, target: Target, today: Date) {
+fn check_opening(
+  db: State,
+  viewer: Viewer,
+  transfer: Transfer,
+  thing: Thing,
+  target: Target,
+  today: Date,
+) {
   proved require target.has_days_of(db, transfer.box_id)
   claim succeeds == can_open_for(db, transfer.box_id, thing, today, transfer.max_sooner)
 

@@ -13,6 +13,7 @@ import ./box_days { BoxDays }
 import ./box_forms { RenameBoxDialog, ResizeBoxDialog }
 import ./holdup_card { HoldupCard }
 import ./layout { Shell }
+import ./moving_all { MoveAllDialog, Proposal }
 import ./outdated_dates { ReviewPrompt, outdated_warning }
 import ./seal_controls { ReopenDialog, SealButton, SealedCard }
 import ./sizes { SpaceUsed }
@@ -72,9 +73,12 @@ view BoxHeader(box: Box, plan: Plan) {
 // The things that are needed longest come first, since they decide the sealing day.
 view Contents(box: Box, plan: Plan) {
   live held = holdup(box, plan.today)
+  var proposal: Proposal? = none
 
   <div class="stack">
-    if @held is some(held) { <HoldupCard box={box} holdup={held} plan={plan}/> }
+    if @held is some(held) {
+      <HoldupCard box={box} holdup={held} plan={plan} on.propose={@proposal = value}/>
+    }
     <div class="row">
       <h2>"What's in it"</h2>
       // On a phone, the form is below the whole list.
@@ -100,6 +104,9 @@ view Contents(box: Box, plan: Plan) {
       </ul>
     }
   </div>
+  if @proposal is some(proposal) {
+    <MoveAllDialog proposal={proposal} plan={plan} on.close={@proposal = none}/>
+  }
 }
 
 view BoxMenu(box: Box) {

@@ -4,13 +4,14 @@ import ../../share/holdups { Holdup }
 import ../../share/plan { Box, Plan, Thing }
 import ../../share/suggestions { destinations }
 import ./moving { RoomAndSpace, effect_text, move_thing }
+import ./moving_all { MoveAllButton, Proposal }
 import ./wording { box_title, count_days, day_text, who_needs }
 
 // More than this can tie, and each of those can still be moved from its own row.
 const max_shown = 3
 
 // This draws nothing unless the box could be sealed sooner.
-pub view HoldupCard(box: Box, holdup: Holdup, plan: Plan) {
+pub view HoldupCard(box: Box, holdup: Holdup, plan: Plan, on.propose: Proposal) {
   sooner = holdup.day_without else return
   when = if sooner == plan.today { "today" } else { "on {day_text(sooner, plan.today)}" }
   culprits = if holdup.things.size == 1 { "one thing" } else { "{holdup.things.size} things" }
@@ -29,6 +30,7 @@ pub view HoldupCard(box: Box, holdup: Holdup, plan: Plan) {
     if holdup.things.size > max_shown {
       <small class="muted">"…and {holdup.things.size - max_shown} more"</small>
     }
+    <MoveAllButton box={box} holdup={holdup} plan={plan} on.propose={on.propose(value)}/>
   </div>
 }
 

@@ -2,23 +2,20 @@
 import time { Date }
 import widgets/dialog
 import widgets/toasts
+import ../../share/days { first_wanted, last_needed }
+import ../../share/placing { Placement }
 import ../../share/plan { Box, Plan, Thing }
 import ../../share/space { count_spaces }
 import ../../share/suggestions { Destination, days_sooner, delay, destinations }
 import ../../src/things
+import ../../src/together
+import ../../src/transfers { Transfer }
 import ./wording { count_days, day_text }
 
 pub fn move_thing(thing: Thing, source: Box, place: Destination, today: Date) {
   // The screen is drawn again during the call, so these are read before it.
   news = "{thing.name} moved to box {place.number}"
-  left = Box { ..source, things: source.things.filter(other => other.id != thing.id) }
-  back = WayBack {
-    thing_id: thing.id,
-    source_id: place.box_id,
-    box_id: source.id,
-    max_delay: delay(left, thing, today),
-    max_sooner: days_sooner(left, thing, today),
-  }
+  back = way_back(source, [Placement { thing, place }], today)
 
   await Server.things.move(
     thing.id,
@@ -30,20 +27,41 @@ pub fn move_thing(thing: Thing, source: Box, place: Destination, today: Date) {
   offer_undo(news, back)
 }
 
-// Undo may cost the first box as many days as the thing did before it was moved.
-data WayBack { thing_id: Text, source_id: Text, box_id: Text, max_delay: Int, max_sooner: Int }
+// Undo may cost the first box as many days as the things together did before they were moved.
+pub fn way_back(source: Box, placed: [Placement], today: Date) -> List<Transfer> {
+  ids = Set.of(placed.map(it => it.thing.id))
+  moved = source.things.filter(thing => ids.has(thing.id))
+  left = Box { ..source, things: source.things.filter(thing => not ids.has(thing.id)) }
+  max_delay = if moved.max_by(last_needed) is some(last) { delay(left, last, today) } else { 0 }
+  max_sooner = if moved.min_by(first_wanted) is some(first) {
+    days_sooner(left, first, today)
+  } else {
+    0
+  }
 
-action offer_undo(news: Text, back: WayBack) {
+  placed.map(it => Transfer {
+    thing_id: it.thing.id,
+    source_id: it.place.box_id,
+    box_id: source.id,
+    max_delay,
+    max_sooner,
+  })
+}
+
+pub action offer_undo(news: Text, back: List<Transfer>) {
   restart if running
 
-  if await toasts.show_with_button(news, "Undo") {
+  if not await toasts.show_with_button(news, "Undo") { return }
+  if back is [only] {
     await Server.things.move(
-      back.thing_id,
-      back.source_id,
-      back.box_id,
-      max_delay: back.max_delay,
-      max_sooner: back.max_sooner,
+      only.thing_id,
+      only.source_id,
+      only.box_id,
+      max_delay: only.max_delay,
+      max_sooner: only.max_sooner,
     )
+  } else {
+    await Server.together.move_all(back)
   }
 }
 

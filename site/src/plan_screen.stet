@@ -8,6 +8,7 @@ import ../../src/overview
 import ./headline { Headline }
 import ./holdup_card { HoldupCard }
 import ./layout { Shell }
+import ./moving_all { MoveAllDialog, Proposal }
 import ./next_up { NextUp }
 import ./outdated_dates { ReviewPrompt }
 import ./wording { day_text, how_soon }
@@ -17,6 +18,7 @@ const max_holdups = 5
 view PlanScreen() at "/" in Shell {
   live plan = await Server.overview.current()
   live newcomers = await Server.household.newcomers()
+  var proposal: Proposal? = none
 
   (moving_day, today) = (@plan.move.moving_day, @plan.today)
   verb = if moving_day < today { "was" } else { "is" }
@@ -37,9 +39,14 @@ view PlanScreen() at "/" in Shell {
   }
   <Headline plan={@plan}/>
   <div class="with-aside">
-    if @plan.boxes.any(box => stage(box, @plan) is :in_use) { <Holdups plan={@plan}/> }
+    if @plan.boxes.any(box => stage(box, @plan) is :in_use) {
+      <Holdups plan={@plan} on.propose={@proposal = value}/>
+    }
     <NextUp plan={@plan}/>
   </div>
+  if @proposal is some(proposal) {
+    <MoveAllDialog proposal={proposal} plan={@plan} on.close={@proposal = none}/>
+  }
 }
 
 // Counts the boxes that are sealed, and once they all are, those that are unpacked.
@@ -58,7 +65,7 @@ view Progress(plan: Plan) {
   }
 }
 
-view Holdups(plan: Plan) {
+view Holdups(plan: Plan, on.propose: Proposal) {
   live held = held_boxes(plan.boxes, plan.today)
   live shown = first_to_show(@held, plan.boxes, plan.today, max_holdups)
 
@@ -68,7 +75,7 @@ view Holdups(plan: Plan) {
       <p class="empty">"No box is waiting on just part of what's in it."</p>
     }
     for it in @shown key it.box.id {
-      <HoldupCard box={it.box} holdup={it.holdup} plan={plan}/>
+      <HoldupCard box={it.box} holdup={it.holdup} plan={plan} on.propose={on.propose(value)}/>
     }
     if @held.size > max_holdups { <a href="/boxes">"…and {@held.size - max_holdups} more"</a> }
   </div>
