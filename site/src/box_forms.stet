@@ -11,7 +11,7 @@ import ./sizes { BoxSizeField }
 // The form stays ready for the next box, since people list many in a row.
 pub view NewBoxForm() {
   <form
-    class="field-row"
+    class="field-row new-box"
     on.submit={
       number = await Server.boxes.add(form)
       toasts.show("Added. Write a big {number} on it.")

@@ -32,6 +32,7 @@ view BoxScreen(number: Int) at "/boxes/{number}" in Shell {
     <ReviewPrompt plan={@plan}/>
     if outdated_warning(box, @plan) is some(warning) { <p class="alert warning">{warning}</p> }
     <BoxDays class="stats" box={box} today={@plan.today} says_how_soon/>
+    <SpaceUsed box={box}/>
     <div class="with-aside">
       <Contents box={box} plan={@plan}/>
       if box.seal is some(seal) {
@@ -88,7 +89,6 @@ view Contents(box: Box, plan: Plan) {
         </button>
       }
     </div>
-    <SpaceUsed box={box}/>
     if box.things.is_empty() {
       <p class="empty">"Nothing yet. The box gets its days once there's something in it."</p>
     } else {

@@ -67,5 +67,5 @@
 }
 
 .sticker h2 { font-size: 1.125rem }
-.summary { margin-top: auto }
+.fullness { margin-top: auto }
 .held { color: var(--primary-text); font-size: 0.875rem }

@@ -51,8 +51,8 @@ view Carton(box: Box, plan: Plan) {
       if holdup(box, plan.today) is some(held) and held.days_to_gain() > 0 {
         <p class="held">"Held open by " <b>{thing_names(held.things)}</b></p>
       }
-      <SpaceUsed box={box}/>
-      <p class="row summary">
+      <div class="fullness"><SpaceUsed box={box}/></div>
+      <p class="row">
         <StageBadge stage={stage(box, plan)}/>
         <small class="end muted">{box.things.size.with_noun("thing", "things")}</small>
       </p>

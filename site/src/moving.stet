@@ -104,16 +104,18 @@ pub view MoveDialog(thing: Thing, box: Box, plan: Plan, on.close) {
               <RoomAndSpace place={place}/>
               <small class="effect">{effect_text(place, plan.today)}</small>
             </div>
-            if place.is_suggested() { <span class="badge success">"Suggested"</span> }
-            if not place.has_space { <span class="badge">"No space"</span> }
-            <button
-              class="small"
-              aria-label="Choose box {place.number}"
-              disabled={not place.has_space}
-              on.click={await move_thing(thing, box, place, plan.today)}
-            >
-              "Choose"
-            </button>
+            <div class="choice">
+              if place.is_suggested() { <span class="badge success">"Suggested"</span> }
+              if not place.has_space { <span class="badge">"No space"</span> }
+              <button
+                class="small"
+                aria-label="Choose box {place.number}"
+                disabled={not place.has_space}
+                on.click={await move_thing(thing, box, place, plan.today)}
+              >
+                "Choose"
+              </button>
+            </div>
           </li>
         }
       </ul>

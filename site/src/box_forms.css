@@ -1,0 +1,1 @@
+.new-box { max-width: 48rem }
