@@ -3,6 +3,7 @@ import server/access_test { Customer }
 import server/request_search
 import server/scenarios { TestClient, served_routes }
 import ../share/plan { MoveDetails }
+import ../share/space { BoxSize, ThingSize }
 import ./account { joined }
 import ./family {
   add_box, add_thing, asking_to_join, dates, housemate, leaving, march, organizer, plan_of,
@@ -15,6 +16,9 @@ import ./things
 import ./sealing
 import ./overview
 import ./needs
+import ./boxes
+import ./together
+import ./transfers { Transfer }
 
 // This finds each export by itself, and fails if one lets someone see or change what belongs to
 // another household.
@@ -42,10 +46,21 @@ test "someone who was removed, or is only waiting, can't see or change a thing" 
     (outsider, before) = (each(copy bo, copy di), plan_of(ann))
 
     redating = Edit.of(dates(19, 21), dates(5, 25))
+    to_spare = Transfer {
+      thing_id: kettle,
+      source_id: kitchen,
+      box_id: spare,
+      max_delay: 0,
+      max_sooner: 0,
+    }
+
     for reply in [
       outsider.post_call(Server.overview.current()),
       outsider.post_call(Server.things.rename(kettle, Edit.of("Kettle", "Socks"))),
       outsider.post_call(Server.things.move(kettle, kitchen, spare)),
+      outsider.post_call(Server.together.move_all([to_spare])),
+      outsider.post_call(Server.things.resize(kettle, Edit.of(ThingSize.small, :large))),
+      outsider.post_call(Server.boxes.resize(kitchen, Edit.of(BoxSize.medium, :large))),
       outsider.post_call(Server.things.remove(kettle, Seen.of("Kettle"))),
       outsider.post_call(Server.needs.set(kettle, Seen.of(march(20)), redating)),
       outsider.post_call(Server.needs.clear(kettle)),
@@ -143,6 +158,17 @@ fn move_alone(client: TestClient, name: Str) {
   box_id = add_box(client, "Bag of {name}")
   hat_id = add_thing(client, box_id, "Hat", dates(1, 20))
   _ = client.send(Server.things.rename(hat_id, Edit.of("Hat", "Hat of {name}")))
+  _ = client.send(Server.things.resize(hat_id, Edit.of(ThingSize.small, :medium)))
+  for (was, now) in [
+    (BoxSize.medium, BoxSize.unmeasured),
+    (:unmeasured, :large),
+    (:large, :medium),
+  ] {
+    _ = client.send(Server.boxes.resize(box_id, Edit.of(was, now)))
+  }
+
+  staying = Transfer { thing_id: hat_id, source_id: box_id, box_id, max_delay: 0, max_sooner: 0 }
+  client.send(Server.together.move_all([staying]))
   seal_box(client, 1)
   reopen_box(client, 1)
   seal_box(client, 1)

@@ -4,6 +4,7 @@ import calls { Edit, Seen }
 import server/scenarios { Reply, TestClient, anonymous }
 import server/two_worlds
 import ../share/plan { BoxDetails, MoveDetails, Plan }
+import ../share/space { BoxSize, ThingSize }
 import ./account { joined, reset_password }
 import ./family {
   add_box, add_thing, adding, asking_to_join, dates, housemate, leaving, march, organizer, plan_of,
@@ -15,6 +16,8 @@ import ./moves
 import ./needs
 import ./boxes
 import ./things
+import ./together
+import ./transfers { Transfer }
 
 with scenarios
 
@@ -63,10 +66,21 @@ test "nobody who is waiting, removed or in another move can tell what a househol
     )
 
     // These use what Bo knew when he was removed.
+    transfer = Transfer {
+      thing_id: ring_id,
+      source_id: box_id,
+      box_id,
+      max_delay: 0,
+      max_sooner: 0,
+    }
+
     for outsider in [copy removed, copy waiting, copy mal] {
       _ = outsider.post_call(sealing)
       _ = outsider.post_call(dating)
       _ = outsider.post_call(Server.things.rename(ring_id, Edit.of("Ring", "Gold ring")))
+      _ = outsider.post_call(Server.things.resize(ring_id, Edit.of(ThingSize.small, :large)))
+      _ = outsider.post_call(Server.boxes.resize(box_id, Edit.of(BoxSize.medium, :small)))
+      _ = outsider.post_call(Server.together.move_all([transfer]))
       _ = outsider.post_call(Server.things.remove(ring_id, Seen.of("Ring")))
     }
 

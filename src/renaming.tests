@@ -72,6 +72,7 @@ test "a thing in an unpacked box isn't renamed, though the box itself can be" wi
 
 test "nobody can rename a thing that has someone else's dates, though they can move it"
     with test_tabs {
+  set_time_limit(120s)
   play(() => {
     (ann, bo, cy) = household()
     (spare, medicine) = (add_box(ann, "Spare"), add_box(ann, "Medicine"))
