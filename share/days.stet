@@ -26,13 +26,18 @@ pub spec fn days_before(day: Date, count: Size) -> Date {
   day.plus_days(-count) else Date { year: 0, month: 1, day: 1 }
 }
 
-// These two keep the calendar's arithmetic out of proofs about the saved rows.
+// These three keep the calendar's arithmetic out of proofs about the saved rows.
 pub proof fn days_before_keeps_order(count: Size) {
   claim every a: Date {
     every b: Date {
       if a <= b { days_before(a, count) <= days_before(b, count) }
     }
   }
+}
+
+pub proof fn more_days_before_is_earlier(fewer: Size, more: Size) {
+  require fewer <= more
+  claim every day: Date { days_before(day, more) <= days_before(day, fewer) }
 }
 
 pub proof fn days_to_come_are_within(from: Date, to: Date, today: Date, count: Size) {

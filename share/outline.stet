@@ -22,6 +22,20 @@ pub data Outline {
 pub data Held { until: Date, days_to_gain: Int, spaces: Int }
 
 pub fn Outline.new(box: Box, today: Date) -> Outline {
+  claim result.box_id == box.id and result.number == box.number and result.details == box.details
+  claim result.open_until == sealing_day(box.things) and result.opens_on == opening_day(box.things)
+  claim (result.free_spaces is none) == (box.size.spaces is none)
+  claim if box.size.spaces is some(spaces) {
+    result.free_spaces == spaces - box.things.sum(thing => thing.size.spaces)
+  }
+
+  claim (result.held is none) == (holdup(box, today) is none)
+  claim if result.held is some(held) and holdup(box, today) is some(found) {
+    held.until == found.until
+      and held.days_to_gain == found.days_to_gain()
+      and held.spaces == found.things.sum(thing => thing.size.spaces)
+  }
+
   Outline {
     box_id: box.id,
     number: box.number,

@@ -25,7 +25,10 @@ fn place_all(things: [Thing], source: Outline, boxes: [Outline], today: Date) ->
   }
 
   var placed = List<Placement>(), spaces_taken = Map<Text, Int>()
-  for thing in things.sorted_by(it => -Int(it.size.spaces)) {
+  largest_first = things.sorted_by(it => -Int(it.size.spaces))
+  for at, thing in largest_first {
+    invariant identical(placed.map(it => it.thing), largest_first[..at])
+
     place = try best_place(thing, source, boxes, spaces_taken, today)
     spaces_taken.get_or_insert(place.box_id, 0) += thing.size.spaces
     placed.push(Placement { thing, place })

@@ -103,17 +103,45 @@ pub fn destinations(thing: Thing, source: Box, boxes: [Box], today: Date) -> Lis
   for at, box in boxes {
     invariant every earlier in boxes[..at] {
       if earlier.id != source.id and earlier.seal is none {
-        places.has(destination(thing, from, Outline(earlier, today), today))
+        any place in places { describes(place, thing, source, earlier, today) }
+      }
+    }
+
+    invariant every place in places {
+      any other in boxes {
+        other.id != source.id
+          and other.seal is none
+          and describes(place, thing, source, other, today)
       }
     }
 
     if box.id != source.id and box.seal is none {
+      proof outlines_suffice(thing, source, box, today)
       places.push(destination(thing, from, Outline(box, today), today))
     }
   }
 
   places.sort_by(place => place.rank())
   places
+}
+
+// `place` is what's true of moving the thing to that box.
+spec fn describes(place: Destination, thing: Thing, source: Box, box: Box, today: Date) -> Bool {
+  place.box_id == box.id
+    and place.number == box.number
+    and place.name == box.details.name
+    and place.room == box.details.room
+    and place.free_spaces == free_spaces(box)
+    and place.days_sealed_later == delay(box, thing, today)
+    and place.days_opened_sooner == days_sooner(box, thing, today)
+    and place.has_space == can_take(box, [thing])
+    and place.suits_days == suits(thing, source, box, today)
+    and (not place.suits_days or place.days_sealed_later == 0)
+}
+
+proof fn outlines_suffice(thing: Thing, source: Box, box: Box, today: Date) {
+  spec place = destination(thing, Outline(source, today), Outline(box, today), today)
+  claim describes(place, thing, source, box, today)
 }
 
 spec fn suits(thing: Thing, source: Box, box: Box, today: Date) -> Bool {
@@ -182,4 +210,18 @@ pub proof fn ties_leave_a_way_out(a: Box, b: Box, from_a: Thing, from_b: Thing, 
   claim if last_needed(from_a) == last_needed(from_b) and b.things.has(from_b) and to_b.has_space {
     to_b.is_suggested() or to_a.is_suggested()
   }
+
+  outlines_suffice(from_a, a, b, today)
+  outlines_suffice(from_b, b, a, today)
+  if holdup(b, today) is some(held) and b.things.has(from_b) {
+    prove held.things.has(from_b)
+    one_takes_no_more_than_all(held.things, from_b)
+  }
+}
+
+proof fn one_takes_no_more_than_all(things: [Thing], one: Thing) {
+  require things.has(one)
+  claim one.size.spaces <= things.sum(thing => thing.size.spaces)
+
+  if things.find(one) is some(at) { sum_without(things, at, thing => thing.size.spaces) }
 }

@@ -153,7 +153,9 @@ pub fn Viewer.things_in(self, db: State, box_id: Str) -> Map<Text, Thing> {
 pub fn Viewer.spaces_used(self, db: State, box_id: Str) -> Int {
   claim result == db.spaces_in(box_id)
 
-  @things_in(db, box_id).values().sum(thing => thing.size.spaces)
+  contents = @things_in(db, box_id)
+  proof state.contents_add_up(db, box_id, contents, thing => thing.size.spaces)
+  contents.values().sum(thing => thing.size.spaces)
 }
 
 pub fn Viewer.thing_ids(self, db: State) -> List<Text> {

@@ -130,6 +130,8 @@ pub State is saved_state.Stored {
     // Only the tests that break a rule on purpose skip the proof.
     if not tx.skips_proof {
       proved require if before.is_valid() { after.is_valid() }
+      proof space_rule_is_enough(before, after)
+      proved require if before.is_valid() and before.overfills_no_box() { after.overfills_no_box() }
     }
   }
 }

@@ -35,7 +35,7 @@ fn boxes_have_space(before: State, after: State) -> Bool {
   )
 
   things_fit and after.boxes.all_changes(before.boxes, (id, was, now) => {
-    size_of_box(was) == size_of_box(now) or not after.is_overfull(id)
+    was is none or size_of_box(was) == size_of_box(now) or not after.is_overfull(id)
   })
 }
 
@@ -46,5 +46,6 @@ fn State.is_overfull(self, box_id: Str) -> Bool {
 
   spaces = size_of_box(@boxes.get(box_id))?.spaces else return false
   contents = @things.all_with_key(it => it.box, box_id).to_map()
+  proof contents_add_up(self, box_id, contents, thing => opened(thing).size.spaces)
   contents.values().sum(thing => opened(thing).size.spaces) > spaces
 }

@@ -4,6 +4,7 @@ part household_rules
 part packing_rules
 part rules
 part space_rules
+part space_sums
 part valid_rows
 
 import time { Date }

@@ -138,9 +138,9 @@ export mutation move(
   thing = transfers.check(db, viewer, transfer, Target(db, viewer, box_id), today)
   extra = if box_id == source_id { 0 } else { thing.size.spaces }
   fitting.check_fits(db, viewer, box_id, viewer.box(db, box_id), extra)
-  spec moved = thing
-  db.things.put(id, viewer.own(Thing { ..thing, box_id }))
-  proof transfers.only_the_target_waits(before, db, id, moved, box_id, today, max_delay)
+  transfers.carry_out(edit db, viewer, id, thing, box_id)
+  prove db.spaces_in(box_id) == before.spaces_in(box_id) + extra
+  proof transfers.only_the_target_waits(before, db, id, thing, box_id, today, max_delay)
 }
 
 export mutation remove(user: User, edit db: State, id: Text, name: Seen<Title>) {

@@ -2,6 +2,7 @@
 import calls { CallError }
 import time { Date }
 import server/backend { Tx, User }
+import ../share/days
 import ./access { Viewer }
 import ./fitting
 import ./state { State, Thing }
@@ -16,6 +17,11 @@ export mutation move_all(user: User, edit db: State, edit tx: Tx, asked: List<Tr
   // It moves every thing that was listed and no other, or else nothing.
   claim if succeeds { has_moved_just(before, db, user.id, asked) } else { identical(db, before) }
 
+  // No box that takes a thing ends up overfull.
+  claim if succeeds {
+    every transfer in asked { db.has_space_for(transfer.box_id, 0) }
+  }
+
   // No box has to wait longer to be sealed than the person accepted. That includes rule 11.
   claim if succeeds {
     day_now is some(today) and every limit: Size {
@@ -26,13 +32,31 @@ export mutation move_all(user: User, edit db: State, edit tx: Tx, asked: List<Tr
   }
 
   viewer = access.viewer_for(db, user)
-  check_all(db, viewer, asked, viewer.move.today(tx.now)) catch e {
+  today = viewer.move.today(tx.now)
+  check_all(db, viewer, asked, today) catch e {
     fail CallError { ..e, message: "Nothing was moved. {e.message}" }
   }
 
-  for transfer in asked {
+  for at, transfer in asked {
+    invariant has_moved_just(before, db, user.id, asked[..at])
+    invariant every box_id: Text {
+      db.spaces_in(box_id)
+        <= before.spaces_in(box_id) + spaces_arriving(before, asked[..at], box_id)
+    }
+
+    prove identical(db.things.row(transfer.thing_id), before.things.row(transfer.thing_id))
     thing = viewer.thing(db, transfer.thing_id)
-    db.things.put(transfer.thing_id, viewer.own(Thing { ..thing, box_id: transfer.box_id }))
+    spec so_far = db
+    transfers.carry_out(edit db, viewer, transfer.thing_id, thing, transfer.box_id)
+    proof has_moved_one_more(before, so_far, db, user.id, asked, at)
+  }
+
+  prove every limit: Size {
+    if every transfer in asked { transfer.max_delay <= limit } {
+      transfers.delays_no_box_more(before, db, today, limit)
+    }
+  } by {
+    only_the_targets_wait(before, db, user.id, asked, today, limit)
   }
 }
 
@@ -41,13 +65,23 @@ fn check_all(db: State, viewer: Viewer, asked: [Transfer], today: Date) {
   proved require db.move_for(viewer.id) == viewer.move
   claim succeeds == are_allowed(db, viewer.id, asked, today)
 
-  var listed = Set<Text>()
-  for transfer in asked {
-    if not listed.add(transfer.thing_id) { fail calls.invalid("A thing was listed twice.") }
-  }
-
+  check_lists_each_once(asked)
   for box_id in Set.of(asked.map(transfer => transfer.box_id)) {
     check_arrivals(db, viewer, asked, box_id, today)
+  }
+}
+
+fn check_lists_each_once(asked: [Transfer]) {
+  claim succeeds == lists_each_once(asked)
+
+  var listed = Set<Text>()
+  for at, transfer in asked {
+    invariant lists_each_once(asked[..at])
+    invariant every id: Text {
+      listed.has(id) == any done in asked[..at] { done.thing_id == id }
+    }
+
+    if not listed.add(transfer.thing_id) { fail calls.invalid("A thing was listed twice.") }
   }
 }
 
@@ -64,7 +98,12 @@ fn check_arrivals(db: State, viewer: Viewer, asked: [Transfer], box_id: Str, tod
 
   target = Target(db, viewer, box_id)
   var extra = 0
-  for transfer in asked {
+  for at, transfer in asked {
+    invariant extra == spaces_arriving(db, asked[..at], box_id)
+    invariant every done in asked[..at] {
+      if done.box_id == box_id { transfers.is_allowed(db, viewer.id, done, today) }
+    }
+
     if transfer.box_id != box_id { continue }
     thing = viewer.thing(db, transfer.thing_id) catch _ {
       fail calls.not_found("One of the things has been removed.")
@@ -120,4 +159,49 @@ spec fn has_moved_just(was: State, db: State, user_id: Str, moved: [Transfer]) -
   }
 
   has_moved_each and has_left_the_rest and identical(db, State { ..was, things: db.things })
+}
+
+proof fn has_moved_one_more(
+  was: State,
+  so_far: State,
+  db: State,
+  user_id: Str,
+  asked: [Transfer],
+  at: Int,
+) {
+  require 0 <= at < asked.size and lists_each_once(asked)
+  require has_moved_just(was, so_far, user_id, asked[..at])
+  require db.differs_only_in_thing(so_far, asked[at].thing_id)
+  require was.saved_thing(asked[at].thing_id) is some(saved)
+    and db.thing_for(user_id, asked[at].thing_id) is some(now)
+    and identical(now, Thing { ..saved, box_id: asked[at].box_id })
+  claim has_moved_just(was, db, user_id, asked[..at + 1])
+
+  prove every i in 0..at {
+    identical(db.things.row(asked[i].thing_id), so_far.things.row(asked[i].thing_id))
+  }
+}
+
+proof fn only_the_targets_wait(
+  was: State,
+  db: State,
+  user_id: Str,
+  asked: [Transfer],
+  today: Date,
+  limit: Size,
+) {
+  require has_moved_just(was, db, user_id, asked)
+  require every transfer in asked {
+    transfer.max_delay <= limit and transfers.is_allowed(was, user_id, transfer, today)
+  }
+
+  claim transfers.delays_no_box_more(was, db, today, limit)
+
+  days.days_before_keeps_order(limit)
+  prove every transfer in asked {
+    was.saved_thing(transfer.thing_id) is some(thing)
+      and transfers.can_wait_for(was, transfer.box_id, thing, today, limit)
+  } by {
+    days.more_days_before_is_earlier(transfer.max_delay, limit)
+  }
 }

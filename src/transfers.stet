@@ -110,7 +110,13 @@ fn check_delay(
   }
 }
 
-spec fn can_wait_for(db: State, box_id: Str, thing: Thing, today: Date, max_delay: Size) -> Bool {
+pub spec fn can_wait_for(
+  db: State,
+  box_id: Str,
+  thing: Thing,
+  today: Date,
+  max_delay: Size,
+) -> Bool {
   db.is_empty_box(box_id) or every _, need in thing.needs {
     is_within_delay(db, box_id, need.last_needed, today, max_delay)
   }
@@ -182,4 +188,19 @@ spec fn can_open_for(db: State, box_id: Str, thing: Thing, today: Date, max_soon
       db.is_wanted_by(box_id, day) and days_before(day, max_sooner) <= max(need.first_wanted, today)
     }
   }
+}
+
+// Saves a move that has been checked.
+pub fn carry_out(edit db: State, viewer: Viewer, id: Str, thing: Thing, box_id: Str) {
+  proved require db.saved_thing(id) is some(saved) and identical(saved, thing)
+  spec moved = Thing { ..thing, box_id }
+  claim identical(db.things.row(id), some(viewer.own(moved)))
+    and db.differs_only_in_thing(old db, id)
+  claim db.saved_thing(id) is some(now) and identical(now, moved)
+  claim every any_id: Text {
+    db.spaces_in(any_id)
+      == (old db).spaces_in(any_id) - thing.spaces_in(any_id) + moved.spaces_in(any_id)
+  }
+
+  db.things.put(id, viewer.own(Thing { ..thing, box_id }))
 }

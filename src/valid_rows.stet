@@ -2,14 +2,17 @@
 // has to be true of all of them, after any number of changes.
 part of state
 
-pub proof fn new_server_is_valid() { claim State {}.is_valid() }
+pub proof fn new_server_is_valid() {
+  claim State {}.is_valid() and State {}.overfills_no_box()
+
+  unfold State {}.overfills_no_box()
+}
 
 spec fn State.is_valid(self) -> Bool {
   @has_organizers_at_home()
     and @has_distinct_numbers()
     and @has_everything_boxed()
     and @seals_nothing_needed()
-    and @overfills_no_box()
 }
 
 spec fn State.has_organizers_at_home(self) -> Bool {
@@ -48,6 +51,9 @@ spec fn State.seals_nothing_needed(self) -> Bool {
   }
 }
 
+// This is apart from `is_valid`, and opaque, to keep sums out of the proofs of the rest.
 spec fn State.overfills_no_box(self) -> Bool {
+  opaque
+
   every id: Text { @has_space_for(id, 0) }
 }
