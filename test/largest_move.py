@@ -109,9 +109,31 @@ def pack_one_box(client):
         client.call("things/move", id=things[0]["id"], source_id=source, box_id=target)
 
 
+def move_everything(client):
+    """Moving them all, or undoing that, lists every thing, and each is checked against its box."""
+    full, spare = client.call("overview/current")["boxes"]
+    ids = [thing["id"] for thing in full["things"]]
+
+    def move_all(thing_ids, source, target, status=200):
+        trip = dict(source_id=source["id"], box_id=target["id"], max_delay=0, max_sooner=0)
+        asked = [dict(trip, thing_id=thing_id) for thing_id in thing_ids]
+        return client.call("together/move_all", status=status, asked=asked)
+
+    move_all(ids[:THINGS // 2], full, spare)
+    move_all(ids[THINGS // 2:], full, spare)
+    move_all(ids, spare, full)
+    client.call("things/resize", id=ids[0], change=dict(was="small", now="large"))
+    measuring = dict(was="unmeasured", now="large")
+    too_small = client.call("boxes/resize", status=400, id=full["id"], change=measuring)
+    client.call("boxes/resize", id=spare["id"], change=measuring)
+    for refusal in [too_small, move_all(ids, full, spare, status=400)]:
+        assert "for lack of 2,969 spaces" in refusal["message"], refusal
+    assert [len(box["things"]) for box in client.call("overview/current")["boxes"]] == [THINGS, 0]
+
+
 os.environ["SMTP"] = "log"
 ann = Client()
-for step in [fill, read_and_delete, pack_one_box]:
+for step in [fill, read_and_delete, pack_one_box, move_everything]:
     with open("log", "w") as log:
         server = subprocess.Popen([os.environ["PROGRAM"]], stdout=log, stderr=log)
         try:
