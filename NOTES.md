@@ -1,7 +1,7 @@
 # Notes
 
 ## Open questions
-None.
+- **Should "Done with all of it" end other people's needs too?** It was asked for "everything in the box", so that the box is ready to seal, but SPEC.md and rule 3 say that nobody can change another person's dates. The rule is kept. So it changes only the dates of whoever presses it, and a box that others still need isn't ready until they've done the same.
 
 ## Rules that always hold
 Whoever starts a move is its *organizer*. The *household* is the organizer and the people whom they've let in.
@@ -22,6 +22,8 @@ Whoever starts a move is its *organizer*. The *household* is the organizer and t
 14. Nobody can rename a thing that has another person's dates, not even the organizer.
 15. No box ever holds more than it has space for, even when people act at once.
 16. "Move all" and its Undo move everything that was shown, or nothing.
+17. "Done with all of it" changes everything that was listed and nothing else, or it changes nothing.
+18. "Done with all of it" never makes a last day later, and never changes a day that something is wanted back.
 
 ## Other rules
 - A person is in one move at a time, and can ask to join one at a time.
@@ -53,6 +55,10 @@ Whoever starts a move is its *organizer*. The *household* is the organizer and t
 - The plan shows five holdups. Those whose things all find a place, whoever may move them, come first, and each group goes by days to gain.
 - Changing moving day changes nobody's dates. Each person is asked to shift or keep their own, and a box's own screen says whose haven't been checked. Until they are, the plan and the labels can give a sealing day after the move, or an opening day before it.
 - After moving day changes, "Shift" moves a person's dates by as many days as it moved, though never so that something in a sealed box is needed after the day it was sealed. "Keep" changes only the dates that are now on the wrong side of moving day, to moving day.
+- The screen of a box that's still in use offers "Done with all of it" to anyone in the household. It makes today the person's own last day for each thing in that box that they need after today. It doesn't seal the box. Afterward it says how many things it changed, and there's no Undo.
+- It first lists those things, each with the person's own last day, in the order of the box's screen. If others need something in the box after today, it says who, what and until when, and that their dates stay. Someone who has nothing to change is told so, and has nothing to confirm.
+- That list stays as it is while it's open. The whole request is refused, with the reason, if a thing has since joined the list, left it, been renamed or got another last day, even if only because days have passed. Other changes don't count, and those include other people's dates.
+- "Done with all of it" is refused while the person has yet to shift or keep their dates, in any box. Other people's unchecked dates don't stop it.
 - Moving a thing is refused if it's no longer in the box that the person saw it in, or if the other box would now be sealed later, or opened sooner, by more days than they were shown. Showing none means 0. Undo follows the same rule, and may cost the first box as many days as the thing did before.
 - A seal is refused if, since the person saw the box's list, a thing has come, gone or been renamed, or its last day has changed, or moving day has. Removing a thing is refused if it has since been renamed, and leaving if the person is now in another move.
 - Reopening is refused if, since the person was asked, the box has been unpacked, or is now sealed by someone else, on another day or with other things or names. A change of dates doesn't count, since that needs no new seal. A box that's already open just stays open.
