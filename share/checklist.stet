@@ -1,8 +1,8 @@
-// What someone goes by when they seal a box or reopen one. The server refuses if any of it has
-// changed.
+// What someone goes by when they're done with a box, seal it or reopen it. The server refuses if
+// any of it has changed.
 import time { Date }
-import ./days { last_needed }
-import ./plan { Box, Seal }
+import ./days { last_needed, longest_needed_first }
+import ./plan { Box, Person, Seal }
 
 pub data Line { thing_id: Text, name: Text, last_needed: Date }
 
@@ -13,6 +13,16 @@ pub fn Checklist.new(box: Box, moving_day: Date) -> Checklist {
     box.things.map(it => Line { thing_id: it.id, name: it.name, last_needed: last_needed(it) })
   Checklist { lines, moving_day }
 }
+
+// The things that this person needs after today, each with their own last day.
+pub fn still_needed(box: Box, person: Person, today: Date) -> List<Line> {
+  longest_needed_first(box.things).filter_map(it => {
+    until = try it.dates_of(person)?.last_needed
+    if today < until { Line { thing_id: it.id, name: it.name, last_needed: until } } else { none }
+  })
+}
+
+pub const review_first = "Moving day has changed. Shift or keep your dates first."
 
 pub data Packed { thing_id: Text, name: Text }
 

@@ -52,6 +52,11 @@ pub fn last_needed(thing: Thing) -> Date {
   thing.needs.map(need => need.dates.last_needed).max() else panic("every thing has dates")
 }
 
+// This is the order of a box's screen.
+pub fn longest_needed_first(things: [Thing]) -> List<Thing> {
+  things.sorted_by(it => -last_needed(it).day_number())
+}
+
 // The earliest day that anyone wants it back.
 pub fn first_wanted(thing: Thing) -> Date {
   claim every need in thing.needs { result <= need.dates.first_wanted }

@@ -2,13 +2,15 @@ import calls { Edit, Seen }
 import server/access_test { Customer }
 import server/request_search
 import server/scenarios { TestClient, served_routes }
+import ../share/checklist { Line }
 import ../share/plan { MoveDetails }
 import ../share/space { BoxSize, ThingSize }
 import ./account { joined }
 import ./family {
-  add_box, add_thing, asking_to_join, dates, housemate, leaving, march, organizer, plan_of,
-  reopen_box, seal_box, set_dates,
+  add_box, add_thing, asking_to_join, dates, finish_call, housemate, leaving, march, organizer,
+  plan_of, reopen_box, seal_box, set_dates,
 }
+import ./finishing
 import ./household
 import ./main { play }
 import ./moves
@@ -45,6 +47,7 @@ test "someone who was removed, or is only waiting, can't see or change a thing" 
     ann.send(Server.household.remove(plan_of(bo).me.id))
     (outsider, before) = (each(copy bo, copy di), plan_of(ann))
 
+    listed = Line { thing_id: kettle, name: "Kettle", last_needed: march(19) }
     redating = Edit.of(dates(19, 21), dates(5, 25))
     to_spare = Transfer {
       thing_id: kettle,
@@ -64,6 +67,7 @@ test "someone who was removed, or is only waiting, can't see or change a thing" 
       outsider.post_call(Server.things.remove(kettle, Seen.of("Kettle"))),
       outsider.post_call(Server.needs.set(kettle, Seen.of(march(20)), redating)),
       outsider.post_call(Server.needs.clear(kettle)),
+      outsider.post_call(Server.finishing.finish_box(kitchen, [listed])),
     ] {
       expect reply.status() == 403 and reply.text_at("message") == "You aren't part of a move."
       expect not reply.contains("Kettle")
@@ -156,7 +160,7 @@ fn move_alone(client: TestClient, name: Str) {
   details = MoveDetails { name: "Trip of {name}", moving_day: march(20) }
   client.send(Server.moves.start("UTC", details))
   box_id = add_box(client, "Bag of {name}")
-  hat_id = add_thing(client, box_id, "Hat", dates(1, 20))
+  hat_id = add_thing(client, box_id, "Hat", dates(2, 20))
   _ = client.send(Server.things.rename(hat_id, Edit.of("Hat", "Hat of {name}")))
   _ = client.send(Server.things.resize(hat_id, Edit.of(ThingSize.small, :medium)))
   for (was, now) in [
@@ -169,6 +173,7 @@ fn move_alone(client: TestClient, name: Str) {
 
   staying = Transfer { thing_id: hat_id, source_id: box_id, box_id, max_delay: 0, max_sooner: 0 }
   client.send(Server.together.move_all([staying]))
+  client.send(finish_call(client, 1))
   seal_box(client, 1)
   reopen_box(client, 1)
   seal_box(client, 1)

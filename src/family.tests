@@ -2,11 +2,12 @@
 import calls { Edit, ExportCall, Seen }
 import time { Date }
 import server/scenarios { TestClient }
-import ../share/checklist { Checklist, SealedBox }
+import ../share/checklist { Checklist, SealedBox, still_needed }
 import ../share/plan { Box, BoxDetails, Dates, MoveDetails, Plan, Thing }
 import ../share/space { BoxSize, ThingSize }
 import ./account { joined }
 import ./boxes
+import ./finishing
 import ./household
 import ./moves
 import ./needs
@@ -100,6 +101,12 @@ pub fn set_dates(client: TestClient, name: Str, wanted: Dates) {
 // Everyone's dates for a thing, in the order of their names.
 pub fn dates_on(client: TestClient, name: Str) -> List<Dates> {
   thing_named(client, name).needs.map(need => need.dates)
+}
+
+// The call that "Done with all of it" would make on this person's page as it is now.
+pub fn finish_call(client: TestClient, number: Int) -> ExportCall<()> {
+  (shown, box) = (plan_of(client), box_numbered(client, number))
+  Server.finishing.finish_box(box.id, still_needed(box, shown.me, shown.today))
 }
 
 // The call that Seal would make on this person's page as it is now.

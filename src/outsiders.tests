@@ -7,8 +7,8 @@ import ../share/plan { BoxDetails, MoveDetails, Plan }
 import ../share/space { BoxSize, ThingSize }
 import ./account { joined, reset_password }
 import ./family {
-  add_box, add_thing, adding, asking_to_join, dates, housemate, leaving, march, organizer, plan_of,
-  seal_call,
+  add_box, add_thing, adding, asking_to_join, dates, finish_call, housemate, leaving, march,
+  organizer, plan_of, seal_call,
 }
 import ./main { play }
 import ./household
@@ -47,6 +47,7 @@ test "nobody who is waiting, removed or in another move can tell what a househol
     box_id = add_box(ann, "Valuables")
     ring_id = add_thing(removed, box_id, "Ring", dates(1, 25))
     (last_seen, sealing) = (plan_of(removed), seal_call(removed, 1))
+    finishing = finish_call(removed, 1)
     ann.send(Server.household.remove(last_seen.me.id))
 
     dating = Server.needs.set(ring_id, Seen.of(march(20)), Edit.of(dates(20, 20), dates(9, 21)))
@@ -77,6 +78,7 @@ test "nobody who is waiting, removed or in another move can tell what a househol
     for outsider in [copy removed, copy waiting, copy mal] {
       _ = outsider.post_call(sealing)
       _ = outsider.post_call(dating)
+      _ = outsider.post_call(finishing)
       _ = outsider.post_call(Server.things.rename(ring_id, Edit.of("Ring", "Gold ring")))
       _ = outsider.post_call(Server.things.resize(ring_id, Edit.of(ThingSize.small, :large)))
       _ = outsider.post_call(Server.boxes.resize(box_id, Edit.of(BoxSize.medium, :small)))

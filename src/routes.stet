@@ -4,6 +4,7 @@ import server/http
 import ./account
 import ./account_mail
 import ./boxes
+import ./finishing
 import ./household
 import ./moves
 import ./needs
@@ -25,6 +26,7 @@ pub fn config() -> http.Config {
 pub fn add(edit router: backend.Router) {
   account.add_routes(edit router)
   boxes.add_routes(edit router)
+  finishing.add_routes(edit router)
   household.add_routes(edit router)
   moves.add_routes(edit router)
   needs.add_routes(edit router)

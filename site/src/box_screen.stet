@@ -4,7 +4,7 @@ import router
 import widgets/dialog
 import widgets/menus
 import ../../share/checklist { SealedBox }
-import ../../share/days { last_needed, stage }
+import ../../share/days { last_needed, longest_needed_first, stage }
 import ../../share/holdups { holdup }
 import ../../share/plan { Box, Plan }
 import ../../src/boxes
@@ -93,7 +93,7 @@ view Contents(box: Box, plan: Plan) {
       <p class="empty">"Nothing yet. The box gets its days once there's something in it."</p>
     } else {
       <ul class="list">
-        for thing in box.things.sorted_by(it => -last_needed(it).day_number()) {
+        for thing in longest_needed_first(box.things) {
           <ThingRow
             thing={thing}
             is_holding={@held?.until == last_needed(thing)}
