@@ -1,4 +1,4 @@
-// What the server does with "Done with all of it".
+// What the server does with "Done with all of it". done_with_all.tests has the page's part.
 import calls { Edit, Seen }
 import tasks
 import server/scenarios { TestClient, kill, start, wait }

@@ -11,6 +11,7 @@ import ../../src/boxes
 import ../../src/overview
 import ./box_days { BoxDays }
 import ./box_forms { RenameBoxDialog, ResizeBoxDialog }
+import ./finishing_box { Finish, FinishButton, FinishDialog }
 import ./holdup_card { HoldupCard }
 import ./layout { Shell }
 import ./moving_all { MoveAllDialog, Proposal }
@@ -25,10 +26,11 @@ import ./wording { box_title }
 view BoxScreen(number: Int) at "/boxes/{number}" in Shell {
   live plan = await Server.overview.current()
   var reopening: SealedBox? = none
+  var finishing: Finish? = none
 
   if @plan.boxes.first_where(it => it.number == number) is some(box) {
     <title>{box_title(box)}</title>
-    <BoxHeader box={box} plan={@plan}/>
+    <BoxHeader box={box} plan={@plan} on.finish={@finishing = value}/>
     <ReviewPrompt plan={@plan}/>
     if outdated_warning(box, @plan) is some(warning) { <p class="alert warning">{warning}</p> }
     <BoxDays class="stats" box={box} today={@plan.today} says_how_soon/>
@@ -50,9 +52,12 @@ view BoxScreen(number: Int) at "/boxes/{number}" in Shell {
       <a href="/boxes">"See all the boxes"</a>
     </div>
   }
+  if @finishing is some(asked) {
+    <FinishDialog asked={asked} plan={@plan} on.close={@finishing = none}/>
+  }
 }
 
-view BoxHeader(box: Box, plan: Plan) {
+view BoxHeader(box: Box, plan: Plan, on.finish: Finish) {
   <header>
     <hgroup>
       <h1>{box_title(box)}</h1>
@@ -60,6 +65,9 @@ view BoxHeader(box: Box, plan: Plan) {
     </hgroup>
     <div class="row">
       <StageBadge stage={stage(box, plan)}/>
+      if stage(box, plan) is :in_use {
+        <FinishButton box={box} plan={plan} on.ask={on.finish(value)}/>
+      }
       if stage(box, plan) is :ready_to_seal {
         <SealButton box={box} plan={plan} class="primary"/>
       }

@@ -1,14 +1,20 @@
 // Nobody's dates change when moving day does, so the page asks each person to look at their own.
 import calls
 import locale
+import time { Date }
 import ../../share/plan { Box, Need, Plan }
 import ../../src/needs
 import ./wording { day_text }
 
-pub view ReviewPrompt(plan: Plan) {
-  live old_days = plan.boxes.flat_map(needs_in)
+// There's one for each thing whose dates this person has yet to shift or keep.
+pub fn my_old_moving_days(plan: Plan) -> List<Date> {
+  plan.boxes.flat_map(needs_in)
     .filter(need => need.person.id == plan.me.id)
     .filter_map(need => need.old_moving_day)
+}
+
+pub view ReviewPrompt(plan: Plan) {
+  live old_days = my_old_moving_days(plan)
   live moving_day = calls.deciding_on(plan.move.moving_day)
 
   if @old_days.first() is some(old_day) {
