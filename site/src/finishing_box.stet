@@ -19,7 +19,7 @@ pub view FinishButton(box: Box, plan: Plan, on.ask: Finish) {
     on.ask(Finish { box, listed: still_needed(box, plan.me, plan.today) })
   }
 
-  <button on.click={ask()}><Icon name={icons.check_check}/>"Done with all of it"</button>
+  <button class="finish" on.click={ask()}><Icon name={icons.check_check}/>"Done with all of it"</button>
 }
 
 // The screen draws this, and not the button, which may go if someone else changes the plan.
@@ -40,7 +40,8 @@ pub view FinishDialog(asked: Finish, plan: Plan, on.close) {
 
   <dialog.Dialog aria-label={title} on.close={on.close()}>
     <div class="stack">
-      <h2>{title}</h2>
+      // If the focus began on a button, a long list would open scrolled to its end.
+      <h2 tabindex="-1" autofocus>{title}</h2>
       if not asked.listed.is_empty() {
         <p>"Today will be the last day that you need these. There's no Undo."</p>
         <ul class="list">

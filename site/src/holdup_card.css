@@ -27,8 +27,9 @@ h3 a { font-weight: 600 }
 button.deed { border: 1px solid var(--primary); background: var(--card); color: var(--primary-text) }
 button.deed:hover { background: var(--selected) }
 
+/* On a phone, the button goes below the advice, to leave the card's width for the words. */
 @media (width < 40rem) {
   .advice { column-gap: 0.5rem }
   .advice > p { flex-basis: 7rem }
-  .advice > p:first-child { flex-basis: 100% }
+  .advice > p:first-child, .deed { flex-basis: 100% }
 }
