@@ -87,19 +87,26 @@ def read_and_delete(client):
 
 
 def pack_one_box(client):
-    """Sealing and reopening each send a box's whole list, so this makes that as long as it can be."""
+    """Being done with a box, sealing it and reopening it each send its whole list, so this makes
+    that as long as it can be."""
     client.call("moves/start", device_zone="UTC", details=dict(name="Full", moving_day=day(0)))
     for _ in range(2):
         client.call("boxes/add", details=dict(name="Crate", room=""), size="unmeasured")
     full, spare = (box["id"] for box in client.call("overview/current")["boxes"])
-    name, dates = "\N{PACKAGE}" * 60, dict(last_needed=day(-40), first_wanted=day(1))
+    name, dates = "\N{PACKAGE}" * 60, dict(last_needed=day(0), first_wanted=day(1))
     for _ in range(THINGS):
         new_thing = dict(name=name, dates=dates)
         client.call("things/add", box_id=full, moving_day=day(0), new_thing=new_thing)
 
     things = client.call("overview/current")["boxes"][0]["things"]
     contents = [dict(thing_id=thing["id"], name=name) for thing in things]
-    lines = [dict(packed, last_needed=day(-40)) for packed in contents]
+    listed = [dict(packed, last_needed=day(0)) for packed in contents]
+    client.call("finishing/finish_box", status=400, id=full, listed=listed[:-1])
+    client.call("finishing/finish_box", id=full, listed=listed)
+
+    # The seal is refused unless every thing now has the first one's last day, and that has come.
+    [need] = client.call("overview/current")["boxes"][0]["things"][0]["needs"]
+    lines = [dict(packed, last_needed=need["dates"]["last_needed"]) for packed in contents]
     client.call("sealing/seal", id=full, seen=dict(lines=lines, moving_day=day(0)))
     seal = client.call("overview/current")["boxes"][0]["seal"]
     seen = dict(sealer_id=seal["sealer"]["id"], day=seal["day"], is_unpacked=False)
