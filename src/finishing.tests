@@ -90,7 +90,7 @@ test "nothing changes if the list would now be different, and the refusal says h
       }
       :removed => {
         ann.send(Server.things.remove(wok, Seen.of("Wok")))
-        "“Wok” is no longer in this box"
+        "“Wok” has been removed"
       }
       :renamed => {
         _ = ann.send(Server.things.rename(wok, Edit.of("Wok", "Pan")))

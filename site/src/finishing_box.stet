@@ -19,7 +19,9 @@ pub view FinishButton(box: Box, plan: Plan, on.ask: Finish) {
     on.ask(Finish { box, listed: still_needed(box, plan.me, plan.today) })
   }
 
-  <button class="finish" on.click={ask()}><Icon name={icons.check_check}/>"Done with all of it"</button>
+  <button class="finish" on.click={ask()}>
+    <Icon name={icons.check_check}/>"Done with all of it"
+  </button>
 }
 
 // The screen draws this, and not the button, which may go if someone else changes the plan.
@@ -73,7 +75,8 @@ pub view FinishDialog(asked: Finish, plan: Plan, on.close) {
 
 // Nobody can change another person's dates, so this says why the box won't be ready to seal.
 view OthersNeeds(box: Box, plan: Plan) {
-  things = longest_needed_first(box.things).filter(it => it.needs.any(need => will_stay(need, plan)))
+  things =
+    longest_needed_first(box.things).filter(it => it.needs.any(need => will_stay(need, plan)))
   staying = things.flat_map(it => it.needs.filter(need => will_stay(need, plan)))
   until = staying.map(need => need.dates.last_needed).max() else return
   names = Map.of(staying, need => (need.person.id, need.person.label())).values()
