@@ -17,6 +17,11 @@ pub fn days_to_come(from: Date, to: Date, today: Date) -> Int {
   max(0, days_between(max(from, today), to))
 }
 
+// The last day was chosen for a move on `old_day`, and "Shift" would put it after today.
+pub fn shifts_past(last_day: Date, old_day: Date, moving_day: Date, today: Date) -> Bool {
+  old_day != moving_day and days_between(last_day, today) < days_between(old_day, moving_day)
+}
+
 // This stops at the calendar's first day.
 pub spec fn days_before(day: Date, count: Size) -> Date {
   opaque

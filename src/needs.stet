@@ -209,3 +209,11 @@ fn reviewed(need: Need, choice: Review, moving_day: Date, packed_by: Date) -> Ne
     moving_day,
   }
 }
+
+// A last day that has come makes its box wait just if "Shift" or "Keep" would put it after today.
+pub proof fn boxes_wait_for_what_review_would_do(need: Need, moving_day: Date, today: Date) {
+  require need.last_needed <= today
+  claim need.shifts_past(moving_day, today)
+    == (today < reviewed(need, :shift, moving_day, moving_day).last_needed)
+  claim reviewed(need, :keep, moving_day, moving_day).last_needed <= today
+}

@@ -103,6 +103,25 @@ pub fn State.is_done_with(self, box_id: Str, day: Date) -> Bool {
   contents.all((_, thing) => opened(thing).needs.all((_, need) => need.last_needed <= day))
 }
 
+// Those who have left can't shift their dates, so theirs count as they stand.
+fn seals_wait_for_shifts(before: State, after: State) -> Bool {
+  after.boxes.all_changes(before.boxes, (id, was, now) => {
+    box = now else return true
+    seal = opened(box).seal else return true
+    if seal_on(was)?.day == seal.day { return true }
+
+    move = after.moves.get(box.owner) else return false
+    after.awaits_nobody(id, box.owner, opened(move).moving_day, seal.day)
+  })
+}
+
+pub fn State.awaits_nobody(self, box_id: Str, move_id: Str, moving_day: Date, today: Date) -> Bool {
+  contents = @things.all_with_key(it => it.box, box_id).to_map()
+  contents.all((_, thing) => opened(thing).needs.all((person_id, need) => {
+    @memberships.get(person_id) != move_id or not need.shifts_past(moving_day, today)
+  }))
+}
+
 // This looks only at the user's own dates, since another rule keeps them from changing the rest.
 fn needs_end_by_seals(before: State, after: State, user_id: Str) -> Bool {
   after.things.all_changes(before.things, (_, was, now) => {

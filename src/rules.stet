@@ -107,6 +107,12 @@ pub State is saved_state.Stored {
     )
     proved require kept_needs
 
+    kept_waiting = tx.keeps_rule(
+      "no box is sealed while someone in the household could shift a last day in it past today",
+      seals_wait_for_shifts(before, after),
+    )
+    proved require kept_waiting
+
     kept_seals = tx.keeps_rule(
       "only the organizer or its sealer reopens a box",
       seals_are_respected(before, after, user_id),

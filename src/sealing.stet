@@ -91,10 +91,28 @@ spec fn is_as_saved(db: State, line: Line) -> Bool {
 }
 
 spec fn is_ready(db: State, user_id: Str, box_id: Str, today: Date) -> Bool {
-  db.is_open_for(user_id, box_id) and not db.is_empty_box(box_id) and every id: Text {
+  is_done_with = every id: Text {
     if db.saved_thing(id) is some(thing) and thing.box_id == box_id {
       every _, need in thing.needs { need.last_needed <= today }
     }
+  }
+
+  db.is_open_for(user_id, box_id)
+    and not db.is_empty_box(box_id)
+    and is_done_with
+    and not is_waiting(db, user_id, box_id, today)
+}
+
+// Someone in the user's household could still shift a last day in the box past today.
+spec fn is_waiting(db: State, user_id: Str, box_id: Str, today: Date) -> Bool {
+  move = db.move_for(user_id) else return false
+  any id: Text {
+    db.saved_thing(id) is some(thing)
+      and thing.box_id == box_id
+      and any person_id, need in thing.needs {
+        db.memberships.row(person_id) == db.memberships.row(user_id)
+          and need.shifts_past(move.moving_day, today)
+      }
   }
 }
 

@@ -13,6 +13,7 @@ import server/members
 import server/private_rows { Private }
 import server/saved_state
 import server/store
+import ../share/days
 import ../share/plan { Dates, MoveDetails, Room, Title }
 import ../share/space { BoxSize, ThingSize }
 
@@ -57,6 +58,10 @@ pub data Need { last_needed: Date, first_wanted: Date, moving_day: Date }
 
 pub fn Need.dates(self) -> Dates {
   Dates { last_needed: @last_needed, first_wanted: @first_wanted }
+}
+
+pub fn Need.shifts_past(self, moving_day: Date, today: Date) -> Bool {
+  days.shifts_past(@last_needed, @moving_day, moving_day, today)
 }
 
 // Its needs are by user id.

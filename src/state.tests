@@ -223,6 +223,23 @@ test "nothing is sealed away while someone needs it" {
   expect broken_by("cy", db => put_thing(edit db, "atlas", "shut", [("bo", 7), ("cy", 9)])) == rule
 }
 
+test "no box is sealed while someone in the household could shift a last day in it past today" {
+  rule = "no box is sealed while someone in the household could shift a last day in it past today"
+  expect sealing_after_delay_breaks(day: 13) == rule
+  expect sealing_after_delay_breaks(day: 14) is none
+  expect sealing_after_delay_breaks(day: 13, leaver: "cy") is none
+  expect sealing_after_delay_breaks(day: 12, leaver: "cy") == rule
+}
+
+// Putting the move off by three days would shift Bo's kettle to the 13th, and Cy's to the 14th.
+fn sealing_after_delay_breaks(day: Int = 10, leaver: Str = "") -> Text? {
+  broken_by("ann", day: day, db => {
+    put_move(edit db, "ours", "ann", day: 23)
+    db.memberships.remove(leaver)
+    put_box(edit db, "open", sealed("ann", day))
+  })
+}
+
 test "only the organizer or its sealer reopens a box" {
   rule = "only the organizer or its sealer reopens a box"
   expect broken_by(each("ann", "bo"), db => put_box(edit db, "shut", maps)) is none
