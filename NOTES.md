@@ -1,7 +1,7 @@
 # Notes
 
 ## Open questions
-- **Should "Done with all of it" end other people's needs too?** It was asked for "everything in the box", so that the box is ready to seal, but SPEC.md and rule 3 say that nobody can change another person's dates. The rule is kept. So it changes only the dates of whoever presses it, and a box that others still need isn't ready until they've done the same.
+None.
 
 ## Rules that always hold
 Whoever starts a move is its *organizer*. The *household* is the organizer and the people whom they've let in.
@@ -24,6 +24,7 @@ Whoever starts a move is its *organizer*. The *household* is the organizer and t
 16. "Move all" and its Undo move everything that was shown, or nothing.
 17. "Done with all of it" changes everything that was listed and nothing else, or it changes nothing.
 18. "Done with all of it" never makes a last day later, and never changes a day that something is wanted back.
+19. No box is sealed while someone in the household could still shift a last day in it past today.
 
 ## Other rules
 - A person is in one move at a time, and can ask to join one at a time.
@@ -39,6 +40,7 @@ Whoever starts a move is its *organizer*. The *household* is the organizer and t
 - When dates are saved, the last day needed is on or before moving day, and may have passed. The first day wanted is on or after moving day.
 - In a sealed box, the day that you want something back can still change, but the last day that you need it can't go past the day that the box was sealed.
 - No box is sealed before its sealing day. On that day it may be, and the page first says what's needed until then.
+- An open box *waits* for anyone in the household who has an unchecked last day in it that "Shift" would put after today. Its seal is refused, naming them, and the plan and the box's screen name them too. No screen calls it ready, or says that it could be sealed today. Its sealing day stays as it is, and from that day it's marked "Waiting for dates". It never waits for someone who has left.
 - An empty box has no sealing or opening day, and can't be sealed. Only an empty box can be removed.
 - A small, medium or large thing takes 1, 3 or 6 spaces. A small, medium or large box has 12, 24 or 36, and an unmeasured one takes anything. Forms start at a small thing and a medium box. What was saved before there were sizes is small things in unmeasured boxes.
 - Adding, moving, Undo and changing either size are refused if they would overfill a box, and say how many spaces are lacking. Exactly full is fine.
@@ -55,7 +57,7 @@ Whoever starts a move is its *organizer*. The *household* is the organizer and t
 - The plan shows five holdups. Those whose things all find a place, whoever may move them, come first, and each group goes by days to gain.
 - Changing moving day changes nobody's dates. Each person is asked to shift or keep their own, and a box's own screen says whose haven't been checked. Until they are, the plan and the labels can give a sealing day after the move, or an opening day before it.
 - After moving day changes, "Shift" moves a person's dates by as many days as it moved, though never so that something in a sealed box is needed after the day it was sealed. "Keep" changes only the dates that are now on the wrong side of moving day, to moving day.
-- The screen of a box that's still in use offers "Done with all of it" to anyone in the household. It makes today the person's own last day for each thing in that box that they need after today. It doesn't seal the box. Afterward it says how many things it changed, and there's no Undo.
+- The screen of a box that's still in use offers "Done with all of it" to anyone in the household. It makes today the person's own last day for each thing in that box that they need after today. It leaves other people's dates alone, and doesn't seal the box. Afterward it says how many things it changed, and there's no Undo.
 - It first lists those things, each with the person's own last day, in the order of the box's screen. If others need something in the box after today, it says who, what and until when, and that their dates stay. Someone who has nothing to change is told so, and has nothing to confirm.
 - That list stays as it is while it's open. The whole request is refused, with the reason, if a thing has since joined the list, left it, been renamed or got another last day, even if only because days have passed. Other changes don't count, and those include other people's dates.
 - "Done with all of it" is refused while the person has yet to shift or keep their dates, in any box. Other people's unchecked dates don't stop it.

@@ -1,6 +1,6 @@
 // The days on which a box is sealed and opened. The server and the page both work them out here.
 import time { Date }
-import ./plan { Box, Plan, Thing }
+import ./plan { Box, Person, Plan, Thing }
 
 // This is negative if `to` is the earlier day.
 pub fn days_between(from: Date, to: Date) -> Int {
@@ -15,11 +15,6 @@ pub fn days_to_come(from: Date, to: Date, today: Date) -> Int {
   claim if max(from, today) < to { max(from, today).plus_days(result) == to } else { result == 0 }
 
   max(0, days_between(max(from, today), to))
-}
-
-// The last day was chosen for a move on `old_day`, and "Shift" would put it after today.
-pub fn shifts_past(last_day: Date, old_day: Date, moving_day: Date, today: Date) -> Bool {
-  old_day != moving_day and days_between(last_day, today) < days_between(old_day, moving_day)
 }
 
 // This stops at the calendar's first day.
@@ -109,7 +104,14 @@ pub fn opening_day(things: [Thing]) -> Date? {
   things.map(first_wanted).min()
 }
 
-pub type Stage = empty | in_use | ready_to_seal | sealed | ready_to_open | unpacked
+// Those who have to check their dates before these things can be sealed in.
+pub fn awaited(things: [Thing], today: Date) -> List<Person> {
+  needs =
+    things.flat_map(it => it.needs.filter(need => need.shifts_to is some(day) and today < day))
+  Map.of(needs, need => (need.person.id, need.person)).values().sorted_by(it => it.name)
+}
+
+pub type Stage = empty | in_use | waiting | ready_to_seal | sealed | ready_to_open | unpacked
 
 pub fn stage(box: Box, plan: Plan) -> Stage {
   if box.seal is some(seal) {
@@ -122,5 +124,6 @@ pub fn stage(box: Box, plan: Plan) -> Stage {
   }
 
   day = sealing_day(box.things) else return :empty
-  if day <= plan.today { :ready_to_seal } else { :in_use }
+  if plan.today < day { return :in_use }
+  if awaited(box.things, plan.today).is_empty() { :ready_to_seal } else { :waiting }
 }

@@ -2,7 +2,7 @@
 // is worked out once.
 import time { Date }
 import unicode
-import ./days { last_needed, opening_day, sealing_day }
+import ./days { awaited, last_needed, opening_day, sealing_day }
 import ./holdups { holdup }
 import ./plan { Box, BoxDetails }
 
@@ -13,6 +13,7 @@ pub data Outline {
   room_key: Text,
   free_spaces: Int?,  // none if it's unmeasured
   open_until: Date?,
+  is_waiting: Bool,  // for someone to check their dates
   opens_on: Date?,
   last_days: List<Date>,  // one for each thing
   held: Held?,
@@ -43,6 +44,7 @@ pub fn Outline.new(box: Box, today: Date) -> Outline {
     room_key: unicode.name_key(box.details.room),
     free_spaces: box.size.spaces.map(spaces => spaces - box.spaces_used()),
     open_until: sealing_day(box.things),
+    is_waiting: not awaited(box.things, today).is_empty(),
     opens_on: opening_day(box.things),
     last_days: box.things.map(last_needed),
     held: holdup(box, today).map(found => Held {

@@ -33,6 +33,9 @@ pub data Need {
   person: Person,
   dates: Dates,
   old_moving_day: Date? = none,  // the one that they were chosen for, if it has changed since
+
+  // Where "Shift" would put the last day. It's none once they've checked their dates, or left.
+  shifts_to: Date? = none,
 }
 
 // Only someone whose dates are the only ones on a thing may rename or remove it.

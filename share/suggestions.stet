@@ -13,6 +13,7 @@ pub data Destination {
   room: Text,
   free_spaces: Int?,  // none if it's unmeasured
   open_until: Date?,  // none for an empty box
+  is_waiting: Bool,   // for someone to check their dates
   days_sealed_later: Int,
   days_opened_sooner: Int,
   things_kept_waiting: Int,
@@ -177,6 +178,7 @@ pub fn destination(thing: Thing, source: Outline, box: Outline, today: Date) -> 
     room: box.details.room,
     free_spaces: box.free_spaces,
     open_until: box.open_until,
+    is_waiting: box.is_waiting,
     days_sealed_later,
     days_opened_sooner: days_to_come(first_day, box.opens_on else first_day, today),
     things_kept_waiting: box.last_days.count(day => day < last_day),

@@ -91,7 +91,7 @@ fn make(change: Change, ann: TestClient, bo: TestClient) {
     :added => _ = add_thing(ann, books, "Novel", dates(1, 22))
     :added_elsewhere => _ = add_thing(ann, spare, "Novel", dates(1, 22))
     :moved_out => ann.send(Server.things.move(thing_named(ann, "Globe").id, books, spare))
-    :put_off => set_moving_day(ann, 27)
+    :put_off => set_moving_day(ann, 22)  // Any later, and the box would wait for Bo.
   }
 }
 

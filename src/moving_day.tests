@@ -24,17 +24,14 @@ fn with_dates() -> (TestClient, TestClient) {
 test "nobody's dates move until they shift them, and then only theirs do" with test_tabs {
   play(() => {
     (ann, bo) = with_dates()
+    seal_box(ann, 2)
     settings = ann.open_tab("/household")
     settings.type("Moving day", "2027-03-24")
     settings.click("Save")
     expect dates_on(ann, "Kettle") == [dates(10, 22), dates(19, 21)]
     settings.visit("/boxes/2")
-    settings.click("Seal box 2")
-    expect settings.has_text(
-      css("dialog"),
-      "Bo hasn't checked their dates since moving day changed.",
-    )
-    settings.click("Tape it up")
+    expect settings.texts(css(".alert"))
+      == ["Bo hasn't checked their dates since moving day changed."]
 
     tab = bo.open_tab("/")
     expect tab.has_text(css(".review"), "You dated 2 things for a move on Sat, Mar 20.")
@@ -46,6 +43,18 @@ test "nobody's dates move until they shift them, and then only theirs do" with t
     settings.visit("/")
     settings.click("Keep my dates")
     expect dates_on(ann, "Kettle") == [dates(10, 24), dates(23, 25)]
+  })
+}
+
+test "the question before a seal says whose dates are unchecked" with test_tabs {
+  play(() => {
+    (ann, _) = with_dates()
+    set_moving_day(ann, 15)
+    tab = ann.open_tab("/boxes/2")
+    tab.click("Seal box 2")
+    expect tab.has_text(css("dialog"), "Bo hasn't checked their dates since moving day changed.")
+    tab.click("Tape it up")
+    expect box_numbered(ann, 2).seal is not none
   })
 }
 
@@ -130,9 +139,12 @@ test "a dates form is saved whenever each field that it shows is valid" with tes
     bo = housemate(ann, "Bo")
     _ = add_thing(ann, add_box(ann, "Books"), "Atlas", dates(3, 22))
     if has_dates { set_dates(bo, "Atlas", dates(3, 21)) }
-    set_moving_day(ann, moving_day)
+
+    // The box would wait for its dates if the move were put off before it was sealed.
+    if moving_day <= 20 { set_moving_day(ann, moving_day) }
     wait(48h)
     if is_sealed { seal_box(ann, 1) }
+    if moving_day > 20 { set_moving_day(ann, moving_day) }
 
     tab = bo.open_tab("/boxes/1")
     tab.click(if has_dates { "My dates: Atlas" } else { "I need it too: Atlas" })

@@ -93,6 +93,11 @@ pub fn shown_thing(db: State, viewer: Viewer, id: Str, saved: state.Thing) -> Th
     person: person(db, viewer, person_id),
     dates: need.dates(),
     old_moving_day: if need.moving_day == viewer.move.moving_day { none } else { need.moving_day },
+    shifts_to: if viewer.has_member(db, person_id) {
+      need.shifts_to(viewer.move.moving_day)
+    } else {
+      none
+    },
   })
 
   Thing {

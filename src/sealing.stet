@@ -47,12 +47,13 @@ export mutation seal(user: User, edit db: State, edit tx: Tx, id: Text, seen: Se
     fail calls.invalid("{db.name_of(earlier.sealer_id)} has already sealed box {box.number}.")
   }
 
+  today = viewer.move.today(tx.now)
+  check_awaits_nobody(db, viewer, id, box, today)
   check_is_up_to_date(db, viewer, id, box, seen)
   things = viewer.things_in(db, id)
   if things.size == 0 { fail calls.invalid("Box {box.number} is empty.") }
   prove db.saved_thing(things.keys()[0])?.box_id == id
 
-  today = viewer.move.today(tx.now)
   for _, thing in things {
     invariant every key, done in things {
       _rest.has(key) or every _, need in done.needs { need.last_needed <= today }
@@ -65,6 +66,25 @@ export mutation seal(user: User, edit db: State, edit tx: Tx, id: Text, seen: Se
   prove db.is_done_with(id, today)
   prove day_now == today and is_ready(db, user.id, id, today)
   db.boxes.put(id, viewer.own(Box { ..box, seal: Seal { sealer_id: viewer.id, day: today } }))
+}
+
+fn check_awaits_nobody(db: State, viewer: Viewer, id: Str, box: Box, today: Date) {
+  proved require db.memberships.get(viewer.id) == viewer.move_id()
+  proved require db.move_for(viewer.id) == viewer.move
+  claim succeeds == not is_waiting(db, viewer.id, id, today)
+  claim if succeeds {
+    db.awaits_nobody(id, viewer.move_id(), viewer.move.moving_day, today)
+  }
+
+  things = viewer.things_in(db, id)
+  awaited = viewer.member_ids(db).filter(person_id => things.any((_, thing) => {
+    thing.needs.get(person_id) is some(need) and need.shifts_past(viewer.move.moving_day, today)
+  }))
+
+  if not awaited.is_empty() {
+    names = awaited.map(person_id => db.name_of(person_id)).sorted().join(" and ")
+    fail calls.invalid("Box {box.number} is waiting for {names} to check their dates.")
+  }
 }
 
 fn check_is_up_to_date(db: State, viewer: Viewer, id: Str, box: Box, seen: Seen<Checklist>) {

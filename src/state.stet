@@ -13,7 +13,7 @@ import server/members
 import server/private_rows { Private }
 import server/saved_state
 import server/store
-import ../share/days
+import ../share/days { days_between }
 import ../share/plan { Dates, MoveDetails, Room, Title }
 import ../share/space { BoxSize, ThingSize }
 
@@ -60,8 +60,14 @@ pub fn Need.dates(self) -> Dates {
   Dates { last_needed: @last_needed, first_wanted: @first_wanted }
 }
 
+// Where "Shift" would put the last day, in an open box. It's none if that would leave it alone.
+pub fn Need.shifts_to(self, moving_day: Date) -> Date? {
+  if @moving_day == moving_day { return none }
+  @last_needed.plus_days(days_between(@moving_day, moving_day))
+}
+
 pub fn Need.shifts_past(self, moving_day: Date, today: Date) -> Bool {
-  days.shifts_past(@last_needed, @moving_day, moving_day, today)
+  @shifts_to(moving_day) is some(day) and today < day
 }
 
 // Its needs are by user id.

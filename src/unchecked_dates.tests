@@ -1,10 +1,18 @@
 // After a move is put off, a box waits for anyone whose dates in it could still shift past today.
+import calls { Seen }
+import tasks
 import test_tabs { css }
 import server/scenarios { TestClient, wait }
+import ../share/days { stage }
+import ../share/plan { Dates }
 import ./family {
-  add_box, add_thing, box_numbered, dates, housemate, organizer, seal_box, set_moving_day,
+  add_box, add_thing, box_numbered, dates, dates_on, housemate, march, organizer, plan_of, seal_box,
+  seal_call, set_dates, set_moving_day,
 }
+import ./household
 import ./main { play }
+import ./needs
+import ./things { NewThing }
 
 with scenarios
 
@@ -40,5 +48,146 @@ test "a box says whom it's waiting for, and nobody can seal it" with test_tabs {
     }
 
     expect box_numbered(ann, 1).seal is none
+  })
+}
+
+test "a box stays in use if he shifts his dates, and is ready if he keeps them" with test_tabs {
+  (button, after, badge) = each(
+    ("Shift my dates", dates(27, 27), "Still in use"),
+    ("Keep my dates", dates(20, 27), "Ready to seal"),
+  )
+  play(() => {
+    (ann, bo) = with_toothbrush()
+    tab = bo.open_tab("/boxes/1")
+    tab.click(button)
+    expect dates_on(ann, "Toothbrush") == [after] and tab.count(css(".waiting")) == 0
+    expect tab.texts(css("header .badge")) == [badge]
+    expect is_sealed_by(ann, 1) == (badge == "Ready to seal")
+  })
+}
+
+// Asks for the seal, and checks that the page would have offered it just if it's given.
+fn is_sealed_by(client: TestClient, number: Int) -> Bool {
+  is_offered = stage(box_numbered(client, number), plan_of(client)) is :ready_to_seal
+  expect client.post_call(seal_call(client, number)).status() == if is_offered { 200 } else { 400 }
+  box_numbered(client, number).seal is not none
+}
+
+test "if he does neither, the box waits until the day that a shift would give" {
+  play(() => {
+    (ann, _) = with_toothbrush()
+    wait(24h * 6)
+    expect not is_sealed_by(ann, 1)
+    wait(24h)
+    expect is_sealed_by(ann, 1) and dates_on(ann, "Toothbrush") == [dates(20, 20)]
+  })
+}
+
+test "a box doesn't wait for a shift that ends by today, or for someone who has left" {
+  moving_day = each(27, 15)
+  play(() => {
+    ann = organizer("Ann")
+    bo = housemate(ann, "Bo")
+    _ = add_thing(bo, add_box(ann, "Books"), "Atlas", dates(1, 25))
+    february_22 = march(1).plus_days(-7) else never
+    skiing = Dates { last_needed: february_22, first_wanted: march(31) }
+    _ = add_thing(bo, add_box(ann, "Winter"), "Skis", skiing)
+    set_moving_day(ann, moving_day)
+    expect is_sealed_by(ann, 2)
+    expect is_sealed_by(ann, 1) == (moving_day == 15)
+    if moving_day == 15 { return }
+
+    ann.send(Server.household.remove(plan_of(bo).me.id))
+    expect is_sealed_by(ann, 1)
+  })
+}
+
+test "the plan names everyone whom a box is waiting for, however many boxes there are"
+    with test_tabs {
+  set_time_limit(120s)
+  play(() => {
+    ann = organizer("Ann")
+    (cy, bo) = (housemate(ann, "Cy"), housemate(ann, "Bo"))
+    for n in 1..=7 {
+      _ = add_thing(ann, add_box(ann, "Books"), "Novel {n}", dates(1, 22))
+    }
+
+    for name in ["Atlas", "Globe"] { _ = add_thing(cy, add_box(ann, "Maps"), name, dates(1, 22)) }
+    _ = add_thing(cy, add_box(ann, "Toys"), "Kite", dates(1, 22))
+    set_dates(bo, "Kite", dates(1, 22))
+    set_moving_day(ann, 21)
+    ann.send(Server.needs.review(Seen.of(march(21)), :keep))
+    tab = ann.open_tab("/")
+    expect tab.texts(css(".headline h2")) == ["Not so fast"]
+    expect tab.texts(css(".waiting")) == [
+      "Boxes 8 and 9 are waiting for Cy to check their dates.",
+      "Box 10 is waiting for Bo and Cy to check their dates.",
+    ]
+    expect seal_box(ann, 10) fails e
+      and e.message == "Box 10 is waiting for Bo and Cy to check their dates."
+  })
+}
+
+test "no advice says that a box could be sealed today while it's waiting" with test_tabs {
+  play(() => {
+    (ann, _) = with_toothbrush()
+    for (box_id, name, last_day) in [
+      (copy box_numbered(ann, 1).id, "Soap", 25),
+      (add_box(ann, "Books"), "Atlas", 1),
+    ] {
+      new_thing = NewThing { name, dates: dates(last_day, 28) }
+      ann.send(Server.things.add(box_id, Seen.of(march(27)), new_thing))
+    }
+
+    tab = ann.open_tab("/")
+    expect tab.texts(css(".holdup h3"))
+      == ["Box 1 · Bathroom could be sealed sooner, but for one thing"]
+    set_dates(ann, "Soap", dates(1, 28))
+    tab.visit("/boxes/2")
+    for button in ["More for Atlas", "Move to another box"] { tab.click(button) }
+    expect tab.texts(css(".effect")) == ["It's waiting for dates to be checked anyway."]
+  })
+}
+
+test "a box isn't sealed if the move is put off before the answer arrives" with test_tabs {
+  is_on_its_way = each(false, true)
+  play(() => {
+    ann = organizer("Ann")
+    _ = add_thing(housemate(ann, "Bo"), add_box(ann, "Books"), "Atlas", dates(1, 25))
+    tab = ann.open_tab("/boxes/1")
+    tab.click("Seal box 1")
+    if is_on_its_way {
+      tab.set_network(:late_request(2s))
+      tab.click("Tape it up")
+    }
+
+    set_moving_day(ann, 27)
+    wait(10s)
+    expect box_numbered(ann, 1).seal is none and not tab.is_visible("Tape it up")
+    expect tab.texts(css(".waiting")) == ["Box 1 is waiting for Bo to check their dates."]
+  })
+}
+
+test "a seal that races the move being put off is never saved after it" {
+  play(() => {
+    ann = organizer("Ann")
+    bo = housemate(ann, "Bo")
+    _ = add_thing(bo, add_box(ann, "Books"), "Atlas", dates(1, 25))
+    taping = seal_call(bo, 1)
+    simulate(only: [], () => {
+      _ = tasks.map_index(2, i => {
+        if i == 0 {
+          set_moving_day(ann, 27)
+        } else {
+          bo.send(taping) catch e {
+            expect e.message == "Box 1 is waiting for Bo to check their dates."
+          }
+        }
+      })
+    })
+
+    is_sealed = box_numbered(ann, 1).seal is not none
+    bo.send(Server.needs.review(Seen.of(march(27)), :shift))
+    expect dates_on(ann, "Atlas")[0].last_needed == march(if is_sealed { 1 } else { 8 })
   })
 }

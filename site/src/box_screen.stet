@@ -15,7 +15,7 @@ import ./finishing_box { Finish, FinishButton, FinishDialog }
 import ./holdup_card { HoldupCard }
 import ./layout { Shell }
 import ./moving_all { MoveAllDialog, Proposal }
-import ./outdated_dates { ReviewPrompt, outdated_warning }
+import ./outdated_dates { ReviewPrompt, WaitingBoxes, outdated_warning }
 import ./seal_controls { ReopenDialog, SealButton, SealedCard }
 import ./sizes { SpaceUsed }
 import ./stages { StageBadge }
@@ -32,6 +32,7 @@ view BoxScreen(number: Int) at "/boxes/{number}" in Shell {
     <title>{box_title(box)}</title>
     <BoxHeader box={box} plan={@plan} on.finish={@finishing = value}/>
     <ReviewPrompt plan={@plan}/>
+    <WaitingBoxes boxes={[box]} today={@plan.today}/>
     if outdated_warning(box, @plan) is some(warning) { <p class="alert warning">{warning}</p> }
     <BoxDays class="stats" box={box} today={@plan.today} says_how_soon/>
     <SpaceUsed box={box}/>

@@ -1,4 +1,5 @@
 // The top of the plan names the last box to close, or says why there isn't one.
+import ../../share/days { stage }
 import ../../share/holdups { holdup, last_to_close }
 import ../../share/plan { Box, Plan }
 import ./welcome { OpenBoxDrawing }
@@ -40,6 +41,9 @@ view LastBox(box: Box, ties: Int, plan: Plan) {
         " {ties.with_noun("other box stays", "other boxes stay")} open as long."
       }
     </p>
+  } else if plan.boxes.any(it => stage(it, plan) is :waiting) {
+    <h2>"Not so fast"</h2>
+    <p>"Moving day has changed, so some things may be needed for longer than their dates say."</p>
   } else {
     <h2>"Get the tape"</h2>
     <p>"Nobody needs anything after today, so every box can be sealed."</p>

@@ -1,5 +1,6 @@
 // Points out what's keeping a box open, and offers a later box for it.
 import icons { Icon }
+import ../../share/days { awaited, last_needed }
 import ../../share/holdups { Holdup }
 import ../../share/plan { Box, Plan, Thing }
 import ../../share/suggestions { destinations }
@@ -13,7 +14,15 @@ const max_shown = 3
 // This draws nothing unless the box could be sealed sooner.
 pub view HoldupCard(box: Box, holdup: Holdup, plan: Plan, on.propose: Proposal) {
   sooner = holdup.day_without else return
-  when = if sooner == plan.today { "today" } else { "on {day_text(sooner, plan.today)}" }
+  rest = box.things.filter(thing => last_needed(thing) < holdup.until)
+  when = if sooner != plan.today {
+    "on {day_text(sooner, plan.today)}"
+  } else if awaited(rest, plan.today).is_empty() {
+    "today"
+  } else {
+    "sooner"
+  }
+
   culprits = if holdup.things.size == 1 { "one thing" } else { "{holdup.things.size} things" }
 
   <div class="holdup">

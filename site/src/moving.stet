@@ -79,6 +79,8 @@ pub fn effect_text(place: Destination, today: Date) -> Text {
   open_until = place.open_until else return "It's still empty."
   sealing = if place.days_sealed_later > 0 {
     "It would be sealed {count_days(place.days_sealed_later)} later."
+  } else if open_until <= today and place.is_waiting {
+    "It's waiting for dates to be checked anyway."
   } else if open_until <= today {
     "It could still be sealed today."
   } else {

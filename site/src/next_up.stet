@@ -1,9 +1,9 @@
 // The next few boxes to seal or to open.
 import time { Date }
-import ../../share/days { opening_day, sealing_day, stage }
+import ../../share/days { awaited, opening_day, sealing_day, stage }
 import ../../share/plan { Box, Plan }
 import ./seal_controls { SealButton, UnpackButton }
-import ./wording { box_title, day_text, how_soon }
+import ./wording { box_title, day_text, for_dates_of, how_soon }
 
 const max_shown = 7
 
@@ -31,13 +31,18 @@ fn next_day(box: Box) -> Date? {
 
 view Chore(box: Box, day: Date, plan: Plan) {
   verb = if box.seal is none { "Seal" } else { "Open" }
+  reached = stage(box, plan)
 
   <li>
     <div>
       <a href="/boxes/{box.number}">{box_title(box)}</a>
-      <small>"{verb} on {day_text(day, plan.today)}, {how_soon(day, plan.today)}"</small>
+      if reached is :waiting {
+        <small>"Waiting {for_dates_of(awaited(box.things, plan.today))}"</small>
+      } else {
+        <small>"{verb} on {day_text(day, plan.today)}, {how_soon(day, plan.today)}"</small>
+      }
     </div>
-    match stage(box, plan) {
+    match reached {
       :ready_to_seal => <SealButton box={box} plan={plan} class="small"/>
       :ready_to_open => <UnpackButton box={box} class="small"/>
       else => {}

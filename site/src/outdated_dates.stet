@@ -2,9 +2,10 @@
 import calls
 import locale
 import time { Date }
+import ../../share/days { awaited }
 import ../../share/plan { Box, Need, Plan }
 import ../../src/needs
-import ./wording { day_text }
+import ./wording { day_text, for_dates_of }
 
 // There's one for each thing whose dates this person has yet to shift or keep.
 pub fn my_old_moving_days(plan: Plan) -> List<Date> {
@@ -43,11 +44,34 @@ pub view ReviewPrompt(plan: Plan) {
   }
 }
 
+// Says whom the open boxes are waiting for. Those that wait for the same people share a line.
+pub view WaitingBoxes(boxes: [Box], today: Date) {
+  for whom, numbers in numbers_by_awaited(boxes, today) {
+    subject = if numbers is [only] { "Box {only} is" } else { "Boxes {locale.list(numbers)} are" }
+    <p class="alert warning waiting">"{subject} waiting {whom}."</p>
+  }
+}
+
+fn numbers_by_awaited(boxes: [Box], today: Date) -> Map<Text, List<Text>> {
+  var numbers = Map<Text, List<Text>>()
+  for box in boxes {
+    if box.seal is not none { continue }
+    people = awaited(box.things, today)
+    if not people.is_empty() {
+      numbers.get_or_insert(for_dates_of(people), []).push("{box.number}")
+    }
+  }
+
+  numbers
+}
+
 pub fn outdated_warning(box: Box, plan: Plan) -> Text? {
   outdated = needs_in(box).filter(need => need.old_moving_day is not none)
-  if outdated.is_empty() { return none }
   people = Map.of(outdated, need => (need.person.id, need.person)).values()
-  present = people.filter(it => not it.has_left).map(it => it.name)
+
+  // `WaitingBoxes` already names those whom the box is waiting for.
+  named = if box.seal is none { awaited(box.things, plan.today) } else { [] }
+  present = people.filter(it => not it.has_left and not named.has(it)).map(it => it.name)
   gone = people.filter(it => it.has_left).map(it => it.name)
 
   var sentences = List<Text>()
@@ -64,7 +88,7 @@ pub fn outdated_warning(box: Box, plan: Plan) -> Text? {
     sentences.push("{plan.organizer.name} can move their things to another box {when}.")
   }
 
-  sentences.join(" ")
+  if sentences.is_empty() { none } else { sentences.join(" ") }
 }
 
 fn needs_in(box: Box) -> List<Need> { box.things.flat_map(thing => thing.needs) }

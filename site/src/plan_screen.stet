@@ -10,7 +10,7 @@ import ./holdup_card { HoldupCard }
 import ./layout { Shell }
 import ./moving_all { MoveAllDialog, Proposal }
 import ./next_up { NextUp }
-import ./outdated_dates { ReviewPrompt }
+import ./outdated_dates { ReviewPrompt, WaitingBoxes }
 import ./wording { day_text, how_soon }
 
 const max_holdups = 5
@@ -38,6 +38,7 @@ view PlanScreen() at "/" in Shell {
     </p>
   }
   <Headline plan={@plan}/>
+  <WaitingBoxes boxes={@plan.boxes} today={today}/>
   <div class="with-aside">
     if @plan.boxes.any(box => stage(box, @plan) is :in_use) {
       <Holdups plan={@plan} on.propose={@proposal = value}/>

@@ -4,6 +4,7 @@ import ../../share/days { Stage }
 pub table stage_name(stage: Stage) -> Str {
   :empty         => "Empty"
   :in_use        => "Still in use"
+  :waiting       => "Waiting for dates"
   :ready_to_seal => "Ready to seal"
   :sealed        => "Sealed"
   :ready_to_open => "Time to open"
@@ -11,7 +12,7 @@ pub table stage_name(stage: Stage) -> Str {
 }
 
 table tone(stage: Stage) -> Literal {
-  :in_use                          => "warning"
+  :in_use or :waiting              => "warning"
   :ready_to_seal or :ready_to_open => "success"
   else                             => ""
 }

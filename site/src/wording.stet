@@ -2,7 +2,7 @@
 import locale
 import time { Date }
 import ../../share/days { days_between, last_needed }
-import ../../share/plan { Box, Plan, Thing }
+import ../../share/plan { Box, Person, Plan, Thing }
 
 // As in "Sat, Mar 20". Any other year than this one is spelled out, so that a slip in it shows.
 pub fn day_text(day: Date, today: Date) -> Text {
@@ -40,4 +40,9 @@ pub fn who_needs(thing: Thing, plan: Plan) -> Text {
     thing.needs.filter(need => need.dates.last_needed == until).map(need => need.person.label())
   verb = if names.size == 1 { "needs" } else { "need" }
   "{locale.list(names)} {verb} it until {day_text(until, plan.today)}"
+}
+
+// As in "for Bo to check their dates", which follows "waiting".
+pub fn for_dates_of(people: [Person]) -> Text {
+  "for {locale.list(people.map(it => it.name))} to check their dates"
 }
