@@ -47,7 +47,7 @@ Whoever starts a move is its *organizer*. The *household* is the organizer and t
 - A box's screen, and its card among the boxes, show the spaces used, with a bar if it's measured. Its screen gives each thing's size.
 - The things that hold a box open are those needed on its sealing day, while that's still to come. If several tie, they're all named.
 - A box is *held up* if everything else in it is done with sooner. The days that could be gained are counted from today at the earliest, and so are those that moving a thing would cost another box.
-- A suggested box is open, has space for the thing, and stays open at least as long as the thing is needed. Every such box is suggested, with one exception. Of two boxes that are held open until the same day, the one with more days to gain isn't suggested for the things that hold the other open, so long as the other has space for everything that holds it open. If they have as many days to gain, each is suggested for the other.
+- A suggested box is open, has space for the thing, and stays open at least as long as the thing is needed. Nor may it wait any longer with the thing than without it, if nobody checks their dates. Every such box is suggested, with one exception. Of two boxes that are held open until the same day, the one with more days to gain isn't suggested for the things that hold the other open, so long as the other has space for everything that holds it open. If they have as many days to gain, each is suggested for the other.
 - Suggested boxes for the same room as the thing's own box come first. Rooms match whatever their capitals or outer spaces, and a blank room matches none. Within each group, boxes that needn't be opened any sooner come first, then those with the fewest things that are done with before it, and empty boxes come last.
 - In the list of other boxes, those without the space come last, say "No space", and can't be chosen. Wherever a box is offered for a thing, it has its room, and its free spaces if it's measured.
 - If a thing has no suggestion, but some box would be suggested if that box had the space, its advice says that the later boxes are too full.

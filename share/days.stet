@@ -104,6 +104,19 @@ pub fn opening_day(things: [Thing]) -> Date? {
   things.map(first_wanted).min()
 }
 
+// The day on which the thing can be sealed in, if nobody checks their dates before then.
+pub fn awaited_until(thing: Thing) -> Date {
+  claim last_needed(thing) <= result
+  claim every need in thing.needs {
+    if need.shifts_to is some(day) { day <= result }
+  }
+
+  claim result == last_needed(thing) or any need in thing.needs { need.shifts_to == result }
+
+  saved = last_needed(thing)
+  max(saved, thing.needs.filter_map(need => need.shifts_to).max() else saved)
+}
+
 // Those who have to check their dates before these things can be sealed in.
 pub fn awaited(things: [Thing], today: Date) -> List<Person> {
   needs =

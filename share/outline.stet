@@ -2,7 +2,7 @@
 // is worked out once.
 import time { Date }
 import unicode
-import ./days { awaited, last_needed, opening_day, sealing_day }
+import ./days { awaited, awaited_until, last_needed, opening_day, sealing_day }
 import ./holdups { holdup }
 import ./plan { Box, BoxDetails }
 
@@ -13,7 +13,8 @@ pub data Outline {
   room_key: Text,
   free_spaces: Int?,  // none if it's unmeasured
   open_until: Date?,
-  is_waiting: Bool,  // for someone to check their dates
+  awaited_until: Date?,  // the day that it can be sealed, if nobody checks their dates
+  is_waiting: Bool,      // for someone to check their dates
   opens_on: Date?,
   last_days: List<Date>,  // one for each thing
   held: Held?,
@@ -25,6 +26,7 @@ pub data Held { until: Date, days_to_gain: Int, spaces: Int }
 pub fn Outline.new(box: Box, today: Date) -> Outline {
   claim result.box_id == box.id and result.number == box.number and result.details == box.details
   claim result.open_until == sealing_day(box.things) and result.opens_on == opening_day(box.things)
+  claim result.awaited_until == box.things.map(awaited_until).max()
   claim (result.free_spaces is none) == (box.size.spaces is none)
   claim if box.size.spaces is some(spaces) {
     result.free_spaces == spaces - box.things.sum(thing => thing.size.spaces)
@@ -44,6 +46,7 @@ pub fn Outline.new(box: Box, today: Date) -> Outline {
     room_key: unicode.name_key(box.details.room),
     free_spaces: box.size.spaces.map(spaces => spaces - box.spaces_used()),
     open_until: sealing_day(box.things),
+    awaited_until: box.things.map(awaited_until).max(),
     is_waiting: not awaited(box.things, today).is_empty(),
     opens_on: opening_day(box.things),
     last_days: box.things.map(last_needed),

@@ -1,6 +1,8 @@
 // Where else a thing could go.
 import time { Date }
-import ./days { days_between, days_to_come, first_wanted, last_needed, opening_day, sealing_day }
+import ./days {
+  awaited_until, days_between, days_to_come, first_wanted, last_needed, opening_day, sealing_day,
+}
 import ./holdups { holdup }
 import ./outline { Outline }
 import ./plan { Box, Thing }
@@ -11,9 +13,10 @@ pub data Destination {
   number: Int,
   name: Text,
   room: Text,
-  free_spaces: Int?,  // none if it's unmeasured
-  open_until: Date?,  // none for an empty box
-  is_waiting: Bool,   // for someone to check their dates
+  free_spaces: Int?,        // none if it's unmeasured
+  open_until: Date?,        // none for an empty box
+  is_waiting: Bool,         // for someone to check their dates
+  would_wait_longer: Bool,  // if the thing's unchecked dates count as well
   days_sealed_later: Int,
   days_opened_sooner: Int,
   things_kept_waiting: Int,
@@ -67,15 +70,18 @@ pub fn destinations(thing: Thing, source: Box, boxes: [Box], today: Date) -> Lis
         and box.id != source.id
         and box.seal is none
         and (not place.is_suggested() or (delay(box, thing, today) == 0 and can_take(box, [thing])))
+        and (not place.is_suggested() or not would_wait_longer(box, thing, today))
     }
   }
 
-  // Every other open box that's sealed after the thing's last day is suggested, if it has space.
+  // Every other open box that's sealed after the thing's last day is suggested, if it has space and
+  // wouldn't wait for the thing's dates to be checked.
   claim every box in boxes {
     if box.id != source.id
         and box.seal is none
         and sealing_day(box.things) is some(day)
         and last_needed(thing) < day
+        and not would_wait_longer(box, thing, today)
         and can_take(box, [thing]) {
       any place in result { place.box_id == box.id and place.is_suggested() }
     }
@@ -147,12 +153,20 @@ proof fn outlines_suffice(thing: Thing, source: Box, box: Box, today: Date) {
 
 spec fn suits(thing: Thing, source: Box, box: Box, today: Date) -> Bool {
   day = sealing_day(box.things) else return true
+  if would_wait_longer(box, thing, today) { return false }
   if last_needed(thing) <= today { return true }
   if last_needed(thing) != day { return last_needed(thing) < day }
   (some(theirs), some(ours)) = (holdup(box, today), holdup(source, today)) else return true
   ours.until != day
     or theirs.days_to_gain() <= ours.days_to_gain()
     or not can_take(source, theirs.things)
+}
+
+// If nobody checked their dates, the box would be sealed later with the thing than without it.
+spec fn would_wait_longer(box: Box, thing: Thing, today: Date) -> Bool {
+  not box.things.is_empty()
+    and today < awaited_until(thing)
+    and every other in box.things { awaited_until(other) < awaited_until(thing) }
 }
 
 spec fn free_spaces(box: Box) -> Int? {
@@ -171,6 +185,7 @@ pub fn destination(thing: Thing, source: Outline, box: Outline, today: Date) -> 
 
   (last_day, first_day) = (last_needed(thing), first_wanted(thing))
   days_sealed_later = days_to_come(box.open_until else last_day, last_day, today)
+  waits_longer = box.awaited_until is some(day) and max(day, today) < awaited_until(thing)
   Destination {
     box_id: box.box_id,
     number: box.number,
@@ -179,12 +194,14 @@ pub fn destination(thing: Thing, source: Outline, box: Outline, today: Date) -> 
     free_spaces: box.free_spaces,
     open_until: box.open_until,
     is_waiting: box.is_waiting,
+    would_wait_longer: waits_longer,
     days_sealed_later,
     days_opened_sooner: days_to_come(first_day, box.opens_on else first_day, today),
     things_kept_waiting: box.last_days.count(day => day < last_day),
     is_same_room: box.shares_room_with(source),
     has_space: box.has_space_for(thing.size.spaces),
     suits_days: days_sealed_later == 0
+      and not waits_longer
       and not (box.open_until == last_day and has_more_to_gain(box, source)),
   }
 }
@@ -199,10 +216,13 @@ fn has_more_to_gain(box: Outline, rival: Outline) -> Bool {
     and rival.has_space_for(own.spaces)
 }
 
-// Two boxes never both wait for the other: at least one suits what holds the other open.
+// Two boxes never both wait for the other: at least one suits what holds the other open. That
+// leaves out a thing whose last day could still shift later, which has to be checked first.
 pub proof fn ties_leave_a_way_out(a: Box, b: Box, from_a: Thing, from_b: Thing, today: Date) {
   require sealing_day(a.things) == last_needed(from_a)
   require sealing_day(b.things) == last_needed(from_b)
+  require awaited_until(from_a) == last_needed(from_a)
+  require awaited_until(from_b) == last_needed(from_b)
 
   spec to_b = destination(from_a, Outline(a, today), Outline(b, today), today)
   spec to_a = destination(from_b, Outline(b, today), Outline(a, today), today)

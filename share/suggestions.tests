@@ -1,3 +1,4 @@
+import ./plan { Need }
 import ./samples { day, open_box, sealed_box, thing }
 import ./space { ThingSize }
 
@@ -116,3 +117,33 @@ test "what's said of each box is what moving the thing there does" (
 
 fn is_in_use(things: [Thing], now: Date) -> Bool { things.any(it => now < last_needed(it)) }
 fn is_wanted(things: [Thing], now: Date) -> Bool { things.any(it => first_wanted(it) <= now) }
+
+// Each is a last day, and where "Shift" would put it if it's unchecked.
+fn unchecked(days: (SmallDay, SmallDay?)) -> Thing {
+  checked = thing("Thing", [(days.0, 20)])
+  Thing { ..checked, needs: [Need { ..checked.needs[0], shifts_to: days.1.map(it => day(it)) }] }
+}
+
+test "a suggested box can be sealed on all the same days, even if nobody checks their dates" (
+  own: (SmallDay, SmallDay?),
+  contents: List<(SmallDay, SmallDay?)>,
+  today: SmallDay,
+) {
+  (moved, before) = (unchecked(own), contents.map(unchecked))
+  source = open_box(0, [moved])
+  [place] = destinations(moved, source, [source, open_box(1, before)], day(today)) else never
+  var is_held_up = false
+  for number in today..=8 {
+    now = day(number)
+    if can_seal(before, now) and not can_seal(before + [moved], now) { is_held_up = true }
+  }
+
+  if place.is_suggested() { expect not is_held_up }
+  if is_held_up {
+    expect place.would_wait_longer or place.days_sealed_later > 0
+  }
+}
+
+fn can_seal(things: [Thing], now: Date) -> Bool {
+  not things.is_empty() and not is_in_use(things, now) and days.awaited(things, now).is_empty()
+}

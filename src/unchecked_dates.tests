@@ -191,3 +191,29 @@ test "a seal that races the move being put off is never saved after it" {
     expect dates_on(ann, "Atlas")[0].last_needed == march(if is_sealed { 1 } else { 8 })
   })
 }
+
+test "a box isn't suggested for a thing whose unchecked dates would make it wait" with test_tabs {
+  play(() => {
+    ann = organizer("Ann")
+    (bo, toys) = (housemate(ann, "Bo"), add_box(ann, "Toys"))
+    for (name, last_day) in [("Lego", 3), ("Bear", 18)] {
+      _ = add_thing(bo, toys, name, dates(last_day, 25))
+    }
+
+    _ = add_thing(ann, add_box(ann, "Last morning"), "Kettle", dates(20, 20))
+    set_moving_day(ann, 27)
+    tab = ann.open_tab("/boxes/1")
+    expect tab.is_visible("Move Bear to box 2")
+
+    // Box 2 can now be sealed on the 20th, but Bo could shift the bear to the 25th.
+    tab.click("Keep my dates")
+    expect not tab.is_visible("Move Bear to box 2")
+    for button in ["More for Bear", "Move to another box"] { tab.click(button) }
+    expect tab.texts(css(".effect")) == [
+      "It would have to wait for this thing's dates to be checked. You'd open it 2 days sooner.",
+    ]
+
+    bo.send(Server.needs.review(Seen.of(march(27)), :keep))
+    expect ann.open_tab("/").is_visible("Move Bear to box 2")
+  })
+}

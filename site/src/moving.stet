@@ -79,6 +79,8 @@ pub fn effect_text(place: Destination, today: Date) -> Text {
   open_until = place.open_until else return "It's still empty."
   sealing = if place.days_sealed_later > 0 {
     "It would be sealed {count_days(place.days_sealed_later)} later."
+  } else if place.would_wait_longer {
+    "It would have to wait for this thing's dates to be checked."
   } else if open_until <= today and place.is_waiting {
     "It's waiting for dates to be checked anyway."
   } else if open_until <= today {
