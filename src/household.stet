@@ -10,7 +10,10 @@ pub data Invitation { organizer_name: Text }
 // Where a person stands with one move. Its name may be the new address, so only a member gets that.
 pub type Standing = stranger | waiting | member(move_name: Text) | in_another_move
 
-pub data Newcomer { key id: Text, name: Text, email: Text }
+// This can't have a letter of another alphabet that looks like one of ours, or an invisible one.
+pub type PrintableAscii = Text where it.bytes.all(byte => byte is ' '..='~')
+
+pub data Newcomer { key id: Text, name: Text, email: PrintableAscii }
 
 export query has_move(user: User, db: State) -> Bool { db.memberships.has(user.id) }
 
