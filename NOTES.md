@@ -29,6 +29,7 @@ Whoever starts a move is its *organizer*. The *household* is the organizer and t
 ## Other rules
 - A person is in one move at a time, and can ask to join one at a time.
 - An invitation link never changes. Anyone who has it may ask to join, even after being turned away or removed.
+- In the address of a request to join, each character that isn't printable ASCII is shown by its code, as in `cy@ex[U+0430]mple.com`. No address is refused for that.
 - An account needs an email address, so an adult lists the things of a child who has none, under the adult's own dates.
 - The organizer may remove everyone else and then delete the move, with everyone's dates.
 - The dates of someone who has left, or was removed, stay and count. Their things can be moved to another box, but not removed. If moving day is brought forward, such a date can keep its box open until after the move.

@@ -37,9 +37,24 @@ export query awaited(user: User, db: State) -> Invitation? {
 }
 
 export query newcomers(user: User, db: State) -> List<Newcomer> {
-  access.viewer_for(db, user)
-    .requests(db)
-    .map((id, request) => { Newcomer { id, name: db.name_of(id), email: request.email } })
+  access.viewer_for(db, user).requests(db).map((id, request) => {
+    Newcomer { id, name: db.name_of(id), email: spelled_out(request.email) }
+  })
+}
+
+// Writes each character that isn't printable ASCII by its code, as in "cy@ex[U+0430]mple.com".
+fn spelled_out(email: Str) -> PrintableAscii {
+  var spelled = ""
+  for char in email.chars {
+    if char is ' '..='~' {
+      spelled.push_char(char)
+    } else {
+      spelled.add("[U+{Int(char).hex(4).upper_ascii()}]")
+    }
+  }
+
+  // allow(slow-guard): An address is short.
+  spelled
 }
 
 // This replaces any request that the user has made to another move.

@@ -134,3 +134,15 @@ fn is_sent(client: TestClient, move_id: Str, text: Str) -> Bool {
 
   replies.any(reply => reply.contains(text)) or client.open_tab("/").screen().contains(text)
 }
+
+expect spelled_out("zo\u{eb}\u{200b}@\u{1f4e6}.com") == "zo[U+00EB][U+200B]@[U+1F4E6].com"
+expect spelled_out("\u{1f} ~\u{7f}") == "[U+001F] ~[U+007F]"
+
+test "an address is spelled out a character at a time, and no two characters look alike" (
+  before: Text,
+  a: Char,
+  b: Char,
+) {
+  expect spelled_out("{before}{a}") == spelled_out(before) + spelled_out("{a}")
+  expect (spelled_out("{a}") == spelled_out("{b}")) == (a == b)
+}
