@@ -1,6 +1,9 @@
-import test_tabs { css }
+import calls { Edit }
+import test_tabs { BrowserTab, css }
 import server/scenarios { wait }
-import ./family { busy_family, organizer }
+import ../share/plan { BoxDetails }
+import ./boxes
+import ./family { add_box, add_thing, busy_family, dates, organizer }
 import ./main { play }
 
 with scenarios
@@ -26,5 +29,45 @@ test "someone can list just the things that they have dates on" with test_tabs {
     tab.click("Only mine")
     expect tab.texts(css(".row-link")) == ["Lego", "Mr. Bear", "Toothbrushes"]
     expect organizer("Mal").open_tab("/things").has_text(css("main"), "Things are listed here once")
+  })
+}
+
+fn found_by(tab: BrowserTab, search: Str) -> List<Text> {
+  tab.type("Search", search)
+  wait(1s)
+  tab.texts(css(".row-link"))
+}
+
+test "a search for a box by its number lists what's in it" with test_tabs {
+  set_time_limit(120s)
+  play(() => {
+    ann = organizer("Ann")
+    ids = List.filled_by(13, at => add_box(ann, match at + 1 {
+      1 => "Toy box"
+      3 => "Last morning"
+      13 => "Tools"
+      else => "Spare"
+    }))
+
+    _ = add_thing(ann, ids[0], "Lego", dates(3, 23))
+    for name in ["Kettle", "Mugs"] { _ = add_thing(ann, ids[2], name, dates(20, 20)) }
+    _ = add_thing(ann, ids[12], "Saw", dates(13, 30))
+    tab = ann.open_tab("/things")
+    for search in ["Box 3", "box 3"] { expect found_by(tab, search) == ["Kettle", "Mugs"] }
+    expect found_by(tab, "kettle box 3") == ["Kettle"]
+    for search in ["Box 1", "toy box", "box"] { expect found_by(tab, search) == ["Lego"] }
+    expect found_by(tab, "Box 13") == ["Saw"]
+    expect found_by(tab, "Box 99").is_empty() and not tab.has_text(css("main"), "Things are listed")
+
+    was = BoxDetails { name: "Tools", room: "" }
+    _ = ann.send(Server.boxes.rename(ids[12], Edit.of(was, BoxDetails {
+      ..was,
+      name: "Tool box 3",
+    })))
+
+    expect found_by(tab, "Box 3") == ["Kettle", "Mugs", "Saw"]
+    expect found_by(tab, "tool box 3") == ["Saw"] and tab.value("Search") == "tool box 3"
+    tab.click("Reset")
+    expect tab.count(css(".row-link")) == 4
   })
 }
