@@ -3,7 +3,7 @@ import test_tabs { BrowserTab, css }
 import server/scenarios { wait }
 import ../share/plan { BoxDetails }
 import ./boxes
-import ./family { add_box, add_thing, busy_family, dates, organizer }
+import ./family { add_box, add_thing, busy_family, dates, housemate, organizer }
 import ./main { play }
 
 with scenarios
@@ -69,5 +69,60 @@ test "a search for a box by its number lists what's in it" with test_tabs {
     expect found_by(tab, "tool box 3") == ["Saw"] and tab.value("Search") == "tool box 3"
     tab.click("Reset")
     expect tab.count(css(".row-link")) == 4
+  })
+}
+
+// Each is a box's name, its one thing, and the numbers that those two give to a box. The boxes are
+// numbered from 1.
+const awkward: List<(Text, Text, List<Int>)> = [
+  ("Toy box", "12 cars", []),
+  ("Toolbox 1", "Saw", []),
+  ("Shoes (BOX 2)", "Boots", [2]),
+  ("Box 12", "Lamp", [12]),
+  ("Boxes 3 and 4", "Box 10 key, box 1 lid", [10, 1]),
+  ("Box 1st floor", "Box 2.5 kg", []),
+  ("Odds", "Hat-box  07", [7]),
+  ("Box of 3", "3 box", []),
+  ("Ends", "Rug", []),
+  ("Spare", "Bowl", []),
+  ("Box 11", "Vase", [11]),
+  ("Last", "Kettle", []),
+]
+
+test "any box's number finds just its things and its namesakes, and other words narrow that"
+    with test_tabs {
+  set_time_limit(5m)
+  play(() => {
+    ann = organizer("Ann")
+    bo = housemate(ann, "Bo")
+    for at, (label, name, _) in awkward {
+      box_id = add_box(ann, label, room: "Room {at % 3}")
+      _ = add_thing(
+        if at % 2 == 0 { copy ann } else { copy bo },
+        box_id,
+        name,
+        dates(1 + at, 31 - at),
+      )
+    }
+
+    tab = ann.open_tab("/things")
+    everything = found_by(tab, "")
+    narrowings =
+      ["bo", "1", "mar", "2027-03-03", "SAW"].map(word => (Text(word), found_by(tab, word)))
+    for number in 0..=13 {
+      expected = everything.filter(shown => {
+        at = awkward.find_where(it => it.1.words().list().join(" ") == shown) else never
+        at + 1 == number or awkward[at].2.has(number)
+      })
+
+      for search in ["box {number}", " BOX  {number} ", "bOx 0{number}?"] {
+        expect found_by(tab, search) == expected
+      }
+
+      for (word, alone) in narrowings {
+        search = if number % 2 == 0 { "{word} Box {number}" } else { "Box {number} {word}" }
+        expect found_by(tab, search) == expected.filter(name => alone.has(name))
+      }
+    }
   })
 }
