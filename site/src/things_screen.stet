@@ -1,10 +1,11 @@
 // Everything in every box, for answering "Where's the kettle?"
 import fields
 import time { Date }
-import extra/data_table
+import extra/data_table { Column, Query }
 import ../../share/days { first_wanted, last_needed, stage }
 import ../../share/plan { Box, Plan, Thing }
 import ../../src/overview
+import ./box_search { read_box_search }
 import ./layout { Shell }
 import ./stages { stage_name }
 import ./wording { day_text }
@@ -19,6 +20,7 @@ pub data Entry {
   people: Text,
   last_needed: Date,
   first_wanted: Date,
+  found_by: Text = "",  // the search for a box that found it
 }
 
 pub Entry is fields.Fields
@@ -45,6 +47,12 @@ fn entries(plan: Plan, only_mine: Bool) -> List<Entry> {
   })
 }
 
+// The table would look for "box" and "3" anywhere in a row, and has no way to leave words out. So
+// when a search asks for a box, we pick the rows, and give it just their `found_by` to search.
+fn searching_found_by(column: Column) -> Column {
+  Column { ..column, searchable: column.field == "box_number", also_shows: ["found_by"] }
+}
+
 view ThingsScreen(edit only_mine: Bool = false) at "/things" in Shell {
   live plan = await Server.overview.current()
   live columns = [
@@ -58,7 +66,29 @@ view ThingsScreen(edit only_mine: Bool = false) at "/things" in Shell {
     data_table.column("first_wanted", "Back on", cell_class: "wide-only"),
   ]
   live rows = entries(@plan, @only_mine)
-  live table = data_table.table(@rows, entry => entry.id, @columns, default_sort: "name")
+  var query = Query {}
+  live asked = read_box_search(@query.search)
+
+  // This table isn't drawn. It matches the other words as any search would.
+  live narrowed = data_table.table(
+    @rows.filter(it => @asked?.asks_for(it.box_number, [it.name, it.box_name]) == true),
+    entry => entry.id,
+    @columns,
+    Query { search: @asked?.other_words else "" },
+  )
+  live found = Set.of(@narrowed.matching_rows().map(entry => entry.id))
+  live table = data_table.table(
+    if @asked is none {
+      @rows
+    } else {
+      @rows.map(it => Entry { ..it, found_by: if @found.has(it.id) { @query.search } else { "" } })
+    },
+    entry => entry.id,
+    if @asked is none { @columns } else { @columns.map(searching_found_by) },
+    @query,
+    default_sort: "name",
+    on.query: @query = value,
+  )
 
   <title>"Find a thing"</title>
   <header><h1>"Where did we put it?"</h1></header>
