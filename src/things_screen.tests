@@ -126,3 +126,27 @@ test "any box's number finds just its things and its namesakes, and other words 
     }
   })
 }
+
+// The Room filter's choices, each with how many things it has.
+fn rooms_offered(tab: BrowserTab) -> List<Text> {
+  tab.click("Filter by Room")
+  tab.texts(css("label")).filter(it => it != "Only mine" and not it.starts_with("Rows per page"))
+}
+
+test "a room is offered once, however its boxes spell it" with test_tabs {
+  play(() => {
+    ann = organizer("Ann")
+    for (room, name) in [
+      ("Kitchen", "Kettle"), ("kitchen", "Wok"), ("Kitchen ", "Mugs"), ("Study", "Lamp"),
+    ] {
+      _ = add_thing(ann, add_box(ann, "Things", room: room), name, dates(8, 25))
+    }
+
+    tab = ann.open_tab("/things")
+    expect rooms_offered(tab) == ["Kitchen 3", "Study 1"]
+    tab.click(css("label", text: "Kitchen 3"))
+    expect tab.texts(css(".row-link")) == ["Kettle", "Mugs", "Wok"]
+    expect found_by(tab, "box 2") == ["Wok"] and found_by(tab, "box 4").is_empty()
+    expect ann.open_tab("/boxes/2").is_visible("Goes to: kitchen")
+  })
+}
