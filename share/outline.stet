@@ -1,7 +1,6 @@
 // What the suggestions need to know of a box. The plan compares each box with every other, so this
 // is worked out once.
 import time { Date }
-import unicode
 import ./days { awaited, awaited_until, last_needed, opening_day, sealing_day }
 import ./holdups { holdup }
 import ./plan { Box, BoxDetails }
@@ -43,7 +42,7 @@ pub fn Outline.new(box: Box, today: Date) -> Outline {
     box_id: box.id,
     number: box.number,
     details: box.details,
-    room_key: unicode.name_key(box.details.room),
+    room_key: box.details.room_key(),
     free_spaces: box.size.spaces.map(spaces => spaces - box.spaces_used()),
     open_until: sealing_day(box.things),
     awaited_until: box.things.map(awaited_until).max(),

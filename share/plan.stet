@@ -1,5 +1,6 @@
 // A household's plan, as the server sends it to one of its members.
 import time { Date }
+import unicode
 import ./space { BoxSize, ThingSize }
 
 // A form shows the message that follows each `where`.
@@ -12,6 +13,9 @@ pub data MoveDetails { name: Title, moving_day: Date }
 
 // `room` is where the box goes in the new home, and may be blank.
 pub data BoxDetails { name: Title, room: Room }
+
+// Rooms match whatever their capitals or outer spaces. This is empty for a blank one.
+pub fn BoxDetails.room_key(self) -> Text { unicode.name_key(@room) }
 
 // Someone's dates stay in the plan after they've left the household.
 pub data Person { key id: Text, name: Text, has_left: Bool = false }

@@ -150,3 +150,37 @@ test "a room is offered once, however its boxes spell it" with test_tabs {
     expect ann.open_tab("/boxes/2").is_visible("Goes to: kitchen")
   })
 }
+
+test "a room has its lowest-numbered box's spelling, and stays ticked if that changes"
+    with test_tabs {
+  play(() => {
+    ann = organizer("Ann")
+    first = add_box(ann, "Empty", room: "\u{a0}KÜCHE ")
+    for at, room in ["küche", "Ku\u{308}che", "Kuche", " ", "", "attic, 50%"] {
+      _ = add_thing(ann, add_box(ann, "Things", room: room), "Thing {at}", dates(8, 25))
+    }
+
+    tab = ann.open_tab("/things")
+    expect rooms_offered(tab) == ["attic, 50% 1", "Kuche 1", "KÜCHE 2"]
+    tab.click(css("label", text: "KÜCHE 2"))
+    ann.send(Server.boxes.remove(first))
+    wait(5s)
+    expect tab.texts(css(".row-link")) == ["Thing 0", "Thing 1"]
+    tab.click(css("label", text: "küche 2"))
+    tab.click(css("label", text: "attic, 50% 1"))
+    expect tab.texts(css(".row-link")) == ["Thing 5"]
+  })
+}
+
+test "a ticked room keeps its spelling when it has nothing to list" with test_tabs {
+  play(() => {
+    tab = busy_family().2.open_tab("/things")
+    tab.click("Filter by Room")
+    tab.click(css("label", text: "Study 2"))
+    tab.press("escape")
+    tab.click("Only mine")
+    expect tab.count(css(".row-link")) == 0
+    tab.click(css("button[aria-label^='Filter by Room']"))
+    expect tab.texts(css("label"))[..3] == ["Bathroom 1", "Mia's room 2", "Study 0"]
+  })
+}

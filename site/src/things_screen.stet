@@ -1,7 +1,9 @@
 // Everything in every box, for answering "Where's the kettle?"
 import fields
+import locale
 import time { Date }
-import extra/data_table { Column, Query }
+import unicode
+import extra/data_table { Column, FilterOption, Query }
 import ../../share/days { first_wanted, last_needed, stage }
 import ../../share/plan { Box, Plan, Thing }
 import ../../src/overview
@@ -16,6 +18,7 @@ pub data Entry {
   box_number: Int,
   box_name: Text,
   room: Text,
+  room_key: Text,
   status: Text,
   people: Text,
   last_needed: Date,
@@ -32,6 +35,7 @@ fn Entry.new(thing: Thing, box: Box, status: Str) -> Entry {
     box_number: box.number,
     box_name: box.details.name,
     room: box.details.room,
+    room_key: box.details.room_key(),
     status,
     people: thing.needs.map(need => need.person.label()).join(", "),
     last_needed: last_needed(thing),
@@ -47,6 +51,20 @@ fn entries(plan: Plan, only_mine: Bool) -> List<Entry> {
   })
 }
 
+// Each room that's listed or ticked, as its lowest-numbered box spells it.
+fn rooms(plan: Plan, listed: [Entry], ticked: [Text]) -> List<FilterOption> {
+  var keys = Set.of(listed.map(entry => entry.room_key) + ticked), options = List<FilterOption>()
+  for box in plan.boxes {
+    value = box.details.room_key()
+    if not value.is_empty() and keys.swap_remove(value) {
+      options.push(FilterOption { value, label: unicode.trim(box.details.room) })
+    }
+  }
+
+  locale.sort_by(edit options, option => option.label)
+  options
+}
+
 // The table would look for "box" and "3" anywhere in a row, and has no way to leave words out. So
 // when a search asks for a box, we pick the rows, and give it just their `found_by` to search.
 fn searching_found_by(column: Column) -> Column {
@@ -55,18 +73,20 @@ fn searching_found_by(column: Column) -> Column {
 
 view ThingsScreen(edit only_mine: Bool = false) at "/things" in Shell {
   live plan = await Server.overview.current()
+  var query = Query {}
+  live rows = entries(@plan, @only_mine)
+  live ticked_rooms = @query.filter_values("room_key")
+  live room_options = rooms(@plan, @rows, @ticked_rooms)
   live columns = [
     data_table.column("name", "Thing", cell_class: "wrap"),
     data_table.column("box_number", "Box", cell_class: "card-top"),
     data_table.column("box_name", "Label", cell_class: "wrap"),
-    data_table.column("room", "Room", filter: true),
+    data_table.column("room_key", "Room", options: @room_options, also_shows: ["room"]),
     data_table.column("status", "Box status", filter: true),
     data_table.column("people", "Needed by", cell_class: "wrap"),
     data_table.column("last_needed", "Until", cell_class: "wide-only"),
     data_table.column("first_wanted", "Back on", cell_class: "wide-only"),
   ]
-  live rows = entries(@plan, @only_mine)
-  var query = Query {}
   live asked = read_box_search(@query.search)
 
   // This table isn't drawn. It matches the other words as any search would.
@@ -104,6 +124,7 @@ view ThingsScreen(edit only_mine: Bool = false) at "/things" in Shell {
       match field {
         "name" => <a class="row-link" href="/boxes/{entry.box_number}">{entry.name}</a>
         "box_number" => <b>"Box {entry.box_number}"</b>
+        "room_key" => "{entry.room}"
         "last_needed" => "{day_text(entry.last_needed, @plan.today)}"
         "first_wanted" => "{day_text(entry.first_wanted, @plan.today)}"
         else => "{@table.cell_text(entry, field)}"
