@@ -1,0 +1,74 @@
+// A thing may be renamed while someone's dates for it are being typed, or are on their way.
+import calls { Edit }
+import test_tabs { BrowserTab, css }
+import server/scenarios { TestClient, wait }
+import ./family { add_box, add_thing, dates, dates_on, housemate, organizer, set_dates }
+import ./main { play }
+import ./things
+
+with scenarios
+
+// Returns Ann, Bo and the id of his kettle, which is in box 1.
+fn with_kettle() -> (TestClient, TestClient, Text) {
+  ann = organizer("Ann")
+  bo = housemate(ann, "Bo")
+  id = add_thing(bo, add_box(ann, "Kitchen"), "Kettle", dates(8, 25))
+  (ann, bo, id)
+}
+
+fn enter_dates(tab: BrowserTab, name: Str) {
+  tab.click("I need it too: {name}")
+  tab.type("Last day I need it", "2027-03-18")
+  tab.type("First day I want it back", "2027-03-21")
+}
+
+type Timing = before_her_page_hears | after_her_page_hears | on_its_way
+
+fn save_despite(tab: BrowserTab, timing: Timing, change: fn()) {
+  if timing is :on_its_way {
+    tab.set_network(:late_request(2s))
+    tab.click("Save")
+  }
+
+  change()
+  if timing is not :before_her_page_hears { wait(5s) }
+  if timing is not :on_its_way { tab.click("Save") }
+  tab.set_network(:ok)
+}
+
+test "dates aren't saved on a thing that was renamed after their form was opened" with test_tabs {
+  timing = each(Timing.all)
+  play(() => {
+    (ann, bo, id) = with_kettle()
+    tab = ann.open_tab("/boxes/1")
+    enter_dates(tab, "Kettle")
+    save_despite(tab, timing, () => {
+      _ = bo.send(Server.things.rename(id, Edit.of("Kettle", "Old socks")))
+    })
+
+    expect dates_on(ann, "Old socks") == [dates(8, 25)]
+    expect tab.has_text(css("dialog"), "That has been renamed “Old socks”.")
+
+    // Pressing again doesn't get it through.
+    wait(5s)
+    tab.click("Save")
+    expect dates_on(ann, "Old socks") == [dates(8, 25)]
+    expect tab.texts(css("dialog h2")) == ["Kettle"]
+
+    tab.click("Cancel")
+    enter_dates(tab, "Old socks")
+    tab.click("Save")
+    expect dates_on(ann, "Old socks") == [dates(18, 21), dates(8, 25)]
+  })
+}
+
+test "dates are saved though someone else has just changed their own" with test_tabs {
+  timing = each(Timing.all)
+  play(() => {
+    (ann, bo, _) = with_kettle()
+    tab = ann.open_tab("/boxes/1")
+    enter_dates(tab, "Kettle")
+    save_despite(tab, timing, () => set_dates(bo, "Kettle", dates(9, 25)))
+    expect dates_on(ann, "Kettle") == [dates(18, 21), dates(9, 25)]
+  })
+}
