@@ -65,7 +65,7 @@ test "someone who was removed, or is only waiting, can't see or change a thing" 
       outsider.post_call(Server.things.resize(kettle, Edit.of(ThingSize.small, :large))),
       outsider.post_call(Server.boxes.resize(kitchen, Edit.of(BoxSize.medium, :large))),
       outsider.post_call(Server.things.remove(kettle, Seen.of("Kettle"))),
-      outsider.post_call(Server.needs.set(kettle, Seen.of(march(20)), redating)),
+      outsider.post_call(Server.needs.set(kettle, Seen.of("Kettle"), Seen.of(march(20)), redating)),
       outsider.post_call(Server.needs.clear(kettle)),
       outsider.post_call(Server.finishing.finish_box(kitchen, [listed])),
     ] {

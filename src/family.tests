@@ -95,7 +95,9 @@ pub fn set_dates(client: TestClient, name: Str, wanted: Dates) {
   moving_day = shown.move.moving_day
   box = shown.boxes.first_where(it => it.things.has(thing)) else never
   saved = thing.dates_of(shown.me) else Dates.to_start_from(moving_day, box.seal?.day)
-  _ = client.send(Server.needs.set(thing.id, Seen.of(moving_day), Edit.of(saved, wanted)))
+  _ = client.send(
+    Server.needs.set(thing.id, Seen.of(thing.name), Seen.of(moving_day), Edit.of(saved, wanted))
+  )
 }
 
 // Everyone's dates for a thing, in the order of their names.

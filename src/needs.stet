@@ -5,7 +5,7 @@ import time { Date }
 import server/backend { User }
 import server/private_rows { Private }
 import ../share/days { days_between }
-import ../share/plan { Dates }
+import ../share/plan { Dates, Title }
 import ./access { Viewer }
 import ./state { Box, Move, Need, State, Thing }
 
@@ -38,16 +38,19 @@ pub spec fn are_saved(thing: Thing, user_id: Str, seen_day: Seen<Date>, dates: D
     and need.moving_day == seen_day.value
 }
 
+// `name` is the one that the thing had when the person opened their form.
 export mutation set(
   user: User,
   edit db: State,
   thing_id: Text,
+  name: Seen<Title>,
   moving_day: Seen<Date>,
   change: Edit<Dates>,
 ) -> Dates {
   spec before = old db
   claim succeeds
     == (before.thing_for(user.id, thing_id) is some(was)
+      and was.name == name.value
       and before.box_for(user.id, was.box_id) is some(its_box)
       and change.over(dates_in_form(was, its_box, user.id, moving_day.value)) returns sent
       and fit_move(before, user.id, moving_day, sent)
@@ -63,6 +66,9 @@ export mutation set(
       and now.differs_only_in_dates_of(was, user.id)
       and db.differs_only_in_thing(before, thing_id)
   }
+
+  // Nobody ends up needing something that they never saw.
+  claim if succeeds { db.saved_thing(thing_id)?.name == name.value }
 
   viewer = access.viewer_for(db, user)
   thing = viewer.thing(db, thing_id)

@@ -17,7 +17,7 @@ test "people who date one thing at the same time each keep their own dates" {
     simulate(only: [], () => {
       _ = tasks.map_index(others.size, i => {
         change = Edit.of(dates(20, 20), dates(11 + i, 21))
-        others[i].send(Server.needs.set(id, Seen.of(march(20)), change))
+        others[i].send(Server.needs.set(id, Seen.of("Kettle"), Seen.of(march(20)), change))
       })
     })
 

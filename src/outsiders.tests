@@ -50,7 +50,12 @@ test "nobody who is waiting, removed or in another move can tell what a househol
     finishing = finish_call(removed, 1)
     ann.send(Server.household.remove(last_seen.me.id))
 
-    dating = Server.needs.set(ring_id, Seen.of(march(20)), Edit.of(dates(20, 20), dates(9, 21)))
+    dating = Server.needs.set(
+      ring_id,
+      Seen.of("Ring"),
+      Seen.of(march(20)),
+      Edit.of(dates(20, 20), dates(9, 21)),
+    )
     renamed = MoveDetails { ..anns_move(20), name: "To 12 Alder Street" }
     _ = worlds.secretly(
       owner: ann,

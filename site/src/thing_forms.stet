@@ -67,6 +67,7 @@ view DelayWarning(box: Box, until: Date, today: Date) {
 pub view MyDatesDialog(thing: Thing, box: Box, plan: Plan, on.close) {
   var draft =
     Draft.of(thing.dates_of(plan.me) else Dates.to_start_from(plan.move.moving_day, box.seal?.day))
+  var name = thing.name  // as it was when the form was opened
   live moving_day = calls.deciding_on(plan.move.moving_day)
 
   // Such a day can't be saved again, so it has to be offered for change even in a sealed box.
@@ -78,12 +79,13 @@ pub view MyDatesDialog(thing: Thing, box: Box, plan: Plan, on.close) {
       edits={edit @draft}
       key={thing.id}
       on.submit={
-        await Server.needs.set(thing.id, @moving_day.seen, form)
+        // allow(unchecked-edit): It was read when the form was opened, so no refresh changes it.
+        await Server.needs.set(thing.id, calls.Seen.of(@name), @moving_day.seen, form)
         on.close()
       }
     >
       <hgroup>
-        <h2>{thing.name}</h2>
+        <h2>{@name}</h2>
         <p>
           "Moving day is {day_text(plan.move.moving_day, plan.today)}. Only you can change these dates."
         </p>
