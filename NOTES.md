@@ -25,6 +25,8 @@ Whoever starts a move is its *organizer*. The *household* is the organizer and t
 17. "Done with all of it" changes everything that was listed and nothing else, or it changes nothing.
 18. "Done with all of it" never makes a last day later, and never changes a day that something is wanted back.
 19. No box is sealed while someone in the household could still shift a last day in it past today.
+20. Find never leaves out a thing that's in the box or the room that was asked for.
+21. Nobody's dates are saved on a thing whose name isn't the one that they saw.
 
 ## Other rules
 - A person is in one move at a time, and can ask to join one at a time.
@@ -64,6 +66,7 @@ Whoever starts a move is its *organizer*. The *household* is the organizer and t
 - "Done with all of it" is refused while the person has yet to shift or keep their dates, in any box. Other people's unchecked dates don't stop it.
 - Moving a thing is refused if it's no longer in the box that the person saw it in, or if the other box would now be sealed later, or opened sooner, by more days than they were shown. Showing none means 0. Undo follows the same rule, and may cost the first box as many days as the thing did before.
 - A seal is refused if, since the person saw the box's list, a thing has come, gone or been renamed, or its last day has changed, or moving day has. Removing a thing is refused if it has since been renamed, and leaving if the person is now in another move.
+- Dates are refused, with the new name, if the thing's name isn't the one that it had when their form was opened. The form keeps the old name, and has to be opened afresh.
 - Reopening is refused if, since the person was asked, the box has been unpacked, or is now sealed by someone else, on another day or with other things or names. A change of dates doesn't count, since that needs no new seal. A box that's already open just stays open.
 - On Find, the whole word "box" and then a whole number, in any capitals, finds just the things in the box with that number, and those whose own name or box's name has that word and number together. Only spaces may come between the two, and leading zeros and any punctuation around them don't count. A search that names several boxes finds the things of each. Its other words narrow the list, as in any search.
 - Find's Room filter offers each room that has a thing listed once, matching rooms as suggestions do. It's spelled as its lowest-numbered box has it, even an empty one, without outer spaces. Everywhere else, a box's room is as it was typed.

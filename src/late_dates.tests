@@ -1,9 +1,13 @@
 // A thing may be renamed while someone's dates for it are being typed, or are on their way.
-import calls { Edit }
+import calls { Edit, Seen }
+import tasks
 import test_tabs { BrowserTab, css }
 import server/scenarios { TestClient, wait }
-import ./family { add_box, add_thing, dates, dates_on, housemate, organizer, set_dates }
+import ./family {
+  add_box, add_thing, dates, dates_on, housemate, march, organizer, set_dates, box_numbered,
+}
 import ./main { play }
+import ./needs
 import ./things
 
 with scenarios
@@ -70,5 +74,25 @@ test "dates are saved though someone else has just changed their own" with test_
     enter_dates(tab, "Kettle")
     save_despite(tab, timing, () => set_dates(bo, "Kettle", dates(9, 25)))
     expect dates_on(ann, "Kettle") == [dates(18, 21), dates(9, 25)]
+  })
+}
+
+test "of a rename and someone else's dates, sent together, just one is saved" {
+  play(() => {
+    (ann, bo, id) = with_kettle()
+    renaming = Server.things.rename(id, Edit.of("Kettle", "Old socks"))
+    dating = Server.needs.set(
+      id,
+      Seen.of("Kettle"),
+      Seen.of(march(20)),
+      Edit.of(dates(20, 20), dates(18, 21)),
+    )
+    replies = simulate(only: [], () => tasks.map_index(2, i => {
+      if i == 0 { ann.post_call(dating) } else { bo.post_call(renaming) }
+    }))
+
+    thing = copy box_numbered(ann, 1).things[0]
+    expect replies.count(reply => reply.status() == 200) == 1
+    expect thing.name == if thing.needs.size == 2 { "Kettle" } else { "Old socks" }
   })
 }

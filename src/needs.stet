@@ -72,6 +72,10 @@ export mutation set(
 
   viewer = access.viewer_for(db, user)
   thing = viewer.thing(db, thing_id)
+  name.check_unchanged(
+    thing.name,
+    message: "That has been renamed “{thing.name}”. If you still need it, cancel and start again.",
+  )
   box = viewer.box(db, thing.box_id)
   saved =
     thing.needs.get(viewer.id)?.dates() else Dates.to_start_from(moving_day.value, box.seal?.day)
