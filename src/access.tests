@@ -8,14 +8,13 @@ import ../share/space { BoxSize, ThingSize }
 import ./account { joined }
 import ./family {
   add_box, add_thing, asking_to_join, dates, finish_call, housemate, leaving, march, organizer,
-  plan_of, reopen_box, seal_box, set_dates,
+  plan_of, reopen_box, seal_box, set_dates, unpack_box,
 }
 import ./finishing
 import ./household
 import ./main { play }
 import ./moves
 import ./things
-import ./sealing
 import ./overview
 import ./needs
 import ./boxes
@@ -182,6 +181,6 @@ fn move_alone(client: TestClient, name: Str) {
     moving_day: march(1),
   })))
 
-  client.send(Server.sealing.set_unpacked(box_id, true))
+  unpack_box(client, 1)
   client.send(Server.moves.delete(Seen.of(plan_of(client).move_id)))
 }

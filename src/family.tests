@@ -119,10 +119,18 @@ pub fn seal_call(client: TestClient, number: Int) -> ExportCall<()> {
 
 pub fn seal_box(client: TestClient, number: Int) { client.send(seal_call(client, number)) }
 
+fn seen_sealed(box: Box) -> Seen<SealedBox> {
+  Seen.of(SealedBox(box, box.seal else panic("that box isn't sealed")))
+}
+
 pub fn reopen_box(client: TestClient, number: Int) {
   box = box_numbered(client, number)
-  seal = box.seal else panic("that box isn't sealed")
-  client.send(Server.sealing.reopen(box.id, Seen.of(SealedBox(box, seal))))
+  client.send(Server.sealing.reopen(box.id, seen_sealed(box)))
+}
+
+pub fn unpack_box(client: TestClient, number: Int, is_unpacked: Bool = true) {
+  box = box_numbered(client, number)
+  client.send(Server.sealing.set_unpacked(box.id, seen_sealed(box), is_unpacked))
 }
 
 // A move that's well under way. It returns Ann, who organizes it, Bo and Mia. Box 1 is sealed, box

@@ -7,11 +7,10 @@ import ../share/plan { BoxDetails }
 import ./boxes
 import ./family {
   add_box, add_thing, box_numbered, dates, housemate, organizer, seal_box, seal_call, set_dates,
-  set_moving_day,
+  set_moving_day, unpack_box,
 }
 import ./main { play }
 import ./needs
-import ./sealing
 import ./things
 
 with scenarios
@@ -59,7 +58,7 @@ test "a thing in an unpacked box isn't renamed, though the box itself can be" wi
     id = add_thing(ann, books, "Novels", dates(1, 22))
     seal_box(ann, 1)
     set_moving_day(ann, 1)
-    ann.send(Server.sealing.set_unpacked(books, true))
+    unpack_box(ann, 1)
     expect ann.send(Server.things.rename(id, Edit.of("Novels", "Passports"))) fails e
       and e.message == "Box 1 has been sealed, so nothing in it can be renamed."
     expect not ann.open_tab("/boxes/1").is_visible("More for Novels")

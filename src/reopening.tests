@@ -4,10 +4,9 @@ import test_tabs { css }
 import server/scenarios { TestClient, wait }
 import ./family {
   add_box, add_thing, box_numbered, dates, housemate, organizer, reopen_box, seal_box, set_dates,
-  set_moving_day, thing_named,
+  set_moving_day, thing_named, unpack_box,
 }
 import ./main { play }
-import ./sealing
 import ./things
 
 with scenarios
@@ -69,7 +68,7 @@ fn make(change: Change, ann: TestClient, bo: TestClient) {
     })
     :unpacked => {
       set_moving_day(ann, 1)
-      bo.send(Server.sealing.set_unpacked(books, true))
+      unpack_box(bo, 1)
     }
     :left_open => reopen_box(bo, 1)
     :redated => set_dates(ann, "Novels", dates(1, 20))

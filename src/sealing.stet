@@ -186,16 +186,31 @@ fn check_has_no_other_seal(db: State, viewer: Viewer, id: Str, seen: Seen<Sealed
 }
 
 spec fn is_sealed_as(db: State, box_id: Str, seen: SealedBox) -> Bool {
-  db.saved_box(box_id)?.seal
-      == Seal { sealer_id: seen.sealer_id, day: seen.day, is_unpacked: seen.is_unpacked }
+  is_packed_as(db, box_id, seen) and db.saved_box(box_id)?.seal?.is_unpacked == seen.is_unpacked
+}
+
+// It was sealed by that person on that day, with just those things under those names.
+spec fn is_packed_as(db: State, box_id: Str, seen: SealedBox) -> Bool {
+  db.saved_box(box_id)?.seal is some(seal)
+    and seal.sealer_id == seen.sealer_id
+    and seal.day == seen.day
     and seen.contents.map(packed => packed.thing_id) == db.list_of(box_id)
     and every packed in seen.contents { db.saved_thing(packed.thing_id)?.name == packed.name }
 }
 
-export mutation set_unpacked(user: User, edit db: State, edit tx: Tx, id: Text, is_unpacked: Bool) {
+// `seen` is the box that the person saw, though someone may since have marked it just as they do.
+export mutation set_unpacked(
+  user: User,
+  edit db: State,
+  edit tx: Tx,
+  id: Text,
+  seen: Seen<SealedBox>,
+  is_unpacked: Bool,
+) {
   spec before = old db
   claim succeeds
-    == (before.box_for(user.id, id)?.seal is not none
+    == (before.box_for(user.id, id) is not none
+      and is_packed_as(before, id, seen.value)
       and before.move_for(user.id) is some(move)
       and (not is_unpacked or move.moving_day <= move.today(old tx.now)))
   claim if succeeds {

@@ -98,7 +98,11 @@ test "a sealed box is unpacked from moving day on, and is due on its opening day
   set_time_limit(120s)
   play(() => {
     (ann, bo) = with_books()
-    unpacking = Server.sealing.set_unpacked(box_numbered(ann, 1).id, true)
+    seal_box(ann, 1)
+    box = box_numbered(ann, 1)
+    unpacking =
+      Server.sealing.set_unpacked(box.id, Seen.of(SealedBox(box, box.seal else never)), true)
+    reopen_box(ann, 1)
     expect bo.send(unpacking) fails e and e.message == "Box 1 isn't sealed."
     seal_box(ann, 1)
     wait(24h * 18)

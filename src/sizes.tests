@@ -7,10 +7,9 @@ import ../share/space { BoxSize, ThingSize }
 import ./boxes
 import ./family {
   add_box, add_thing, adding, box_numbered, dates, dates_on, housemate, organizer, seal_box,
-  set_dates, set_moving_day, thing_named,
+  set_dates, set_moving_day, thing_named, unpack_box,
 }
 import ./main { play }
-import ./sealing
 import ./things
 
 with scenarios
@@ -193,7 +192,7 @@ test "neither size changes once the box is sealed or unpacked, though its name c
     open_size_form(tab, menu, "large")
     if is_unpacked { set_moving_day(ann, 1) }
     seal_box(bo, 1)
-    if is_unpacked { bo.send(Server.sealing.set_unpacked(box_id, true)) }
+    if is_unpacked { unpack_box(bo, 1) }
     wait(4s)
     tab.click("Save")
     expect tab.has_text(css("dialog"), "Box 1 has been sealed, so ")

@@ -44,7 +44,9 @@ view Chore(box: Box, day: Date, plan: Plan) {
     </div>
     match reached {
       :ready_to_seal => <SealButton box={box} plan={plan} class="small"/>
-      :ready_to_open => <UnpackButton box={box} class="small"/>
+      :ready_to_open => if box.seal is some(seal) {
+        <UnpackButton box={box} seal={seal} class="small"/>
+      }
       else => {}
     }
   </li>

@@ -30,14 +30,24 @@ pub view SealButton(box: Box, plan: Plan, ...button) {
   </button>
 }
 
-pub view UnpackButton(box: Box, ...button) {
+pub view UnpackButton(box: Box, seal: Seal, ...button) {
+  live sealed = calls.deciding_on(SealedBox(box, seal))
+
   <button
     aria-label="Mark box {box.number} unpacked"
-    on.click={await Server.sealing.set_unpacked(box.id, true)}
+    on.click={await Server.sealing.set_unpacked(box.id, @sealed.seen, true)}
     ...
   >
     <Icon name={icons.package_open}/>
     "Mark unpacked"
+  </button>
+}
+
+view StillPackedButton(box: Box, seal: Seal) {
+  live sealed = calls.deciding_on(SealedBox(box, seal))
+
+  <button on.click={await Server.sealing.set_unpacked(box.id, @sealed.seen, false)}>
+    "It's still packed"
   </button>
 }
 
@@ -49,12 +59,12 @@ pub view SealedCard(box: Box, seal: Seal, plan: Plan, on.reopen: SealedBox) {
     </h2>
     <p>"{seal.sealer.name} sealed it on {day_text(seal.day, plan.today)}."</p>
     if seal.is_unpacked {
-      <button on.click={await Server.sealing.set_unpacked(box.id, false)}>
-        "It's still packed"
-      </button>
+      <StillPackedButton box={box} seal={seal}/>
     } else {
       <p class="muted">"Nothing can go in or come out."</p>
-      if plan.move.moving_day <= plan.today { <UnpackButton box={box} class="primary"/> }
+      if plan.move.moving_day <= plan.today {
+        <UnpackButton box={box} seal={seal} class="primary"/>
+      }
       if seal.may_reopen {
         <button on.click={on.reopen(SealedBox(box, seal))}>
           <Icon name={icons.scissors}/>"Reopen to repack"
