@@ -68,6 +68,7 @@ Whoever starts a move is its *organizer*. The *household* is the organizer and t
 - A seal is refused if, since the person saw the box's list, a thing has come, gone or been renamed, or its last day has changed, or moving day has. Removing a thing is refused if it has since been renamed, and leaving if the person is now in another move.
 - Dates are refused, with the new name, if the thing's name isn't the one that it had when their form was opened. The form keeps the old name, and has to be opened afresh.
 - Reopening is refused if, since the person was asked, the box has been unpacked, or is now sealed by someone else, on another day or with other things or names. A change of dates doesn't count, since that needs no new seal. A box that's already open just stays open.
+- "Mark unpacked" and "It's still packed" are refused if the box is now open, or is sealed by someone else, on another day or with other things or names than the person saw. If someone has only done the same first, it succeeds.
 - On Find, the whole word "box" and then a whole number, in any capitals, finds just the things in the box with that number, and those whose own name or box's name has that word and number together. Only spaces may come between the two, and leading zeros and any punctuation around them don't count. A search that names several boxes finds the things of each. Its other words narrow the list, as in any search.
 - Find's Room filter offers each room that has a thing listed once, matching rooms as suggestions do. It's spelled as its lowest-numbered box has it, even an empty one, without outer spaces. Everywhere else, a box's room is as it was typed.
 - A move has up to 300 boxes and 3,000 things. There's no cap on a household's people, or on one account's calls.

@@ -171,16 +171,28 @@ export mutation reopen(user: User, edit db: State, id: Text, seen: Seen<SealedBo
   db.boxes.put(id, viewer.own(Box { ..box, seal: none }))
 }
 
-fn check_has_no_other_seal(db: State, viewer: Viewer, id: Str, seen: Seen<SealedBox>) {
+fn check_has_no_other_seal(
+  db: State,
+  viewer: Viewer,
+  id: Str,
+  seen: Seen<SealedBox>,
+  counts_unpacking: Bool = true,
+) {
   claim succeeds
     == (db.boxes.row(id)?.owner == viewer.move_id()
-      and (db.saved_box(id)?.seal is none or is_sealed_as(db, id, seen.value)))
+      and (db.saved_box(id)?.seal is none
+        or if counts_unpacking {
+          is_sealed_as(db, id, seen.value)
+        } else {
+          is_packed_as(db, id, seen.value)
+        }))
 
   box = overview.shown_box(db, viewer, id, viewer.box(db, id))
   current = SealedBox(box, box.seal else return)
   prove is_sealed_as(db, id, current)
+  is_unpacked = if counts_unpacking { current.is_unpacked } else { seen.value.is_unpacked }
   seen.check_unchanged(
-    current,
+    SealedBox { ..current, is_unpacked },
     message: "Box {box.number} has changed since you saw it. Check it again.",
   )
 }
@@ -225,6 +237,7 @@ export mutation set_unpacked(
   viewer = access.viewer_for(db, user)
   box = viewer.box(db, id)
   sealed = box.seal else fail calls.invalid("Box {box.number} isn't sealed.")
+  check_has_no_other_seal(db, viewer, id, seen, counts_unpacking: false)
   if is_unpacked and viewer.move.today(tx.now) < viewer.move.moving_day {
     fail calls.invalid("Unpacking starts on moving day.")
   }
