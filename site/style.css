@@ -35,6 +35,11 @@ fieldset[name=code] { display: contents }
 .field-row > div { flex: 1 1 9rem }
 .field-row > button { margin-top: 1.7rem }
 
+/* A box's big days each stay on one line. If they don't fit side by side, they're stacked. */
+.stats { display: flex; flex-wrap: wrap }
+.stats > div { flex: 1; min-width: max-content }
+.stats dt + dd { font-size: min(1.875rem, 6.5vw); white-space: nowrap }
+
 .label-days { display: grid; grid-template-columns: 1fr 1fr; gap: 0.5rem; margin: 0 }
 .label-days > div { display: block }
 .label-days dt { color: var(--muted-foreground); font-size: 0.75rem }

@@ -98,7 +98,8 @@ pub view MoveDialog(thing: Thing, box: Box, plan: Plan, on.close) {
 
   <dialog.Dialog aria-label="Move to another box" on.close={on.close()}>
     <div class="stack">
-      <h2>"Move {thing.name}"</h2>
+      // If no box could be chosen, the focus would begin on Cancel, below the whole list.
+      <h2 tabindex="-1" autofocus>"Move {thing.name}"</h2>
       if @places.is_empty() { <p class="empty">"No other box is open."</p> }
       <ul class="list">
         for place in @places {

@@ -46,7 +46,8 @@ pub view MoveAllDialog(proposal: Proposal, plan: Plan, on.close) {
 
   <dialog.Dialog aria-label={title} on.close={on.close()}>
     <div class="stack">
-      <h2>{title}</h2>
+      // If the focus began on a button, a long list would open scrolled to its end.
+      <h2 tabindex="-1" autofocus>{title}</h2>
       <ul class="list">
         for it in proposal.placed key it.thing.id {
           <li>
