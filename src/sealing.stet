@@ -3,6 +3,7 @@ import calls { Seen }
 import time { Date }
 import server/backend { Tx, User }
 import ../share/checklist { Checklist, Line, SealedBox }
+import ../share/days { awaited }
 import ./access { Viewer }
 import ./overview
 import ./state { Box, Seal, State, Thing }
@@ -76,13 +77,13 @@ fn check_awaits_nobody(db: State, viewer: Viewer, id: Str, box: Box, today: Date
     db.awaits_nobody(id, viewer.move_id(), viewer.move.moving_day, today)
   }
 
-  things = viewer.things_in(db, id)
-  awaited = viewer.member_ids(db).filter(person_id => things.any((_, thing) => {
-    thing.needs.get(person_id) is some(need) and need.shifts_past(viewer.move.moving_day, today)
+  could_shift = viewer.things_in(db, id).any((_, thing) => thing.needs.any((person_id, need) => {
+    viewer.has_member(db, person_id) and need.shifts_past(viewer.move.moving_day, today)
   }))
 
-  if not awaited.is_empty() {
-    names = awaited.map(person_id => db.name_of(person_id)).sorted().join(" and ")
+  if could_shift {
+    people = awaited(overview.shown_box(db, viewer, id, box).things, today)
+    names = people.map(person => person.name).join(" and ")
     fail calls.invalid("Box {box.number} is waiting for {names} to check their dates.")
   }
 }
