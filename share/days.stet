@@ -113,8 +113,8 @@ pub fn awaited_until(thing: Thing) -> Date {
 
   claim result == last_needed(thing) or any need in thing.needs { need.shifts_to == result }
 
-  saved = last_needed(thing)
-  max(saved, thing.needs.filter_map(need => need.shifts_to).max() else saved)
+  days = thing.needs.map(it => max(it.dates.last_needed, it.shifts_to else it.dates.last_needed))
+  days.max() else panic("every thing has dates")
 }
 
 // Those who have to check their dates before these things can be sealed in.
