@@ -87,8 +87,8 @@ def read_and_delete(client):
 
 
 def pack_one_box(client):
-    """Being done with a box, sealing it and reopening it each send its whole list, so this makes
-    that as long as it can be."""
+    """Being done with a box, sealing it, marking it and reopening it each send its whole list, so
+    this makes that as long as it can be."""
     client.call("moves/start", device_zone="UTC", details=dict(name="Full", moving_day=day(0)))
     for _ in range(2):
         client.call("boxes/add", details=dict(name="Crate", room=""), size="unmeasured")
@@ -107,11 +107,22 @@ def pack_one_box(client):
     # The seal is refused unless every thing now has the first one's last day, and that has come.
     [need] = client.call("overview/current")["boxes"][0]["things"][0]["needs"]
     lines = [dict(packed, last_needed=need["dates"]["last_needed"]) for packed in contents]
+    on_time, put_off = (dict(name="Full", moving_day=day(offset)) for offset in (0, 7))
+    client.call("moves/update", change=dict(was=on_time, now=put_off))
+    refusal = client.call("sealing/seal", 400, id=full, seen=dict(lines=lines, moving_day=day(7)))
+    assert refusal["message"] == "Box 1 is waiting for Ann to check their dates.", refusal
+    client.call("moves/update", change=dict(was=put_off, now=on_time))
     client.call("sealing/seal", id=full, seen=dict(lines=lines, moving_day=day(0)))
     seal = client.call("overview/current")["boxes"][0]["seal"]
     seen = dict(sealer_id=seal["sealer"]["id"], day=seal["day"], is_unpacked=False)
+    for listed, status in [(contents[:-1], 409), (contents, 200)]:
+        marked = dict(seen, contents=listed)
+        client.call("sealing/set_unpacked", status, id=full, seen=marked, is_unpacked=False)
     client.call("sealing/reopen", id=full, seen=dict(seen, contents=contents))
     client.call("things/rename", id=things[0]["id"], change=dict(was=name, now="Kettle"))
+    redating = dict(moving_day=day(0), change=dict(was=need["dates"], now=need["dates"]))
+    for seen_name, status in [(name, 409), ("Kettle", 200)]:
+        client.call("needs/set", status, thing_id=things[0]["id"], name=seen_name, **redating)
     for source, target in [(full, spare), (spare, full)]:
         client.call("things/move", id=things[0]["id"], source_id=source, box_id=target)
 
