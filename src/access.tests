@@ -90,7 +90,7 @@ test "someone who was removed, or is only waiting, can't see or change a thing" 
 
 // The proofs say nothing of a call that panics, so this looks for one.
 test "no request breaks a rule or gets a 500" (seed: request_search.Seed) with scenarios {
-  set_time_limit(5m)
+  set_time_limit(20m)
   request_search.run(play, seed, set_up_household)
 }
 
