@@ -1,7 +1,7 @@
 # Notes
 
 ## Open questions
-None.
+- **Should unchecked dates affect which boxes are suggested?** A box now waits for them, so a suggestion that went by the saved dates alone could make it wait longer, which rule 11 forbids. The rule is kept, and such a box isn't suggested until the dates are checked. But the server judges a late move by sealing days alone. So if someone shifts, keeps or leaves after a suggestion was shown, following it can still leave that box waiting for dates.
 
 ## Rules that always hold
 Whoever starts a move is its *organizer*. The *household* is the organizer and the people whom they've let in.
