@@ -38,7 +38,7 @@ pub data Need {
   dates: Dates,
   old_moving_day: Date? = none,  // the one that they were chosen for, if it has changed since
 
-  // Where "Shift" would put the last day. It's none once they've checked their dates, or left.
+  // Where "Shift" would put the last day, in an open box. It's none once they've checked, or left.
   shifts_to: Date? = none,
 }
 
