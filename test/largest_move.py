@@ -115,14 +115,17 @@ def pack_one_box(client):
     client.call("sealing/seal", id=full, seen=dict(lines=lines, moving_day=day(0)))
     seal = client.call("overview/current")["boxes"][0]["seal"]
     seen = dict(sealer_id=seal["sealer"]["id"], day=seal["day"], is_unpacked=False)
-    for listed, status in [(contents[:-1], 409), (contents, 200)]:
-        marked = dict(seen, contents=listed)
-        client.call("sealing/set_unpacked", status, id=full, seen=marked, is_unpacked=False)
+    marking = dict(id=full, is_unpacked=False)
+    outdated = dict(seen, contents=contents[:-1])
+    late = client.call("sealing/set_unpacked", 400, seen=outdated, **marking)
+    assert late["code"] == "changed_elsewhere", late
+    client.call("sealing/set_unpacked", seen=dict(seen, contents=contents), **marking)
     client.call("sealing/reopen", id=full, seen=dict(seen, contents=contents))
     client.call("things/rename", id=things[0]["id"], change=dict(was=name, now="Kettle"))
     redating = dict(moving_day=day(0), change=dict(was=need["dates"], now=need["dates"]))
-    for seen_name, status in [(name, 409), ("Kettle", 200)]:
-        client.call("needs/set", status, thing_id=things[0]["id"], name=seen_name, **redating)
+    late = client.call("needs/set", 400, thing_id=things[0]["id"], name=name, **redating)
+    assert late["code"] == "changed_elsewhere", late
+    client.call("needs/set", thing_id=things[0]["id"], name="Kettle", **redating)
     for source, target in [(full, spare), (spare, full)]:
         client.call("things/move", id=things[0]["id"], source_id=source, box_id=target)
 
