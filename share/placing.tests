@@ -22,7 +22,7 @@ test "the largest thing goes first, and each takes the best box that still has s
   expect places_for_holdup(tools, [tools, garden, sealed_box(3, [hose])]) is none
 }
 
-// ## A slow model of the ticket's words, which shares no code with the real one
+// ## A slow model of the rules in NOTES.md, which shares no code with the real one
 
 type Room = blank | kitchen | kitchen_again | hall
 type SmallDay = Int where 2 <= it <= 5

@@ -22,7 +22,7 @@ export mutation finish_box(user: User, edit db: State, edit tx: Tx, id: Text, li
     identical(db, before)
   }
 
-  // Rule 18, for everyone's dates on every thing.
+  // The rest of rule 17, for everyone's dates on every thing.
   claim every key: Text { only_ends_needs_sooner(before, db, key) }
 
   // Nothing of the sender's still holds the box open.

@@ -127,7 +127,8 @@ export mutation move(
       and db.has_only_put_thing(before, user.id, id, Thing { ..saved, box_id })
   }
 
-  // No box has to wait longer to be sealed than the person accepted. That includes rule 11.
+  // No sealing day is put off by more than the person accepted, which for a suggestion is not at
+  // all (rule 11). A box may still have to wait for unchecked dates.
   claim if succeeds {
     day_now is some(today) and transfers.delays_no_box_more(before, db, today, max_delay)
   }

@@ -22,7 +22,8 @@ export mutation move_all(user: User, edit db: State, edit tx: Tx, asked: List<Tr
     every transfer in asked { db.has_space_for(transfer.box_id, 0) }
   }
 
-  // No box has to wait longer to be sealed than the person accepted. That includes rule 11.
+  // No sealing day is put off by more than the person accepted, which for a suggestion is not at
+  // all (rule 11). A box may still have to wait for unchecked dates.
   claim if succeeds {
     day_now is some(today) and every limit: Size {
       if every transfer in asked { transfer.max_delay <= limit } {
