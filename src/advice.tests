@@ -1,12 +1,12 @@
 // What the page says is holding a box open, and what happens when people act on that.
 import calls { Edit }
-import tasks
 import test_tabs { css }
 import server/scenarios { TestClient, becomes_true, wait }
 import ./family { add_box, add_thing, box_numbered, dates, housemate, organizer, set_dates }
 import ../share/space { BoxSize }
 import ./boxes
 import ./main { play }
+import ./meanwhile { count_saved, race }
 import ./things
 
 with scenarios
@@ -161,12 +161,13 @@ test "two people can't swap two boxes' late things, which would help neither" {
     (ann, bo) = with_kettle()
     (toys, tools) = (add_box(ann, "Toys"), add_box(ann, "Tools"))
     _ = (add_thing(ann, toys, "Lego", dates(5, 25)), add_thing(ann, tools, "Saw", dates(5, 25)))
-    racing = [
-      (copy bo, Server.things.move(add_thing(bo, toys, "Bear", dates(19, 21)), toys, tools)),
-      (copy ann, Server.things.move(add_thing(ann, tools, "Drill", dates(19, 21)), tools, toys)),
-    ]
-    replies = simulate(only: [], () => tasks.map_index(2, i => racing[i].0.post_call(racing[i].1)))
-    expect replies.count(reply => reply.status() == 200) == 1
+    bear = add_thing(bo, toys, "Bear", dates(19, 21))
+    drill = add_thing(ann, tools, "Drill", dates(19, 21))
+    replies = race([
+      bo.new_call(Server.things.move(bear, toys, tools)),
+      ann.new_call(Server.things.move(drill, tools, toys)),
+    ])
+    expect count_saved(replies) == 1
   })
 }
 

@@ -27,12 +27,13 @@ pub fn organizer(name: Str) -> TestClient {
 
 pub fn plan_of(client: TestClient) -> Plan { client.send(Server.overview.current()) }
 
-pub fn set_moving_day(client: TestClient, day: Int) {
+pub fn moving_day_call(client: TestClient, day: Int) -> ExportCall<MoveDetails> {
   was = copy plan_of(client).move
-  _ = client.send(Server.moves.update(Edit.of(was, MoveDetails {
-    name: "Renamed",
-    moving_day: march(day),
-  })))
+  Server.moves.update(Edit.of(was, MoveDetails { ..was, moving_day: march(day) }))
+}
+
+pub fn set_moving_day(client: TestClient, day: Int) {
+  _ = client.send(moving_day_call(client, day))
 }
 
 // Has someone ask to join the organizer's move, and lets them in.

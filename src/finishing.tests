@@ -1,6 +1,5 @@
 // What the server does with "Done with all of it". done_with_all.tests has the page's part.
 import calls { Edit, Seen }
-import tasks
 import server/scenarios { TestClient, kill, start, wait }
 import ../share/plan { Dates }
 import ../share/space { ThingSize }
@@ -9,6 +8,7 @@ import ./family {
   organizer, plan_of, seal_box, set_dates, set_moving_day, thing_named,
 }
 import ./main { play }
+import ./meanwhile { count_saved, race }
 import ./needs
 import ./things
 
@@ -163,8 +163,8 @@ test "two people can be done with one box at the same moment" {
   play(() => {
     (ann, bo) = with_kitchen()
     set_dates(bo, "Kettle", dates(12, 23))
-    racing = [(copy ann, finish_call(ann, 1)), (copy bo, finish_call(bo, 1))]
-    _ = simulate(only: [], () => tasks.map_index(2, i => racing[i].0.send(racing[i].1)))
+    replies = race([ann.new_call(finish_call(ann, 1)), bo.new_call(finish_call(bo, 1))])
+    expect count_saved(replies) == 2
     expect dates_on(ann, "Kettle") == [dates(1, 21), dates(1, 23)]
     seal_box(bo, 1)
   })
@@ -173,8 +173,8 @@ test "two people can be done with one box at the same moment" {
 test "a thing that's added at the same moment keeps its dates, and so do all the rest or none" {
   play(() => {
     (ann, _) = with_kitchen()
-    racing = [finish_call(ann, 1), adding(box_numbered(ann, 1).id, "Toaster", dates(12, 22))]
-    replies = simulate(only: [], () => tasks.map_index(2, i => ann.post_call(racing[i])))
+    toaster = adding(box_numbered(ann, 1).id, "Toaster", dates(12, 22))
+    replies = race([ann.new_call(finish_call(ann, 1)), ann.new_call(toaster)])
     var expected = if replies[0].status() == 200 { as_finished() } else { as_dated() }
     expected.insert(3, dates(12, 22))
     expect all_dates(ann) == expected

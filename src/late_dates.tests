@@ -1,12 +1,12 @@
 // A thing may be renamed while someone's dates for it are being typed, or are on their way.
 import calls { Edit, Seen }
-import tasks
 import test_tabs { BrowserTab, css }
 import server/scenarios { TestClient, wait }
 import ./family {
   add_box, add_thing, dates, dates_on, housemate, march, organizer, set_dates, box_numbered,
 }
 import ./main { play }
+import ./meanwhile { count_saved, race }
 import ./needs
 import ./things
 
@@ -87,12 +87,9 @@ test "of a rename and someone else's dates, sent together, just one is saved" {
       Seen.of(march(20)),
       Edit.of(dates(20, 20), dates(18, 21)),
     )
-    replies = simulate(only: [], () => tasks.map_index(2, i => {
-      if i == 0 { ann.post_call(dating) } else { bo.post_call(renaming) }
-    }))
-
+    replies = race([ann.new_call(dating), bo.new_call(renaming)])
     thing = copy box_numbered(ann, 1).things[0]
-    expect replies.count(reply => reply.status() == 200) == 1
+    expect count_saved(replies) == 1
     expect thing.name == if thing.needs.size == 2 { "Kettle" } else { "Old socks" }
   })
 }

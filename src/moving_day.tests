@@ -2,11 +2,13 @@
 import calls { Edit, Seen }
 import test_tabs { css }
 import server/scenarios { TestClient, wait }
+import ../share/plan { MoveDetails }
 import ./family {
   add_box, add_thing, adding, box_numbered, dates, dates_on, housemate, march, organizer, plan_of,
   seal_box, set_dates, set_moving_day,
 }
 import ./main { play }
+import ./moves
 import ./needs
 
 with scenarios
@@ -90,6 +92,19 @@ test "dates that were chosen on a screen with the old day are refused" {
   })
 }
 
+fn rename_move(client: TestClient, name: Str, moving_day: Int) {
+  renamed = MoveDetails { name, moving_day: march(moving_day) }
+  _ = client.send(Server.moves.update(Edit.of(plan_of(client).move, renamed)))
+}
+
+test "the name and the day can be changed together" {
+  play(() => {
+    ann = organizer("Ann")
+    rename_move(ann, "Renamed", 27)
+    expect plan_of(ann).move == MoveDetails { name: "Renamed", moving_day: march(27) }
+  })
+}
+
 test "only the organizer sets the day, and not to one that has passed" with test_tabs {
   play(() => {
     (ann, bo) = with_dates()
@@ -98,7 +113,7 @@ test "only the organizer sets the day, and not to one that has passed" with test
     expect set_moving_day(ann, 21) fails e and e.message == "That day has already passed."
 
     // A move that's over can still be renamed.
-    set_moving_day(ann, 20)
+    rename_move(ann, "Renamed", 20)
     tab = bo.open_tab("/")
     expect tab.texts(css("header hgroup > *"))
       == ["Renamed", "Moving day was Sat, Mar 20, 2 days ago"]

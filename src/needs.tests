@@ -1,10 +1,10 @@
-import tasks
 import server/scenarios
 import ./family {
   add_box, add_thing, adding, dates, dates_on, housemate, march, organizer, plan_of, set_dates,
 }
 import ./main { play }
 import ./household
+import ./meanwhile { count_saved, race }
 import ./things
 
 with scenarios
@@ -14,13 +14,12 @@ test "people who date one thing at the same time each keep their own dates" {
     ann = organizer("Ann")
     id = add_thing(ann, add_box(ann, "Kitchen"), "Kettle", dates(10, 22))
     others = ["Bo", "Cy", "Di"].map(name => housemate(ann, name))
-    simulate(only: [], () => {
-      _ = tasks.map_index(others.size, i => {
-        change = Edit.of(dates(20, 20), dates(11 + i, 21))
-        others[i].send(Server.needs.set(id, Seen.of("Kettle"), Seen.of(march(20)), change))
-      })
-    })
+    replies = race(List.filled_by(others.size, i => {
+      change = Edit.of(dates(20, 20), dates(11 + i, 21))
+      others[i].new_call(Server.needs.set(id, Seen.of("Kettle"), Seen.of(march(20)), change))
+    }))
 
+    expect count_saved(replies) == 3
     expect dates_on(ann, "Kettle") == [dates(10, 22), dates(11, 21), dates(12, 21), dates(13, 21)]
   })
 }

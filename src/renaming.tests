@@ -1,6 +1,5 @@
 // A name is all that says what a thing is, so a new one can put something else in its place.
 import calls { Edit }
-import tasks
 import test_tabs { css }
 import server/scenarios { TestClient, wait }
 import ../share/plan { BoxDetails }
@@ -10,6 +9,7 @@ import ./family {
   set_moving_day, unpack_box,
 }
 import ./main { play }
+import ./meanwhile { count_saved, race }
 import ./needs
 import ./things
 
@@ -117,14 +117,10 @@ test "of a rename and a seal, sent together, just one is saved" {
   play(() => {
     (ann, bo, _) = household()
     id = add_thing(bo, add_box(ann, "Books"), "Novels", dates(1, 22))
-    (taping, renaming) =
-      (seal_call(ann, 1), Server.things.rename(id, Edit.of("Novels", "Passports")))
-    replies = simulate(only: [], () => tasks.map_index(2, i => {
-      if i == 0 { ann.post_call(taping) } else { bo.post_call(renaming) }
-    }))
-
+    renaming = Server.things.rename(id, Edit.of("Novels", "Passports"))
+    replies = race([ann.new_call(seal_call(ann, 1)), bo.new_call(renaming)])
     box = box_numbered(ann, 1)
-    expect replies.count(reply => reply.status() == 200) == 1
+    expect count_saved(replies) == 1
     expect box.things[0].name == if box.seal is none { "Passports" } else { "Novels" }
   })
 }

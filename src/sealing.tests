@@ -1,4 +1,3 @@
-import tasks
 import test_tabs { css }
 import server/scenarios { TestClient, becomes_true, wait }
 import ./family {
@@ -6,6 +5,7 @@ import ./family {
   seal_call, set_dates, thing_named,
 }
 import ./main { play }
+import ./meanwhile { count_saved, race }
 import ./things
 
 with scenarios
@@ -71,11 +71,10 @@ test "a box is reopened by the organizer or by whoever sealed it" with test_tabs
 test "of a seal and a change that would spoil it, sent together, just one is saved" {
   play(() => {
     (ann, bo) = with_books()
-    racing = [seal_call(ann, 1), adding(box_numbered(ann, 1).id, "Comic", dates(each(1, 19), 21))]
-    clients = [copy ann, bo]
-    replies = simulate(only: [], () => tasks.map_index(2, i => clients[i].post_call(racing[i])))
+    comic = adding(box_numbered(ann, 1).id, "Comic", dates(each(1, 19), 21))
+    replies = race([ann.new_call(seal_call(ann, 1)), bo.new_call(comic)])
     box = box_numbered(ann, 1)
-    expect replies.count(reply => reply.status() == 200) == 1
+    expect count_saved(replies) == 1
     expect box.things.size == if box.seal is none { 2 } else { 1 }
   })
 }

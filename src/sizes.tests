@@ -1,6 +1,5 @@
 // The sizes of things and boxes, and what fits.
 import calls { Edit }
-import tasks
 import test_tabs { BrowserTab, css }
 import server/scenarios { TestClient, wait }
 import ../share/space { BoxSize, ThingSize }
@@ -10,6 +9,7 @@ import ./family {
   set_dates, set_moving_day, thing_named, unpack_box,
 }
 import ./main { play }
+import ./meanwhile { count_saved, race }
 import ./things
 
 with scenarios
@@ -102,9 +102,8 @@ test "of those who want the last space at the same moment, just one gets it" {
     spare = add_box(ann, "Spare")
     cup = add_thing(bo, spare, "Cup", dates(8, 25))
     bos = each(adding(box_id, "Cap", dates(8, 25)), Server.things.move(cup, spare, box_id))
-    racing = [(copy ann, adding(box_id, "Belt", dates(8, 25))), (copy bo, bos)]
-    replies = simulate(only: [], () => tasks.map_index(2, i => racing[i].0.post_call(racing[i].1)))
-    expect replies.count(reply => reply.status() == 200) == 1
+    replies = race([ann.new_call(adding(box_id, "Belt", dates(8, 25))), bo.new_call(bos)])
+    expect count_saved(replies) == 1
     expect replies.count(reply => reply.contains(lack(1, "1 space"))) == 1
     expect box_numbered(ann, 1).things.size == 5
   })
@@ -216,13 +215,11 @@ test "a box can't shrink while what's in it grows, if both wouldn't fit" {
       Server.things.resize(thing_named(bo, "Quilt").id, Edit.of(ThingSize.large, :medium))
     )
     lamp = add_thing(bo, box_id, "Lamp", dates(8, 25))
-    replies = simulate(only: [], () => tasks.map_index(2, i => if i == 0 {
-      ann.post_call(Server.boxes.resize(box_id, Edit.of(BoxSize.medium, :small)))
-    } else {
-      bo.post_call(Server.things.resize(lamp, Edit.of(ThingSize.small, :large)))
-    }))
-
-    expect replies.count(reply => reply.status() == 200) == 1
+    replies = race([
+      ann.new_call(Server.boxes.resize(box_id, Edit.of(BoxSize.medium, :small))),
+      bo.new_call(Server.things.resize(lamp, Edit.of(ThingSize.small, :large))),
+    ])
+    expect count_saved(replies) == 1
     expect replies.count(reply => reply.contains(lack(1, "3 spaces"))) == 1
   })
 }

@@ -1,6 +1,5 @@
 // What the server does with several moves at once. move_all.tests has the page's part.
 import calls { ExportCall, Seen }
-import tasks
 import server/scenarios { TestClient, kill, start }
 import ./boxes
 import ./family {
@@ -8,6 +7,7 @@ import ./family {
   set_dates, thing_named,
 }
 import ./main { play }
+import ./meanwhile { count_saved, race }
 import ./things
 
 with scenarios
@@ -118,9 +118,8 @@ test "if someone takes the space at the same moment, either they get it or all t
   play(() => {
     (ann, bo) = with_garage()
     taking = adding(box_numbered(bo, 2).id, "Rake", dates(20, 25), size: :medium)
-    racing = [(copy ann, moving(ann, suggested)), (copy bo, taking)]
-    replies = simulate(only: [], () => tasks.map_index(2, i => racing[i].0.post_call(racing[i].1)))
-    expect replies.count(reply => reply.status() == 200) == 1
+    replies = race([ann.new_call(moving(ann, suggested)), bo.new_call(taking)])
+    expect count_saved(replies) == 1
     with_rake: List<Text> = ["Saw, Pliers, Drill, Vise", "Hose, Gloves, Rake", ""]
     expect contents(ann) == if replies[0].status() == 200 { as_moved } else { with_rake }
   })

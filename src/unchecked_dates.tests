@@ -1,16 +1,16 @@
 // After a move is put off, a box waits for anyone whose dates in it could still shift past today.
 import calls { Seen }
-import tasks
 import test_tabs { css }
 import server/scenarios { TestClient, wait }
 import ../share/days { stage }
 import ../share/plan { Dates }
 import ./family {
-  add_box, add_thing, box_numbered, dates, dates_on, housemate, march, organizer, plan_of, seal_box,
-  seal_call, set_dates, set_moving_day,
+  add_box, add_thing, box_numbered, dates, dates_on, housemate, march, moving_day_call, organizer,
+  plan_of, seal_box, seal_call, set_dates, set_moving_day,
 }
 import ./household
 import ./main { play }
+import ./meanwhile { count_saved, race }
 import ./needs
 import ./things { NewThing }
 
@@ -173,20 +173,13 @@ test "a seal that races the move being put off is never saved after it" {
     ann = organizer("Ann")
     bo = housemate(ann, "Bo")
     _ = add_thing(bo, add_box(ann, "Books"), "Atlas", dates(1, 25))
-    taping = seal_call(bo, 1)
-    simulate(only: [], () => {
-      _ = tasks.map_index(2, i => {
-        if i == 0 {
-          set_moving_day(ann, 27)
-        } else {
-          bo.send(taping) catch e {
-            expect e.message == "Box 1 is waiting for Bo to check their dates."
-          }
-        }
-      })
-    })
-
+    replies = race([ann.new_call(moving_day_call(ann, 27)), bo.new_call(seal_call(bo, 1))])
     is_sealed = box_numbered(ann, 1).seal is not none
+    expect count_saved(replies) == if is_sealed { 2 } else { 1 }
+    if not is_sealed {
+      expect replies[1].text_at("message") == "Box 1 is waiting for Bo to check their dates."
+    }
+
     bo.send(Server.needs.review(Seen.of(march(27)), :shift))
     expect dates_on(ann, "Atlas")[0].last_needed == march(if is_sealed { 1 } else { 8 })
   })
