@@ -2,11 +2,14 @@
 import calls { Edit }
 import test_tabs { css }
 import server/scenarios { TestClient, becomes_true, wait }
-import ./family { add_box, add_thing, box_numbered, dates, housemate, organizer, set_dates }
+import ./family {
+  add_box, add_thing, box_numbered, dates, housemate, list_other_boxes, move_on_page, organizer,
+  set_dates,
+}
 import ../share/space { BoxSize }
 import ./boxes
 import ./main { play }
-import ./meanwhile { count_saved, race }
+import ./meanwhile { count_saved, press_despite, race }
 import ./things
 
 with scenarios
@@ -50,10 +53,11 @@ test "a suggestion that has gone out of date is refused, and then withdrawn" wit
   play(() => {
     (ann, bo) = with_kettle()
     tab = bo.open_tab("/boxes/1")
-    tab.set_network(:late_request(2s))
-    tab.click("Move Kettle to box 2")
-    set_dates(ann, "Towels", dates(18, 24))
-    expect becomes_true(10s, () => tab.has_text(css("body"), "that would now hold up box 2."))
+    press_despite(tab, "Move Kettle to box 2", :on_its_way, () => {
+      set_dates(ann, "Towels", dates(18, 24))
+    })
+
+    expect tab.has_text(css("body"), "that would now hold up box 2.")
     expect tab.is_visible("No later box suits it. Ann can add one.")
   })
 }
@@ -63,15 +67,10 @@ test "a move is refused if it would now cost more days than the person was told"
     (ann, bo) = with_kettle()
     _ = add_thing(bo, add_box(ann, "Books"), "Atlas", dates(18, 21))
     tab = ann.open_tab("/boxes/1")
-    for button in ["More for Kettle", "Move to another box"] { tab.click(button) }
+    list_other_boxes(tab, "Kettle")
     expect tab.is_visible("It would be sealed 1 day later.")
-    tab.set_network(:late_request(2s))
-    tab.click("Choose box 3")
-    set_dates(bo, "Atlas", dates(2, 21))
-    expect becomes_true(
-      10s,
-      () => tab.has_text(css("body"), "that would now hold up box 3 for longer."),
-    )
+    press_despite(tab, "Choose box 3", :on_its_way, () => set_dates(bo, "Atlas", dates(2, 21)))
+    expect tab.has_text(css("body"), "that would now hold up box 3 for longer.")
     expect tab.is_visible("It would be sealed 17 days later.")
   })
 }
@@ -82,8 +81,7 @@ test "Undo leaves a thing where someone else has since put it" with test_tabs {
     _ = add_box(ann, "Spare")
     tab = ann.open_tab("/boxes/1")
     tab.click("Move Kettle to box 2")
-    bos = bo.open_tab("/boxes/2")
-    for button in ["More for Kettle", "Move to another box", "Choose box 3"] { bos.click(button) }
+    move_on_page(bo.open_tab("/boxes/2"), "Kettle", 3)
     wait(1s)
     tab.click("Undo")
     expect box_numbered(ann, 3).things.size == 1
@@ -96,7 +94,7 @@ test "a thing can go to any open box, once the person is told what that costs" w
     (ann, _) = with_kettle()
     _ = add_thing(ann, add_box(ann, "Books"), "Atlas", dates(2, 21))
     tab = ann.open_tab("/boxes/1")
-    for button in ["More for Kettle", "Move to another box"] { tab.click(button) }
+    list_other_boxes(tab, "Kettle")
     expect tab.texts(css("dialog small, dialog .badge")) == [
       "23 spaces free",
       "It's open until Sat, Mar 20 anyway. You'd open it 3 days sooner.",
@@ -120,8 +118,7 @@ test "a box that's ready to seal is delayed only by the days from today" with te
     )
 
     tab = ann.open_tab("/boxes/1")
-    tab.click("More for {name}")
-    tab.click("Move to another box")
+    list_other_boxes(tab, name)
     expect tab.texts(css("dialog .effect"))[1] == effect
     tab.click("Choose box 3")
     expect box_numbered(ann, 3).things.size == 2
@@ -190,7 +187,7 @@ test "boxes for the same room are offered first, and one with no space can't be 
     expect tab.texts(css(".advice p > *"))[2..4] == ["Box 3 · Cups", "kitchen · 23 spaces free"]
     expect tab.is_visible("Move Kettle to box 3")
     tab.visit("/boxes/1")
-    for button in ["More for Kettle", "Move to another box"] { tab.click(button) }
+    list_other_boxes(tab, "Kettle")
     expect tab.texts(css("dialog small, dialog .badge")) == [
       "kitchen · 23 spaces free",
       "It's open until Fri, Mar 19 anyway. You'd open it 2 days sooner.",

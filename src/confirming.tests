@@ -8,6 +8,7 @@ import ./family {
 }
 import ./household
 import ./main { play }
+import ./meanwhile { Timing, press_despite }
 import ./things
 
 with scenarios
@@ -97,22 +98,18 @@ fn make(change: Change, ann: TestClient, bo: TestClient) {
 
 test "an answer is acted on just if a fresh page would ask the same question" with test_tabs {
   set_time_limit(5m)
-  (question, change, is_on_its_way) = (each(Question.all), each(Change.all), each(false, true))
+  (question, change) = (each(Question.all), each(Change.all))
+  timing = each(Timing.after_page_hears, :on_its_way)
   play(() => {
     (ann, bo) = with_books()
     tab = bo.open_tab("/boxes/1")
     asked = ask(tab, question)
     answer = if question is :seal_box { "Tape it up" } else { "Remove" }
-    if is_on_its_way {
-      tab.set_network(:late_request(2s))
-      tab.click(answer)
-    }
+    (is_same, before) = press_despite(tab, answer, timing, () => {
+      make(change, ann, bo)
+      (ask(bo.open_tab("/boxes/1", browser: "phone"), question) == asked, plan_of(bo))
+    })
 
-    make(change, ann, bo)
-    is_same = ask(bo.open_tab("/boxes/1", browser: "phone"), question) == asked
-    before = plan_of(bo)
-    wait(5s)
-    if not is_on_its_way { tab.click(answer) }
     expect (plan_of(bo) != before) == is_same
   })
 }

@@ -2,8 +2,8 @@
 import test_tabs { css }
 import server/scenarios { TestClient }
 import ./family {
-  add_box, add_thing, box_numbered, dates, dates_on, housemate, leaving, organizer, plan_of,
-  seal_box, set_dates, set_moving_day,
+  add_box, add_thing, box_numbered, dates, dates_on, housemate, leaving, move_on_page, organizer,
+  plan_of, seal_box, set_dates, set_moving_day,
 }
 import ./household
 import ./main { play }
@@ -26,7 +26,7 @@ test "a box says that someone has left, and how to stop waiting for them" with t
       "Bo has left, but their dates still count. Ann can move their things to another box while this one is open.",
     ]
 
-    for button in ["More for Lamp", "Move to another box", "Choose box 4"] { tab.click(button) }
+    move_on_page(tab, "Lamp", 4)
     expect tab.count(css(".alert")) == 0
     for button in ["Seal box 3", "Tape it up"] { tab.click(button) }
     expect box_numbered(ann, 3).seal is not none and dates_on(ann, "Lamp") == [dates(19, 22)]

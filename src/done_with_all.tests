@@ -11,6 +11,7 @@ import ./family {
 import ./finishing { all_dates, as_dated, as_finished, with_kitchen }
 import ./household
 import ./main { play }
+import ./meanwhile { Timing, let_pages_hear, press_despite }
 import ./things
 
 with scenarios
@@ -89,33 +90,30 @@ type Elsewhere = adds | moves | renames | redates | finishes
 
 test "the list stays as it was, and is refused, whether or not the page has heard" with test_tabs {
   set_time_limit(120s)
-  (change, has_heard) = (each(Elsewhere.all), each(false, true))
+  (change, timing) = (each(Elsewhere.all), each(Timing.on_its_way, :after_page_hears))
   play(() => {
     (ann, _) = with_kitchen()
     (kitchen, wok) = (box_numbered(ann, 1).id, thing_named(ann, "Wok").id)
     tab = ann.open_tab("/boxes/1")
     tab.click(offer)
-    if not has_heard {
-      tab.set_network(:late_request(2s))
-      tab.click(confirm)
-    }
-
-    match change {
-      :adds => { _ = add_thing(ann, kitchen, "Toaster", dates(12, 22)) }
-      :moves => ann.send(Server.things.move(wok, kitchen, box_numbered(ann, 2).id))
-      :renames => {
-        _ = ann.send(Server.things.rename(wok, Edit.of("Wok", "Pan")))
+    before = press_despite(tab, confirm, timing, () => {
+      match change {
+        :adds => { _ = add_thing(ann, kitchen, "Toaster", dates(12, 22)) }
+        :moves => ann.send(Server.things.move(wok, kitchen, box_numbered(ann, 2).id))
+        :renames => {
+          _ = ann.send(Server.things.rename(wok, Edit.of("Wok", "Pan")))
+        }
+        :redates => set_dates(ann, "Kettle", dates(19, 21))
+        :finishes => ann.send(finish_call(ann, 1))
       }
-      :redates => set_dates(ann, "Kettle", dates(19, 21))
-      :finishes => ann.send(finish_call(ann, 1))
-    }
 
-    before = plan_of(ann)
-    wait(5s)
-    if has_heard {
-      expect listed(tab) == kettle_and_wok
-      tab.click(confirm)
-    }
+      if timing is :after_page_hears {
+        let_pages_hear()
+        expect listed(tab) == kettle_and_wok
+      }
+
+      plan_of(ann)
+    })
 
     expect tab.has_text(css("body"), "Nothing was changed. The list is out of date: “")
     expect plan_of(ann) == before and not tab.is_visible("Done with 2 things in box 1")
@@ -127,10 +125,11 @@ test "a change that leaves the list as it was is kept" with test_tabs {
     (ann, _) = with_kitchen()
     tab = ann.open_tab("/boxes/1")
     tab.click(offer)
-    set_dates(ann, "Kettle", dates(18, 23))
-    _ = add_thing(ann, box_numbered(ann, 1).id, "Vase", dates(1, 30))
-    wait(4s)
-    tab.click(confirm)
+    press_despite(tab, confirm, :after_page_hears, () => {
+      set_dates(ann, "Kettle", dates(18, 23))
+      _ = add_thing(ann, box_numbered(ann, 1).id, "Vase", dates(1, 30))
+    })
+
     expect tab.is_visible("Done with 2 things in box 1")
     expect all_dates(ann) == [dates(1, 25), dates(1, 23), dates(1, 31), dates(1, 30), dates(10, 22)]
   })
@@ -176,9 +175,8 @@ test "after moving day changes, the person has to shift or keep their dates firs
     _ = add_thing(ann, add_box(ann, "Kitchen"), "Wok", dates(8, 25))
     tab = ann.open_tab("/boxes/1")
     if was_open { tab.click(offer) }
-    set_moving_day(ann, 27)
-    wait(4s)
-    tab.click(if was_open { confirm } else { offer })
+    pressed = if was_open { confirm } else { offer }
+    press_despite(tab, pressed, :after_page_hears, () => set_moving_day(ann, 27))
     expect tab.has_text(css("body"), "Moving day has changed. Shift or keep your dates first.")
     expect dates_on(ann, "Wok") == [dates(8, 25)] and tab.count(css("dialog")) == 0
 

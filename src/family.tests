@@ -1,5 +1,6 @@
 // What the scenes share. Each begins on Monday, March 1, 2027.
 import calls { Edit, ExportCall, Seen }
+import test_tabs { BrowserTab }
 import time { Date }
 import server/scenarios { TestClient }
 import ../share/checklist { Checklist, SealedBox, still_needed }
@@ -132,6 +133,16 @@ pub fn reopen_box(client: TestClient, number: Int) {
 pub fn unpack_box(client: TestClient, number: Int, is_unpacked: Bool = true) {
   box = box_numbered(client, number)
   client.send(Server.sealing.set_unpacked(box.id, seen_sealed(box), is_unpacked))
+}
+
+// On a box's screen, opens the list of the boxes that one of its things could go to.
+pub fn list_other_boxes(tab: BrowserTab, name: Str) {
+  for button in ["More for {name}", "Move to another box"] { tab.click(button) }
+}
+
+pub fn move_on_page(tab: BrowserTab, name: Str, number: Int) {
+  list_other_boxes(tab, name)
+  tab.click("Choose box {number}")
 }
 
 // A move that's well under way. It returns Ann, who organizes it, Bo and Mia. Box 1 is sealed, box

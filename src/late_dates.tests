@@ -6,7 +6,7 @@ import ./family {
   add_box, add_thing, dates, dates_on, housemate, march, organizer, set_dates, box_numbered,
 }
 import ./main { play }
-import ./meanwhile { count_saved, race }
+import ./meanwhile { Timing, count_saved, press_despite, race }
 import ./needs
 import ./things
 
@@ -26,27 +26,13 @@ fn enter_dates(tab: BrowserTab, name: Str) {
   tab.type("First day I want it back", "2027-03-21")
 }
 
-type Timing = before_her_page_hears | after_her_page_hears | on_its_way
-
-fn save_despite(tab: BrowserTab, timing: Timing, change: fn()) {
-  if timing is :on_its_way {
-    tab.set_network(:late_request(2s))
-    tab.click("Save")
-  }
-
-  change()
-  if timing is not :before_her_page_hears { wait(5s) }
-  if timing is not :on_its_way { tab.click("Save") }
-  tab.set_network(:ok)
-}
-
 test "dates aren't saved on a thing that was renamed after their form was opened" with test_tabs {
   timing = each(Timing.all)
   play(() => {
     (ann, bo, id) = with_kettle()
     tab = ann.open_tab("/boxes/1")
     enter_dates(tab, "Kettle")
-    save_despite(tab, timing, () => {
+    press_despite(tab, "Save", timing, () => {
       _ = bo.send(Server.things.rename(id, Edit.of("Kettle", "Old socks")))
     })
 
@@ -72,7 +58,7 @@ test "dates are saved though someone else has just changed their own" with test_
     (ann, bo, _) = with_kettle()
     tab = ann.open_tab("/boxes/1")
     enter_dates(tab, "Kettle")
-    save_despite(tab, timing, () => set_dates(bo, "Kettle", dates(9, 25)))
+    press_despite(tab, "Save", timing, () => set_dates(bo, "Kettle", dates(9, 25)))
     expect dates_on(ann, "Kettle") == [dates(18, 21), dates(9, 25)]
   })
 }

@@ -1,8 +1,12 @@
 // A move may arrive after someone else has changed the plan that it was chosen from.
 import test_tabs { BrowserTab, css }
 import server/scenarios { TestClient, wait }
-import ./family { add_box, add_thing, box_numbered, dates, housemate, organizer, set_dates }
+import ./family {
+  add_box, add_thing, box_numbered, dates, housemate, list_other_boxes, move_on_page, organizer,
+  set_dates,
+}
 import ./main { play }
+import ./meanwhile { press_despite }
 
 with scenarios
 
@@ -15,9 +19,13 @@ fn any_change() -> Meanwhile {
   :redates(wok, each(14, 15, 16), atlas)
 }
 
-fn choose_box(tab: BrowserTab, number: Int) {
-  for button in ["More for Kettle", "Move to another box"] { tab.click(button) }
-  tab.click("Choose box {number}")
+// Gets as far as the button that moves the kettle from box 1 to box 2, or undoes that, and names
+// it.
+fn reach_button(tab: BrowserTab, is_undo: Bool) -> Text {
+  list_other_boxes(tab, "Kettle")
+  if not is_undo { return "Choose box 2" }
+  tab.click("Choose box 2")
+  "Undo"
 }
 
 fn has_kettle(client: TestClient, number: Int) -> Bool {
@@ -33,13 +41,13 @@ test "a move is refused if it would now open the other box sooner than was shown
     _ = add_thing(ann, add_box(ann, "Kitchen"), "Kettle", dates(19, 21))
     _ = add_thing(bo, add_box(ann, "Lights"), "Lamp", dates(19, 22))
     tab = ann.open_tab("/boxes/2")
-    for button in ["More for Kettle", "Move to another box"] { tab.click(button) }
+    list_other_boxes(tab, "Kettle")
     expect tab.has_text(css("dialog"), "You'd open it 1 day sooner.")
 
-    tab.set_network(:late_request(2s))
-    tab.click("Choose box 3")
-    set_dates(bo, "Lamp", dates(19, lamp_wanted))
-    wait(5s)
+    press_despite(tab, "Choose box 3", :on_its_way, () => {
+      set_dates(bo, "Lamp", dates(19, lamp_wanted))
+    })
+
     expect has_kettle(ann, ends_in)
     expect tab.has_text(css("body"), "you'd now open box 3 sooner than you agreed to.")
       == (ends_in == 2)
@@ -61,13 +69,9 @@ test "a move or its Undo is saved just if the thing is where it was, and it cost
     // Ann has seen that the kettle costs box 1 nine days, and would cost box 2 three.
     (source, target, days_agreed) = if is_undo { (2, 1, 9) } else { (1, 2, 3) }
     tab = ann.open_tab("/boxes/1")
-    if is_undo { choose_box(tab, 2) }
-    tab.set_network(:late_request(2s))
-    if is_undo { tab.click("Undo") } else { choose_box(tab, 2) }
-
-    ends_in = match change {
+    ends_in = press_despite(tab, reach_button(tab, is_undo), :on_its_way, () => match change {
       :moves_it => {
-        choose_box(bo.open_tab("/boxes/{source}"), 3)
+        move_on_page(bo.open_tab("/boxes/{source}"), "Kettle", 3)
         3
       }
       :redates(wok, kettle, atlas) => {
@@ -78,9 +82,8 @@ test "a move or its Undo is saved just if the thing is where it was, and it cost
         cost = kettle - if is_undo { wok } else { atlas }
         if cost <= days_agreed { target } else { source }
       }
-    }
+    })
 
-    wait(5s)
     expect has_kettle(ann, ends_in)
   })
 }
@@ -102,16 +105,15 @@ test "a move or its Undo is saved just if it opens the box by no more days soone
     }
 
     tab = ann.open_tab("/boxes/1")
-    if is_undo { choose_box(tab, 2) }
-    tab.set_network(:late_request(2s))
-    if is_undo { tab.click("Undo") } else { choose_box(tab, 2) }
+    press_despite(tab, reach_button(tab, is_undo), :on_its_way, () => {
+      if lamp_seen is none {
+        _ = add_thing(bo, box_ids[target - 1], "Lamp", dates(15, 20))
+      }
 
-    if lamp_seen is none {
-      _ = add_thing(bo, box_ids[target - 1], "Lamp", dates(15, 20))
-    }
+      set_dates(bo, "Lamp", dates(15, lamp))
+      set_dates(bo, "Kettle", dates(15, kettle))
+    })
 
-    for (name, day) in [("Lamp", lamp), ("Kettle", kettle)] { set_dates(bo, name, dates(15, day)) }
-    wait(5s)
     days_agreed = if lamp_seen == 25 { 2 } else { 0 }
     expect has_kettle(ann, if lamp - kettle <= days_agreed { target } else { source })
   })

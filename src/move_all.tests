@@ -6,6 +6,7 @@ import ../share/space { BoxSize }
 import ./boxes
 import ./family { add_box, add_thing, box_numbered, dates, set_dates }
 import ./main { play }
+import ./meanwhile { Timing, let_pages_hear, press_despite }
 import ./things
 import ./together { as_moved, as_packed, contents, with_garage }
 
@@ -71,26 +72,22 @@ test "a thing that has a box opened sooner says by how much, and may do that" wi
 
 test "it's refused if the things no longer fit together, whether or not the page has heard"
     with test_tabs {
-  has_heard = each(false, true)
+  timing = each(Timing.on_its_way, :after_page_hears)
   play(() => {
     (ann, bo) = with_garage()
     tab = ann.open_tab("/")
     tab.click("Move all 3")
     shown = routes(tab)
-    if not has_heard {
-      tab.set_network(:late_request(2s))
-      tab.click("Move them")
-    }
+    press_despite(tab, "Move them", timing, () => {
+      for name in ["Twine", "Seeds"] {
+        _ = add_thing(bo, box_numbered(bo, 2).id, name, dates(20, 25))
+      }
 
-    for name in ["Twine", "Seeds"] {
-      _ = add_thing(bo, box_numbered(bo, 2).id, name, dates(20, 25))
-    }
-
-    wait(5s)
-    if has_heard {
-      expect routes(tab) == shown
-      tab.click("Move them")
-    }
+      if timing is :after_page_hears {
+        let_pages_hear()
+        expect routes(tab) == shown
+      }
+    })
 
     expect tab.has_text(
       css("body"),
@@ -144,9 +141,8 @@ test "Undo allows for a change that came while the list was being read" with tes
     (ann, _) = with_garage()
     tab = ann.open_tab("/")
     tab.click("Move all 3")
-    set_dates(ann, "Saw", dates(2, 31))
-    wait(4s)
-    for button in ["Move them", "Undo"] { tab.click(button) }
+    press_despite(tab, "Move them", :after_page_hears, () => set_dates(ann, "Saw", dates(2, 31)))
+    tab.click("Undo")
     expect contents(ann) == as_packed and not tab.has_text(css("body"), "Nothing was moved.")
   })
 }

@@ -2,7 +2,7 @@
 import test_tabs { css }
 import server/scenarios { TestClient }
 import ../share/plan { Dates }
-import ./family { add_box, add_thing, busy_family, dates, march, organizer }
+import ./family { add_box, add_thing, busy_family, dates, list_other_boxes, march, organizer }
 import ./main { play }
 
 with scenarios
@@ -111,7 +111,7 @@ test "a long list of other boxes opens at its top, even if none can be chosen" w
 
     tab = ann.open_tab("/boxes/1")
     tab.resize(360, 740)
-    for button in ["More for Trunk 1", "Move to another box"] { tab.click(button) }
+    list_other_boxes(tab, "Trunk 1")
     expect tab.bounding_box(css("dialog h2")).y >= tab.bounding_box(css("dialog")).y
   })
 }

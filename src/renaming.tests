@@ -5,11 +5,11 @@ import server/scenarios { TestClient, wait }
 import ../share/plan { BoxDetails }
 import ./boxes
 import ./family {
-  add_box, add_thing, box_numbered, dates, housemate, organizer, seal_box, seal_call, set_dates,
-  set_moving_day, unpack_box,
+  add_box, add_thing, box_numbered, dates, housemate, move_on_page, organizer, seal_box, seal_call,
+  set_dates, set_moving_day, unpack_box,
 }
 import ./main { play }
-import ./meanwhile { count_saved, race }
+import ./meanwhile { Timing, count_saved, press_despite, race }
 import ./needs
 import ./things
 
@@ -36,9 +36,8 @@ test "a thing isn't renamed while its box is sealed, even from a form that was o
     tab = bo.open_tab("/boxes/1")
     for button in ["More for Novels", "Rename"] { tab.click(button) }
     tab.type("Name", "Passports")
-    seal_box(ann, 1)
-    wait(each(0s, 5s))
-    tab.click("Save")
+    timing = each(Timing.before_page_hears, :after_page_hears)
+    press_despite(tab, "Save", timing, () => seal_box(ann, 1))
     expect ann.open_tab("/labels").texts(css(".box-label .muted")) == ["Novels"]
     expect tab.has_text(css("dialog"), "Box 1 has been sealed, so nothing in it can be renamed.")
     for person in [copy ann, copy bo, cy] { expect not is_offered_rename(person, 1, "Novels") }
@@ -83,11 +82,7 @@ test "nobody can rename a thing that has someone else's dates, though they can m
         and e.message == "Someone else has dates on that, so you can't rename it."
       expect not is_offered_rename(person, 2, "Inhaler")
 
-      tab = person.open_tab("/boxes/2")
-      for button in ["More for Inhaler", "Move to another box", "Choose box 1"] {
-        tab.click(button)
-      }
-
+      move_on_page(person.open_tab("/boxes/2"), "Inhaler", 1)
       person.send(Server.things.move(id, spare, medicine))
     }
 
@@ -105,9 +100,8 @@ test "a rename that arrives after someone else's dates is refused with the reaso
     tab = bo.open_tab("/boxes/1")
     for button in ["More for Inhaler", "Rename"] { tab.click(button) }
     tab.type("Name", "Old socks")
-    set_dates(cy, "Inhaler", dates(20, 20))
-    wait(each(0s, 5s))
-    tab.click("Save")
+    timing = each(Timing.before_page_hears, :after_page_hears)
+    press_despite(tab, "Save", timing, () => set_dates(cy, "Inhaler", dates(20, 20)))
     expect tab.texts(css(".thing h3")) == ["Inhaler"]
     expect tab.has_text(css("dialog"), "Someone else has dates on that, so you can't rename it.")
   })

@@ -7,6 +7,7 @@ import ./family {
   set_moving_day, thing_named, unpack_box,
 }
 import ./main { play }
+import ./meanwhile { Timing, press_despite }
 import ./things
 
 with scenarios
@@ -29,10 +30,11 @@ test "a question that was left open doesn't cut a newer seal" with test_tabs {
     // Her page may or may not hear of each step before she answers.
     reopen_box(bo, 1)
     wait(each(0s, 5s))
-    _ = add_thing(bo, box_numbered(bo, 1).id, "Atlas", dates(1, 22))
-    seal_box(bo, 1)
-    wait(each(0s, 5s))
-    tab.click("Cut the tape")
+    press_despite(tab, "Cut the tape", each(Timing.before_page_hears, :after_page_hears), () => {
+      _ = add_thing(bo, box_numbered(bo, 1).id, "Atlas", dates(1, 22))
+      seal_box(bo, 1)
+    })
+
     expect box_numbered(ann, 1).seal is not none
     expect tab.has_text(css("body"), "Box 1 has changed since you saw it. Check it again.")
 
@@ -85,21 +87,18 @@ fn reseal(client: TestClient, repack: fn()) {
 test "a Reopen is refused just if the box has another seal or list, or has been unpacked"
     with test_tabs {
   set_time_limit(5m)
-  (change, is_organizer, is_on_its_way) = (each(Change.all), each(true, false), each(false, true))
+  (change, is_organizer) = (each(Change.all), each(true, false))
+  timing = each(Timing.after_page_hears, :on_its_way)
   play(() => {
     (ann, bo) = with_sealed_box()
     if change is :resealed_next_day { wait(24h) }
     tab = if is_organizer { ann.open_tab("/boxes/1") } else { bo.open_tab("/boxes/1") }
     tab.click("Reopen to repack")
-    if is_on_its_way {
-      tab.set_network(:late_request(2s))
-      tab.click("Cut the tape")
-    }
+    newer_seal = press_despite(tab, "Cut the tape", timing, () => {
+      make(change, ann, bo)
+      copy box_numbered(ann, 1).seal
+    })
 
-    make(change, ann, bo)
-    newer_seal = copy box_numbered(ann, 1).seal
-    wait(5s)
-    if not is_on_its_way { tab.click("Cut the tape") }
     expect box_numbered(ann, 1).seal == if change.is_refused { newer_seal } else { none }
     expect tab.has_text(css("body"), "Box 1 has changed") == change.is_refused
   })

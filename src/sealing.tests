@@ -5,7 +5,7 @@ import ./family {
   seal_call, set_dates, thing_named,
 }
 import ./main { play }
-import ./meanwhile { count_saved, race }
+import ./meanwhile { count_saved, press_despite, race }
 import ./things
 
 with scenarios
@@ -85,10 +85,8 @@ test "someone whose thing arrives just after the tape is told so" with test_tabs
     tab = bo.open_tab("/boxes/1")
     tab.type("What is it?", "Comic")
     for button in ["Done with it", "First night"] { tab.click(button) }
-    tab.set_network(:late_request(2s))
-    tab.click("Add to box 1")
-    seal_box(ann, 1)
-    expect becomes_true(10s, () => tab.has_text(css("body"), "Box 1 has been sealed"))
+    press_despite(tab, "Add to box 1", :on_its_way, () => seal_box(ann, 1))
+    expect tab.has_text(css("body"), "Box 1 has been sealed")
     expect tab.texts(css(".thing h3")) == ["Atlas"]
   })
 }

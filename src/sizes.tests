@@ -5,11 +5,11 @@ import server/scenarios { TestClient, wait }
 import ../share/space { BoxSize, ThingSize }
 import ./boxes
 import ./family {
-  add_box, add_thing, adding, box_numbered, dates, dates_on, housemate, organizer, seal_box,
-  set_dates, set_moving_day, thing_named, unpack_box,
+  add_box, add_thing, adding, box_numbered, dates, dates_on, housemate, list_other_boxes, organizer,
+  seal_box, set_dates, set_moving_day, thing_named, unpack_box,
 }
 import ./main { play }
-import ./meanwhile { count_saved, race }
+import ./meanwhile { count_saved, press_despite, race }
 import ./things
 
 with scenarios
@@ -116,13 +116,12 @@ test "a move, or its Undo, is refused if the space has gone" with test_tabs {
     spare = add_box(ann, "Spare", size: :small)
     _ = add_thing(bo, spare, "Vase", dates(8, 25), size: :medium)
     tab = ann.open_tab("/boxes/1")
-    for button in ["More for Duvet", "Move to another box"] { tab.click(button) }
+    list_other_boxes(tab, "Duvet")
     if is_undo { tab.click("Choose box 2") }
-    tab.set_network(:late_request(2s))
-    tab.click(if is_undo { "Undo" } else { "Choose box 2" })
-    _ = add_thing(bo, if is_undo { box_id } else { spare }, "Rug", dates(8, 25), size: :large)
+    press_despite(tab, if is_undo { "Undo" } else { "Choose box 2" }, :on_its_way, () => {
+      _ = add_thing(bo, if is_undo { box_id } else { spare }, "Rug", dates(8, 25), size: :large)
+    })
 
-    wait(5s)
     refusal = if is_undo { lack(1, "5 spaces") } else { lack(2, "3 spaces") }
     expect tab.has_text(css("body"), refusal)
     expect box_numbered(ann, 2).things.any(it => it.name == "Duvet") == is_undo
@@ -189,11 +188,12 @@ test "neither size changes once the box is sealed or unpacked, though its name c
     _ = add_thing(ann, box_id, "Atlas", dates(1, 22), size: :medium)
     tab = ann.open_tab("/boxes/1")
     open_size_form(tab, menu, "large")
-    if is_unpacked { set_moving_day(ann, 1) }
-    seal_box(bo, 1)
-    if is_unpacked { unpack_box(bo, 1) }
-    wait(4s)
-    tab.click("Save")
+    press_despite(tab, "Save", :after_page_hears, () => {
+      if is_unpacked { set_moving_day(ann, 1) }
+      seal_box(bo, 1)
+      if is_unpacked { unpack_box(bo, 1) }
+    })
+
     expect tab.has_text(css("dialog"), "Box 1 has been sealed, so ")
     expect space_used(tab) == ["3 of 24 spaces used"]
 

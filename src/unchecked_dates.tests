@@ -5,12 +5,12 @@ import server/scenarios { TestClient, wait }
 import ../share/days { stage }
 import ../share/plan { Dates }
 import ./family {
-  add_box, add_thing, box_numbered, dates, dates_on, housemate, march, moving_day_call, organizer,
-  plan_of, seal_box, seal_call, set_dates, set_moving_day,
+  add_box, add_thing, box_numbered, dates, dates_on, housemate, list_other_boxes, march,
+  moving_day_call, organizer, plan_of, seal_box, seal_call, set_dates, set_moving_day,
 }
 import ./household
 import ./main { play }
-import ./meanwhile { count_saved, race }
+import ./meanwhile { count_saved, press_despite, race }
 import ./needs
 import ./things { NewThing }
 
@@ -144,7 +144,7 @@ test "no advice says that a box could be sealed today while it's waiting" with t
       == ["Box 1 · Bathroom could be sealed sooner, but for one thing"]
     set_dates(ann, "Soap", dates(1, 28))
     tab.visit("/boxes/2")
-    for button in ["More for Atlas", "Move to another box"] { tab.click(button) }
+    list_other_boxes(tab, "Atlas")
     expect tab.texts(css(".effect")) == ["It's waiting for dates to be checked anyway."]
   })
 }
@@ -157,11 +157,11 @@ test "a box isn't sealed if the move is put off before the answer arrives" with 
     tab = ann.open_tab("/boxes/1")
     tab.click("Seal box 1")
     if is_on_its_way {
-      tab.set_network(:late_request(2s))
-      tab.click("Tape it up")
+      press_despite(tab, "Tape it up", :on_its_way, () => set_moving_day(ann, 27))
+    } else {
+      set_moving_day(ann, 27)
     }
 
-    set_moving_day(ann, 27)
     wait(10s)
     expect box_numbered(ann, 1).seal is none and not tab.is_visible("Tape it up")
     expect tab.texts(css(".waiting")) == ["Box 1 is waiting for Bo to check their dates."]
@@ -201,7 +201,7 @@ test "a box isn't suggested for a thing whose unchecked dates would make it wait
     // Box 2 can now be sealed on the 20th, but Bo could shift the bear to the 25th.
     tab.click("Keep my dates")
     expect not tab.is_visible("Move Bear to box 2")
-    for button in ["More for Bear", "Move to another box"] { tab.click(button) }
+    list_other_boxes(tab, "Bear")
     expect tab.texts(css(".effect")) == [
       "It would have to wait for this thing's dates to be checked. You'd open it 2 days sooner.",
     ]

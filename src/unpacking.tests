@@ -7,6 +7,7 @@ import ./family {
   thing_named, unpack_box,
 }
 import ./main { play }
+import ./meanwhile { press_despite }
 import ./things
 
 with scenarios
@@ -25,16 +26,15 @@ test "a late press doesn't unpack a box that has been sealed again with more in 
   play(() => {
     (ann, bo) = with_sealed_wok()
     tab = bo.open_tab("/boxes/1")
-    tab.set_network(:late_request(2s))
-    tab.click("Mark box 1 unpacked")
-    reopen_box(ann, 1)
-    _ = add_thing(ann, box_numbered(ann, 1).id, "Passports", dates(20, 20))
-    seal_box(ann, 1)
-    wait(5s)
+    press_despite(tab, "Mark box 1 unpacked", :on_its_way, () => {
+      reopen_box(ann, 1)
+      _ = add_thing(ann, box_numbered(ann, 1).id, "Passports", dates(20, 20))
+      seal_box(ann, 1)
+    })
+
     expect box_numbered(ann, 1).seal?.is_unpacked == false
     expect tab.has_text(css("body"), "Box 1 has changed since you saw it. Check it again.")
 
-    tab.set_network(:ok)
     wait(5s)
     tab.click("Mark box 1 unpacked")
     expect box_numbered(ann, 1).seal?.is_unpacked == true
@@ -84,15 +84,11 @@ test "either press is refused just if the box has another seal or list" with tes
     if not is_unpacking { unpack_box(ann, 1) }
     if change is :resealed_next_day { wait(24h) }
     tab = bo.open_tab(button.address)
-    tab.set_network(:late_request(2s))
-    tab.click(button.label)
-    make(change, ann, bo, is_unpacking)
-    wait(5s)
+    press_despite(tab, button.label, :on_its_way, () => make(change, ann, bo, is_unpacking))
     expect box_numbered(ann, 1).seal?.is_unpacked == (is_unpacking != change.is_refused)
     expect tab.has_text(css("body"), "Box 1 has changed") == change.is_refused
     if not change.is_refused { return }
 
-    tab.set_network(:ok)
     wait(5s)
     tab.click(button.label)
     expect box_numbered(ann, 1).seal?.is_unpacked == is_unpacking
@@ -103,8 +99,10 @@ test "a press from a page that hasn't heard is refused once, and then works" wit
   play(() => {
     (ann, bo) = with_sealed_wok()
     tab = bo.open_tab("/boxes/1")
-    make(:resealed_with_more, ann, bo, true)
-    tab.click("Mark box 1 unpacked")
+    press_despite(tab, "Mark box 1 unpacked", :before_page_hears, () => {
+      make(:resealed_with_more, ann, bo, true)
+    })
+
     expect box_numbered(ann, 1).seal?.is_unpacked == false
     wait(5s)
     tab.click("Mark box 1 unpacked")
