@@ -1,7 +1,7 @@
 // What the page says is holding a box open, and what happens when people act on that.
 import calls { Edit }
 import test_tabs { css }
-import server/scenarios { TestClient, becomes_true, wait }
+import server/scenarios { TestClient, wait }
 import ./family {
   add_box, add_thing, box_numbered, dates, housemate, list_other_boxes, move_on_page, organizer,
   set_dates,
@@ -15,7 +15,7 @@ import ./things
 with scenarios
 
 // Returns Ann and Bo. His need for the kettle holds up box 1, and box 2 is open for longer still.
-fn with_kettle() -> (TestClient, TestClient) {
+fn with_held_kitchen() -> (TestClient, TestClient) {
   ann = organizer("Ann")
   (bo, kitchen) = (housemate(ann, "Bo"), add_box(ann, "Kitchen"))
   _ = add_thing(ann, kitchen, "Wok", dates(6, 28))
@@ -27,7 +27,7 @@ fn with_kettle() -> (TestClient, TestClient) {
 
 test "a box names the thing that holds it open, and one press moves that" with test_tabs {
   play(() => {
-    tab = with_kettle().1.open_tab("/boxes")
+    tab = with_held_kitchen().1.open_tab("/boxes")
     expect tab.texts(css(".held")) == ["Held open by Kettle"]
     tab.visit("/boxes/1")
     expect tab.texts(css(".thing h3, .thing .badge")) == ["Kettle", "Holding it open", "Wok"]
@@ -51,7 +51,7 @@ test "a box names the thing that holds it open, and one press moves that" with t
 
 test "a suggestion that has gone out of date is refused, and then withdrawn" with test_tabs {
   play(() => {
-    (ann, bo) = with_kettle()
+    (ann, bo) = with_held_kitchen()
     tab = bo.open_tab("/boxes/1")
     press_despite(tab, "Move Kettle to box 2", :on_its_way, () => {
       set_dates(ann, "Towels", dates(18, 24))
@@ -64,7 +64,7 @@ test "a suggestion that has gone out of date is refused, and then withdrawn" wit
 
 test "a move is refused if it would now cost more days than the person was told" with test_tabs {
   play(() => {
-    (ann, bo) = with_kettle()
+    (ann, bo) = with_held_kitchen()
     _ = add_thing(bo, add_box(ann, "Books"), "Atlas", dates(18, 21))
     tab = ann.open_tab("/boxes/1")
     list_other_boxes(tab, "Kettle")
@@ -77,7 +77,7 @@ test "a move is refused if it would now cost more days than the person was told"
 
 test "Undo leaves a thing where someone else has since put it" with test_tabs {
   play(() => {
-    (ann, bo) = with_kettle()
+    (ann, bo) = with_held_kitchen()
     _ = add_box(ann, "Spare")
     tab = ann.open_tab("/boxes/1")
     tab.click("Move Kettle to box 2")
@@ -91,7 +91,7 @@ test "Undo leaves a thing where someone else has since put it" with test_tabs {
 
 test "a thing can go to any open box, once the person is told what that costs" with test_tabs {
   play(() => {
-    (ann, _) = with_kettle()
+    (ann, _) = with_held_kitchen()
     _ = add_thing(ann, add_box(ann, "Books"), "Atlas", dates(2, 21))
     tab = ann.open_tab("/boxes/1")
     list_other_boxes(tab, "Kettle")
@@ -109,7 +109,7 @@ test "a thing can go to any open box, once the person is told what that costs" w
 
 test "a box that's ready to seal is delayed only by the days from today" with test_tabs {
   play(() => {
-    (ann, _) = with_kettle()
+    (ann, _) = with_held_kitchen()
     _ = add_thing(ann, add_box(ann, "Books"), "Atlas", dates(1, 21))
     wait(24h * 17)
     (name, effect) = each(
@@ -128,7 +128,7 @@ test "a box that's ready to seal is delayed only by the days from today" with te
 test "someone is warned before their thing holds up a box, and can't move another's"
     with test_tabs {
   play(() => {
-    tab = housemate(with_kettle().0, "Cy").open_tab("/boxes/1")
+    tab = housemate(with_held_kitchen().0, "Cy").open_tab("/boxes/1")
     expect tab.is_visible("Ask Ann to move it") and not tab.is_visible("Move Kettle to box 2")
     tab.type("Last day I need it", "2027-03-19")
     expect tab.count(css(".alert")) == 0
@@ -155,7 +155,7 @@ test "two boxes with as many days to gain are each offered the other" with test_
 
 test "two people can't swap two boxes' late things, which would help neither" {
   play(() => {
-    (ann, bo) = with_kettle()
+    (ann, bo) = with_held_kitchen()
     (toys, tools) = (add_box(ann, "Toys"), add_box(ann, "Tools"))
     _ = (add_thing(ann, toys, "Lego", dates(5, 25)), add_thing(ann, tools, "Saw", dates(5, 25)))
     bear = add_thing(bo, toys, "Bear", dates(19, 21))
@@ -208,7 +208,7 @@ test "boxes for the same room are offered first, and one with no space can't be 
 
 test "an unmeasured box is offered with just its room" with test_tabs {
   play(() => {
-    (ann, _) = with_kettle()
+    (ann, _) = with_held_kitchen()
     _ = add_thing(ann, add_box(ann, "Sack", "Hall", size: :unmeasured), "Coat", dates(20, 20))
     expect ann.open_tab("/").texts(css(".room-and-space")) == ["Hall"]
   })

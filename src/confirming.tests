@@ -14,7 +14,7 @@ import ./things
 with scenarios
 
 // Returns Ann and Bo on March 3. Box 1 has his atlas and globe, and is ready. Box 2 is empty.
-fn with_books() -> (TestClient, TestClient) {
+fn with_bos_books() -> (TestClient, TestClient) {
   ann = organizer("Ann")
   (bo, books) = (housemate(ann, "Bo"), add_box(ann, "Books"))
   for name in ["Atlas", "Globe"] { _ = add_thing(bo, books, name, dates(1, 22)) }
@@ -25,7 +25,7 @@ fn with_books() -> (TestClient, TestClient) {
 
 test "a box isn't sealed on a thing's last day unless the page has said so" with test_tabs {
   play(() => {
-    (ann, bo) = with_books()
+    (ann, bo) = with_bos_books()
     tab = ann.open_tab("/boxes/1")
     tab.click("Seal box 1")
     set_dates(bo, "Atlas", dates(3, 22))
@@ -44,7 +44,7 @@ test "a box isn't sealed on a thing's last day unless the page has said so" with
 test "a question about leaving one move can't take someone out of the next" with test_tabs {
   set_time_limit(120s)
   play(() => {
-    (ann, bo) = with_books()
+    (ann, bo) = with_bos_books()
     (mal, bo_id) = (organizer("Mal"), copy plan_of(bo).me.id)
     tab = bo.open_tab("/household")
     tab.click("Leave this move")
@@ -101,7 +101,7 @@ test "an answer is acted on just if a fresh page would ask the same question" wi
   (question, change) = (each(Question.all), each(Change.all))
   timing = each(Timing.after_page_hears, :on_its_way)
   play(() => {
-    (ann, bo) = with_books()
+    (ann, bo) = with_bos_books()
     tab = bo.open_tab("/boxes/1")
     asked = ask(tab, question)
     answer = if question is :seal_box { "Tape it up" } else { "Remove" }

@@ -13,7 +13,7 @@ import ./things
 with scenarios
 
 // Returns Ann, Bo and the id of his kettle, which is in box 1.
-fn with_kettle() -> (TestClient, TestClient, Text) {
+fn with_bos_kettle() -> (TestClient, TestClient, Text) {
   ann = organizer("Ann")
   bo = housemate(ann, "Bo")
   id = add_thing(bo, add_box(ann, "Kitchen"), "Kettle", dates(8, 25))
@@ -29,7 +29,7 @@ fn enter_dates(tab: BrowserTab, name: Str) {
 test "dates aren't saved on a thing that was renamed after their form was opened" with test_tabs {
   timing = each(Timing.all)
   play(() => {
-    (ann, bo, id) = with_kettle()
+    (ann, bo, id) = with_bos_kettle()
     tab = ann.open_tab("/boxes/1")
     enter_dates(tab, "Kettle")
     press_despite(tab, "Save", timing, () => {
@@ -55,7 +55,7 @@ test "dates aren't saved on a thing that was renamed after their form was opened
 test "dates are saved though someone else has just changed their own" with test_tabs {
   timing = each(Timing.all)
   play(() => {
-    (ann, bo, _) = with_kettle()
+    (ann, bo, _) = with_bos_kettle()
     tab = ann.open_tab("/boxes/1")
     enter_dates(tab, "Kettle")
     press_despite(tab, "Save", timing, () => set_dates(bo, "Kettle", dates(9, 25)))
@@ -65,7 +65,7 @@ test "dates are saved though someone else has just changed their own" with test_
 
 test "of a rename and someone else's dates, sent together, just one is saved" {
   play(() => {
-    (ann, bo, id) = with_kettle()
+    (ann, bo, id) = with_bos_kettle()
     renaming = Server.things.rename(id, Edit.of("Kettle", "Old socks"))
     dating = Server.needs.set(
       id,

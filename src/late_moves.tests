@@ -1,6 +1,6 @@
 // A move may arrive after someone else has changed the plan that it was chosen from.
 import test_tabs { BrowserTab, css }
-import server/scenarios { TestClient, wait }
+import server/scenarios { TestClient }
 import ./family {
   add_box, add_thing, box_numbered, dates, housemate, list_other_boxes, move_on_page, organizer,
   set_dates,

@@ -1,14 +1,12 @@
 // "Cut the tape" may be answered, or may arrive, after the box has changed.
-import calls { Edit, Seen }
 import test_tabs { css }
 import server/scenarios { TestClient, wait }
 import ./family {
-  add_box, add_thing, box_numbered, dates, housemate, organizer, reopen_box, seal_box, set_dates,
-  set_moving_day, thing_named, unpack_box,
+  add_box, add_thing, box_numbered, dates, housemate, organizer, reopen_box, seal_box,
 }
 import ./main { play }
 import ./meanwhile { Timing, press_despite }
-import ./things
+import ./seal_changes { Change, make }
 
 with scenarios
 
@@ -44,46 +42,6 @@ test "a question that was left open doesn't cut a newer seal" with test_tabs {
   })
 }
 
-table Change             | is_refused: Bool {
-  resealed_by_another    | true
-  resealed_next_day      | true
-  resealed_with_more     | true
-  resealed_with_less     | true
-  resealed_with_new_name | true
-  unpacked               | true
-  resealed_as_it_was     | false
-  left_open              | false
-  redated                | false
-  move_put_off           | false
-}
-
-fn make(change: Change, ann: TestClient, bo: TestClient) {
-  (books, novels) = (copy box_numbered(bo, 1).id, copy thing_named(bo, "Novels").id)
-  match change {
-    :resealed_by_another => reseal(ann, () => {})
-    :resealed_next_day | :resealed_as_it_was => reseal(bo, () => {})
-    :resealed_with_more => reseal(bo, () => { _ = add_thing(bo, books, "Atlas", dates(1, 22)) })
-    :resealed_with_less =>
-      reseal(bo, () => bo.send(Server.things.remove(novels, Seen.of("Novels"))))
-    :resealed_with_new_name => reseal(bo, () => {
-      _ = bo.send(Server.things.rename(novels, Edit.of("Novels", "Passports")))
-    })
-    :unpacked => {
-      set_moving_day(ann, 1)
-      unpack_box(bo, 1)
-    }
-    :left_open => reopen_box(bo, 1)
-    :redated => set_dates(ann, "Novels", dates(1, 20))
-    :move_put_off => set_moving_day(ann, 27)
-  }
-}
-
-fn reseal(client: TestClient, repack: fn()) {
-  reopen_box(client, 1)
-  repack()
-  seal_box(client, 1)
-}
-
 test "a Reopen is refused just if the box has another seal or list, or has been unpacked"
     with test_tabs {
   set_time_limit(5m)
@@ -99,7 +57,7 @@ test "a Reopen is refused just if the box has another seal or list, or has been 
       copy box_numbered(ann, 1).seal
     })
 
-    expect box_numbered(ann, 1).seal == if change.is_refused { newer_seal } else { none }
-    expect tab.has_text(css("body"), "Box 1 has changed") == change.is_refused
+    expect box_numbered(ann, 1).seal == if change.stops_reopening { newer_seal } else { none }
+    expect tab.has_text(css("body"), "Box 1 has changed") == change.stops_reopening
   })
 }

@@ -1,5 +1,5 @@
 import test_tabs { css }
-import server/scenarios { TestClient, becomes_true, wait }
+import server/scenarios { TestClient, wait }
 import ./family {
   add_box, add_thing, adding, box_numbered, dates, housemate, organizer, reopen_box, seal_box,
   seal_call, set_dates, thing_named,
@@ -11,7 +11,7 @@ import ./things
 with scenarios
 
 // Returns Ann and Bo. Box 1 has Ann's atlas, which she needs until today, and box 2 is empty.
-fn with_books() -> (TestClient, TestClient) {
+fn with_anns_atlas() -> (TestClient, TestClient) {
   ann = organizer("Ann")
   _ = add_thing(ann, add_box(ann, "Books"), "Atlas", dates(1, 22))
   _ = add_box(ann, "Spare")
@@ -20,7 +20,7 @@ fn with_books() -> (TestClient, TestClient) {
 
 test "a box can be sealed on its sealing day, and not the day before" with test_tabs {
   play(() => {
-    (ann, bo) = with_books()
+    (ann, bo) = with_anns_atlas()
     set_dates(bo, "Atlas", dates(2, 22))
     tab = ann.open_tab("/boxes/1")
     expect tab.is_visible("Still in use") and not tab.is_visible("Seal box 1")
@@ -37,7 +37,7 @@ test "a box can be sealed on its sealing day, and not the day before" with test_
 
 test "nothing goes into or out of a sealed box, and nobody needs it for longer" {
   play(() => {
-    (ann, bo) = with_books()
+    (ann, bo) = with_anns_atlas()
     (shut, spare) = (copy box_numbered(ann, 1).id, copy box_numbered(ann, 2).id)
     (atlas, globe) =
       (copy thing_named(ann, "Atlas").id, add_thing(ann, spare, "Globe", dates(1, 22)))
@@ -56,7 +56,7 @@ test "nothing goes into or out of a sealed box, and nobody needs it for longer" 
 
 test "a box is reopened by the organizer or by whoever sealed it" with test_tabs {
   play(() => {
-    (ann, bo) = with_books()
+    (ann, bo) = with_anns_atlas()
     cy = housemate(ann, "Cy")
     seal_box(bo, 1)
     expect not cy.open_tab("/boxes/1").is_visible("Reopen to repack")
@@ -70,7 +70,7 @@ test "a box is reopened by the organizer or by whoever sealed it" with test_tabs
 
 test "of a seal and a change that would spoil it, sent together, just one is saved" {
   play(() => {
-    (ann, bo) = with_books()
+    (ann, bo) = with_anns_atlas()
     comic = adding(box_numbered(ann, 1).id, "Comic", dates(each(1, 19), 21))
     replies = race([ann.new_call(seal_call(ann, 1)), bo.new_call(comic)])
     box = box_numbered(ann, 1)
@@ -81,7 +81,7 @@ test "of a seal and a change that would spoil it, sent together, just one is sav
 
 test "someone whose thing arrives just after the tape is told so" with test_tabs {
   play(() => {
-    (ann, bo) = with_books()
+    (ann, bo) = with_anns_atlas()
     tab = bo.open_tab("/boxes/1")
     tab.type("What is it?", "Comic")
     for button in ["Done with it", "First night"] { tab.click(button) }
@@ -94,7 +94,7 @@ test "someone whose thing arrives just after the tape is told so" with test_tabs
 test "a sealed box is unpacked from moving day on, and is due on its opening day" with test_tabs {
   set_time_limit(120s)
   play(() => {
-    (ann, bo) = with_books()
+    (ann, bo) = with_anns_atlas()
     seal_box(ann, 1)
     box = box_numbered(ann, 1)
     unpacking =
@@ -120,7 +120,7 @@ test "a sealed box is unpacked from moving day on, and is due on its opening day
 
 test "someone can ask for a thing back sooner, days after its box was sealed" with test_tabs {
   play(() => {
-    (ann, bo) = with_books()
+    (ann, bo) = with_anns_atlas()
     seal_box(ann, 1)
     wait(48h)
     tab = bo.open_tab("/boxes/1")

@@ -1,14 +1,13 @@
 // "Mark unpacked" and "It's still packed" may arrive after the box has been sealed again.
-import calls { Edit }
 import test_tabs { css }
 import server/scenarios { TestClient, wait }
 import ./family {
   add_box, add_thing, box_numbered, dates, housemate, organizer, reopen_box, seal_box, set_dates,
-  thing_named, unpack_box,
+  unpack_box,
 }
 import ./main { play }
 import ./meanwhile { press_despite }
-import ./things
+import ./seal_changes { Change, make }
 
 with scenarios
 
@@ -41,33 +40,6 @@ test "a late press doesn't unpack a box that has been sealed again with more in 
   })
 }
 
-table Change             | is_refused: Bool {
-  resealed_by_another    | true
-  resealed_next_day      | true
-  resealed_with_more     | true
-  resealed_with_new_name | true
-  resealed_as_it_was     | false
-  redated                | false
-  marked_the_same        | false
-}
-
-fn make(change: Change, ann: TestClient, bo: TestClient, is_unpacking: Bool) {
-  if change is :marked_the_same { return unpack_box(ann, 1, is_unpacked: is_unpacking) }
-  if change is :redated { return set_dates(ann, "Wok", dates(9, 20)) }
-
-  reopen_box(ann, 1)
-  if change is :resealed_with_more {
-    _ = add_thing(ann, box_numbered(ann, 1).id, "Passports", dates(20, 20))
-  }
-
-  if change is :resealed_with_new_name {
-    _ = ann.send(Server.things.rename(thing_named(ann, "Wok").id, Edit.of("Wok", "Passports")))
-  }
-
-  seal_box(if change is :resealed_by_another { copy bo } else { copy ann }, 1)
-  if not is_unpacking { unpack_box(ann, 1) }
-}
-
 table Button     | address: Str | label: Str {
   unpack         | "/boxes/1"   | "Mark box 1 unpacked"
   unpack_on_plan | "/"          | "Mark box 1 unpacked"
@@ -77,6 +49,7 @@ table Button     | address: Str | label: Str {
 test "either press is refused just if the box has another seal or list" with test_tabs {
   set_time_limit(5m)
   (change, button) = (each(Change.all), each(Button.all))
+  is_refused = change.stops_marking else return
   play(() => {
     (ann, bo) = with_sealed_wok()
     is_unpacking = button is not :still_packed
@@ -84,10 +57,10 @@ test "either press is refused just if the box has another seal or list" with tes
     if not is_unpacking { unpack_box(ann, 1) }
     if change is :resealed_next_day { wait(24h) }
     tab = bo.open_tab(button.address)
-    press_despite(tab, button.label, :on_its_way, () => make(change, ann, bo, is_unpacking))
-    expect box_numbered(ann, 1).seal?.is_unpacked == (is_unpacking != change.is_refused)
-    expect tab.has_text(css("body"), "Box 1 has changed") == change.is_refused
-    if not change.is_refused { return }
+    press_despite(tab, button.label, :on_its_way, () => make(change, ann, bo))
+    expect box_numbered(ann, 1).seal?.is_unpacked == (is_unpacking != is_refused)
+    expect tab.has_text(css("body"), "Box 1 has changed") == is_refused
+    if not is_refused { return }
 
     wait(5s)
     tab.click(button.label)
@@ -100,7 +73,7 @@ test "a press from a page that hasn't heard is refused once, and then works" wit
     (ann, bo) = with_sealed_wok()
     tab = bo.open_tab("/boxes/1")
     press_despite(tab, "Mark box 1 unpacked", :before_page_hears, () => {
-      make(:resealed_with_more, ann, bo, true)
+      make(:resealed_with_more, ann, bo)
     })
 
     expect box_numbered(ann, 1).seal?.is_unpacked == false
