@@ -1,6 +1,6 @@
 import test_tabs { css }
 import server/scenarios
-import ./family { add_box, busy_family, housemate, organizer, plan_of }
+import ./family { add_box, box_numbered, busy_family, housemate, organizer, plan_of }
 import ./main { play }
 
 with scenarios
@@ -26,6 +26,25 @@ test "the organizer lists, renames and removes boxes, and no number is used twic
     expect tab.texts(css(".numeral, .carton h2")) == ["1", "Books", "3", "Toys"]
     tab.visit("/boxes/2")
     expect tab.is_visible("There's no box 2 in this move.")
+  })
+}
+
+test "a name from one device doesn't overwrite one from another unasked" with test_tabs {
+  play(() => {
+    ann = organizer("Ann")
+    _ = add_box(ann, "Pots")
+    (laptop, phone) = (ann.open_tab("/boxes/1"), ann.open_tab("/boxes/1", browser: "phone"))
+    for tab in [laptop, phone] {
+      for button in ["More for this box", "Rename box"] { tab.click(button) }
+    }
+
+    for (tab, name) in [(laptop, "Pans"), (phone, "Woks")] {
+      tab.type("Name", name)
+      tab.click("Save")
+    }
+
+    expect box_numbered(ann, 1).details.name == "Pans" and phone.value("Name") == "Woks"
+    expect phone.has_text(css("dialog"), "This changed to “Pans” while you were editing.")
   })
 }
 

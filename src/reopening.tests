@@ -2,11 +2,12 @@
 import test_tabs { css }
 import server/scenarios { TestClient, wait }
 import ./family {
-  add_box, add_thing, box_numbered, dates, housemate, organizer, reopen_box, seal_box,
+  add_box, add_thing, box_numbered, dates, housemate, organizer, reopen_box, seal_box, unpack_box,
 }
 import ./main { play }
 import ./meanwhile { Timing, press_despite }
 import ./seal_changes { Change, make }
+import ./unpacking { with_sealed_wok }
 
 with scenarios
 
@@ -59,5 +60,20 @@ test "a Reopen is refused just if the box has another seal or list, or has been 
 
     expect box_numbered(ann, 1).seal == if change.stops_reopening { newer_seal } else { none }
     expect tab.has_text(css("body"), "Box 1 has changed") == change.stops_reopening
+  })
+}
+
+test "a box that was marked unpacked, and then still packed, has the seal that it had"
+    with test_tabs {
+  set_time_limit(120s)
+  play(() => {
+    (ann, bo) = with_sealed_wok()
+    tab = ann.open_tab("/boxes/1")
+    tab.click("Reopen to repack")
+    press_despite(tab, "Cut the tape", :after_page_hears, () => {
+      for is_unpacked in [true, false] { unpack_box(bo, 1, is_unpacked: is_unpacked) }
+    })
+
+    expect box_numbered(ann, 1).seal is none
   })
 }

@@ -128,6 +128,25 @@ test "a move, or its Undo, is refused if the space has gone" with test_tabs {
   })
 }
 
+test "the Undo of one move is refused as that move would be" with test_tabs {
+  play(() => {
+    ann = organizer("Ann")
+    (bo, bedding) = (housemate(ann, "Bo"), add_box(ann, "Bedding", size: :small))
+    _ = add_thing(ann, bedding, "Duvet", dates(18, 25), size: :large)
+    _ = add_thing(ann, bedding, "Sheets", dates(8, 25))
+    _ = add_box(ann, "Spare")
+    tab = ann.open_tab("/boxes/1")
+    tab.click("Move Duvet to box 2")
+    press_despite(tab, "Undo", :before_page_hears, () => {
+      _ = add_thing(bo, bedding, "Rug", dates(8, 25), size: :large)
+    })
+
+    expect tab.is_visible(lack(1, "1 space"))
+      and not tab.has_text(css("body"), "Nothing was moved.")
+    expect box_numbered(ann, 2).things.map(it => it.name) == ["Duvet"]
+  })
+}
+
 fn open_size_form(tab: BrowserTab, menu: Str, size: Str) {
   for button in ["More for {menu}", "Change size"] { tab.click(button) }
   tab.type(css("dialog select"), size)
@@ -157,6 +176,20 @@ test "neither size can change so as to overfill the box" with test_tabs {
     resize(tab, "Duvet", "medium")
     resize(tab, "this box", "small")
     expect space_used(tab) == ["12 of 12 spaces used"]
+  })
+}
+
+test "a box's size form says what's in it, and forgets a choice that was canceled" with test_tabs {
+  play(() => {
+    ann = organizer("Ann")
+    pots = add_box(ann, "Pots")
+    _ = add_thing(ann, pots, "Wok", dates(8, 25), size: :medium)
+    _ = add_thing(ann, pots, "Mug", dates(8, 25))
+    tab = ann.open_tab("/boxes/1")
+    open_size_form(tab, "this box", "large")
+    expect tab.is_visible("What's in it takes 4 spaces.")
+    for button in ["Cancel", "More for this box", "Change size"] { tab.click(button) }
+    expect space_used(tab) == ["4 of 24 spaces used"] and tab.value("Box size") == "medium"
   })
 }
 

@@ -184,3 +184,26 @@ test "a ticked room keeps its spelling when it has nothing to list" with test_ta
     expect tab.texts(css("label"))[..3] == ["Bathroom 1", "Mia's room 2", "Study 0"]
   })
 }
+
+test "a search for two boxes works with the filters, and follows the plan" with test_tabs {
+  play(() => {
+    ann = organizer("Ann")
+    (bo, den) = (housemate(ann, "Bo"), add_box(ann, "Toys", "Den"))
+    (pans, cups) = (add_box(ann, "Pans", "Kitchen"), add_box(ann, "Cups", "Kitchen"))
+    _ = add_thing(bo, den, "Lego", dates(1, 25))
+    _ = add_thing(ann, pans, "Wok", dates(8, 25))
+    _ = add_thing(ann, cups, "Mugs", dates(18, 25))
+    _ = add_thing(bo, cups, "Kettle", dates(18, 25))
+    tab = ann.open_tab("/things")
+    expect found_by(tab, "box 1 box 3") == ["Kettle", "Lego", "Mugs"]
+    expect rooms_offered(tab) == ["Den 1", "Kitchen 2"]
+    tab.press("escape")
+    tab.click("Only mine")
+    expect tab.texts(css(".row-link")) == ["Mugs"]
+
+    tab.click("Only mine")
+    _ = add_thing(bo, den, "Bear", dates(19, 21))
+    wait(5s)
+    expect tab.texts(css(".row-link")) == ["Bear", "Kettle", "Lego", "Mugs"]
+  })
+}

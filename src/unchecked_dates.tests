@@ -5,12 +5,12 @@ import server/scenarios { TestClient, wait }
 import ../share/days { stage }
 import ../share/plan { Dates }
 import ./family {
-  add_box, add_thing, box_numbered, dates, dates_on, housemate, list_other_boxes, march,
+  add_box, add_thing, box_numbered, dates, dates_on, housemate, leaving, list_other_boxes, march,
   moving_day_call, organizer, plan_of, seal_box, seal_call, set_dates, set_moving_day,
 }
 import ./household
 import ./main { play }
-import ./meanwhile { count_saved, press_despite, race }
+import ./meanwhile { count_saved, let_pages_hear, press_despite, race }
 import ./needs
 import ./things { NewThing }
 
@@ -208,5 +208,95 @@ test "a box isn't suggested for a thing whose unchecked dates would make it wait
 
     bo.send(Server.needs.review(Seen.of(march(27)), :keep))
     expect ann.open_tab("/").is_visible("Move Bear to box 2")
+  })
+}
+
+test "a box tells apart whom it waits for, who needn't be waited for and who has left"
+    with test_tabs {
+  set_time_limit(120s)
+  play(() => {
+    ann = organizer("Ann")
+    (bo, cy, di) = (housemate(ann, "Bo"), housemate(ann, "Cy"), housemate(ann, "Di"))
+    books = add_box(ann, "Books")
+    _ = add_thing(bo, books, "Atlas", dates(10, 25))
+    _ = add_thing(cy, books, "Novels", dates(1, 25))
+    _ = add_thing(di, books, "Globe", dates(10, 25))
+    di.send(leaving(di))
+    set_moving_day(ann, 27)
+    wait(24h * 9)
+    tab = ann.open_tab("/boxes/1")
+    expect tab.texts(css("header .badge, .alert")) == [
+      "Waiting for dates",
+      "Box 1 is waiting for Bo to check their dates.",
+      "Cy hasn't checked their dates since moving day changed. "
+        + "Di has left, but their dates still count. "
+        + "Ann can move their things to another box while this one is open.",
+    ]
+
+    // Dates that were chosen for moving day as it is again don't need checking.
+    set_moving_day(ann, 20)
+    let_pages_hear()
+    expect tab.texts(css("header .badge, .alert")) == ["Ready to seal"]
+    expect not bo.open_tab("/boxes/1").is_visible("Shift my dates")
+  })
+}
+
+test "a box waits again for someone who rejoins, once they're let in" with test_tabs {
+  play(() => {
+    ann = organizer("Ann")
+    bo = housemate(ann, "Bo")
+    bo_id = copy plan_of(bo).me.id
+    _ = add_thing(bo, add_box(ann, "Books"), "Atlas", dates(1, 25))
+    set_moving_day(ann, 27)
+    bo.send(leaving(bo))
+    tab = ann.open_tab("/boxes/1")
+    expect tab.texts(css("header .badge")) == ["Ready to seal"]
+    bo.send(Server.household.ask_to_join(plan_of(ann).move_id))
+    let_pages_hear()
+    expect tab.texts(css("header .badge")) == ["Ready to seal"]
+
+    ann.send(Server.household.let_in(bo_id))
+    let_pages_hear()
+    expect tab.texts(css("header .badge, .alert"))
+      == ["Waiting for dates", "Box 1 is waiting for Bo to check their dates."]
+  })
+}
+
+test "two boxes that tie still have a way out just after the move is put off" with test_tabs {
+  play(() => {
+    ann = organizer("Ann")
+    (kitchen, toys) = (add_box(ann, "Kitchen"), add_box(ann, "Toys"))
+    _ = add_thing(ann, kitchen, "Wok", dates(4, 25))
+    _ = add_thing(ann, kitchen, "Kettle", dates(14, 21))
+    _ = add_thing(ann, toys, "Lego", dates(1, 25))
+    _ = add_thing(ann, toys, "Bear", dates(14, 21))
+    set_moving_day(ann, 27)
+    tab = ann.open_tab("/")
+    expect tab.texts(css(".holdup h3 a, .gain"))
+      == ["Box 2 · Toys", "13 days sooner", "Box 1 · Kitchen", "10 days sooner"]
+    expect tab.is_visible("Move Bear to box 1")
+    expect tab.has_text(css(".advice", showing: "Kettle"), "No later box suits it.")
+  })
+}
+
+// README.md gives this as a limit.
+test "a late move is judged by sealing days alone, so it can leave a box waiting" with test_tabs {
+  play(() => {
+    ann = organizer("Ann")
+    (bo, toys) = (housemate(ann, "Bo"), add_box(ann, "Toys"))
+    _ = add_thing(bo, toys, "Lego", dates(3, 27))
+    _ = add_thing(bo, toys, "Bear", dates(18, 27))
+    _ = add_thing(ann, add_box(ann, "Last morning"), "Kettle", dates(20, 20))
+    set_moving_day(ann, 27)
+    tab = bo.open_tab("/boxes/1")
+    press_despite(tab, "Move Bear to box 2", :on_its_way, () => {
+      ann.send(Server.needs.review(Seen.of(march(27)), :keep))
+    })
+
+    expect tab.is_visible("Bear moved to box 2") and tab.is_visible("Undo")
+    tab.visit("/boxes/2")
+    expect tab.texts(css(".thing h3")) == ["Kettle", "Bear"]
+    expect tab.texts(css(".stats dd"))[0] == "Sat, Mar 20"
+    expect tab.texts(css(".waiting")) == ["Box 2 is waiting for Bo to check their dates."]
   })
 }

@@ -12,7 +12,7 @@ import ./seal_changes { Change, make }
 with scenarios
 
 // Returns Ann and Bo on moving day. She has just sealed box 1, which has her wok.
-fn with_sealed_wok() -> (TestClient, TestClient) {
+pub fn with_sealed_wok() -> (TestClient, TestClient) {
   ann = organizer("Ann")
   bo = housemate(ann, "Bo")
   _ = add_thing(ann, add_box(ann, "Kitchen"), "Wok", dates(8, 25))
@@ -80,5 +80,17 @@ test "a press from a page that hasn't heard is refused once, and then works" wit
     wait(5s)
     tab.click("Mark box 1 unpacked")
     expect box_numbered(ann, 1).seal?.is_unpacked == true
+  })
+}
+
+test "a late press leaves open a box that has been reopened" with test_tabs {
+  play(() => {
+    (ann, bo) = with_sealed_wok()
+    reopen_box(ann, 1)
+    seal_box(ann, 1)
+    unpack_box(ann, 1)
+    tab = bo.open_tab("/boxes/1")
+    press_despite(tab, "It's still packed", :on_its_way, () => reopen_box(ann, 1))
+    expect tab.has_text(css("body"), "Box 1 isn't sealed.") and box_numbered(ann, 1).seal is none
   })
 }
