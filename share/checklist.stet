@@ -22,8 +22,6 @@ pub fn still_needed(box: Box, person: Person, today: Date) -> List<Line> {
   })
 }
 
-pub const review_first = "Moving day has changed. Shift or keep your dates first."
-
 pub data Packed { thing_id: Text, name: Text }
 
 // This leaves out the dates, since those can change without the tape being cut.

@@ -1,6 +1,7 @@
 // The days on which a box is sealed and opened. The server and the page both work them out here.
 import time { Date }
-import ./plan { Box, Person, Plan, Thing }
+import ./plan { Box, Plan, Thing }
+import ./unchecked_dates { waiting_for }
 
 // This is negative if `to` is the earlier day.
 pub fn days_between(from: Date, to: Date) -> Int {
@@ -104,8 +105,8 @@ pub fn opening_day(things: [Thing]) -> Date? {
   things.map(first_wanted).min()
 }
 
-// The day on which the thing can be sealed in, if nobody checks their dates before then.
-pub fn awaited_until(thing: Thing) -> Date {
+// How long a box waits for the thing, if nobody checks their dates before then.
+pub fn waits_until(thing: Thing) -> Date {
   claim last_needed(thing) <= result
   claim every need in thing.needs {
     if need.shifts_to is some(day) { day <= result }
@@ -115,13 +116,6 @@ pub fn awaited_until(thing: Thing) -> Date {
 
   days = thing.needs.map(it => max(it.dates.last_needed, it.shifts_to else it.dates.last_needed))
   days.max() else panic("every thing has dates")
-}
-
-// Those who have to check their dates before these things can be sealed in.
-pub fn awaited(things: [Thing], today: Date) -> List<Person> {
-  needs =
-    things.flat_map(it => it.needs.filter(need => need.shifts_to is some(day) and today < day))
-  Map.of(needs, need => (need.person.id, need.person)).values().sorted_by(it => it.name)
 }
 
 pub type Stage = empty | in_use | waiting | ready_to_seal | sealed | ready_to_open | unpacked
@@ -138,5 +132,5 @@ pub fn stage(box: Box, plan: Plan) -> Stage {
 
   day = sealing_day(box.things) else return :empty
   if plan.today < day { return :in_use }
-  if awaited(box.things, plan.today).is_empty() { :ready_to_seal } else { :waiting }
+  if waiting_for(box.things, plan.today).is_empty() { :ready_to_seal } else { :waiting }
 }

@@ -1,9 +1,10 @@
 // What the suggestions need to know of a box. The plan compares each box with every other, so this
 // is worked out once.
 import time { Date }
-import ./days { awaited, awaited_until, last_needed, opening_day, sealing_day }
+import ./days { waits_until, last_needed, opening_day, sealing_day }
 import ./holdups { holdup }
 import ./plan { Box, BoxDetails }
+import ./unchecked_dates { waiting_for }
 
 pub data Outline {
   box_id: Text,
@@ -12,8 +13,8 @@ pub data Outline {
   room_key: Text,
   free_spaces: Int?,  // none if it's unmeasured
   open_until: Date?,
-  awaited_until: Date?,  // the day that it can be sealed, if nobody checks their dates
-  is_waiting: Bool,      // for someone to check their dates
+  waits_until: Date?,  // the day that it can be sealed, if nobody checks their dates
+  is_waiting: Bool,    // for someone to check their dates
   opens_on: Date?,
   last_days: List<Date>,  // one for each thing
   held: Held?,
@@ -25,7 +26,7 @@ pub data Held { until: Date, days_to_gain: Int, spaces: Int }
 pub fn Outline.new(box: Box, today: Date) -> Outline {
   claim result.box_id == box.id and result.number == box.number and result.details == box.details
   claim result.open_until == sealing_day(box.things) and result.opens_on == opening_day(box.things)
-  claim result.awaited_until == box.things.map(awaited_until).max()
+  claim result.waits_until == box.things.map(waits_until).max()
   claim (result.free_spaces is none) == (box.size.spaces is none)
   claim if box.size.spaces is some(spaces) {
     result.free_spaces == spaces - box.things.sum(thing => thing.size.spaces)
@@ -45,8 +46,8 @@ pub fn Outline.new(box: Box, today: Date) -> Outline {
     room_key: box.details.room_key(),
     free_spaces: box.size.spaces.map(spaces => spaces - box.spaces_used()),
     open_until: sealing_day(box.things),
-    awaited_until: box.things.map(awaited_until).max(),
-    is_waiting: not awaited(box.things, today).is_empty(),
+    waits_until: box.things.map(waits_until).max(),
+    is_waiting: not waiting_for(box.things, today).is_empty(),
     opens_on: opening_day(box.things),
     last_days: box.things.map(last_needed),
     held: holdup(box, today).map(found => Held {

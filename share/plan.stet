@@ -36,7 +36,7 @@ pub fn Dates.to_start_from(moving_day: Date, sealed_on: Date?) -> Dates {
 pub data Need {
   person: Person,
   dates: Dates,
-  old_moving_day: Date? = none,  // the one that they were chosen for, if it has changed since
+  old_moving_day: Date? = none,  // the one that they were chosen for, while they're unchecked
 
   // Where "Shift" would put the last day, in an open box. It's none once they've checked, or left.
   shifts_to: Date? = none,

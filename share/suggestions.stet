@@ -1,7 +1,7 @@
 // Where else a thing could go.
 import time { Date }
 import ./days {
-  awaited_until, days_between, days_to_come, first_wanted, last_needed, opening_day, sealing_day,
+  waits_until, days_between, days_to_come, first_wanted, last_needed, opening_day, sealing_day,
 }
 import ./holdups { holdup }
 import ./outline { Outline }
@@ -165,8 +165,8 @@ spec fn suits(thing: Thing, source: Box, box: Box, today: Date) -> Bool {
 // If nobody checked their dates, the box would be sealed later with the thing than without it.
 spec fn would_wait_longer(box: Box, thing: Thing, today: Date) -> Bool {
   not box.things.is_empty()
-    and today < awaited_until(thing)
-    and every other in box.things { awaited_until(other) < awaited_until(thing) }
+    and today < waits_until(thing)
+    and every other in box.things { waits_until(other) < waits_until(thing) }
 }
 
 spec fn free_spaces(box: Box) -> Int? {
@@ -185,7 +185,7 @@ pub fn destination(thing: Thing, source: Outline, box: Outline, today: Date) -> 
 
   (last_day, first_day) = (last_needed(thing), first_wanted(thing))
   days_sealed_later = days_to_come(box.open_until else last_day, last_day, today)
-  waits_longer = box.awaited_until is some(day) and max(day, today) < awaited_until(thing)
+  waits_longer = box.waits_until is some(day) and max(day, today) < waits_until(thing)
   Destination {
     box_id: box.box_id,
     number: box.number,
@@ -221,8 +221,8 @@ fn has_more_to_gain(box: Outline, rival: Outline) -> Bool {
 pub proof fn ties_leave_a_way_out(a: Box, b: Box, from_a: Thing, from_b: Thing, today: Date) {
   require sealing_day(a.things) == last_needed(from_a)
   require sealing_day(b.things) == last_needed(from_b)
-  require awaited_until(from_a) == last_needed(from_a)
-  require awaited_until(from_b) == last_needed(from_b)
+  require waits_until(from_a) == last_needed(from_a)
+  require waits_until(from_b) == last_needed(from_b)
 
   spec to_b = destination(from_a, Outline(a, today), Outline(b, today), today)
   spec to_a = destination(from_b, Outline(b, today), Outline(a, today), today)

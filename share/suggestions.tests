@@ -1,6 +1,7 @@
 import ./plan { Need }
 import ./samples { day, open_box, sealed_box, thing }
 import ./space { ThingSize }
+import ./unchecked_dates { waiting_for }
 
 const kettle = thing("Kettle", [(9, 30), (18, 22)])
 const kitchen = open_box(1, [thing("Wok", [(6, 30)]), kettle])
@@ -145,5 +146,5 @@ test "a suggested box can be sealed on all the same days, even if nobody checks 
 }
 
 fn can_seal(things: [Thing], now: Date) -> Bool {
-  not things.is_empty() and not is_in_use(things, now) and days.awaited(things, now).is_empty()
+  not things.is_empty() and not is_in_use(things, now) and waiting_for(things, now).is_empty()
 }

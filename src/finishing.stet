@@ -5,6 +5,7 @@ import time { Date }
 import server/backend { Tx, User }
 import server/private_rows { Private }
 import ../share/checklist { Line }
+import ../share/unchecked_dates { check_dates_first }
 import ./access { Viewer }
 import ./sealing
 import ./state { Need, State, Thing }
@@ -58,21 +59,21 @@ fn check_can_finish(db: State, viewer: Viewer, box_id: Str, listed: [Line], toda
   claim succeeds == can_finish(db, viewer.id, box_id, listed, today)
 
   sealing.check_is_open(db, viewer, box_id, consequence: "everyone is already done with it")
-  check_has_reviewed(db, viewer)
+  check_has_no_unchecked_dates(db, viewer)
   for line in listed { check_line(db, viewer, box_id, line, today) }
   check_lists_all(db, viewer, box_id, listed, today)
 }
 
 // A later "Shift" would move today's date along with the rest.
-fn check_has_reviewed(db: State, viewer: Viewer) {
+fn check_has_no_unchecked_dates(db: State, viewer: Viewer) {
   proved require db.memberships.get(viewer.id) == viewer.move_id()
   proved require db.move_for(viewer.id) == viewer.move
-  claim succeeds == has_reviewed(db, viewer.id)
+  claim succeeds == has_no_unchecked_dates(db, viewer.id)
 
   for id in viewer.thing_ids(db) {
     if viewer.thing(db, id).needs.get(viewer.id) is some(need)
         and need.moving_day != viewer.move.moving_day {
-      fail calls.invalid(checklist.review_first)
+      fail calls.invalid(check_dates_first)
     }
   }
 }
@@ -141,7 +142,7 @@ fn finished_thing(
 
 spec fn can_finish(db: State, user_id: Str, box_id: Str, listed: [Line], today: Date) -> Bool {
   db.is_open_for(user_id, box_id)
-    and has_reviewed(db, user_id)
+    and has_no_unchecked_dates(db, user_id)
     and lists_all(db, user_id, box_id, listed, today)
     and every line in listed { belongs_on_list(db, user_id, box_id, line, today) }
 }
@@ -169,7 +170,7 @@ spec fn is_still_needed(db: State, user_id: Str, box_id: Str, id: Str, today: Da
 }
 
 // All of the user's dates were chosen for moving day as it is now.
-spec fn has_reviewed(db: State, user_id: Str) -> Bool {
+spec fn has_no_unchecked_dates(db: State, user_id: Str) -> Bool {
   every id: Text {
     if db.thing_for(user_id, id)?.needs.get(user_id) is some(need) {
       db.move_for(user_id)?.moving_day == need.moving_day

@@ -3,7 +3,6 @@ import calls { Seen }
 import time { Date }
 import server/backend { Tx, User }
 import ../share/checklist { Checklist, Line, SealedBox }
-import ../share/days { awaited }
 import ./access { Viewer }
 import ./overview
 import ./state { Box, Seal, State, Thing }
@@ -49,7 +48,7 @@ export mutation seal(user: User, edit db: State, edit tx: Tx, id: Text, seen: Se
   }
 
   today = viewer.move.today(tx.now)
-  check_awaits_nobody(db, viewer, id, box, today)
+  check_is_not_waiting(db, viewer, id, box, today)
   check_is_up_to_date(db, viewer, id, box, seen)
   things = viewer.things_in(db, id)
   if things.size == 0 { fail calls.invalid("Box {box.number} is empty.") }
@@ -69,7 +68,7 @@ export mutation seal(user: User, edit db: State, edit tx: Tx, id: Text, seen: Se
   db.boxes.put(id, viewer.own(Box { ..box, seal: Seal { sealer_id: viewer.id, day: today } }))
 }
 
-fn check_awaits_nobody(db: State, viewer: Viewer, id: Str, box: Box, today: Date) {
+fn check_is_not_waiting(db: State, viewer: Viewer, id: Str, box: Box, today: Date) {
   proved require db.memberships.get(viewer.id) == viewer.move_id()
   proved require db.move_for(viewer.id) == viewer.move
   claim succeeds == not is_waiting(db, viewer.id, id, today)
@@ -77,15 +76,29 @@ fn check_awaits_nobody(db: State, viewer: Viewer, id: Str, box: Box, today: Date
     db.awaits_nobody(id, viewer.move_id(), viewer.move.moving_day, today)
   }
 
-  could_shift = viewer.things_in(db, id).any((_, thing) => thing.needs.any((person_id, need) => {
-    viewer.has_member(db, person_id) and need.shifts_past(viewer.move.moving_day, today)
-  }))
+  things = viewer.things_in(db, id)
+  var waited_for = List<Text>()
+  for _, thing in things {
+    invariant waited_for.is_empty() == every key, done in things {
+      _rest.has(key) or who_could_shift(db, viewer, done, today).is_empty()
+    }
 
-  if could_shift {
-    people = awaited(overview.shown_box(db, viewer, id, box).things, today)
-    names = people.map(person => person.name).join(" and ")
-    fail calls.invalid("Box {box.number} is waiting for {names} to check their dates.")
+    waited_for.append(who_could_shift(db, viewer, thing, today))
   }
+
+  if waited_for.is_empty() { return }
+  names = Set.of(waited_for).map(person_id => db.name_of(person_id)).sorted().join(" and ")
+  fail calls.invalid("Box {box.number} is waiting for {names} to check their dates.")
+}
+
+// The ids of those in the household who could still shift their last day for it past today. The
+// page finds the same people in the plan that it's sent, with `unchecked_dates.waiting_for`.
+fn who_could_shift(db: State, viewer: Viewer, thing: Thing, today: Date) -> List<Text> {
+  could_shift = thing.needs.filter((person_id, need) => {
+    viewer.has_member(db, person_id) and need.shifts_past(viewer.move.moving_day, today)
+  })
+
+  could_shift.keys()
 }
 
 fn check_is_up_to_date(db: State, viewer: Viewer, id: Str, box: Box, seen: Seen<Checklist>) {

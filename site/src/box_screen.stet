@@ -15,12 +15,12 @@ import ./finishing_box { Finish, FinishButton, FinishDialog }
 import ./holdup_card { HoldupCard }
 import ./layout { Shell }
 import ./moving_all { MoveAllDialog, Proposal }
-import ./outdated_dates { ReviewPrompt, WaitingBoxes, outdated_warning }
 import ./seal_controls { ReopenDialog, SealButton, SealedCard }
 import ./sizes { SpaceUsed }
 import ./stages { StageBadge }
 import ./thing_forms { NewThingForm }
 import ./thing_row { ThingRow }
+import ./unchecked_warnings { ShiftOrKeepPrompt, UncheckedWarnings }
 import ./wording { box_title }
 
 view BoxScreen(number: Int) at "/boxes/{number}" in Shell {
@@ -31,9 +31,8 @@ view BoxScreen(number: Int) at "/boxes/{number}" in Shell {
   if @plan.boxes.first_where(it => it.number == number) is some(box) {
     <title>{box_title(box)}</title>
     <BoxHeader box={box} plan={@plan} on.finish={@finishing = value}/>
-    <ReviewPrompt plan={@plan}/>
-    <WaitingBoxes boxes={[box]} today={@plan.today}/>
-    if outdated_warning(box, @plan) is some(warning) { <p class="alert warning">{warning}</p> }
+    <ShiftOrKeepPrompt plan={@plan}/>
+    <UncheckedWarnings box={box} plan={@plan}/>
     <BoxDays class="stats" box={box} today={@plan.today} says_how_soon/>
     <SpaceUsed box={box}/>
     <div class="with-aside">

@@ -3,11 +3,11 @@ import icons { Icon }
 import locale
 import widgets/dialog
 import widgets/toasts
-import ../../share/checklist { Line, review_first, still_needed }
+import ../../share/checklist { Line, still_needed }
 import ../../share/days { longest_needed_first }
 import ../../share/plan { Box, Need, Plan }
+import ../../share/unchecked_dates { check_dates_first, my_unchecked }
 import ../../src/finishing
-import ./outdated_dates { my_old_moving_days }
 import ./wording { day_text, thing_names }
 
 // The list that the person is shown, which stays as it is if the plan changes while they read it.
@@ -15,7 +15,7 @@ pub data Finish { box: Box, listed: List<Line> }
 
 pub view FinishButton(box: Box, plan: Plan, on.ask: Finish) {
   fn ask() {
-    if not my_old_moving_days(plan).is_empty() { return toasts.show(review_first, kind: :error) }
+    if not my_unchecked(plan).is_empty() { return toasts.show(check_dates_first, kind: :error) }
     on.ask(Finish { box, listed: still_needed(box, plan.me, plan.today) })
   }
 

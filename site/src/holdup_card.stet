@@ -1,9 +1,10 @@
 // Points out what's keeping a box open, and offers a later box for it.
 import icons { Icon }
-import ../../share/days { awaited, last_needed }
+import ../../share/days { last_needed }
 import ../../share/holdups { Holdup }
 import ../../share/plan { Box, Plan, Thing }
 import ../../share/suggestions { destinations }
+import ../../share/unchecked_dates { waiting_for }
 import ./moving { RoomAndSpace, effect_text, move_thing }
 import ./moving_all { MoveAllButton, Proposal }
 import ./wording { box_title, count_days, day_text, who_needs }
@@ -17,7 +18,7 @@ pub view HoldupCard(box: Box, holdup: Holdup, plan: Plan, on.propose: Proposal) 
   rest = box.things.filter(thing => last_needed(thing) < holdup.until)
   when = if sooner != plan.today {
     "on {day_text(sooner, plan.today)}"
-  } else if awaited(rest, plan.today).is_empty() {
+  } else if waiting_for(rest, plan.today).is_empty() {
     "today"
   } else {
     "sooner"

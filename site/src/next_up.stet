@@ -1,7 +1,8 @@
 // The next few boxes to seal or to open.
 import time { Date }
-import ../../share/days { awaited, opening_day, sealing_day, stage }
+import ../../share/days { opening_day, sealing_day, stage }
 import ../../share/plan { Box, Plan }
+import ../../share/unchecked_dates { waiting_for }
 import ./seal_controls { SealButton, UnpackButton }
 import ./wording { box_title, day_text, for_dates_of, how_soon }
 
@@ -37,7 +38,7 @@ view Chore(box: Box, day: Date, plan: Plan) {
     <div>
       <a href="/boxes/{box.number}">{box_title(box)}</a>
       if reached is :waiting {
-        <small>"Waiting {for_dates_of(awaited(box.things, plan.today))}"</small>
+        <small>"Waiting {for_dates_of(waiting_for(box.things, plan.today))}"</small>
       } else {
         <small>"{verb} on {day_text(day, plan.today)}, {how_soon(day, plan.today)}"</small>
       }

@@ -1,6 +1,6 @@
 // The first screen, which says how the move stands and what would help most.
 import locale
-import ../../share/days { Stage, stage }
+import ../../share/days { stage }
 import ../../share/placing { first_to_show, held_boxes }
 import ../../share/plan { Plan }
 import ../../src/household
@@ -10,7 +10,7 @@ import ./holdup_card { HoldupCard }
 import ./layout { Shell }
 import ./moving_all { MoveAllDialog, Proposal }
 import ./next_up { NextUp }
-import ./outdated_dates { ReviewPrompt, WaitingBoxes }
+import ./unchecked_warnings { ShiftOrKeepPrompt, WaitingBoxes }
 import ./wording { day_text, how_soon }
 
 const max_holdups = 5
@@ -31,7 +31,7 @@ view PlanScreen() at "/" in Shell {
     </hgroup>
     <Progress plan={@plan}/>
   </header>
-  <ReviewPrompt plan={@plan}/>
+  <ShiftOrKeepPrompt plan={@plan}/>
   if not @newcomers.is_empty() {
     <p class="alert primary">
       <a href="/household">"{locale.list(@newcomers.map(it => it.name))} asked to join."</a>

@@ -5,8 +5,9 @@ import widgets/dialog
 import ../../share/checklist { Checklist, SealedBox }
 import ../../share/days { last_needed }
 import ../../share/plan { Box, Plan, Seal }
+import ../../share/unchecked_dates { UncheckedPeople }
 import ../../src/sealing
-import ./outdated_dates { outdated_warning }
+import ./unchecked_warnings { unchecked_note }
 import ./wording { day_text, thing_names }
 
 pub view SealButton(box: Box, plan: Plan, ...button) {
@@ -19,7 +20,8 @@ pub view SealButton(box: Box, plan: Plan, ...button) {
       detail += " Today is the last day for {thing_names(in_use)}."
     }
 
-    if outdated_warning(box, plan) is some(warning) { detail += " {warning}" }
+    unchecked = UncheckedPeople(box, plan.today)
+    if unchecked_note(unchecked, box, plan) is some(note) { detail += " {note}" }
     if await dialog.confirm("Seal box {box.number}?", detail: detail, accept: "Tape it up") {
       await Server.sealing.seal(box.id, @contents.seen)
     }

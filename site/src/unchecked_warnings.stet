@@ -1,33 +1,26 @@
-// Nobody's dates change when moving day does, so the page asks each person to look at their own.
+// What the page says of unchecked dates, both to their owner and to the rest of the household.
 import calls
 import locale
 import time { Date }
-import ../../share/days { awaited }
-import ../../share/plan { Box, Need, Plan }
+import ../../share/plan { Box, Plan }
+import ../../share/unchecked_dates { UncheckedPeople, my_unchecked, waiting_for }
 import ../../src/needs
 import ./wording { day_text, for_dates_of }
 
-// There's one for each thing whose dates this person has yet to shift or keep.
-pub fn my_old_moving_days(plan: Plan) -> List<Date> {
-  plan.boxes.flat_map(needs_in)
-    .filter(need => need.person.id == plan.me.id)
-    .filter_map(need => need.old_moving_day)
-}
-
-pub view ReviewPrompt(plan: Plan) {
-  live old_days = my_old_moving_days(plan)
+pub view ShiftOrKeepPrompt(plan: Plan) {
+  live chosen_for = my_unchecked(plan)
   live moving_day = calls.deciding_on(plan.move.moving_day)
 
-  if @old_days.first() is some(old_day) {
-    when = if @old_days.all(day => day == old_day) {
-      day_text(old_day, plan.today)
+  if @chosen_for.first() is some(first_day) {
+    when = if @chosen_for.all(day => day == first_day) {
+      day_text(first_day, plan.today)
     } else {
       "other days"
     }
     <div class="card stack review">
       <h2>"Moving day is now {day_text(plan.move.moving_day, plan.today)}"</h2>
       <p>
-        "You dated {@old_days.size.with_noun("thing", "things")} for a move on {when}. Should those dates shift by as much?"
+        "You dated {@chosen_for.size.with_noun("thing", "things")} for a move on {when}. Should those dates shift by as much?"
       </p>
       <div class="row">
         <button class="primary" on.click={await Server.needs.review(@moving_day.seen, :shift)}>
@@ -46,17 +39,16 @@ pub view ReviewPrompt(plan: Plan) {
 
 // Says whom the open boxes are waiting for. Those that wait for the same people share a line.
 pub view WaitingBoxes(boxes: [Box], today: Date) {
-  for whom, numbers in numbers_by_awaited(boxes, today) {
-    subject = if numbers is [only] { "Box {only} is" } else { "Boxes {locale.list(numbers)} are" }
-    <p class="alert warning waiting">"{subject} waiting {whom}."</p>
+  for whom, numbers in group_by_wait(boxes, today) {
+    <WaitingLine numbers={numbers} whom={whom}/>
   }
 }
 
-fn numbers_by_awaited(boxes: [Box], today: Date) -> Map<Text, List<Text>> {
+fn group_by_wait(boxes: [Box], today: Date) -> Map<Text, List<Text>> {
   var numbers = Map<Text, List<Text>>()
   for box in boxes {
     if box.seal is not none { continue }
-    people = awaited(box.things, today)
+    people = waiting_for(box.things, today)
     if not people.is_empty() {
       numbers.get_or_insert(for_dates_of(people), []).push("{box.number}")
     }
@@ -65,22 +57,31 @@ fn numbers_by_awaited(boxes: [Box], today: Date) -> Map<Text, List<Text>> {
   numbers
 }
 
-pub fn outdated_warning(box: Box, plan: Plan) -> Text? {
-  outdated = needs_in(box).filter(need => need.old_moving_day is not none)
-  people = Map.of(outdated, need => (need.person.id, need.person)).values()
+view WaitingLine(numbers: [Text], whom: Str) {
+  subject = if numbers is [only] { "Box {only} is" } else { "Boxes {locale.list(numbers)} are" }
 
-  // `WaitingBoxes` already names those whom the box is waiting for.
-  named = if box.seal is none { awaited(box.things, plan.today) } else { [] }
-  present = people.filter(it => not it.has_left and not named.has(it)).map(it => it.name)
-  gone = people.filter(it => it.has_left).map(it => it.name)
+  <p class="alert warning waiting">"{subject} waiting {whom}."</p>
+}
 
+// Names everyone who has unchecked dates in one box.
+pub view UncheckedWarnings(box: Box, plan: Plan) {
+  people = UncheckedPeople(box, plan.today)
+
+  if not people.waited_for.is_empty() {
+    <WaitingLine numbers={["{box.number}"]} whom={for_dates_of(people.waited_for)}/>
+  }
+  if unchecked_note(people, box, plan) is some(note) { <p class="alert warning">{note}</p> }
+}
+
+// What to say of those whose unchecked dates don't stop a seal.
+pub fn unchecked_note(people: UncheckedPeople, box: Box, plan: Plan) -> Text? {
+  (present, gone) = (people.not_waited_for.map(it => it.name), people.gone.map(it => it.name))
   var sentences = List<Text>()
   if not present.is_empty() {
     verb = if present.size == 1 { "hasn't" } else { "haven't" }
     sentences.push("{locale.list(present)} {verb} checked their dates since moving day changed.")
   }
 
-  // They can't check theirs, so there's no use in waiting.
   if not gone.is_empty() {
     verb = if gone.size == 1 { "has" } else { "have" }
     when = if box.seal is none { "while this one is open" } else { "if this one is reopened" }
@@ -90,5 +91,3 @@ pub fn outdated_warning(box: Box, plan: Plan) -> Text? {
 
   if sentences.is_empty() { none } else { sentences.join(" ") }
 }
-
-fn needs_in(box: Box) -> List<Need> { box.things.flat_map(thing => thing.needs) }
