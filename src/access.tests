@@ -5,7 +5,8 @@ import server/scenarios { TestClient, served_routes }
 import ../share/checklist { Line }
 import ../share/plan { MoveDetails }
 import ../share/space { BoxSize, ThingSize }
-import ./account { joined }
+import ../share/transfer { Transfer }
+import ./account
 import ./family {
   add_box, add_thing, asking_to_join, dates, finish_call, housemate, leaving, march, organizer,
   plan_of, reopen_box, seal_box, set_dates, unpack_box,
@@ -19,7 +20,6 @@ import ./overview
 import ./needs
 import ./boxes
 import ./together
-import ./transfers { Transfer }
 
 // This finds each export by itself, and fails if one lets someone see or change what belongs to
 // another household.

@@ -1,4 +1,5 @@
-// Starting a move, changing its name or its day, and deleting it.
+// Starting a household's move, changing its name or its day, and deleting it. For moving a thing to
+// another box, start with share/transfer.stet.
 import calls { Edit, Seen }
 import tzdata
 import server/backend { Tx, User }

@@ -1,10 +1,11 @@
 // Each of these plays a scene twice, changing only a secret of Ann's household, and fails if any
 // route then sends an outsider something different.
 import calls { Edit, Seen }
-import server/scenarios { Reply, TestClient, anonymous }
+import server/scenarios { TestClient, anonymous }
 import server/two_worlds
 import ../share/plan { BoxDetails, MoveDetails, Plan }
 import ../share/space { BoxSize, ThingSize }
+import ../share/transfer { Transfer }
 import ./account { joined, reset_password }
 import ./family {
   add_box, add_thing, adding, asking_to_join, dates, finish_call, housemate, leaving, march,
@@ -17,7 +18,6 @@ import ./needs
 import ./boxes
 import ./things
 import ./together
-import ./transfers { Transfer }
 
 with scenarios
 

@@ -4,12 +4,13 @@ import time { Date }
 import server/backend { Tx, User }
 import ../share/plan { Dates, Title }
 import ../share/space { ThingSize }
-import ./access
+import ../share/transfer { Transfer }
+import ./access { Viewer }
 import ./fitting
 import ./needs
 import ./sealing
 import ./state { Need, State, Thing }
-import ./transfers { Target, Transfer }
+import ./transfer_checks { can_open_for, can_wait_for, may_go_between, spaces_brought }
 
 const max_things = 3_000
 
@@ -116,12 +117,13 @@ export mutation move(
 ) {
   spec before = old db
   spec day_now = before.move_for(user.id)?.today(old tx.now)
-  spec asked = Transfer { thing_id: id, source_id, box_id, max_delay, max_sooner }
   claim succeeds
     == (before.saved_thing(id) is some(saved)
       and day_now is some(today)
-      and transfers.is_allowed(before, user.id, asked, today)
-      and before.has_space_for(box_id, state.spaces_for(saved.size) - saved.spaces_in(box_id)))
+      and may_go_between(before, user.id, id, source_id, box_id)
+      and can_wait_for(before, box_id, saved, today, max_delay)
+      and can_open_for(before, box_id, saved, today, max_sooner)
+      and before.has_space_for(box_id, spaces_brought(before, id, box_id)))
   claim if succeeds {
     before.saved_thing(id) is some(saved)
       and db.has_only_put_thing(before, user.id, id, Thing { ..saved, box_id })
@@ -130,18 +132,31 @@ export mutation move(
   // No sealing day is put off by more than the person accepted, which for a suggestion is not at
   // all (rule 11). A box may still have to wait for unchecked dates.
   claim if succeeds {
-    day_now is some(today) and transfers.delays_no_box_more(before, db, today, max_delay)
+    day_now is some(today) and transfer_checks.delays_no_box_more(before, db, today, max_delay)
   }
 
   viewer = access.viewer_for(db, user)
   today = viewer.move.today(tx.now)
   transfer = Transfer { thing_id: id, source_id, box_id, max_delay, max_sooner }
-  thing = transfers.check(db, viewer, transfer, Target(db, viewer, box_id), today)
-  extra = if box_id == source_id { 0 } else { thing.size.spaces }
-  fitting.check_fits(db, viewer, box_id, viewer.box(db, box_id), extra)
-  transfers.carry_out(edit db, viewer, id, thing, box_id)
-  prove db.spaces_in(box_id) == before.spaces_in(box_id) + extra
-  proof transfers.only_the_target_waits(before, db, id, thing, box_id, today, max_delay)
+  thing = transfer_checks.check_one(db, viewer, transfer, today)
+  put_in_box(edit db, viewer, id, thing, box_id)
+  prove db.spaces_in(box_id) == before.spaces_in(box_id) + spaces_brought(before, id, box_id)
+  proof transfer_checks.only_the_target_waits(before, db, id, thing, box_id, today, max_delay)
+}
+
+// Saves a transfer that has been checked.
+pub fn put_in_box(edit db: State, viewer: Viewer, id: Str, thing: Thing, box_id: Str) {
+  proved require db.saved_thing(id) is some(saved) and identical(saved, thing)
+  spec moved = Thing { ..thing, box_id }
+  claim identical(db.things.row(id), some(viewer.own(moved)))
+    and db.differs_only_in_thing(old db, id)
+  claim db.saved_thing(id) is some(now) and identical(now, moved)
+  claim every any_id: Text {
+    db.spaces_in(any_id)
+      == (old db).spaces_in(any_id) - thing.spaces_in(any_id) + moved.spaces_in(any_id)
+  }
+
+  db.things.put(id, viewer.own(Thing { ..thing, box_id }))
 }
 
 export mutation remove(user: User, edit db: State, id: Text, name: Seen<Title>) {

@@ -1,14 +1,16 @@
-// Moving several things in one change. Its Undo is the same change, the other way.
+// "Move all", which transfers several things in one change. Its Undo is the same change, the other
+// way. This file's name is part of the call's address.
 import calls { CallError }
 import time { Date }
 import server/backend { Tx, User }
 import ../share/days
-import ./access { Viewer }
+import ../share/transfer { Transfer }
+import ./access
 import ./fitting
 import ./state { State, Thing }
-import ./transfers { Target, Transfer }
+import ./things
+import ./transfer_checks { are_allowed, lists_each_once, spaces_arriving }
 
-// Each move is checked against the boxes as they stand before any of the things moves.
 export mutation move_all(user: User, edit db: State, edit tx: Tx, asked: List<Transfer>) {
   spec before = old db
   spec day_now = before.move_for(user.id)?.today(old tx.now)
@@ -27,14 +29,14 @@ export mutation move_all(user: User, edit db: State, edit tx: Tx, asked: List<Tr
   claim if succeeds {
     day_now is some(today) and every limit: Size {
       if every transfer in asked { transfer.max_delay <= limit } {
-        transfers.delays_no_box_more(before, db, today, limit)
+        transfer_checks.delays_no_box_more(before, db, today, limit)
       }
     }
   }
 
   viewer = access.viewer_for(db, user)
   today = viewer.move.today(tx.now)
-  check_all(db, viewer, asked, today) catch e {
+  transfer_checks.check_all(db, viewer, asked, today) catch e {
     fail CallError { ..e, message: "Nothing was moved. {e.message}" }
   }
 
@@ -48,102 +50,16 @@ export mutation move_all(user: User, edit db: State, edit tx: Tx, asked: List<Tr
     prove identical(db.things.row(transfer.thing_id), before.things.row(transfer.thing_id))
     thing = viewer.thing(db, transfer.thing_id)
     spec so_far = db
-    transfers.carry_out(edit db, viewer, transfer.thing_id, thing, transfer.box_id)
+    things.put_in_box(edit db, viewer, transfer.thing_id, thing, transfer.box_id)
     proof has_moved_one_more(before, so_far, db, user.id, asked, at)
   }
 
   prove every limit: Size {
     if every transfer in asked { transfer.max_delay <= limit } {
-      transfers.delays_no_box_more(before, db, today, limit)
+      transfer_checks.delays_no_box_more(before, db, today, limit)
     }
   } by {
     only_the_targets_wait(before, db, user.id, asked, today, limit)
-  }
-}
-
-fn check_all(db: State, viewer: Viewer, asked: [Transfer], today: Date) {
-  proved require db.memberships.get(viewer.id) == viewer.move_id()
-  proved require db.move_for(viewer.id) == viewer.move
-  claim succeeds == are_allowed(db, viewer.id, asked, today)
-
-  check_lists_each_once(asked)
-  for box_id in Set.of(asked.map(transfer => transfer.box_id)) {
-    check_arrivals(db, viewer, asked, box_id, today)
-  }
-}
-
-fn check_lists_each_once(asked: [Transfer]) {
-  claim succeeds == lists_each_once(asked)
-
-  var listed = Set<Text>()
-  for at, transfer in asked {
-    invariant lists_each_once(asked[..at])
-    invariant every id: Text {
-      listed.has(id) == any done in asked[..at] { done.thing_id == id }
-    }
-
-    if not listed.add(transfer.thing_id) { fail calls.invalid("A thing was listed twice.") }
-  }
-}
-
-// Checks the moves into one box. The space comes last, so that all that's lacking is counted.
-fn check_arrivals(db: State, viewer: Viewer, asked: [Transfer], box_id: Str, today: Date) {
-  proved require db.memberships.get(viewer.id) == viewer.move_id()
-  proved require db.move_for(viewer.id) == viewer.move
-  claim succeeds
-    == (db.box_for(viewer.id, box_id) is not none
-      and db.has_space_for(box_id, spaces_arriving(db, asked, box_id))
-      and every transfer in asked {
-        if transfer.box_id == box_id { transfers.is_allowed(db, viewer.id, transfer, today) }
-      })
-
-  target = Target(db, viewer, box_id)
-  var extra = 0
-  for at, transfer in asked {
-    invariant extra == spaces_arriving(db, asked[..at], box_id)
-    invariant every done in asked[..at] {
-      if done.box_id == box_id { transfers.is_allowed(db, viewer.id, done, today) }
-    }
-
-    if transfer.box_id != box_id { continue }
-    thing = viewer.thing(db, transfer.thing_id) catch _ {
-      fail calls.not_found("One of the things has been removed.")
-    }
-
-    _ = transfers.check(db, viewer, transfer, target, today) catch e {
-      fail CallError { ..e, message: "“{thing.name}” can't go. {e.message}" }
-    }
-
-    if thing.box_id != box_id { extra += thing.size.spaces }
-  }
-
-  fitting.check_fits(db, viewer, box_id, viewer.box(db, box_id), extra)
-}
-
-spec fn are_allowed(db: State, user_id: Str, asked: [Transfer], today: Date) -> Bool {
-  lists_each_once(asked) and every transfer in asked {
-    transfers.is_allowed(db, user_id, transfer, today)
-      and db.has_space_for(transfer.box_id, spaces_arriving(db, asked, transfer.box_id))
-  }
-}
-
-spec fn lists_each_once(asked: [Transfer]) -> Bool {
-  every i, transfer in asked {
-    every j in 0..i { asked[j].thing_id != transfer.thing_id }
-  }
-}
-
-// Nothing is taken off for what leaves the box, since each move has to fit by itself too.
-spec fn spaces_arriving(db: State, asked: [Transfer], box_id: Str) -> Int {
-  asked.sum(transfer => spaces_brought(db, transfer, box_id))
-}
-
-spec fn spaces_brought(db: State, transfer: Transfer, box_id: Str) -> Int {
-  thing = db.saved_thing(transfer.thing_id) else return 0
-  if transfer.box_id == box_id and thing.box_id != box_id {
-    state.spaces_for(thing.size)
-  } else {
-    0
   }
 }
 
@@ -193,15 +109,15 @@ proof fn only_the_targets_wait(
 ) {
   require has_moved_just(was, db, user_id, asked)
   require every transfer in asked {
-    transfer.max_delay <= limit and transfers.is_allowed(was, user_id, transfer, today)
+    transfer.max_delay <= limit and transfer_checks.is_allowed(was, user_id, transfer, today)
   }
 
-  claim transfers.delays_no_box_more(was, db, today, limit)
+  claim transfer_checks.delays_no_box_more(was, db, today, limit)
 
   days.days_before_keeps_order(limit)
   prove every transfer in asked {
     was.saved_thing(transfer.thing_id) is some(thing)
-      and transfers.can_wait_for(was, transfer.box_id, thing, today, limit)
+      and transfer_checks.can_wait_for(was, transfer.box_id, thing, today, limit)
   } by {
     days.more_days_before_is_earlier(transfer.max_delay, limit)
   }

@@ -8,7 +8,6 @@ import ./family {
 }
 import ./main { play }
 import ./meanwhile { count_saved, race }
-import ./things
 
 with scenarios
 

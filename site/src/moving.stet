@@ -7,9 +7,9 @@ import ../../share/placing { Placement }
 import ../../share/plan { Box, Plan, Thing }
 import ../../share/space { count_spaces }
 import ../../share/suggestions { Destination, days_sooner, delay, destinations }
+import ../../share/transfer { Transfer }
 import ../../src/things
 import ../../src/together
-import ../../src/transfers { Transfer }
 import ./wording { count_days, day_text }
 
 pub fn move_thing(thing: Thing, source: Box, place: Destination, today: Date) {

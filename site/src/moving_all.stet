@@ -3,8 +3,8 @@ import widgets/dialog
 import ../../share/holdups { Holdup }
 import ../../share/placing { Placement, placements }
 import ../../share/plan { Box, Plan }
+import ../../share/transfer { Transfer }
 import ../../src/together
-import ../../src/transfers { Transfer }
 import ./moving { RoomAndSpace, effect_text, way_back }
 
 // What the person is shown, which stays as it is if the plan changes while they read it.

@@ -1,29 +1,132 @@
-// What moving a thing to another box is checked against.
-import calls
+// What's checked before a thing goes to another box, whether alone or with others. `things.move`
+// and `together.move_all` then save it.
+import calls { CallError }
 import time { Date }
 import ../share/days {
   days_before, days_to_come, first_wanted, last_needed, opening_day, sealing_day,
 }
+import ../share/transfer { Transfer }
 import ./access { Viewer }
+import ./fitting
 import ./overview
 import ./sealing
 import ./state { State, Thing }
 
-// The plan may have changed since the person chose. So `source_id` is the box that they saw the
-// thing in. They accepted that the other box is sealed up to `max_delay` days later, which is 0 for
-// a suggestion, and opened up to `max_sooner` days sooner.
-pub data Transfer {
-  thing_id: Text,
-  source_id: Text,
-  box_id: Text,
-  max_delay: Size,
-  max_sooner: Size,
+// Returns the thing as it's saved.
+pub fn check_one(db: State, viewer: Viewer, transfer: Transfer, today: Date) -> Thing {
+  proved require db.memberships.get(viewer.id) == viewer.move_id()
+  proved require db.move_for(viewer.id) == viewer.move
+  claim succeeds
+    == (is_allowed(db, viewer.id, transfer, today)
+      and db.has_space_for(transfer.box_id, spaces_brought(db, transfer.thing_id, transfer.box_id)))
+  claim if succeeds {
+    db.saved_thing(transfer.thing_id) is some(saved) and identical(saved, result)
+  }
+
+  Transfer { box_id, .. } = transfer
+  thing = check_all_but_space(db, viewer, transfer, Target(db, viewer, box_id), today)
+  fitting.check_fits(db, viewer, box_id, viewer.box(db, box_id), extra_spaces(thing, box_id))
+  thing
+}
+
+// Each transfer is checked against the boxes as they stand before any of the things moves.
+pub fn check_all(db: State, viewer: Viewer, asked: [Transfer], today: Date) {
+  proved require db.memberships.get(viewer.id) == viewer.move_id()
+  proved require db.move_for(viewer.id) == viewer.move
+  claim succeeds == are_allowed(db, viewer.id, asked, today)
+
+  check_lists_each_once(asked)
+  for box_id in Set.of(asked.map(transfer => transfer.box_id)) {
+    check_arrivals(db, viewer, asked, box_id, today)
+  }
+}
+
+fn check_lists_each_once(asked: [Transfer]) {
+  claim succeeds == lists_each_once(asked)
+
+  var listed = Set<Text>()
+  for at, transfer in asked {
+    invariant lists_each_once(asked[..at])
+    invariant every id: Text {
+      listed.has(id) == any done in asked[..at] { done.thing_id == id }
+    }
+
+    if not listed.add(transfer.thing_id) { fail calls.invalid("A thing was listed twice.") }
+  }
+}
+
+// Checks the moves into one box. The space comes last, so that all that's lacking is counted.
+fn check_arrivals(db: State, viewer: Viewer, asked: [Transfer], box_id: Str, today: Date) {
+  proved require db.memberships.get(viewer.id) == viewer.move_id()
+  proved require db.move_for(viewer.id) == viewer.move
+  claim succeeds
+    == (db.box_for(viewer.id, box_id) is not none
+      and db.has_space_for(box_id, spaces_arriving(db, asked, box_id))
+      and every transfer in asked {
+        if transfer.box_id == box_id { is_allowed(db, viewer.id, transfer, today) }
+      })
+
+  target = Target(db, viewer, box_id)
+  var extra = 0
+  for at, transfer in asked {
+    invariant extra == spaces_arriving(db, asked[..at], box_id)
+    invariant every done in asked[..at] {
+      if done.box_id == box_id { is_allowed(db, viewer.id, done, today) }
+    }
+
+    if transfer.box_id != box_id { continue }
+    thing = viewer.thing(db, transfer.thing_id) catch _ {
+      fail calls.not_found("One of the things has been removed.")
+    }
+
+    _ = check_all_but_space(db, viewer, transfer, target, today) catch e {
+      fail CallError { ..e, message: "“{thing.name}” can't go. {e.message}" }
+    }
+
+    extra += extra_spaces(thing, box_id)
+  }
+
+  fitting.check_fits(db, viewer, box_id, viewer.box(db, box_id), extra)
+}
+
+pub spec fn are_allowed(db: State, user_id: Str, asked: [Transfer], today: Date) -> Bool {
+  lists_each_once(asked) and every transfer in asked {
+    is_allowed(db, user_id, transfer, today)
+      and db.has_space_for(transfer.box_id, spaces_arriving(db, asked, transfer.box_id))
+  }
+}
+
+pub spec fn lists_each_once(asked: [Transfer]) -> Bool {
+  every i, transfer in asked {
+    every j in 0..i { asked[j].thing_id != transfer.thing_id }
+  }
+}
+
+// Nothing is taken off for what leaves the box, since each move has to fit by itself too.
+pub spec fn spaces_arriving(db: State, asked: [Transfer], box_id: Str) -> Int {
+  asked.sum(transfer => if transfer.box_id == box_id {
+    spaces_brought(db, transfer.thing_id, box_id)
+  } else {
+    0
+  })
+}
+
+// ## What's asked of each transfer
+
+// A thing that's already in the box needs no more.
+fn extra_spaces(thing: Thing, box_id: Str) -> Int {
+  if thing.box_id == box_id { 0 } else { thing.size.spaces }
+}
+
+pub spec fn spaces_brought(db: State, thing_id: Str, box_id: Str) -> Int {
+  thing = db.saved_thing(thing_id) else return 0
+  state.spaces_for(thing.size) - thing.spaces_in(box_id)
 }
 
 // The box that a thing is going to. It has no days if it's empty.
-pub data Target { number: Int, sealing_day: Date?, opening_day: Date? }
+data Target { number: Int, sealing_day: Date?, opening_day: Date? }
 
-pub fn Target.new(db: State, viewer: Viewer, box_id: Str) -> Target {
+fn Target.new(db: State, viewer: Viewer, box_id: Str) -> Target {
   claim succeeds == (db.boxes.row(box_id)?.owner == viewer.move_id())
   claim if succeeds { result.has_days_of(db, box_id) }
 
@@ -42,7 +145,7 @@ pub fn Target.new(db: State, viewer: Viewer, box_id: Str) -> Target {
   target
 }
 
-pub spec fn Target.has_days_of(self, db: State, box_id: Str) -> Bool {
+spec fn Target.has_days_of(self, db: State, box_id: Str) -> Bool {
   (@sealing_day is none) == db.is_empty_box(box_id)
     and (@opening_day is none) == db.is_empty_box(box_id)
     and every day: Date { @agrees_on(db, box_id, day) }
@@ -53,8 +156,14 @@ spec fn Target.agrees_on(self, db: State, box_id: Str, day: Date) -> Bool {
     and db.is_wanted_by(box_id, day) == (@opening_day is some(first) and first <= day)
 }
 
-// Checks all but the space, and returns the thing as it's saved.
-pub fn check(db: State, viewer: Viewer, transfer: Transfer, target: Target, today: Date) -> Thing {
+// Returns the thing as it's saved.
+fn check_all_but_space(
+  db: State,
+  viewer: Viewer,
+  transfer: Transfer,
+  target: Target,
+  today: Date,
+) -> Thing {
   proved require db.memberships.get(viewer.id) == viewer.move_id()
   proved require db.move_for(viewer.id) == viewer.move
   proved require target.has_days_of(db, transfer.box_id)
@@ -76,13 +185,19 @@ pub fn check(db: State, viewer: Viewer, transfer: Transfer, target: Target, toda
 }
 
 pub spec fn is_allowed(db: State, user_id: Str, transfer: Transfer, today: Date) -> Bool {
-  db.saved_thing(transfer.thing_id) is some(saved)
-    and db.may_move_thing(user_id, transfer.thing_id)
-    and saved.box_id == transfer.source_id
-    and db.is_open_for(user_id, saved.box_id)
-    and db.is_open_for(user_id, transfer.box_id)
-    and can_wait_for(db, transfer.box_id, saved, today, transfer.max_delay)
-    and can_open_for(db, transfer.box_id, saved, today, transfer.max_sooner)
+  Transfer { thing_id, source_id, box_id, max_delay, max_sooner } = transfer
+  db.saved_thing(thing_id) is some(saved)
+    and may_go_between(db, user_id, thing_id, source_id, box_id)
+    and can_wait_for(db, box_id, saved, today, max_delay)
+    and can_open_for(db, box_id, saved, today, max_sooner)
+}
+
+// The user may move the thing, it's in the first box, and both boxes are open.
+pub spec fn may_go_between(db: State, user_id: Str, id: Str, source_id: Str, box_id: Str) -> Bool {
+  db.may_move_thing(user_id, id)
+    and db.saved_thing(id)?.box_id == source_id
+    and db.is_open_for(user_id, source_id)
+    and db.is_open_for(user_id, box_id)
 }
 
 fn check_delay(
@@ -182,25 +297,16 @@ fn check_opening(
 }
 
 // The box is to be opened at most `max_sooner` days after each person wants the thing back anyway.
-spec fn can_open_for(db: State, box_id: Str, thing: Thing, today: Date, max_sooner: Size) -> Bool {
+pub spec fn can_open_for(
+  db: State,
+  box_id: Str,
+  thing: Thing,
+  today: Date,
+  max_sooner: Size,
+) -> Bool {
   db.is_empty_box(box_id) or every _, need in thing.needs {
     any day: Date {
       db.is_wanted_by(box_id, day) and days_before(day, max_sooner) <= max(need.first_wanted, today)
     }
   }
-}
-
-// Saves a move that has been checked.
-pub fn carry_out(edit db: State, viewer: Viewer, id: Str, thing: Thing, box_id: Str) {
-  proved require db.saved_thing(id) is some(saved) and identical(saved, thing)
-  spec moved = Thing { ..thing, box_id }
-  claim identical(db.things.row(id), some(viewer.own(moved)))
-    and db.differs_only_in_thing(old db, id)
-  claim db.saved_thing(id) is some(now) and identical(now, moved)
-  claim every any_id: Text {
-    db.spaces_in(any_id)
-      == (old db).spaces_in(any_id) - thing.spaces_in(any_id) + moved.spaces_in(any_id)
-  }
-
-  db.things.put(id, viewer.own(Thing { ..thing, box_id }))
 }
