@@ -14,12 +14,12 @@ import ./box_forms { RenameBoxDialog, ResizeBoxDialog }
 import ./finishing_box { Finish, FinishButton, FinishDialog }
 import ./holdup_card { HoldupCard }
 import ./layout { Shell }
-import ./moving_all { MoveAllDialog, Proposal }
 import ./seal_controls { ReopenDialog, SealButton, SealedCard }
 import ./sizes { SpaceUsed }
 import ./stages { StageBadge }
 import ./thing_forms { NewThingForm }
 import ./thing_row { ThingRow }
+import ./transfer_dialogs { MoveAllDialog, Proposal }
 import ./unchecked_warnings { ShiftOrKeepPrompt, UncheckedWarnings }
 import ./wording { box_title }
 

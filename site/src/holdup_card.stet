@@ -2,11 +2,13 @@
 import icons { Icon }
 import ../../share/days { last_needed }
 import ../../share/holdups { Holdup }
+import ../../share/placing { Placement }
 import ../../share/plan { Box, Plan, Thing }
 import ../../share/suggestions { destinations }
 import ../../share/unchecked_dates { waiting_for }
-import ./moving { RoomAndSpace, effect_text, move_thing }
-import ./moving_all { MoveAllButton, Proposal }
+import ./destination_facts { RoomAndSpace, effect_text }
+import ./transfer_calls { move_things }
+import ./transfer_dialogs { MoveAllButton, Proposal }
 import ./wording { box_title, count_days, day_text, who_needs }
 
 // More than this can tie, and each of those can still be moved from its own row.
@@ -60,7 +62,7 @@ view Advice(thing: Thing, box: Box, plan: Plan) {
         <button
           class="deed"
           aria-label="Move {thing.name} to box {place.number}"
-          on.click={await move_thing(thing, box, place, plan.today)}
+          on.click={await move_things([Placement { thing, place }], box, plan.today)}
         >
           "Move it"
         </button>

@@ -8,8 +8,8 @@ import ../../src/overview
 import ./headline { Headline }
 import ./holdup_card { HoldupCard }
 import ./layout { Shell }
-import ./moving_all { MoveAllDialog, Proposal }
 import ./next_up { NextUp }
+import ./transfer_dialogs { MoveAllDialog, Proposal }
 import ./unchecked_warnings { ShiftOrKeepPrompt, WaitingBoxes }
 import ./wording { day_text, how_soon }
 

@@ -7,9 +7,9 @@ import widgets/menus
 import ../../share/plan { Box, Need, Plan, Thing }
 import ../../src/needs
 import ../../src/things
-import ./moving { MoveDialog }
 import ./sizes { thing_size_text }
 import ./thing_forms { MyDatesDialog, RenameThingDialog, ResizeThingDialog }
+import ./transfer_dialogs { MoveDialog }
 import ./wording { day_text }
 
 type Editor = dates | name | size | place

@@ -1,11 +1,47 @@
-// Moving all the things that hold a box open, in one go.
+// Choosing another box for one thing, and agreeing to places for all that hold a box open.
 import widgets/dialog
 import ../../share/holdups { Holdup }
 import ../../share/placing { Placement, placements }
-import ../../share/plan { Box, Plan }
-import ../../share/transfer { Transfer }
-import ../../src/together
-import ./moving { RoomAndSpace, effect_text, way_back }
+import ../../share/plan { Box, Plan, Thing }
+import ../../share/suggestions { destinations }
+import ./destination_facts { RoomAndSpace, effect_text }
+import ./transfer_calls { move_things }
+
+pub view MoveDialog(thing: Thing, box: Box, plan: Plan, on.close) {
+  live places = destinations(thing, box, plan.boxes, plan.today)
+
+  <dialog.Dialog aria-label="Move to another box" on.close={on.close()}>
+    <div class="stack">
+      // If no box could be chosen, the focus would begin on Cancel, below the whole list.
+      <h2 tabindex="-1" autofocus>"Move {thing.name}"</h2>
+      if @places.is_empty() { <p class="empty">"No other box is open."</p> }
+      <ul class="list">
+        for place in @places {
+          <li>
+            <div>
+              "Box {place.number} · {place.name}"
+              <RoomAndSpace place={place}/>
+              <small class="effect">{effect_text(place, plan.today)}</small>
+            </div>
+            <div class="choice">
+              if place.is_suggested() { <span class="badge success">"Suggested"</span> }
+              if not place.has_space { <span class="badge">"No space"</span> }
+              <button
+                class="small"
+                aria-label="Choose box {place.number}"
+                disabled={not place.has_space}
+                on.click={await move_things([Placement { thing, place }], box, plan.today)}
+              >
+                "Choose"
+              </button>
+            </div>
+          </li>
+        }
+      </ul>
+      <button on.click={on.close()}>"Cancel"</button>
+    </div>
+  </dialog.Dialog>
+}
 
 // What the person is shown, which stays as it is if the plan changes while they read it.
 pub data Proposal { source: Box, placed: List<Placement> }
@@ -25,21 +61,11 @@ pub view MoveAllButton(box: Box, holdup: Holdup, plan: Plan, on.propose: Proposa
 pub view MoveAllDialog(proposal: Proposal, plan: Plan, on.close) {
   fn move_all() {
     Proposal { source, placed } = proposal
-    asked = placed.map(it => Transfer {
-      thing_id: it.thing.id,
-      source_id: source.id,
-      box_id: it.place.box_id,
-      max_delay: it.place.days_sealed_later,
-      max_sooner: it.place.days_opened_sooner,
-    })
 
     // What the things cost their box may have changed since the list was shown.
     latest = plan.boxes.first_where(box => box.id == source.id) else source
-    back = way_back(latest, placed, plan.today)
-    news = "{placed.size} things moved out of box {source.number}"
     on.close()
-    await Server.together.move_all(asked)
-    moving.offer_undo(news, back)
+    await move_things(placed, latest, plan.today)
   }
 
   title = "Move {proposal.placed.size} things out of box {proposal.source.number}?"
