@@ -1,47 +1,14 @@
 // Everything in every box, for answering "Where's the kettle?"
-import fields
 import locale
-import time { Date }
 import unicode
-import extra/data_table { Column, FilterOption, Query }
-import ../../share/days { first_wanted, last_needed, stage }
-import ../../share/plan { Box, Plan, Thing }
+import extra/data_table { FilterOption, Query }
+import ../../share/days { stage }
+import ../../share/plan { Plan }
 import ../../src/overview
-import ./box_search { read_box_search }
 import ./layout { Shell }
 import ./stages { stage_name }
+import ./thing_search { Entry, search_results }
 import ./wording { day_text }
-
-pub data Entry {
-  id: Text,
-  name: Text,
-  box_number: Int,
-  box_name: Text,
-  room: Text,
-  room_key: Text,
-  status: Text,
-  people: Text,
-  last_needed: Date,
-  first_wanted: Date,
-  found_by: Text = "",  // the search for a box that found it
-}
-
-pub Entry is fields.Fields
-
-fn Entry.new(thing: Thing, box: Box, status: Str) -> Entry {
-  Entry {
-    id: thing.id,
-    name: thing.name,
-    box_number: box.number,
-    box_name: box.details.name,
-    room: box.details.room,
-    room_key: box.details.room_key(),
-    status,
-    people: thing.needs.map(need => need.person.label()).join(", "),
-    last_needed: last_needed(thing),
-    first_wanted: first_wanted(thing),
-  }
-}
 
 fn entries(plan: Plan, only_mine: Bool) -> List<Entry> {
   plan.boxes.flat_map(box => {
@@ -65,12 +32,6 @@ fn rooms(plan: Plan, listed: [Entry], ticked: [Text]) -> List<FilterOption> {
   options
 }
 
-// The table would look for "box" and "3" anywhere in a row, and has no way to leave words out. So
-// when a search asks for a box, we pick the rows, and give it just their `found_by` to search.
-fn searching_found_by(column: Column) -> Column {
-  Column { ..column, searchable: column.field == "box_number", also_shows: ["found_by"] }
-}
-
 view ThingsScreen(edit only_mine: Bool = false) at "/things" in Shell {
   live plan = await Server.overview.current()
   var query = Query {}
@@ -87,24 +48,11 @@ view ThingsScreen(edit only_mine: Bool = false) at "/things" in Shell {
     data_table.column("last_needed", "Until", cell_class: "wide-only"),
     data_table.column("first_wanted", "Back on", cell_class: "wide-only"),
   ]
-  live asked = read_box_search(@query.search)
-
-  // This table isn't drawn. It matches the other words as any search would.
-  live narrowed = data_table.table(
-    @rows.filter(it => @asked?.asks_for(it.box_number, [it.name, it.box_name]) == true),
-    entry => entry.id,
-    @columns,
-    Query { search: @asked?.other_words else "" },
-  )
-  live found = Set.of(@narrowed.matching_rows().map(entry => entry.id))
+  live results = search_results(@rows, @columns, @query.search)
   live table = data_table.table(
-    if @asked is none {
-      @rows
-    } else {
-      @rows.map(it => Entry { ..it, found_by: if @found.has(it.id) { @query.search } else { "" } })
-    },
+    @results.rows,
     entry => entry.id,
-    if @asked is none { @columns } else { @columns.map(searching_found_by) },
+    @results.columns,
     @query,
     default_sort: "name",
     on.query: @query = value,
