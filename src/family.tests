@@ -3,8 +3,10 @@ import calls { Edit, ExportCall, Seen }
 import test_tabs { BrowserTab }
 import time { Date }
 import server/scenarios { TestClient }
-import ../share/checklist { Checklist, SealedBox, still_needed }
+import ../share/checklist { Checklist }
+import ../share/finish_list { still_needed }
 import ../share/plan { Box, BoxDetails, Dates, MoveDetails, Plan, Thing }
+import ../share/sealed_box { SealedBox }
 import ../share/space { BoxSize, ThingSize }
 import ./account { joined }
 import ./boxes

@@ -2,7 +2,8 @@
 import calls { Seen }
 import time { Date }
 import server/backend { Tx, User }
-import ../share/checklist { Checklist, Line, SealedBox }
+import ../share/checklist { Checklist, Line }
+import ../share/sealed_box { SealedBox }
 import ./access { Viewer }
 import ./overview
 import ./state { Box, Seal, State, Thing }
@@ -180,35 +181,33 @@ export mutation reopen(user: User, edit db: State, id: Text, seen: Seen<SealedBo
   viewer = access.viewer_for(db, user)
 
   // This comes first, so that someone whose seal has been replaced is told what happened.
-  check_has_no_other_seal(db, viewer, id, seen)
+  check_is_sealed_as(db, viewer, id, seen)
   box = viewer.box_to_reopen(db, id)
   db.boxes.put(id, viewer.own(Box { ..box, seal: none }))
 }
 
-fn check_has_no_other_seal(
-  db: State,
-  viewer: Viewer,
-  id: Str,
-  seen: Seen<SealedBox>,
-  counts_unpacking: Bool = true,
-) {
+// An open box passes, since reopening leaves it as it is.
+fn check_is_sealed_as(db: State, viewer: Viewer, id: Str, seen: Seen<SealedBox>) {
   claim succeeds
     == (db.boxes.row(id)?.owner == viewer.move_id()
-      and (db.saved_box(id)?.seal is none
-        or if counts_unpacking {
-          is_sealed_as(db, id, seen.value)
-        } else {
-          is_packed_as(db, id, seen.value)
-        }))
+      and (db.saved_box(id)?.seal is none or is_sealed_as(db, id, seen.value)))
 
-  box = overview.shown_box(db, viewer, id, viewer.box(db, id))
-  current = SealedBox(box, box.seal else return)
-  prove is_sealed_as(db, id, current)
-  is_unpacked = if counts_unpacking { current.is_unpacked } else { seen.value.is_unpacked }
-  seen.check_unchanged(
-    SealedBox { ..current, is_unpacked },
-    message: "Box {box.number} has changed since you saw it. Check it again.",
-  )
+  box = viewer.box(db, id)
+  current = as_sealed(db, viewer, id, box) else return
+  seen.check_unchanged(current, message: has_changed(box))
+}
+
+// The box as a page that's up to date would send it. This is none if it's open.
+fn as_sealed(db: State, viewer: Viewer, id: Str, box: Box) -> SealedBox? {
+  proved require db.saved_box(id) == box
+  claim if result is some(current) { is_sealed_as(db, id, current) } else { box.seal is none }
+
+  shown = overview.shown_box(db, viewer, id, box)
+  SealedBox(shown, try shown.seal)
+}
+
+fn has_changed(box: Box) -> Text {
+  "Box {box.number} has changed since you saw it. Check it again."
 }
 
 spec fn is_sealed_as(db: State, box_id: Str, seen: SealedBox) -> Bool {
@@ -251,12 +250,20 @@ export mutation set_unpacked(
   viewer = access.viewer_for(db, user)
   box = viewer.box(db, id)
   sealed = box.seal else fail calls.invalid("Box {box.number} isn't sealed.")
-  check_has_no_other_seal(db, viewer, id, seen, counts_unpacking: false)
+  check_is_packed_as(db, viewer, id, box, seen)
   if is_unpacked and viewer.move.today(tx.now) < viewer.move.moving_day {
     fail calls.invalid("Unpacking starts on moving day.")
   }
 
   db.boxes.put(id, viewer.own(Box { ..box, seal: Seal { ..sealed, is_unpacked } }))
+}
+
+fn check_is_packed_as(db: State, viewer: Viewer, id: Str, box: Box, seen: Seen<SealedBox>) {
+  proved require db.saved_box(id) == box and box.seal is not none
+  claim succeeds == is_packed_as(db, id, seen.value)
+
+  current = as_sealed(db, viewer, id, box) else never
+  Seen.of(seen.value.packing()).check_unchanged(current.packing(), message: has_changed(box))
 }
 
 // Call this before a thing goes into a box, comes out of it or is renamed, and before either is

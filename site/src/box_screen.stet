@@ -3,10 +3,10 @@ import icons { Icon }
 import router
 import widgets/dialog
 import widgets/menus
-import ../../share/checklist { SealedBox }
 import ../../share/days { last_needed, longest_needed_first, stage }
 import ../../share/holdups { holdup }
 import ../../share/plan { Box, Plan }
+import ../../share/sealed_box { SealedBox }
 import ../../src/boxes
 import ../../src/overview
 import ./box_days { BoxDays }

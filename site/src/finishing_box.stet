@@ -3,8 +3,9 @@ import icons { Icon }
 import locale
 import widgets/dialog
 import widgets/toasts
-import ../../share/checklist { Line, still_needed }
+import ../../share/checklist { Line }
 import ../../share/days { longest_needed_first }
+import ../../share/finish_list { still_needed }
 import ../../share/plan { Box, Need, Plan }
 import ../../share/unchecked_dates { check_dates_first, my_unchecked }
 import ../../src/finishing

@@ -2,9 +2,10 @@
 import calls
 import icons { Icon }
 import widgets/dialog
-import ../../share/checklist { Checklist, SealedBox }
+import ../../share/checklist { Checklist }
 import ../../share/days { last_needed }
 import ../../share/plan { Box, Plan, Seal }
+import ../../share/sealed_box { SealedBox }
 import ../../share/unchecked_dates { UncheckedPeople }
 import ../../src/sealing
 import ./unchecked_warnings { unchecked_note }
@@ -32,24 +33,22 @@ pub view SealButton(box: Box, plan: Plan, ...button) {
   </button>
 }
 
+// Marks a box unpacked, or takes that back.
 pub view UnpackButton(box: Box, seal: Seal, ...button) {
   live sealed = calls.deciding_on(SealedBox(box, seal))
 
+  is_unpacking = not seal.is_unpacked
+
   <button
-    aria-label="Mark box {box.number} unpacked"
-    on.click={await Server.sealing.set_unpacked(box.id, @sealed.seen, true)}
+    aria-label={if is_unpacking { "Mark box {box.number} unpacked" }}
+    on.click={await Server.sealing.set_unpacked(box.id, @sealed.seen, is_unpacking)}
     ...
   >
-    <Icon name={icons.package_open}/>
-    "Mark unpacked"
-  </button>
-}
-
-view StillPackedButton(box: Box, seal: Seal) {
-  live sealed = calls.deciding_on(SealedBox(box, seal))
-
-  <button on.click={await Server.sealing.set_unpacked(box.id, @sealed.seen, false)}>
-    "It's still packed"
+    if is_unpacking {
+      <Icon name={icons.package_open}/>"Mark unpacked"
+    } else {
+      "It's still packed"
+    }
   </button>
 }
 
@@ -61,7 +60,7 @@ pub view SealedCard(box: Box, seal: Seal, plan: Plan, on.reopen: SealedBox) {
     </h2>
     <p>"{seal.sealer.name} sealed it on {day_text(seal.day, plan.today)}."</p>
     if seal.is_unpacked {
-      <StillPackedButton box={box} seal={seal}/>
+      <UnpackButton box={box} seal={seal}/>
     } else {
       <p class="muted">"Nothing can go in or come out."</p>
       if plan.move.moving_day <= plan.today {
