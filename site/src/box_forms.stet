@@ -1,10 +1,10 @@
 // The organizer's forms, which add a box, rename one and resize one.
 import editing { Draft }
-import widgets/dialog
 import widgets/toasts
 import ../../share/plan { Box }
 import ../../share/space { count_spaces }
 import ../../src/boxes
+import ./dialog_frames { FormDialog }
 import ./layout { Field }
 import ./sizes { BoxSizeField }
 
@@ -36,47 +36,39 @@ pub view NewBoxForm() {
 pub view RenameBoxDialog(box: Box, on.close) {
   var draft = Draft.of(box.details)
 
-  <dialog.Dialog aria-label="Rename the box" on.close={on.close()}>
-    <form
-      edits={edit @draft}
-      key={box.id}
-      on.submit={
-        await Server.boxes.rename(box.id, form)
-        on.close()
-      }
-    >
-      <h2>"Box {box.number}"</h2>
-      <Field label="Name" value={edit @draft.name} required/>
-      <Field label="Room it goes to" value={edit @draft.room}/>
-      <footer>
-        <button type="button" on.click={on.close()}>"Cancel"</button>
-        <button class="primary">"Save"</button>
-      </footer>
-    </form>
-  </dialog.Dialog>
+  <FormDialog
+    label="Rename the box"
+    on.close={on.close()}
+    edits={edit @draft}
+    key={box.id}
+    on.submit={
+      await Server.boxes.rename(box.id, form)
+      on.close()
+    }
+  >
+    <h2>"Box {box.number}"</h2>
+    <Field label="Name" value={edit @draft.name} required/>
+    <Field label="Room it goes to" value={edit @draft.room}/>
+  </FormDialog>
 }
 
 pub view ResizeBoxDialog(box: Box, on.close) {
   var draft = Draft.of(box.size)
 
-  <dialog.Dialog aria-label="Change the box's size" on.close={on.close()}>
-    <form
-      edits={edit @draft}
-      key={box.id}
-      on.submit={
-        await Server.boxes.resize(box.id, form)
-        on.close()
-      }
-    >
-      <hgroup>
-        <h2>"Box {box.number}"</h2>
-        <p>"What's in it takes {count_spaces(box.spaces_used())}."</p>
-      </hgroup>
-      <BoxSizeField value={edit @draft}/>
-      <footer>
-        <button type="button" on.click={on.close()}>"Cancel"</button>
-        <button class="primary">"Save"</button>
-      </footer>
-    </form>
-  </dialog.Dialog>
+  <FormDialog
+    label="Change the box's size"
+    on.close={on.close()}
+    edits={edit @draft}
+    key={box.id}
+    on.submit={
+      await Server.boxes.resize(box.id, form)
+      on.close()
+    }
+  >
+    <hgroup>
+      <h2>"Box {box.number}"</h2>
+      <p>"What's in it takes {count_spaces(box.spaces_used())}."</p>
+    </hgroup>
+    <BoxSizeField value={edit @draft}/>
+  </FormDialog>
 }

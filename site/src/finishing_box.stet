@@ -1,7 +1,6 @@
 // Being done with everything in a box, in one go.
 import icons { Icon }
 import locale
-import widgets/dialog
 import widgets/toasts
 import ../../share/checklist { Line }
 import ../../share/days { longest_needed_first }
@@ -9,6 +8,7 @@ import ../../share/finish_list { still_needed }
 import ../../share/plan { Box, Need, Plan }
 import ../../share/unchecked_dates { check_dates_first, my_unchecked }
 import ../../src/finishing
+import ./dialog_frames { ListDialog }
 import ./wording { day_text, thing_names }
 
 // The list that the person is shown, which stays as it is if the plan changes while they read it.
@@ -41,37 +41,33 @@ pub view FinishDialog(asked: Finish, plan: Plan, on.close) {
     "Done with all of box {asked.box.number}?"
   }
 
-  <dialog.Dialog aria-label={title} on.close={on.close()}>
-    <div class="stack">
-      // If the focus began on a button, a long list would open scrolled to its end.
-      <h2 tabindex="-1" autofocus>{title}</h2>
-      if not asked.listed.is_empty() {
-        <p>"Today will be the last day that you need these. There's no Undo."</p>
-        <ul class="list">
-          for line in asked.listed key line.thing_id {
-            <li>
-              <div>
-                <b>{line.name}</b>
-                <small>"Needed until {day_text(line.last_needed, plan.today)}"</small>
-              </div>
-            </li>
-          }
-        </ul>
-      }
-      // This isn't part of what's sent, so it follows the plan.
-      if plan.boxes.first_where(it => it.id == asked.box.id) is some(latest) {
-        <OthersNeeds box={latest} plan={plan}/>
-      }
-      <div class="confirm-buttons">
-        if asked.listed.is_empty() {
-          <button on.click={on.close()}>"Close"</button>
-        } else {
-          <button on.click={on.close()}>"Cancel"</button>
-          <button class="primary" on.click={await finish()}>"Yes, I'm done"</button>
+  <ListDialog title={title} on.close={on.close()}>
+    if not asked.listed.is_empty() {
+      <p>"Today will be the last day that you need these. There's no Undo."</p>
+      <ul class="list">
+        for line in asked.listed key line.thing_id {
+          <li>
+            <div>
+              <b>{line.name}</b>
+              <small>"Needed until {day_text(line.last_needed, plan.today)}"</small>
+            </div>
+          </li>
         }
-      </div>
+      </ul>
+    }
+    // This isn't part of what's sent, so it follows the plan.
+    if plan.boxes.first_where(it => it.id == asked.box.id) is some(latest) {
+      <OthersNeeds box={latest} plan={plan}/>
+    }
+    <div class="confirm-buttons">
+      if asked.listed.is_empty() {
+        <button on.click={on.close()}>"Close"</button>
+      } else {
+        <button on.click={on.close()}>"Cancel"</button>
+        <button class="primary" on.click={await finish()}>"Yes, I'm done"</button>
+      }
     </div>
-  </dialog.Dialog>
+  </ListDialog>
 }
 
 // Nobody can change another person's dates, so this says why the box won't be ready to seal.

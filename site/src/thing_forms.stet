@@ -2,12 +2,12 @@
 import calls
 import editing { Draft }
 import time { Date }
-import widgets/dialog
 import ../../share/days { days_to_come, sealing_day }
 import ../../share/plan { Box, Dates, Plan, Thing }
 import ../../src/needs
 import ../../src/things { NewThing }
 import ./date_fields { FirstWantedField, LastNeededField }
+import ./dialog_frames { FormDialog }
 import ./layout { Field }
 import ./sizes { ThingSizeField }
 import ./wording { count_days, day_text }
@@ -74,75 +74,63 @@ pub view MyDatesDialog(thing: Thing, box: Box, plan: Plan, on.close) {
   live is_needed_after_move =
     thing.dates_of(plan.me) is some(dates) and dates.last_needed > plan.move.moving_day
 
-  <dialog.Dialog aria-label="My dates" on.close={on.close()}>
-    <form
-      edits={edit @draft}
-      key={thing.id}
-      on.submit={
-        // allow(unchecked-edit): It was read when the form was opened, so no refresh changes it.
-        await Server.needs.set(thing.id, calls.Seen.of(@name), @moving_day.seen, form)
-        on.close()
-      }
-    >
-      <hgroup>
-        <h2>{@name}</h2>
-        <p>
-          "Moving day is {day_text(plan.move.moving_day, plan.today)}. Only you can change these dates."
-        </p>
-      </hgroup>
-      if box.seal is none or @is_needed_after_move {
-        <LastNeededField date={edit @draft.last_needed} plan={plan}/>
-      } else {
-        <p>"It's sealed in. If you need it before the move, have the box reopened."</p>
-      }
-      <FirstWantedField date={edit @draft.first_wanted} plan={plan}/>
-      <footer>
-        <button type="button" on.click={on.close()}>"Cancel"</button>
-        <button class="primary">"Save"</button>
-      </footer>
-    </form>
-  </dialog.Dialog>
+  <FormDialog
+    label="My dates"
+    on.close={on.close()}
+    edits={edit @draft}
+    key={thing.id}
+    on.submit={
+      // allow(unchecked-edit): It was read when the form was opened, so no refresh changes it.
+      await Server.needs.set(thing.id, calls.Seen.of(@name), @moving_day.seen, form)
+      on.close()
+    }
+  >
+    <hgroup>
+      <h2>{@name}</h2>
+      <p>
+        "Moving day is {day_text(plan.move.moving_day, plan.today)}. Only you can change these dates."
+      </p>
+    </hgroup>
+    if box.seal is none or @is_needed_after_move {
+      <LastNeededField date={edit @draft.last_needed} plan={plan}/>
+    } else {
+      <p>"It's sealed in. If you need it before the move, have the box reopened."</p>
+    }
+    <FirstWantedField date={edit @draft.first_wanted} plan={plan}/>
+  </FormDialog>
 }
 
 pub view RenameThingDialog(thing: Thing, on.close) {
   var draft = Draft.of(thing.name)
 
-  <dialog.Dialog aria-label="Rename the thing" on.close={on.close()}>
-    <form
-      edits={edit @draft}
-      key={thing.id}
-      on.submit={
-        await Server.things.rename(thing.id, form)
-        on.close()
-      }
-    >
-      <Field label="Name" value={edit @draft} required/>
-      <footer>
-        <button type="button" on.click={on.close()}>"Cancel"</button>
-        <button class="primary">"Save"</button>
-      </footer>
-    </form>
-  </dialog.Dialog>
+  <FormDialog
+    label="Rename the thing"
+    on.close={on.close()}
+    edits={edit @draft}
+    key={thing.id}
+    on.submit={
+      await Server.things.rename(thing.id, form)
+      on.close()
+    }
+  >
+    <Field label="Name" value={edit @draft} required/>
+  </FormDialog>
 }
 
 pub view ResizeThingDialog(thing: Thing, on.close) {
   var draft = Draft.of(thing.size)
 
-  <dialog.Dialog aria-label="Change the thing's size" on.close={on.close()}>
-    <form
-      edits={edit @draft}
-      key={thing.id}
-      on.submit={
-        await Server.things.resize(thing.id, form)
-        on.close()
-      }
-    >
-      <h2>{thing.name}</h2>
-      <ThingSizeField value={edit @draft}/>
-      <footer>
-        <button type="button" on.click={on.close()}>"Cancel"</button>
-        <button class="primary">"Save"</button>
-      </footer>
-    </form>
-  </dialog.Dialog>
+  <FormDialog
+    label="Change the thing's size"
+    on.close={on.close()}
+    edits={edit @draft}
+    key={thing.id}
+    on.submit={
+      await Server.things.resize(thing.id, form)
+      on.close()
+    }
+  >
+    <h2>{thing.name}</h2>
+    <ThingSizeField value={edit @draft}/>
+  </FormDialog>
 }

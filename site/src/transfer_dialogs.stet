@@ -1,46 +1,42 @@
 // Choosing another box for one thing, and agreeing to places for all that hold a box open.
-import widgets/dialog
 import ../../share/holdups { Holdup }
 import ../../share/placing { Placement, placements }
 import ../../share/plan { Box, Plan, Thing }
 import ../../share/suggestions { destinations }
 import ./destination_facts { RoomAndSpace, effect_text }
+import ./dialog_frames { ListDialog }
 import ./transfer_calls { move_things }
 
 pub view MoveDialog(thing: Thing, box: Box, plan: Plan, on.close) {
   live places = destinations(thing, box, plan.boxes, plan.today)
 
-  <dialog.Dialog aria-label="Move to another box" on.close={on.close()}>
-    <div class="stack">
-      // If no box could be chosen, the focus would begin on Cancel, below the whole list.
-      <h2 tabindex="-1" autofocus>"Move {thing.name}"</h2>
-      if @places.is_empty() { <p class="empty">"No other box is open."</p> }
-      <ul class="list">
-        for place in @places {
-          <li>
-            <div>
-              "Box {place.number} · {place.name}"
-              <RoomAndSpace place={place}/>
-              <small class="effect">{effect_text(place, plan.today)}</small>
-            </div>
-            <div class="choice">
-              if place.is_suggested() { <span class="badge success">"Suggested"</span> }
-              if not place.has_space { <span class="badge">"No space"</span> }
-              <button
-                class="small"
-                aria-label="Choose box {place.number}"
-                disabled={not place.has_space}
-                on.click={await move_things([Placement { thing, place }], box, plan.today)}
-              >
-                "Choose"
-              </button>
-            </div>
-          </li>
-        }
-      </ul>
-      <button on.click={on.close()}>"Cancel"</button>
-    </div>
-  </dialog.Dialog>
+  <ListDialog title="Move {thing.name}" label="Move to another box" on.close={on.close()}>
+    if @places.is_empty() { <p class="empty">"No other box is open."</p> }
+    <ul class="list">
+      for place in @places {
+        <li>
+          <div>
+            "Box {place.number} · {place.name}"
+            <RoomAndSpace place={place}/>
+            <small class="effect">{effect_text(place, plan.today)}</small>
+          </div>
+          <div class="choice">
+            if place.is_suggested() { <span class="badge success">"Suggested"</span> }
+            if not place.has_space { <span class="badge">"No space"</span> }
+            <button
+              class="small"
+              aria-label="Choose box {place.number}"
+              disabled={not place.has_space}
+              on.click={await move_things([Placement { thing, place }], box, plan.today)}
+            >
+              "Choose"
+            </button>
+          </div>
+        </li>
+      }
+    </ul>
+    <button on.click={on.close()}>"Cancel"</button>
+  </ListDialog>
 }
 
 // What the person is shown, which stays as it is if the plan changes while they read it.
@@ -70,30 +66,26 @@ pub view MoveAllDialog(proposal: Proposal, plan: Plan, on.close) {
 
   title = "Move {proposal.placed.size} things out of box {proposal.source.number}?"
 
-  <dialog.Dialog aria-label={title} on.close={on.close()}>
-    <div class="stack">
-      // If the focus began on a button, a long list would open scrolled to its end.
-      <h2 tabindex="-1" autofocus>{title}</h2>
-      <ul class="list">
-        for it in proposal.placed key it.thing.id {
-          <li>
-            <div>
-              <span class="route">
-                <b>{it.thing.name}</b>" goes to box {it.place.number} · {it.place.name}"
-              </span>
-              <RoomAndSpace place={it.place}/>
-              <small class="effect">{effect_text(it.place, plan.today)}</small>
-            </div>
-          </li>
-        }
-      </ul>
-      if proposal.placed.all(it => it.place.days_opened_sooner == 0) {
-        <p>"No box would be opened any sooner."</p>
+  <ListDialog title={title} on.close={on.close()}>
+    <ul class="list">
+      for it in proposal.placed key it.thing.id {
+        <li>
+          <div>
+            <span class="route">
+              <b>{it.thing.name}</b>" goes to box {it.place.number} · {it.place.name}"
+            </span>
+            <RoomAndSpace place={it.place}/>
+            <small class="effect">{effect_text(it.place, plan.today)}</small>
+          </div>
+        </li>
       }
-      <div class="confirm-buttons">
-        <button on.click={on.close()}>"Cancel"</button>
-        <button class="primary" on.click={await move_all()}>"Move them"</button>
-      </div>
+    </ul>
+    if proposal.placed.all(it => it.place.days_opened_sooner == 0) {
+      <p>"No box would be opened any sooner."</p>
+    }
+    <div class="confirm-buttons">
+      <button on.click={on.close()}>"Cancel"</button>
+      <button class="primary" on.click={await move_all()}>"Move them"</button>
     </div>
-  </dialog.Dialog>
+  </ListDialog>
 }
