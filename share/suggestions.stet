@@ -216,13 +216,18 @@ fn has_more_to_gain(box: Outline, rival: Outline) -> Bool {
     and rival.has_space_for(own.spaces)
 }
 
-// Two boxes never both wait for the other: at least one suits what holds the other open. That
-// leaves out a thing whose last day could still shift later, which has to be checked first.
+// Two boxes never both wait for the other: at least one suits what holds the other open. If either
+// thing's last day could still shift later, that goes just for two that would shift to the same
+// day, as is usual after a move is put off. Any others may have to be checked first.
 pub proof fn ties_leave_a_way_out(a: Box, b: Box, from_a: Thing, from_b: Thing, today: Date) {
+  spec neither_shifts_later =
+    waits_until(from_a) == last_needed(from_a) and waits_until(from_b) == last_needed(from_b)
+  spec shift_to_one_day =
+    a.things.has(from_a) and b.things.has(from_b) and waits_until(from_a) == waits_until(from_b)
+
   require sealing_day(a.things) == last_needed(from_a)
   require sealing_day(b.things) == last_needed(from_b)
-  require waits_until(from_a) == last_needed(from_a)
-  require waits_until(from_b) == last_needed(from_b)
+  require neither_shifts_later or shift_to_one_day
 
   spec to_b = destination(from_a, Outline(a, today), Outline(b, today), today)
   spec to_a = destination(from_b, Outline(b, today), Outline(a, today), today)
@@ -235,6 +240,11 @@ pub proof fn ties_leave_a_way_out(a: Box, b: Box, from_a: Thing, from_b: Thing, 
 
   outlines_suffice(from_a, a, b, today)
   outlines_suffice(from_b, b, a, today)
+
+  // Unchecked dates never rule out the box that's open longer.
+  prove if last_needed(from_a) <= last_needed(from_b) { not would_wait_longer(b, from_a, today) }
+  prove if last_needed(from_b) <= last_needed(from_a) { not would_wait_longer(a, from_b, today) }
+
   if holdup(b, today) is some(held) and b.things.has(from_b) {
     prove held.things.has(from_b)
     one_takes_no_more_than_all(held.things, from_b)
