@@ -118,7 +118,7 @@ export mutation clear(user: User, edit db: State, thing_id: Text) {
   db.things.put(thing_id, viewer.own(Thing { ..thing, needs: others }))
 }
 
-// What a person can do with their dates once moving day has changed.
+// A review is how someone checks their unchecked dates, once moving day has changed.
 pub type Review = shift | keep
 
 export mutation review(user: User, edit db: State, moving_day: Seen<Date>, choice: Review) {

@@ -6,7 +6,6 @@ import server/backend { Tx, User }
 import ../share/days
 import ../share/transfer { Transfer }
 import ./access
-import ./fitting
 import ./state { State, Thing }
 import ./things
 import ./transfer_checks { are_allowed, lists_each_once, spaces_arriving }

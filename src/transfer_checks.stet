@@ -55,7 +55,7 @@ fn check_lists_each_once(asked: [Transfer]) {
   }
 }
 
-// Checks the moves into one box. The space comes last, so that all that's lacking is counted.
+// Checks the transfers into one box. The space comes last, so that all that's lacking is counted.
 fn check_arrivals(db: State, viewer: Viewer, asked: [Transfer], box_id: Str, today: Date) {
   proved require db.memberships.get(viewer.id) == viewer.move_id()
   proved require db.move_for(viewer.id) == viewer.move
@@ -102,7 +102,7 @@ pub spec fn lists_each_once(asked: [Transfer]) -> Bool {
   }
 }
 
-// Nothing is taken off for what leaves the box, since each move has to fit by itself too.
+// Nothing is taken off for what leaves the box, since each transfer has to fit by itself too.
 pub spec fn spaces_arriving(db: State, asked: [Transfer], box_id: Str) -> Int {
   asked.sum(transfer => if transfer.box_id == box_id {
     spaces_brought(db, transfer.thing_id, box_id)
